@@ -1,0 +1,62 @@
+// Shares the power limit among groups.
+//
+// A group may move only while there's room for the most that it will draw on the rest of its route.
+// So a sweep that has begun isn't left waiting for power that another group of ours has taken.
+import ./machine { Magnet, Milliamps }
+
+// The size of a current, which may be a tolerance past the largest that can be asked for.
+pub type Magnitude = Milliamps where 0 <= it <= 200_000
+
+// Returns the watts that a magnet draws, rounded up.
+pub fn draw(magnet: Magnet, amps: Magnitude, is_ramping: Bool) -> Size {
+  // A square milliamp in a microohm makes a picowatt.
+  picowatts = i128(amps.units * amps.units) * magnet.ohms.units
+  heat = Int((picowatts + 999_999_999_999) / 1_000_000_000_000)
+  if is_ramping { heat + magnet.ramp_watts } else { heat }
+}
+
+// The watts that a group draws now, at most on the rest of its route, and once it's restored.
+pub data Demand { group: Size, now: Size, peak: Size, end: Size, has_begun: Bool } where now <= peak
+
+pub fn Demand.extra(self) -> Size { @peak - @now }
+
+// Groups that have begun come first. Next come those that will give power back, the cheapest first.
+// The rest go by how far their peak is above their end, since each leaves less room for the next.
+// If any order can restore all the groups that haven't begun, one at a time, this one can.
+fn Demand.rank(self) -> (Bool, Bool, Int) {
+  takes_power = @end > @now
+  (not @has_begun, takes_power, if takes_power { @end - @peak } else { @extra() })
+}
+
+// Returns the groups in the order that they get power, without those that won't fit in their turn.
+// `spare` is the limit less all that's drawn now, and is negative if others have gone over it.
+pub fn queue(demands: [Demand], spare: Int) -> List<Demand> {
+  claim every demand in result { demands.has(demand) }
+
+  var queued = List<Demand>(), room = spare
+  for demand in demands.sorted_by(demand => demand.rank()) {
+    if demand.extra() > max(room, 0) { continue }
+    room += demand.now - demand.end
+    queued.push(demand)
+  }
+
+  queued
+}
+
+// Returns the groups that may move now. None overtakes one that's waiting, whose room it could take
+// for good.
+pub fn admit(demands: [Demand], spare: Int) -> List<Demand> {
+  claim every demand in result { demands.has(demand) }
+
+  // They fit even if all of them peak at once. With nothing to spare, none draws more than it does.
+  claim result.sum(demand => demand.peak - demand.now) <= max(spare, 0)
+
+  var admitted = List<Demand>(), room = max(spare, 0)
+  for demand in queue(demands, spare) {
+    if demand.extra() > room { break }
+    room -= demand.extra()
+    admitted.push(demand)
+  }
+
+  admitted
+}

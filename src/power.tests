@@ -1,0 +1,68 @@
+import ./samples
+
+fn demand(group: Size, now: Size, peak: Size, end: Size) -> Demand {
+  Demand { group, now, peak, end, has_begun: false }
+}
+
+fn groups(demands: [Demand]) -> List<Int> { demands.map(demand => Int(demand.group)) }
+
+test "a magnet draws its coil's heat, rounded up, and more while it ramps" {
+  magnet = Magnet { ..samples.magnet("A"), ohms: 0.25, ramp_watts: 300 }
+  expect draw(magnet, 100, false) == 2500
+  expect draw(magnet, 100.001, false) == 2501
+  expect draw(magnet, 0, true) == 300
+  expect draw(Magnet { ..magnet, ohms: 100 }, 200_000, false) == 4_000_000_000_000
+}
+
+test "groups move together as far as their peaks fit" {
+  demands = [demand(0, 10, 60, 10), demand(1, 10, 60, 10), demand(2, 10, 60, 10)]
+  expect groups(admit(demands, 150)) == [0, 1, 2]
+  expect groups(admit(demands, 149)) == [0, 1]
+  expect groups(admit(demands, 49)) == []
+}
+
+test "a group that gives power back makes room for one that takes it" {
+  demands = [demand(0, 0, 50, 50), demand(1, 60, 65, 10)]
+  expect groups(queue(demands, 10)) == [1, 0]
+  expect groups(admit(demands, 10)) == [1]
+}
+
+test "a small group doesn't take the room that a waiting sweep needs" {
+  demands = [demand(0, 0, 20, 20), demand(1, 0, 100, 10), demand(2, 10, 40, 0)]
+  expect groups(queue(demands, 100)) == [2, 1, 0]
+  expect groups(admit(demands, 100)) == [2]
+}
+
+test "a group that can never fit holds nobody up" {
+  expect groups(admit([demand(0, 0, 500, 10), demand(1, 0, 20, 20)], 100)) == [1]
+}
+
+test "a group that has begun keeps its power" {
+  begun = Demand { ..demand(1, 0, 80, 80), has_begun: true }
+  expect groups(admit([demand(0, 0, 100, 10), begun], 100)) == [1]
+}
+
+test "over the limit, only a group that will draw no more may move" {
+  expect groups(admit([demand(0, 50, 51, 0), demand(1, 50, 50, 10)], -5)) == [1]
+}
+
+// Tries every order.
+fn can_all_finish(demands: [Demand], spare: Int) -> Bool {
+  if demands.is_empty() { return true }
+  demands.any(first => {
+    rest = demands.filter(other => other.group != first.group)
+    first.peak - first.now <= spare and can_all_finish(rest, spare + first.now - first.end)
+  })
+}
+
+test "every group is queued if any order could restore them all" (
+  watts: [(u8, u8, u8); 5],
+  spare: u8,
+) {
+  var demands = List<Demand>()
+  for group, (now, rise, end) in watts {
+    demands.push(demand(group, now, max(Int(now), Int(end)) + rise, end))
+  }
+
+  expect (queue(demands, spare).size == 5) == can_all_finish(demands, spare)
+}
