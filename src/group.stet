@@ -1,0 +1,180 @@
+// One group's part in a restore: whether it may still be moved, and what it needs next.
+import json { Json }
+import ./machine { Amps, Magnet }
+import ./readings { Reading }
+import ./route { Route }
+import ./sequence { Sequence }
+import ./setup { Goal, Goals }
+
+// What spoiled a group's history, and on which magnet.
+pub type Upset = tripped(Text) | off_course(Text)
+
+pub type Stage =
+  | fresh             // it hasn't been moved yet
+  | repeating(Upset)  // it will start again, with a sweep
+  | moving(Sequence)  // it's on its route, or at the end of it
+  | halted(Upset)     // it's stopped until the next run
+  | left_alone(Text)  // someone else changed this magnet
+
+// What we last knew of a magnet. It's saved, so that a later run can tell what happened in between.
+pub data Watch {
+  revision: Size,
+  trips: Size,
+  setpoint: Amps,
+  // The size of the largest ramp that we may have sent and that could still arrive.
+  pending: Amps?,
+}
+
+pub type Group {
+  pub readonly goals: Goals,
+  pub readonly watches: List<Watch>,
+  pub readonly stage: Stage,
+}
+  claim @watches.size == @goals.size
+  claim if @stage is :moving(sequence) { is_route_for(@goals, sequence.route) }
+
+pub Group is Json
+
+// Whether a route has the sequence that these goals require.
+fn is_route_for(goals: [Goal], planned: Route) -> Bool {
+  sweeps = planned.pace.up is not none
+  planned.courses.size == goals.size
+    and (sweeps or not goals.any(goal => goal.magnet.always_sweep))
+    and every i, goal in goals {
+      planned.courses[i] == route.course(goal, planned.courses[i].start, sweeps)
+    }
+}
+
+fn watch(reading: Reading, pending: Amps?) -> Watch {
+  Watch { revision: reading.revision, trips: reading.trips, setpoint: reading.setpoint, pending }
+}
+
+// Starts to watch a group. Here and below, `readings` has one for each goal, in order.
+pub fn Group.new(goals: Goals, readings: [Reading]) -> Group {
+  require readings.size == goals.size
+
+  // We haven't sent anything yet, so a ramp that's under way is someone else's.
+  busy = readings.find_where(reading => reading.state is :ramping)
+  stage: Stage = if busy is some(i) { :left_alone(goals[i].magnet.name) } else { :fresh }
+  Group { goals, watches: readings.map(reading => watch(reading, none)), stage }
+}
+
+fn Watch.ramps_until(self, reading: Reading) -> Int {
+  (reading.revision - @revision) - (reading.trips - @trips)
+}
+
+// Our ramps name a revision that we've saved, so at most one of them can have been taken since, and
+// none after someone else's. Counts that don't add up are no proof that nobody was there.
+fn Watch.was_touched(self, reading: Reading, us: Str) -> Bool {
+  if reading.trips < @trips { return true }
+  match @ramps_until(reading) {
+    0 => reading.trips == @trips and reading.setpoint != @setpoint
+    1 => not (reading.changed_by is some(sender) and sender == us)
+    else => true
+  }
+}
+
+fn Watch.has_tripped(self, reading: Reading) -> Bool {
+  reading.trips > @trips or reading.state is :fault
+}
+
+fn Group.find_member(self, readings: [Reading], test: fn(Watch, Reading) -> Bool) -> Size? {
+  for i, reading in readings {
+    if test(@watches[i], reading) { return i }
+  }
+
+  none
+}
+
+// Returns the stage after a poll that found no touch and no trip.
+fn Group.followed(self, take sequence: Sequence, readings: [Reading]) -> Stage {
+  for i, reading in readings {
+    magnet = @goals[i].magnet
+    is_expected = @watches[i].ramps_until(reading) == 0 or sequence.accept(i)
+    if not is_expected or not sequence.is_on_course(i, reading, magnet.tolerance_amps) {
+      return :halted(:off_course(magnet.name))
+    }
+  }
+
+  sequence.confirm(@goals, readings)
+  :moving(sequence)
+}
+
+// Takes in a poll. `us` is the name under which this restore sends its ramps.
+pub fn Group.observe(edit self, readings: [Reading], us: Str) {
+  require readings.size == @goals.size
+
+  if @stage is :left_alone(_) { return }
+
+  touched = @find_member(readings, (seen, reading) => seen.was_touched(reading, us))
+  if touched is some(i) {
+    @stage = :left_alone(@goals[i].magnet.name)
+  } else if @find_member(readings, (seen, reading) => seen.has_tripped(reading)) is some(i) {
+    @stage = :halted(:tripped(@goals[i].magnet.name))
+  } else if @stage is :moving(sequence) {
+    @stage = @followed(sequence, readings)
+  }
+
+  // A ramp names the revisions of its whole group, so it can't arrive once any of them has moved
+  // on. Our own ramps to the other magnets don't count, since it allows for those.
+  has_new_trip = @find_member(readings, (seen, reading) => reading.trips > seen.trips) is not none
+  for i, reading in readings {
+    is_settled = touched is not none or has_new_trip or reading.revision != @watches[i].revision
+    @watches[i] = watch(reading, if is_settled { none } else { @watches[i].pending })
+  }
+}
+
+// Gives a halted group another try, unless a fault is still waiting to be cleared.
+pub fn Group.resume(edit self, readings: [Reading]) {
+  if @stage is :halted(upset) and not readings.any(reading => reading.state is :fault) {
+    @stage = :repeating(upset)
+  }
+}
+
+pub fn Group.is_restored(self) -> Bool { @stage is :moving(sequence) and sequence.is_complete() }
+
+// Returns the sequence that the group is on, or would start now. It's none if it has nothing to do.
+pub fn Group.work_left(self, readings: [Reading]) -> Sequence? {
+  require readings.size == @goals.size
+
+  sweeps = match @stage {
+    :fresh => @goals.any(goal => goal.magnet.always_sweep)
+    :repeating(_) => true
+    :moving(sequence) => return if sequence.is_complete() { none } else { sequence }
+    :halted(_) | :left_alone(_) => return none
+  }
+
+  Sequence(route.plan(@goals, readings.map(reading => reading.amps), sweeps))
+}
+
+// Releases the group's next step if it's ready for one. The group has to have been given power.
+pub fn Group.advance(edit self, readings: [Reading]) {
+  require readings.size == @goals.size
+
+  if not readings.all(reading => reading.state is :idle) { return }
+  var sequence = @work_left(readings) else return
+  if not sequence.release() { return }
+
+  for i, edit seen in @watches {
+    size: Amps = sequence.amps(i, sequence.released).abs()
+    seen.pending = max(size, seen.pending else 0)
+  }
+
+  @stage = :moving(sequence)
+}
+
+pub data Move { magnet: Magnet, to: Amps }
+
+// Returns the ramps of the released step that the server hasn't been seen to take.
+pub fn Group.moves_due(self) -> List<Move> {
+  :moving(sequence) = @stage else return []
+
+  var moves = List<Move>()
+  for i, goal in @goals {
+    if sequence.accepted[i] < sequence.released {
+      moves.push(Move { magnet: goal.magnet, to: sequence.amps(i, sequence.released) })
+    }
+  }
+
+  moves
+}
