@@ -67,6 +67,8 @@ pub fn Sequence.is_on_course(self, member: Size, reading: Reading, tolerance: Sp
   if not is_between(reading.setpoint, to, to, tolerance) { return false }
   match reading.state {
     :idle => is_between(reading.amps, to, to, tolerance)
+    // It had come to rest, and we've sent it nothing since.
+    :ramping if step == @confirmed => false
     // The first step may begin outside the magnet's range, where the route doesn't go.
     :ramping => step == 1 or is_between(reading.amps, @amps(member, step - 1), to, tolerance)
     :fault => false

@@ -57,6 +57,13 @@ test "a wrong current, a wrong setpoint and an overshoot are off course" {
   expect not sequence.is_on_course(0, wrong, 0.1)
 }
 
+test "a magnet that moves again after its step was confirmed is off course" {
+  var sequence = dip()
+  sequence.send_step()
+  sequence.confirm(goals(), [resting(35), resting(15)])
+  expect not sequence.is_on_course(0, Reading { ..resting(35), state: :ramping }, 0.1)
+}
+
 test "a saved sequence that's out of step isn't read" {
   saved = json.encode(dip())
   expect json.try_decode<Sequence>(saved) is not none
