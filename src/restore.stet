@@ -1,0 +1,115 @@
+// A whole restore: its groups, and which of them move in each round. It uses no ports.
+import json { Json }
+import ./group { Group, Move, Watch }
+import ./machine { Amps, Machine, Magnet }
+import ./power { Demand, Magnitude }
+import ./readings { Reading, Snapshot }
+import ./setup { Goal, Goals }
+
+// `id` is the name under which it sends ramps, which no operator and no other restore has.
+pub type Restore { pub readonly id: Text, pub readonly groups: List<Group> }
+pub Restore is Json
+
+pub fn readings_for(goals: [Goal], snapshot: Snapshot) -> List<Reading> {
+  goals.map(goal => snapshot.of(goal.magnet))
+}
+
+pub fn Restore.new(id: Text, groups: [Goals], snapshot: Snapshot) -> Restore {
+  Restore { id, groups: groups.map(goals => Group(goals, readings_for(goals, snapshot))) }
+}
+
+pub fn Restore.observe(edit self, snapshot: Snapshot) {
+  for edit each_group in @groups {
+    each_group.observe(readings_for(each_group.goals, snapshot), @id)
+  }
+}
+
+// Begins a run: catches up with what has happened, and decides which groups have to sweep again.
+pub fn Restore.resume(edit self, snapshot: Snapshot) {
+  @observe(snapshot)
+  for edit each_group in @groups { each_group.resume(readings_for(each_group.goals, snapshot)) }
+}
+
+// The most that a magnet may carry once it has been sent to this current.
+fn with_tolerance(magnet: Magnet, amps: Amps) -> Magnitude { amps.abs() + magnet.tolerance_amps }
+
+// The most that a magnet may carry if nothing more is sent to it.
+fn largest_amps(magnet: Magnet, reading: Reading, pending: Amps?) -> Magnitude {
+  sent: Amps = max(reading.setpoint.abs(), pending else 0)
+  max(reading.amps.abs(), with_tolerance(magnet, sent))
+}
+
+fn present_draw(magnet: Magnet, reading: Reading, pending: Amps?) -> Size {
+  may_ramp = reading.state is :ramping or pending is not none
+  power.draw(magnet, largest_amps(magnet, reading, pending), may_ramp)
+}
+
+// Returns the limit, less what all of the machine's magnets may draw if nothing more is sent.
+pub fn Restore.spare_watts(self, layout: Machine, snapshot: Snapshot) -> Int {
+  var pending = Map<Text, Amps>()
+  for each_group in @groups {
+    for i, seen in each_group.watches {
+      if seen.pending is some(amps) { pending[each_group.goals[i].magnet.name] = amps }
+    }
+  }
+
+  drawn = layout.magnets.sum(
+    magnet => present_draw(magnet, snapshot.of(magnet), pending.get(magnet.name))
+  )
+  layout.power_limit_watts - drawn
+}
+
+fn Restore.demand(self, index: Size, snapshot: Snapshot) -> Demand? {
+  wanting = @groups[index]
+  present = readings_for(wanting.goals, snapshot)
+  sequence = try wanting.work_left(present)
+
+  var now = 0, peak = 0, end = 0
+  for i, goal in wanting.goals {
+    (magnet, pending) = (goal.magnet, wanting.watches[i].pending)
+    ahead = sequence.route.courses[i].largest_from(sequence.route.pace, sequence.confirmed)
+    largest = max(largest_amps(magnet, present[i], pending), with_tolerance(magnet, ahead))
+    now += present_draw(magnet, present[i], pending)
+    peak += power.draw(magnet, largest, is_ramping: true)
+    end += power.draw(magnet, with_tolerance(magnet, goal.target), is_ramping: false)
+  }
+
+  Demand { group: index, now, peak, end, has_begun: wanting.stage is :moving(_) }
+}
+
+// Returns the power that each group with work left asks for.
+pub fn Restore.demands(self, snapshot: Snapshot) -> List<Demand> {
+  var demands = List<Demand>()
+  for index in 0..@groups.size {
+    if @demand(index, snapshot) is some(demand) { demands.push(demand) }
+  }
+
+  demands
+}
+
+// The ramps to send to one group, in order, and the revisions that the first of them depends on.
+pub data Batch { group: Size, moves: List<Move>, revisions: Map<Text, Int> }
+
+// Releases the next steps that there's power for, and returns a batch for each group that has
+// power. A batch is empty while its group's ramps are under way. `is_held` picks groups to pass
+// over.
+pub fn Restore.advance(
+  edit self,
+  layout: Machine,
+  snapshot: Snapshot,
+  is_held: fn(Size) -> Bool,
+) -> List<Batch> {
+  demands = @demands(snapshot).filter(demand => not is_held(demand.group))
+
+  var batches = List<Batch>()
+  for demand in power.admit(demands, @spare_watts(layout, snapshot)) {
+    edit admitted = @groups[demand.group]
+    admitted.advance(readings_for(admitted.goals, snapshot))
+
+    var revisions = Map<Text, Int>()
+    for i, goal in admitted.goals { revisions[goal.magnet.name] = admitted.watches[i].revision }
+    batches.push(Batch { group: demand.group, moves: admitted.moves_due(), revisions })
+  }
+
+  batches
+}
