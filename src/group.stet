@@ -112,7 +112,7 @@ pub fn Group.observe(edit self, readings: [Reading], us: Str) {
   } else if @find_member(readings, (seen, reading) => seen.has_tripped(reading)) is some(i) {
     @stage = :halted(:tripped(@goals[i].magnet.name))
   } else if @stage is :moving(sequence) {
-    @stage = @followed(sequence, readings)
+    @stage = @followed(copy sequence, readings)
   }
 
   // A ramp names the revisions of its whole group, so it can't arrive once any of them has moved

@@ -1,43 +1,72 @@
 // magnet-restore MACHINE SETUP
 //
-// Returns accelerator magnets to a saved setup.
+// Returns accelerator magnets to a saved setup. CONTROL_URL says where the control server is, and
+// CONTROL_TOKEN is its token, if it wants one.
 import cli
+import client
 import io
 import json { Json }
+import uuid
+import ./control
+import ./driver { Timing }
 import ./machine { Machine }
+import ./report
+import ./restore { Restore }
 import ./setup { Setup }
 
-// Returns magnets to a saved setup.
+// Returns magnets to a saved setup, through the control server at CONTROL_URL.
 data Options {
-  machine: cli.File,  // the magnets, their links and the power limit, as JSON
-  setup: cli.File,    // the saved currents, as JSON
+  machine: cli.File,     // the magnets, their links and the power limit, as JSON
+  setup: cli.File,       // the saved currents, as JSON
+  poll: Wait = 1s,       // the time between polls
+  patience: Wait = 10m,  // stop once nothing has made progress for this long
 }
+
+type Wait = Duration where it > 0s, "has to be more than 0"
 
 Options is cli.Cli { machine as "MACHINE", setup as "SETUP" }
 
 // The ways that a run can fail. Each one holds the message for the user.
-type Failure = bad_input(LogLine)
+type Failure = bad_input(LogLine) | stopped(LogLine)
 
 fn read_json<T: Json + Owned>(file: cli.File, what: LogLine) -> T {
   json.decode_strict<T>(io.read(file.path())) catch e { fail Failure.bad_input("{what}: {e}") }
 }
 
-fn run(options: Options) -> u8 {
+// Returns whether every magnet is restored.
+fn run(options: Options) -> Bool {
   layout = read_json<Machine>(options.machine, "the machine file")
   saved = read_json<Setup>(options.setup, "the setup")
   groups = saved.groups(layout) catch e { fail Failure.bad_input("{e}") }
-  for goals in groups {
-    Console.print(goals.map(goal => "{goal.magnet.name}").join(" "))
+  server = control.from_env() catch e { fail Failure.bad_input("{e}") }
+
+  snapshot = server.poll(layout.magnets)
+  var job = Restore("restore-{uuid.v4(Random.bytes(16))}", groups, snapshot)
+  job.resume(snapshot)
+
+  timing = Timing { poll_every: options.poll, patience: options.patience }
+  ending = driver.drive(edit job, server, layout, timing, snapshot)
+  io.write_stdout(report.results(job, ending)) catch e {
+    fail Failure.stopped("the list is incomplete: {e}")
   }
 
-  0
+  job.groups.all(each_group => each_group.is_restored())
 }
 
 fn main() -> u8 {
   options = cli.read<Options>("magnet-restore") catch e { return cli.report(e) }
-  run(options) catch failure {
-    match failure {
-      :bad_input(message) => io.report(2, "magnet-restore: {message}")
+
+  // The driver reports an outage once, where the pool would log every call.
+  with Http = client.new_pool(quiet: true) {
+    is_all_restored = run(options) catch failure {
+      return match failure {
+        Failure(:bad_input(message)) => io.report(2, "magnet-restore: {message}")
+        Failure(:stopped(message)) => io.report(3, "magnet-restore: {message}")
+        control.PollError(e) =>
+          io.report(3, "magnet-restore: can't read the control server: {e.reason}")
+      }
     }
+
+    if is_all_restored { 0 } else { 1 }
   }
 }

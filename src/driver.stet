@@ -1,0 +1,84 @@
+// Runs a restore against the control server: poll, decide, send, and again.
+import tasks
+import ./control { Answer, Ramp, Server }
+import ./machine { Machine }
+import ./readings { Snapshot }
+import ./restore { Batch, Restore }
+
+// Readings older than this say too little about the power in use to send a ramp on.
+const max_reading_age = 5s
+const max_calls_at_once = 8
+
+pub data Timing { poll_every: Duration, patience: Duration }
+
+// How a run ended. `refusals` has the server's status for each group whose ramp it wouldn't take.
+pub data Ending { snapshot: Snapshot, refusals: Map<Int, u16>, has_given_up: Bool }
+
+// Sends a group's ramps in order. Each depends on the one before, so any doubt ends the batch.
+fn send(server: Server, batch: Batch, us: Str, polled_at: MonotonicTime) -> Answer {
+  var revisions = batch.revisions
+  for move in batch.moves {
+    if Clock.monotonic() - polled_at > max_reading_age { return :unsettled }
+
+    name = move.magnet.name
+    answer = server.start(Ramp { magnet: name, to: move.to, by: us, if_revisions: copy revisions })
+    if answer is not :started { return answer }
+    revisions.increment(name)
+  }
+
+  :started
+}
+
+// Waits, and then polls until the server answers. Fails if it hasn't by the deadline.
+fn next_poll(server: Server, layout: Machine, timing: Timing, deadline: MonotonicTime) -> Snapshot {
+  var has_warned = false
+  loop {
+    _ = tasks.sleep(timing.poll_every)
+    return server.poll(layout.magnets) catch e {
+      if Clock.monotonic() >= deadline or tasks.is_canceled() { fail e }
+      if not has_warned {
+        Log.line("can't read the control server, and will keep trying: {e.reason}")
+      }
+
+      has_warned = true
+      continue
+    }
+  }
+}
+
+// Moves the groups until nothing more can be done, or nothing has changed for `timing.patience`.
+// `first` is the poll that the restore has just resumed from.
+pub fn drive(
+  edit job: Restore,
+  server: Server,
+  layout: Machine,
+  timing: Timing,
+  take first: Snapshot,
+) -> Ending {
+  var snapshot = first, refusals = Map<Int, u16>()
+  var previous = job, deadline = Clock.monotonic() + timing.patience
+  loop {
+    polled_at = Clock.monotonic()
+    batches = job.advance(layout, snapshot, group => refusals.has(group))
+    if job != previous {
+      previous = job
+      deadline = polled_at + timing.patience
+    }
+
+    // A ramp that's under way, even someone else's, may yet make room for a group that's waiting.
+    may_get_power = snapshot.by_name.any((_, reading) => reading.state is :ramping)
+      and job.demands(snapshot).any(demand => not refusals.has(demand.group))
+    is_over = batches.is_empty() and not may_get_power
+    if is_over or polled_at >= deadline {
+      return Ending { snapshot, refusals, has_given_up: not is_over }
+    }
+
+    answers = tasks.map(batches, max_calls_at_once, batch => send(server, batch, job.id, polled_at))
+    for i, answer in answers {
+      if answer is :refused(status) { refusals[batches[i].group] = status }
+    }
+
+    snapshot = next_poll(server, layout, timing, deadline)
+    job.observe(snapshot)
+  }
+}

@@ -1,0 +1,144 @@
+// A fake control server, written from README.md. It checks the rules at every ramp that it takes,
+// and shares no code with the program.
+import json { Json }
+import server/scenarios { FakeResponse, PeerRequest, Peers }
+
+// Every magnet has 1 ohm and goes from 0 to 100 A, and every ramp takes the same time.
+const ramp_time = 1500ms
+
+pub data Supply {
+  link: Text,  // Magnets with the same link are linked.
+  from: F64,
+  setpoint: F64,
+  started: Moment = Moment.epoch(),
+  offset: F64 = 0,  // how far it has drifted from its setpoint
+  is_faulted: Bool = false,
+  is_touched: Bool = false,
+  revision: Int = 0,
+  trips: Int = 0,
+  changed_by: Text? = none,
+  // The currents that the restore has sent it to, since its group last tripped.
+  history: List<F64> = [],
+}
+
+fn Supply.is_ramping(self, now: Moment) -> Bool { not @is_faulted and now < @started + ramp_time }
+
+fn Supply.amps(self, now: Moment) -> F64 {
+  if not @is_ramping(now) { return @setpoint + @offset }
+  @from + (@setpoint - @from) * max((now - @started).float_seconds(), 0) / ramp_time.float_seconds()
+}
+
+fn Supply.ramp(edit self, to: F64, by: Str, now: Moment) {
+  self = Supply { ..self, from: @amps(now), setpoint: to, started: now, offset: 0, changed_by: by }
+  @revision += 1
+}
+
+pub type Event = touch(Text) | trip(Text)
+
+pub shared type Lab {
+  pub supplies: Map<Text, Supply> = Map(),
+  pub power_limit: F64 = 0,
+  pub most_power: F64 = 0,
+  pub calls: Int = 0,
+  pub events: Map<Int, Event> = Map(),  // Each happens just before the call with that number.
+  pub forbidden: Text? = none,          // a magnet that the restore has no right to move
+}
+
+data Status is Json {
+  name: Text,
+  amps: F64,
+  setpoint: F64,
+  state: Text,
+  revision: Int,
+  trips: Int,
+  changed_by: Text?,
+}
+
+data Command is Json { magnet: Text, to: F64, by: Text, if_revisions: Map<Text, Int> }
+
+fn statuses(supplies: Map<Text, Supply>, now: Moment) -> List<Status> {
+  supplies.map((name, supply) => Status {
+    name,
+    amps: supply.amps(now),
+    setpoint: supply.setpoint,
+    state: if supply.is_faulted {
+      "fault"
+    } else if supply.is_ramping(now) {
+      "ramping"
+    } else {
+      "idle"
+    },
+    revision: supply.revision,
+    trips: supply.trips,
+    changed_by: supply.changed_by,
+  })
+}
+
+pub fn Lab.happen(edit self, event: Event, now: Moment) {
+  match event {
+    :touch(name) => {
+      edit supply = @supplies.get(name) else panic("no such magnet")
+      supply.ramp(7, "ann", now)
+      supply.is_touched = true
+    }
+    :trip(name) => {
+      edit supply = @supplies.get(name) else panic("no such magnet")
+      supply = Supply { ..supply, setpoint: 0, started: Moment.epoch(), is_faulted: true }
+      supply.revision += 1
+      supply.trips += 1
+      link = copy supply.link
+      for _, edit other in @supplies {
+        if other.link == link { other.history.clear() }
+      }
+    }
+  }
+}
+
+pub fn Lab.clear_faults(edit self) {
+  for _, edit supply in @supplies { supply.is_faulted = false }
+}
+
+// Returns the status to respond with.
+fn Lab.take_ramp(edit self, command: Command, now: Moment) -> Int {
+  if @forbidden == command.magnet { return 403 }
+  moved = @supplies.get(command.magnet) else return 404
+  is_stale = command.if_revisions.any((name, revision) => @supplies.get(name)?.revision != revision)
+  if is_stale or moved.is_faulted { return 409 }
+
+  expect 0 <= command.to <= 100 and (command.to - moved.amps(now)).abs() <= 25.5
+  for _, other in @supplies {
+    if other.link != moved.link { continue }
+    expect not other.is_touched
+
+    // Each linked magnet has either finished the step before, or is on this one.
+    lead = other.history.size - moved.history.size
+    expect lead == 1 or (lead == 0 and not other.is_ramping(now))
+  }
+
+  edit supply = @supplies.get(command.magnet) else panic("it was there above")
+  supply.ramp(command.to, command.by, now)
+  supply.history.push(command.to)
+
+  watts = @supplies.values().sum(each => max(each.amps(now), each.setpoint).powi(2))
+  expect watts <= @power_limit
+  @most_power = max(@most_power, watts)
+  202
+}
+
+pub Lab is Peers {
+  fn respond(edit self, request: PeerRequest) -> FakeResponse {
+    @calls += 1
+    if @events.get(@calls) is some(event) { @happen(event, request.at) }
+
+    match request.route {
+      ["GET", "magnets"] => {
+        FakeResponse { body: "\{\"magnets\": {json.encode(statuses(@supplies, request.at))}\}" }
+      }
+      ["POST", "ramps"] => {
+        command = json.try_decode<Command>(request.body) else panic("a ramp is malformed")
+        FakeResponse { status: @take_ramp(command, request.at) }
+      }
+      else => FakeResponse { status: 404 }
+    }
+  }
+}
