@@ -1,6 +1,7 @@
-// Runs a restore against the control server: poll, decide, send, and again.
+// Runs a restore against the control server: poll, decide, save, send, and again.
 import tasks
 import ./control { Answer, Ramp, Server }
+import ./journal { Journal }
 import ./machine { Machine }
 import ./readings { Snapshot }
 import ./restore { Batch, Restore }
@@ -50,20 +51,22 @@ fn next_poll(server: Server, layout: Machine, timing: Timing, deadline: Monotoni
 // `first` is the poll that the restore has just resumed from.
 pub fn drive(
   edit job: Restore,
+  edit record: Journal,
   server: Server,
   layout: Machine,
   timing: Timing,
   take first: Snapshot,
 ) -> Ending {
   var snapshot = first, refusals = Map<Int, u16>()
-  var previous = job, deadline = Clock.monotonic() + timing.patience
+  var deadline = Clock.monotonic() + timing.patience
   loop {
     polled_at = Clock.monotonic()
     batches = job.advance(layout, snapshot, group => refusals.has(group))
-    if job != previous {
-      previous = job
-      deadline = polled_at + timing.patience
-    }
+
+    // This comes before the ramps and the list, so that a later run knows all that either rested
+    // on.
+    has_progressed = record.keep(job)
+    if has_progressed { deadline = polled_at + timing.patience }
 
     // A ramp that's under way, even someone else's, may yet make room for a group that's waiting.
     may_get_power = snapshot.by_name.any((_, reading) => reading.state is :ramping)

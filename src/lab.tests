@@ -33,7 +33,7 @@ fn Supply.ramp(edit self, to: F64, by: Str, now: Moment) {
   @revision += 1
 }
 
-pub type Event = touch(Text) | trip(Text)
+pub type Event = touch(Text) | trip(Text) | drift(Text) | stick(Text)
 
 pub shared type Lab {
   pub supplies: Map<Text, Supply> = Map(),
@@ -80,6 +80,14 @@ pub fn Lab.happen(edit self, event: Event, now: Moment) {
       edit supply = @supplies.get(name) else panic("no such magnet")
       supply.ramp(7, "ann", now)
       supply.is_touched = true
+    }
+    :drift(name) => {
+      edit supply = @supplies.get(name) else panic("no such magnet")
+      supply.offset = 0.2
+    }
+    :stick(name) => {
+      edit supply = @supplies.get(name) else panic("no such magnet")
+      supply.started = now + 1h
     }
     :trip(name) => {
       edit supply = @supplies.get(name) else panic("no such magnet")

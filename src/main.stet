@@ -1,4 +1,4 @@
-// magnet-restore MACHINE SETUP
+// magnet-restore MACHINE SETUP JOURNAL
 //
 // Returns accelerator magnets to a saved setup. CONTROL_URL says where the control server is, and
 // CONTROL_TOKEN is its token, if it wants one.
@@ -9,6 +9,7 @@ import json { Json }
 import uuid
 import ./control
 import ./driver { Timing }
+import ./journal
 import ./machine { Machine }
 import ./report
 import ./restore { Restore }
@@ -16,15 +17,16 @@ import ./setup { Setup }
 
 // Returns magnets to a saved setup, through the control server at CONTROL_URL.
 data Options {
-  machine: cli.File,     // the magnets, their links and the power limit, as JSON
-  setup: cli.File,       // the saved currents, as JSON
-  poll: Wait = 1s,       // the time between polls
+  machine: cli.File,  // the magnets, their links and the power limit, as JSON
+  setup: cli.File,  // the saved currents, as JSON
+  journal: cli.File,  // a folder for this restore. Name it again to carry on after an interruption
+  poll: Wait = 1s,  // the time between polls
   patience: Wait = 10m,  // stop once nothing has made progress for this long
 }
 
 type Wait = Duration where it > 0s, "has to be more than 0"
 
-Options is cli.Cli { machine as "MACHINE", setup as "SETUP" }
+Options is cli.Cli { machine as "MACHINE", setup as "SETUP", journal as "JOURNAL" }
 
 // The ways that a run can fail. Each one holds the message for the user.
 type Failure = bad_input(LogLine) | stopped(LogLine)
@@ -40,12 +42,14 @@ fn run(options: Options) -> Bool {
   groups = saved.groups(layout) catch e { fail Failure.bad_input("{e}") }
   server = control.from_env() catch e { fail Failure.bad_input("{e}") }
 
+  var record = journal.open(options.journal.path())
+  earlier = journal.load(options.journal.path(), groups)
   snapshot = server.poll(layout.magnets)
-  var job = Restore("restore-{uuid.v4(Random.bytes(16))}", groups, snapshot)
+  var job = earlier else Restore("restore-{uuid.v4(Random.bytes(16))}", groups, snapshot)
   job.resume(snapshot)
 
   timing = Timing { poll_every: options.poll, patience: options.patience }
-  ending = driver.drive(edit job, server, layout, timing, snapshot)
+  ending = driver.drive(edit job, edit record, server, layout, timing, snapshot)
   io.write_stdout(report.results(job, ending)) catch e {
     fail Failure.stopped("the list is incomplete: {e}")
   }
@@ -62,6 +66,7 @@ fn main() -> u8 {
       return match failure {
         Failure(:bad_input(message)) => io.report(2, "magnet-restore: {message}")
         Failure(:stopped(message)) => io.report(3, "magnet-restore: {message}")
+        journal.JournalError(e) => io.report(3, "magnet-restore: {e}")
         control.PollError(e) =>
           io.report(3, "magnet-restore: can't read the control server: {e.reason}")
       }

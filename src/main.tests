@@ -1,7 +1,11 @@
 // These tests run the real main against the fake control server in lab.tests, which checks the
 // range, the links, the operators' magnets and the power at every ramp.
 import json
-import server/scenarios { CommandResult, Peers, peer_address, run_command, set_peer, write_file }
+import tasks
+import server/scenarios {
+  CommandResult, Peers, peer_address, read_file, run_command, set_peer, start_command, wait,
+  write_file,
+}
 import ./lab { Lab, Supply }
 import ./machine { Magnet }
 import ./samples
@@ -41,7 +45,7 @@ fn with_lab(story: fn()) {
 }
 
 fn run_restore(options: Str = "") -> CommandResult {
-  run_command("machine.json setup.json {options}")
+  run_command("machine.json setup.json journal {options}")
 }
 
 fn history(name: Str) -> List<F64> {
@@ -133,5 +137,135 @@ test "a mistake in a file is named" {
     write_file("machine.json", `{"power_limit_watts": 1, "magnets": [], "link": []}`)
     run = run_restore()
     expect run.exit_code == 2 and run.stderr.contains("link") and Peers.calls == 0
+  })
+}
+
+// ## Interruptions
+
+fn kill_after(time: Duration) {
+  process = start_command("machine.json setup.json journal")
+  wait(time)
+  process.signal(:kill)
+  expect process.wait_for_exit(1s) is not none
+}
+
+test "a run that's killed is carried on, with no step repeated" {
+  with_lab(() => {
+    kill_after(700ms * each(0..23))
+    expect run_restore().exit_code == 0
+    expect_each_sequence_once()
+  })
+}
+
+test "whatever fails, each magnet goes through its sequence once" {
+  set_time_limit(120s)
+  with_lab(() => {
+    write_machine(14_600)
+    _ = simulate(() => run_restore())
+    expect run_restore().exit_code == 0
+    expect_each_sequence_once()
+  })
+}
+
+test "a server that loses and delays calls gets each step once" {
+  with_lab(() => {
+    write_machine(14_600)
+    set_peer("control", :flaky(each(10, 30, 50)))
+    for _ in 0..3 { _ = run_restore() }
+
+    set_peer("control", :ok)
+    expect run_restore().exit_code == 0
+    expect_each_sequence_once()
+  })
+}
+
+test "after a trip between any two calls, the next run sweeps that group alone" {
+  with_lab(() => {
+    Peers.events[each(1..=28)] = :trip("Q2")
+    run = run_restore()
+    expect verdict(run, "Q1") == "needs a sweep: Q2 tripped" and verdict(run, "D") == "restored"
+    expect verdict(run_restore(), "Q1") == "needs a sweep: Q2 tripped" and history("Q1").is_empty()
+
+    Peers.clear_faults()
+    expect run_restore().exit_code == 0
+    expect history("Q1").last_items(7) == [100, 75, 50, 25, 0, 20, 40]
+    expect history("Q2").last_items(7) == [100, 75, 50, 25, 0, 25, 50]
+    expect history("D").size == 8
+  })
+}
+
+test "a magnet that's touched between runs is left alone with its group" {
+  with_lab(() => {
+    kill_after(each(1s, 5s, 12s))
+    before = history("Q2")
+    Peers.happen(:touch("Q1"), Clock.now())
+    run = run_restore()
+    expect verdict(run, "Q2") == "left alone: someone else changed Q1" and history("Q2") == before
+    expect verdict(run, "D") == "restored"
+  })
+}
+
+test "a finished restore is checked again, and sweeps a magnet that has drifted" {
+  with_lab(() => {
+    first = run_restore()
+    expect run_restore().stdout == first.stdout
+    expect_each_sequence_once()
+
+    Peers.happen(:drift("Q1"), Clock.now())
+    expect run_restore().exit_code == 0
+    expect history("Q1")[4..].last_items(7) == [100, 75, 50, 25, 0, 20, 40]
+  })
+}
+
+test "an outage is waited out, but not for ever" {
+  with_lab(() => {
+    process = start_command("machine.json setup.json journal --patience 1m")
+    wait(3s)
+    set_peer("control", :down)
+    wait(30s)
+    set_peer("control", :ok)
+    wait(3s)
+    set_peer("control", :down)
+    wait(50s)
+    expect process.exit_code() is none
+    expect process.wait_for_exit(20s) == 3 and process.stdout() == ""
+
+    set_peer("control", :ok)
+    expect run_restore().exit_code == 0
+    expect_each_sequence_once()
+  })
+}
+
+test "a ramp that never ends is given up on" {
+  with_lab(() => {
+    process = start_command("machine.json setup.json journal --patience 1m")
+    wait(500ms)
+    Peers.happen(:stick("D"), Clock.now())
+    expect process.wait_for_exit(2m) == 1
+    run = CommandResult { stdout: process.stdout() }
+    expect verdict(run, "D") == "unfinished: gave up waiting" and verdict(run, "Q1") == "restored"
+  })
+}
+
+test "of two runs with one journal, one is turned away" {
+  with_lab(() => {
+    runs = simulate(only: [], () => tasks.map_index(2, _ => run_restore()))
+    expect runs.map(run => run.exit_code).sorted() == [0, 3]
+    expect runs.any(run => run.stderr.contains("another run is using the journal"))
+    expect_each_sequence_once()
+  })
+}
+
+test "a journal that's damaged, or is for another setup, is refused and kept" {
+  with_lab(() => {
+    kill_after(3s)
+    calls = Peers.calls
+    write_file("setup.json", `{"amps": {"D": 31, "Q1": 40, "Q2": 50}}`)
+    expect run_restore().stderr.contains("the journal is for other magnets or another setup")
+
+    write_file("journal/restore.json", "\{")
+    run = run_restore()
+    expect run.exit_code == 3 and run.stderr.contains("the journal is damaged")
+    expect read_file("journal/restore.json") == "\{" and Peers.calls == calls
   })
 }

@@ -8,7 +8,7 @@ import ./setup { Goal, Goals }
 
 // `id` is the name under which it sends ramps, which no operator and no other restore has.
 pub type Restore { pub readonly id: Text, pub readonly groups: List<Group> }
-pub Restore is Json
+pub Restore is Json { is_saved = true }
 
 pub fn readings_for(goals: [Goal], snapshot: Snapshot) -> List<Reading> {
   goals.map(goal => snapshot.of(goal.magnet))
