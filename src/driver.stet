@@ -56,6 +56,7 @@ pub fn drive(
   layout: Machine,
   timing: Timing,
   take first: Snapshot,
+  on_progress: fn(Restore),
 ) -> Ending {
   var snapshot = first, refusals = Map<Int, u16>()
   var deadline = Clock.monotonic() + timing.patience
@@ -66,7 +67,10 @@ pub fn drive(
     // This comes before the ramps and the list, so that a later run knows all that either rested
     // on.
     has_progressed = record.keep(job)
-    if has_progressed { deadline = polled_at + timing.patience }
+    if has_progressed {
+      deadline = polled_at + timing.patience
+      on_progress(job)
+    }
 
     // A ramp that's under way, even someone else's, may yet make room for a group that's waiting.
     may_get_power = snapshot.by_name.any((_, reading) => reading.state is :ramping)

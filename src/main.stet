@@ -48,8 +48,19 @@ fn run(options: Options) -> Bool {
   var job = earlier else Restore("restore-{uuid.v4(Random.bytes(16))}", groups, snapshot)
   job.resume(snapshot)
 
+  var commentary = report.Commentary {}
+  commentary.update(job)
+
   timing = Timing { poll_every: options.poll, patience: options.patience }
-  ending = driver.drive(edit job, edit record, server, layout, timing, snapshot)
+  ending = driver.drive(
+    edit job,
+    edit record,
+    server,
+    layout,
+    timing,
+    snapshot,
+    now => commentary.update(now),
+  )
   io.write_stdout(report.results(job, ending)) catch e {
     fail Failure.stopped("the list is incomplete: {e}")
   }

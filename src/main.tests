@@ -269,3 +269,21 @@ test "a journal that's damaged, or is for another setup, is refused and kept" {
     expect read_file("journal/restore.json") == "\{" and Peers.calls == calls
   })
 }
+
+test "it says what each group is doing, and why a sweep is repeated" {
+  with_lab(() => {
+    Peers.events[5] = :trip("Q2")
+    expect run_restore().stderr.lines() == [
+      "Q1, Q2: going below the saved current",
+      "D: sweeping up",
+      "Q1, Q2: needs a sweep: Q2 tripped",
+      "D: sweeping down",
+      "D: rising to the saved current",
+      "D: restored",
+    ]
+
+    Peers.clear_faults()
+    expect run_restore().stderr
+      .starts_with("Q1, Q2: will start again with a sweep, since Q2 tripped\n")
+  })
+}

@@ -1,4 +1,5 @@
 // What the operator is told.
+import io
 import unicode
 import ./driver { Ending }
 import ./group { Group, Upset }
@@ -38,4 +39,34 @@ pub fn results(job: Restore, ending: Ending) -> Text {
   }
 
   unicode.format_table(rows, [:left, :right, :right]) + "Restored: {restored} of {rows.size - 1}\n"
+}
+
+// Returns what a group is doing, or none if it has yet to begin.
+fn activity(each_group: Group) -> Text? {
+  match each_group.stage {
+    :fresh => none
+    :repeating(upset) => "will start again with a sweep, since {cause(upset)}"
+    :moving(sequence) if not sequence.is_complete() => {
+      pace = sequence.route.pace
+      if sequence.confirmed < pace.top_step() { return "sweeping up" }
+      if sequence.confirmed >= pace.bottom_step() { return "rising to the saved current" }
+      if pace.up is none { "going below the saved current" } else { "sweeping down" }
+    }
+    :moving(_) | :halted(_) | :left_alone(_) => outcome(each_group, none, has_given_up: false)
+  }
+}
+
+// What each group was last said to be doing.
+pub data Commentary { said: Map<Int, Text> = Map() }
+
+// Prints a line on standard error for each group that has gone on to something else.
+pub fn Commentary.update(edit self, job: Restore) {
+  for index, each_group in job.groups {
+    doing = activity(each_group) else continue
+    if @said.get(index) == doing { continue }
+
+    names = each_group.goals.map(goal => "{goal.magnet.name}").join(", ")
+    io.print_error("{names}: {doing}")
+    @said[index] = doing
+  }
 }
