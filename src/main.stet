@@ -7,19 +7,21 @@ import client
 import io
 import json { Json }
 import uuid
-import ./control
+import ./control { Server }
 import ./driver { Timing }
 import ./journal
 import ./machine { Machine }
+import ./readings { Snapshot }
 import ./report
 import ./restore { Restore }
-import ./setup { Setup }
+import ./setup { Goals, Setup }
 
 // Returns magnets to a saved setup, through the control server at CONTROL_URL.
 data Options {
   machine: cli.File,  // the magnets, their links and the power limit, as JSON
   setup: cli.File,  // the saved currents, as JSON
   journal: cli.File,  // a folder for this restore. Name it again to carry on after an interruption
+  dry_run: Bool,  // print the plan, and change nothing
   poll: Wait = 1s,  // the time between polls
   patience: Wait = 10m,  // stop once nothing has made progress for this long
 }
@@ -35,20 +37,39 @@ fn read_json<T: Json + Owned>(file: cli.File, what: LogLine) -> T {
   json.decode_strict<T>(io.read(file.path())) catch e { fail Failure.bad_input("{what}: {e}") }
 }
 
-// Returns whether every magnet is restored.
+fn print(text: Str) {
+  io.write_stdout(text) catch e { fail Failure.stopped("the list is incomplete: {e}") }
+}
+
+// Takes up the journal's restore, or begins one if there's none, as of a new poll.
+fn take_up(folder: Path, server: Server, layout: Machine, groups: [Goals]) -> (Restore, Snapshot) {
+  earlier = journal.load(folder, groups)
+  snapshot = server.poll(layout.magnets)
+  var job = earlier else Restore("restore-{uuid.v4(Random.bytes(16))}", groups, snapshot)
+  job.resume(snapshot)
+  (job, snapshot)
+}
+
+// Returns whether every magnet is restored, or in a dry run, whether every one would be.
 fn run(options: Options) -> Bool {
+  claim if options.dry_run { Server.start never called and io.save never called }
+
   layout = read_json<Machine>(options.machine, "the machine file")
   saved = read_json<Setup>(options.setup, "the setup")
   groups = saved.groups(layout) catch e { fail Failure.bad_input("{e}") }
   server = control.from_env() catch e { fail Failure.bad_input("{e}") }
+  folder = options.journal.path()
 
-  var record = journal.open(options.journal.path())
-  earlier = journal.load(options.journal.path(), groups)
-  snapshot = server.poll(layout.magnets)
-  var job = earlier else Restore("restore-{uuid.v4(Random.bytes(16))}", groups, snapshot)
-  job.resume(snapshot)
+  if options.dry_run {
+    (job, snapshot) = take_up(folder, server, layout, groups)
+    plan = report.plan(job, layout, snapshot)
+    print(plan.text)
+    return plan.restores_all
+  }
 
-  var commentary = report.Commentary {}
+  var record = journal.open(folder)
+  (resumed, snapshot) = take_up(folder, server, layout, groups)
+  var job = resumed, commentary = report.Commentary {}
   commentary.update(job)
 
   timing = Timing { poll_every: options.poll, patience: options.patience }
@@ -61,10 +82,7 @@ fn run(options: Options) -> Bool {
     snapshot,
     now => commentary.update(now),
   )
-  io.write_stdout(report.results(job, ending)) catch e {
-    fail Failure.stopped("the list is incomplete: {e}")
-  }
-
+  print(report.results(job, ending))
   job.groups.all(each_group => each_group.is_restored())
 }
 

@@ -287,3 +287,38 @@ test "it says what each group is doing, and why a sweep is repeated" {
       .starts_with("Q1, Q2: will start again with a sweep, since Q2 tripped\n")
   })
 }
+
+// ## Dry runs
+
+test "a dry run prints the plan, and changes nothing" {
+  with_lab(() => {
+    write_machine(14_600)
+    run = run_restore("--dry-run")
+    expect run.exit_code == 0 and Peers.calls == 1 and read_file("journal/restore.json") is none
+    expect run.stdout == """
+      MAGNET     NOW                     ROUTE  STEPS  GROUP PEAK  PLAN
+      Q1      75.000           35.000 > 40.000      4      8152 W  moves at once
+      Q2      10.000           10.000 > 50.000      4      8152 W  moves at once
+      D       50.000  100.000 > 0.000 > 30.000      8     10021 W  waits for power
+      Drawn now: 8660 of 14600 W
+
+      """
+
+    write_machine(12_000)
+    tight = run_restore("--dry-run")
+    expect tight.exit_code == 1 and verdict(tight, "D").ends_with("W not enough power")
+  })
+}
+
+test "a dry run says which sweeps would be repeated" {
+  with_lab(() => {
+    Peers.events[5] = :trip("Q2")
+    _ = run_restore()
+    Peers.clear_faults()
+    saved = read_file("journal/restore.json")
+    run = run_restore("--dry-run")
+    expect verdict(run, "Q1").ends_with("moves at once, and sweeps since Q2 tripped")
+    expect run.stdout.lines()[3].ends_with(" restored")
+      and read_file("journal/restore.json") == saved
+  })
+}

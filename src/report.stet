@@ -3,7 +3,11 @@ import io
 import unicode
 import ./driver { Ending }
 import ./group { Group, Upset }
+import ./machine { Machine }
+import ./power
+import ./readings { Snapshot }
 import ./restore { Restore }
+import ./sequence { Sequence }
 
 fn cause(upset: Upset) -> Text {
   match upset {
@@ -39,6 +43,65 @@ pub fn results(job: Restore, ending: Ending) -> Text {
   }
 
   unicode.format_table(rows, [:left, :right, :right]) + "Restored: {restored} of {rows.size - 1}\n"
+}
+
+// Returns the currents at which a magnet has yet to turn, and then its target.
+fn turns_left(work: Sequence, member: Size) -> Text {
+  pace = work.route.pace
+  ends = [pace.top_step(), pace.bottom_step(), pace.last_step()]
+  ends.filter(step => step > work.confirmed).map(step => "{work.amps(member, step)}").join(" > ")
+}
+
+pub data Plan { text: Text, restores_all: Bool }
+
+// Says what a run would do now. The groups that would move come first, in the order of their turns.
+pub fn plan(job: Restore, layout: Machine, snapshot: Snapshot) -> Plan {
+  demands = job.demands(snapshot)
+  spare = job.spare_watts(layout, snapshot)
+  queued = power.queue(demands, spare)
+  starting = power.admit(demands, spare).size
+
+  var verdicts = Map<Int, Text>()
+  for turn, demand in queued {
+    verdicts[demand.group] = if turn < starting { "moves at once" } else { "waits for power" }
+  }
+
+  for demand in demands { _ = verdicts.get_or_insert(demand.group, "not enough power") }
+
+  for index, each_group in job.groups {
+    _ = verdicts.get_or_insert(index, outcome(each_group, none, has_given_up: false))
+  }
+
+  peaks = Map.of(demands, demand => (Int(demand.group), demand.peak))
+  var rows: List<List<Text>> = [["MAGNET", "NOW", "ROUTE", "STEPS", "GROUP PEAK", "PLAN"]]
+  for index, verdict in verdicts {
+    each_group = job.groups[index]
+    present = restore.readings_for(each_group.goals, snapshot)
+    work_left = each_group.work_left(present)
+    note = if each_group.stage is :repeating(upset) {
+      ", and sweeps since {cause(upset)}"
+    } else {
+      ""
+    }
+
+    for member, goal in each_group.goals {
+      rows.push([
+        goal.magnet.name,
+        "{present[member].amps}",
+        work_left.map(work => turns_left(work, member)) else "",
+        work_left.map(work => "{work.route.pace.last_step() - work.confirmed}") else "",
+        peaks.get(index).map(watts => "{watts} W") else "",
+        verdict + note,
+      ])
+    }
+  }
+
+  listing = unicode.format_table(rows, [:left, :right, :right, :right, :right])
+  Plan {
+    text: "{listing}Drawn now: {layout.power_limit_watts - spare} of {layout.power_limit_watts} W\n",
+    restores_all: queued.size + job.groups.count(each_group => each_group.is_restored())
+      == job.groups.size,
+  }
 }
 
 // Returns what a group is doing, or none if it has yet to begin.
