@@ -1,0 +1,69 @@
+#!/usr/bin/env python3
+# Runs the built program over a real socket, against the example's control server.
+import json
+import os
+import pathlib
+import subprocess
+import sys
+import time
+
+example = pathlib.Path(__file__).resolve().parent.parent / "example"
+sys.dont_write_bytecode = True
+sys.path.insert(0, str(example))
+import control_server
+
+port = int(os.environ["PORT"])
+
+
+def start(server, *arguments):
+    command = [os.environ["PROGRAM"], *arguments, "--poll", "20ms", "--patience", "1m"]
+    settings = {**os.environ, "CONTROL_URL": f"http://127.0.0.1:{server.server_port}"}
+    return subprocess.Popen(command, env=settings, stdout=subprocess.PIPE, stderr=subprocess.DEVNULL, text=True)
+
+
+def finish(process):
+    output, _ = process.communicate(timeout=300)
+    return process.returncode, output
+
+
+def the_example_survives_a_kill_and_an_operator():
+    server = control_server.start(json.loads((example / "machine.json").read_text()), port, ramp_seconds=0.1)
+    arguments = [example / "machine.json", example / "setup.json", "journal"]
+    process = start(server, *arguments)
+    while not (server.supplies["QD"].history and server.supplies["BEND1"].history):
+        assert process.poll() is None
+        time.sleep(0.005)
+    process.kill()
+    process.wait()
+
+    with server.lock:
+        server.supplies["QF"].ramp(33, "ann")
+        before = list(server.supplies["QD"].history)
+
+    code, output = finish(start(server, *arguments))
+    assert code == 1 and output.endswith("Restored: 3 of 5\n"), output
+    assert output.count("left alone: someone else changed QF") == 2, output
+    assert server.supplies["QF"].setpoint == 33 and server.supplies["QD"].history == before
+    assert server.supplies["BEND1"].history == [300, 400, 300, 200, 100, 0, 91.25, 182.5]
+
+
+# As many magnets as a large ring has, in linked fours, with power for about half to sweep at once.
+def a_large_machine_is_restored(count):
+    names = [f"M{i}" for i in range(count)]
+    kind = {"min_amps": 0, "max_amps": 100, "step_amps": 100, "approach_amps": 5, "tolerance_amps": 0.1, "ohms": 1}
+    machine = {
+        "power_limit_watts": 6300 * count,
+        "magnets": [{"name": name, "always_sweep": True, **kind} for name in names],
+        "links": [names[i:i + 4] for i in range(0, count, 4)],
+    }
+    pathlib.Path("machine.json").write_text(json.dumps(machine))
+    pathlib.Path("setup.json").write_text(json.dumps({"amps": {name: 40 for name in names}}))
+
+    server = control_server.start(machine, port + 1, ramp_seconds=0.01)
+    code, output = finish(start(server, "machine.json", "setup.json", "large"))
+    assert code == 0 and output.endswith(f"Restored: {count} of {count}\n"), output[-500:]
+    assert all(supply.history == [100, 0, 40] for supply in server.supplies.values())
+
+
+the_example_survives_a_kill_and_an_operator()
+a_large_machine_is_restored(int(os.environ.get("MAGNETS", 4000)))
