@@ -58,6 +58,11 @@ pub fn drive(
   take first: Snapshot,
   on_progress: fn(Restore),
 ) -> Ending {
+  // No ramp is sent until the round that decided on it has been kept.
+  claim before Server.start(_, _) {
+    Restore.advance called and after Restore.advance(_) returned _ { Journal.keep returned _ }
+  }
+
   var snapshot = first, refusals = Map<Int, u16>()
   var deadline = Clock.monotonic() + timing.patience
   loop {

@@ -79,6 +79,10 @@ fn Watch.has_tripped(self, reading: Reading) -> Bool {
 }
 
 fn Group.find_member(self, readings: [Reading], test: fn(Watch, Reading) -> Bool) -> Size? {
+  claim if result is none {
+    every i, reading in readings { not test(@watches[i], reading) }
+  }
+
   for i, reading in readings {
     if test(@watches[i], reading) { return i }
   }
@@ -86,9 +90,29 @@ fn Group.find_member(self, readings: [Reading], test: fn(Watch, Reading) -> Bool
   none
 }
 
+spec fn is_resting_at(reading: Reading, amps: Amps, magnet: Magnet) -> Bool {
+  reading.state is :idle and (reading.amps.units - amps.units).abs() <= magnet.tolerance_amps.units
+}
+
 // Returns the stage after a poll that found no touch and no trip.
 fn Group.followed(self, take sequence: Sequence, readings: [Reading]) -> Stage {
+  require readings.size == @goals.size, sequence.accepted.size == @goals.size
+  claim if result is :moving(next) {
+    next.route == old sequence.route and every i, reading in readings {
+      if next.is_complete() {
+        is_resting_at(reading, next.route.courses[i].target, @goals[i].magnet)
+      }
+    }
+  }
+
   for i, reading in readings {
+    invariant sequence.route == old sequence.route and sequence.confirmed == old sequence.confirmed
+    invariant every j in 0..i {
+      if sequence.is_complete() {
+        is_resting_at(readings[j], sequence.route.courses[j].target, @goals[j].magnet)
+      }
+    }
+
     magnet = @goals[i].magnet
     is_expected = @watches[i].ramps_until(reading) == 0 or sequence.accept(i)
     if not is_expected or not sequence.is_on_course(i, reading, magnet.tolerance_amps) {
@@ -103,6 +127,22 @@ fn Group.followed(self, take sequence: Sequence, readings: [Reading]) -> Stage {
 // Takes in a poll. `us` is the name under which this restore sends its ramps.
 pub fn Group.observe(edit self, readings: [Reading], us: Str) {
   require readings.size == @goals.size
+  claim if old @stage is :left_alone(_) { @stage == old @stage }
+
+  // Whatever else has happened, a magnet whose last ramp is new and isn't ours is left alone.
+  claim every i, reading in readings {
+    seen = (old @watches)[i]
+    is_new = reading.revision - reading.trips != seen.revision - seen.trips
+    if is_new and reading.changed_by != us { @stage is :left_alone(_) }
+  }
+
+  // A group never counts as restored against the evidence of the latest poll.
+  claim if @is_restored() {
+    every i, reading in readings {
+      is_resting_at(reading, @goals[i].target, @goals[i].magnet)
+        and reading.trips == (old @watches)[i].trips
+    }
+  }
 
   if @stage is :left_alone(_) { return }
 
@@ -126,6 +166,8 @@ pub fn Group.observe(edit self, readings: [Reading], us: Str) {
 
 // Gives a halted group another try, unless a fault is still waiting to be cleared.
 pub fn Group.resume(edit self, readings: [Reading]) {
+  claim @stage == old @stage or (old @stage is :halted(_) and @stage is :repeating(_))
+
   if @stage is :halted(upset) and not readings.any(reading => reading.state is :fault) {
     @stage = :repeating(upset)
   }
@@ -150,6 +192,13 @@ pub fn Group.work_left(self, readings: [Reading]) -> Sequence? {
 // Releases the group's next step if it's ready for one. The group has to have been given power.
 pub fn Group.advance(edit self, readings: [Reading]) {
   require readings.size == @goals.size
+  claim if old @stage is :left_alone(_) | :halted(_) { @stage == old @stage }
+  claim if @is_restored() { (old self).is_restored() }
+
+  // A spoiled history is only ever followed by a sweep, from its first step.
+  claim if old @stage is :repeating(_) and @stage is :moving(begun) {
+    begun.route.pace.up is not none and begun.confirmed == 0
+  }
 
   if not readings.all(reading => reading.state is :idle) { return }
   var sequence = @work_left(readings) else return
@@ -167,6 +216,9 @@ pub data Move { magnet: Magnet, to: Amps }
 
 // Returns the ramps of the released step that the server hasn't been seen to take.
 pub fn Group.moves_due(self) -> List<Move> {
+  claim if @stage is :left_alone(_) | :halted(_) { result.is_empty() }
+  claim every move in result { move.magnet.min_amps <= move.to <= move.magnet.max_amps }
+
   :moving(sequence) = @stage else return []
 
   var moves = List<Move>()
