@@ -5,3 +5,5 @@ limits src/main.stet
   may read $1, $2
   may edit $3
   may connect to $CONTROL_URL with CONTROL_TOKEN
+  only src/main, src/control may use network
+  only src/driver may use src/control.Server.start

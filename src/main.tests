@@ -3,8 +3,8 @@
 import json
 import tasks
 import server/scenarios {
-  CommandResult, Peers, peer_address, read_file, run_command, set_peer, start_command, wait,
-  write_file,
+  checkpoint, CommandResult, Peers, peer_address, read_file, run_command, set_peer, start_command,
+  wait, write_file,
 }
 import ./lab { Lab, Supply }
 import ./machine { Magnet }
@@ -95,6 +95,14 @@ test "a group that can't fit isn't started" {
     run = run_restore()
     expect run.exit_code == 1 and verdict(run, "Q1") == "restored"
     expect verdict(run, "D") == "unfinished: not enough power" and history("D").is_empty()
+  })
+}
+
+test "a magnet doesn't dip if it would have no power to come back up" {
+  with_lab(() => {
+    write_file("setup.json", `{"amps": {"X": 20}}`)
+    write_machine(8_625)  // This is just what the magnets draw, with nothing for their tolerances.
+    expect verdict(run_restore(), "X") == "unfinished: not enough power" and history("X").is_empty()
   })
 }
 
@@ -320,5 +328,94 @@ test "a dry run says which sweeps would be repeated" {
     expect verdict(run, "Q1").ends_with("moves at once, and sweeps since Q2 tripped")
     expect run.stdout.lines()[3].ends_with(" restored")
       and read_file("journal/restore.json") == saved
+  })
+}
+
+// ## Mixtures
+
+type Present = Int where 0 <= it <= 100
+type Target = Int where 5 <= it <= 100
+type Headroom = Int where 0 <= it <= 25_000
+
+test "any setup under any limit goes as its dry run says, and comes from below" (
+  currents: [(Present, Target); 4],
+  headroom: Headroom,
+) {
+  set_time_limit(120s)
+  names = ["D", "Q1", "Q2", "X"]
+  with_lab(() => {
+    var saved = List<Text>()
+    for i, (present, target) in currents {
+      edit supply = Peers.supplies.get(names[i]) else panic("no such magnet")
+      supply.setpoint = F64(present)
+      saved.push("\"{names[i]}\": {target}")
+    }
+
+    write_file("setup.json", "\{\"amps\": \{{saved.join(", ")}\}\}")
+    write_machine(currents.sum(((present, _)) => present * present) + headroom)
+    planned = run_restore("--dry-run")
+    run = run_restore()
+    if planned.exit_code == 0 { expect run.exit_code == 0 }
+
+    for i, (_, target) in currents {
+      sent = history(names[i])
+      if verdict(run, names[i]) != "restored" {
+        expect verdict(run, names[i]) == "unfinished: not enough power" and sent.is_empty()
+        continue
+      }
+
+      dip = sent.find_last_where(amps => amps <= F64(target - 5)) else panic("it never went below")
+      for step in dip + 1..sent.size { expect sent[step - 1] <= sent[step] }
+      expect sent.last() == F64(target)
+    }
+  })
+}
+
+test "whatever fails, a touched group gets no ramp and isn't listed as restored" {
+  set_time_limit(120s)
+  with_lab(() => {
+    call = each(4, 11)
+    Peers.events[call] = :touch("Q1")
+    kill_after(100ms)
+    first = simulate(() => run_restore())
+    last = run_restore()
+    expect verdict(first, "Q2") != "restored" and verdict(last, "D") == "restored"
+    expect verdict(last, "Q2") == "left alone: someone else changed Q1"
+  })
+}
+
+test "whatever fails, a trip is followed by a whole sweep" {
+  set_time_limit(120s)
+  with_lab(() => {
+    kill_after(3s)
+    Peers.happen(:trip("Q2"), Clock.now())
+    Peers.clear_faults()
+    _ = simulate(() => run_restore())
+    expect run_restore().exit_code == 0
+    expect history("Q2") == [25, 50, 75, 100, 75, 50, 25, 0, 25, 50]
+  })
+}
+
+test "two restores with their own journals take each other for operators" {
+  with_lab(() => {
+    runs = simulate(only: [], () => {
+      tasks.map(["one", "two"], folder => run_command("machine.json setup.json {folder}"))
+    })
+
+    for name in ["D", "Q1"] {
+      expect runs.count(run => verdict(run, name) == "restored") == 1
+    }
+
+    expect_each_sequence_once()
+  })
+}
+
+test "a token goes with every call, and isn't printed" {
+  with_lab(() => {
+    since = checkpoint()
+    run = run_command("CONTROL_TOKEN=placeholder-token machine.json setup.json journal")
+    expect run.exit_code == 0 and not (run.stdout + run.stderr).contains("placeholder-token")
+    expect since.outgoing_calls("")
+      .all(call => call.header("authorization") == "Bearer placeholder-token")
   })
 }

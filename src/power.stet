@@ -20,6 +20,10 @@ pub data Demand { group: Size, now: Size, peak: Size, end: Size, has_begun: Bool
 
 pub fn Demand.extra(self) -> Size { @peak - @now }
 
+// When others have gone over the limit, a group that has begun may still come down. No new one may
+// start, since it might have no power to rise from its dip.
+fn Demand.fits(self, room: Int) -> Bool { @extra() <= room or (@has_begun and @extra() == 0) }
+
 // Groups that have begun come first. Next come those that will give power back, the cheapest first.
 // The rest go by how far their peak is above their end, since each leaves less room for the next.
 // If any order can restore all the groups that haven't begun, one at a time, this one can.
@@ -35,7 +39,7 @@ pub fn queue(demands: [Demand], spare: Int) -> List<Demand> {
 
   var queued = List<Demand>(), room = spare
   for demand in demands.sorted_by(demand => demand.rank()) {
-    if demand.extra() > max(room, 0) { continue }
+    if not demand.fits(room) { continue }
     room += demand.now - demand.end
     queued.push(demand)
   }
@@ -50,10 +54,13 @@ pub fn admit(demands: [Demand], spare: Int) -> List<Demand> {
 
   // They fit even if all of them peak at once. With nothing to spare, none draws more than it does.
   claim result.sum(demand => demand.peak - demand.now) <= max(spare, 0)
+  claim if spare < 0 {
+    every demand in result { demand.has_begun }
+  }
 
-  var admitted = List<Demand>(), room = max(spare, 0)
+  var admitted = List<Demand>(), room = spare
   for demand in queue(demands, spare) {
-    if demand.extra() > room { break }
+    if not demand.fits(room) { break }
     room -= demand.extra()
     admitted.push(demand)
   }

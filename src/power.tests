@@ -42,8 +42,10 @@ test "a group that has begun keeps its power" {
   expect groups(admit([demand(0, 0, 100, 10), begun], 100)) == [1]
 }
 
-test "over the limit, only a group that will draw no more may move" {
-  expect groups(admit([demand(0, 50, 51, 0), demand(1, 50, 50, 10)], -5)) == [1]
+test "over the limit, only a group that has begun and will draw no more may move" {
+  rising = Demand { ..demand(0, 50, 51, 0), has_begun: true }
+  falling = Demand { ..demand(1, 50, 50, 10), has_begun: true }
+  expect groups(admit([rising, falling, demand(2, 50, 50, 10)], -5)) == [1]
 }
 
 // Tries every order.

@@ -39,3 +39,11 @@ test "a ramp that could still arrive keeps its power, even if its group is held"
   expect moved(restore.advance(layout(10_227), at_rest(), index => index == 0)) == ""
   expect moved(restore.advance(layout(11_187), at_rest(), index => index == 0)) == "B"
 }
+
+test "a sweep is given room for its ramp's extra power, and for a negative bottom" {
+  magnet = Magnet { ..samples.magnet("A"), min_amps: -200, ramp_watts: 500, always_sweep: true }
+  var restore = Restore("us", [[Goal { magnet, target: 40 }]], at_rest())
+  (power_limit_watts, expected) = each((40_540, ""), (40_541, "A"))
+  alone = Machine { power_limit_watts, magnets: [magnet] }
+  expect moved(restore.advance(alone, at_rest(), _ => false)) == expected
+}
