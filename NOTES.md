@@ -16,3 +16,20 @@
 5. The restore never takes the magnets over the shared power limit.
 6. No magnet is sent outside its range.
 7. These hold wherever a run is cut off, and the next run repeats a sweep only if it can't vouch for a group's history.
+
+## Other rules
+- A setup has all of a link's magnets or none. Magnets that it leaves out aren't moved, but count toward the power.
+- A magnet that's already at its saved current still goes through its sequence, since its history is unknown.
+- If one magnet of a group sweeps, they all do. Each gets a command at every step, even one that doesn't move it.
+- A magnet that reads outside its range starts its route from the nearest end, so its first step is longer by that much.
+- A magnet that's ramping when a restore begins counts as touched. So does one whose counts or setpoint have changed in a way that our ramps and its trips don't explain. Clearing a fault isn't a touch.
+- A touch counts even after the group was restored. A group that's left alone stays wherever it had got to, and only a new journal takes it back.
+- A trip, an overshoot or a reading out of tolerance stops the group for the rest of the run. The next run sweeps it, once its faults are cleared. That goes for a fault that was there at the start too.
+- A new journal knows nothing of the trips and unfinished sweeps in an old one.
+- A journal is refused if the setup, or the description of one of its magnets or links, has changed. The power limit and other magnets may change between runs.
+- Only one run may use a journal at a time. Restores with different journals treat each other as operators, and don't share out the power between them.
+- A group starts only when there's room for each of its magnets to be at its own largest current at once, plus its tolerance. One that can't get that isn't moved, and the rest go on.
+- If others take the machine over the limit, no group starts, and one that has begun goes on only if it will draw no more than it does.
+- If the server refuses a ramp with a status other than 408, 409, 429 or 5xx, that group stops for this run.
+- A first poll that fails ends the run at once. Later ones are tried again until the patience runs out.
+- Stopping the command doesn't stop the steps that the server has already taken.
