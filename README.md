@@ -61,7 +61,7 @@ Proved:
 - Every route ends at the saved current. It first goes at least `approach_amps` below, and from there never falls or overshoots. A sweep reaches the maximum and then the minimum. No ramp that's due is outside its magnet's range.
 - A group's steps are confirmed one at a time, each by a poll that finds all of its magnets at rest and in tolerance. No step is released before the last is confirmed, so the steps that linked magnets are known to have accepted differ by at most one.
 - A group counts as restored after a poll only if that poll shows it at rest at its saved currents, with no new trip. A group that starts again after a trip or a drift starts with a sweep.
-- A group is left alone once a poll shows a new ramp from someone else. It then stays that way, and has no ramps due.
+- A group is left alone once a poll shows that a magnet's last ramp is new and someone else's. It then stays that way, and has no ramps due. Keeping the counts that tell a new ramp or trip from an old one is only tested.
 - The groups that are given power fit in what's spare, even if they all peak at once. Working out what's spare, and each group's peak, is only tested.
 - No ramp is sent until the call that saves its round has succeeded, and a dry run neither sends a ramp nor saves.
 

@@ -98,15 +98,18 @@ spec fn is_resting_at(reading: Reading, amps: Amps, magnet: Magnet) -> Bool {
 fn Group.followed(self, take sequence: Sequence, readings: [Reading]) -> Stage {
   require readings.size == @goals.size, sequence.accepted.size == @goals.size
   claim if result is :moving(next) {
-    next.route == old sequence.route and every i, reading in readings {
-      if next.is_complete() {
-        is_resting_at(reading, next.route.courses[i].target, @goals[i].magnet)
+    next.route == old sequence.route
+      and next.released == old sequence.released
+      and every i, reading in readings {
+        if next.is_complete() {
+          is_resting_at(reading, next.route.courses[i].target, @goals[i].magnet)
+        }
       }
-    }
   }
 
   for i, reading in readings {
     invariant sequence.route == old sequence.route and sequence.confirmed == old sequence.confirmed
+    invariant sequence.released == old sequence.released
     invariant every j in 0..i {
       if sequence.is_complete() {
         is_resting_at(readings[j], sequence.route.courses[j].target, @goals[j].magnet)
@@ -134,6 +137,18 @@ pub fn Group.observe(edit self, readings: [Reading], us: Str) {
     seen = (old @watches)[i]
     is_new = reading.revision - reading.trips != seen.revision - seen.trips
     if is_new and reading.changed_by != us { @stage is :left_alone(_) }
+  }
+
+  // A trip stops the group, and no poll gives it a clean history or a step that wasn't released.
+  claim every i, reading in readings {
+    if reading.trips > (old @watches)[i].trips { @stage is :halted(_) | :left_alone(_) }
+  }
+
+  claim match @stage {
+    :fresh | :repeating(_) => @stage == old @stage
+    :moving(now) =>
+      old @stage is :moving(was) and now.route == was.route and now.released == was.released
+    :halted(_) | :left_alone(_) => true
   }
 
   // A group never counts as restored against the evidence of the latest poll.
@@ -196,8 +211,8 @@ pub fn Group.advance(edit self, readings: [Reading]) {
   claim if @is_restored() { (old self).is_restored() }
 
   // A spoiled history is only ever followed by a sweep, from its first step.
-  claim if old @stage is :repeating(_) and @stage is :moving(begun) {
-    begun.route.pace.up is not none and begun.confirmed == 0
+  claim if old @stage is :repeating(_) and @stage != old @stage {
+    @stage is :moving(begun) and begun.route.pace.up is not none and begun.confirmed == 0
   }
 
   if not readings.all(reading => reading.state is :idle) { return }
