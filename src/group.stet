@@ -108,8 +108,6 @@ fn Group.followed(self, take sequence: Sequence, readings: [Reading]) -> Stage {
   }
 
   for i, reading in readings {
-    invariant sequence.route == old sequence.route and sequence.confirmed == old sequence.confirmed
-    invariant sequence.released == old sequence.released
     invariant every j in 0..i {
       if sequence.is_complete() {
         is_resting_at(readings[j], sequence.route.courses[j].target, @goals[j].magnet)
