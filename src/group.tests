@@ -144,3 +144,13 @@ test "a late ramp from a spoiled sequence isn't taken for an operator's, or for 
   pair.poll()
   expect pair.group.stage == :halted(:off_course("A"))
 }
+
+test "a late ramp from a spoiled sequence keeps its power when a smaller one is released" {
+  var pair = bench()
+  pair.group.advance(pair.readings)  // The ramp of A to 35 is held up on its way.
+  pair.readings[0].amps = 0
+  pair.group.stage = :repeating(:off_course("B"))
+  pair.group.advance(pair.readings)
+  expect pair.group.moves_due().map(move => move.to) == [25, 40]
+  expect pair.group.watches.map(seen => seen.pending) == [35, 40]
+}

@@ -47,3 +47,30 @@ test "a sweep is given room for its ramp's extra power, and for a negative botto
   alone = Machine { power_limit_watts, magnets: [magnet] }
   expect moved(restore.advance(alone, at_rest(), _ => false)) == expected
 }
+
+// Returns what's left of 20 kW when C, which can go either way and takes 500 W to ramp, reads so.
+fn spare_beside(reading: Reading) -> Int {
+  var tight = layout(20_000), snapshot = at_rest()
+  tight.magnets[2] = Magnet { ..samples.magnet("C"), min_amps: -100, ramp_watts: 500 }
+  snapshot.by_name["C"] = reading
+  begun().spare_watts(tight, snapshot)
+}
+
+test "a magnet counts for the larger of where it is and where it's heading, of either sign" {
+  // A and B draw 206 W. C draws 8,100 W at 90 A, and 8,119 W at 90.1 A.
+  expect spare_beside(Reading { ..resting(10), setpoint: each(90, -90) }) == 20_000 - 206 - 8_119
+  expect spare_beside(Reading { ..resting(10), amps: each(90, -90) }) == 20_000 - 206 - 8_100
+}
+
+test "a magnet that someone else is ramping counts for its ramp's extra power" {
+  expect spare_beside(resting(10)) == 20_000 - 309
+  expect spare_beside(Reading { ..resting(10), state: :ramping }) == 20_000 - 309 - 500
+}
+
+test "a ramp that could still arrive counts for its extra power and its size, of either sign" {
+  magnet = Magnet { ..samples.magnet("A"), min_amps: -100, step_amps: 100, ramp_watts: 500 }
+  alone = Machine { power_limit_watts: 20_000, magnets: [magnet] }
+  var restore = Restore("us", [[Goal { magnet, target: -85 }]], at_rest())
+  expect restore.advance(alone, at_rest(), _ => false)[0].moves == [Move { magnet, to: -90 }]
+  expect restore.spare_watts(alone, at_rest()) == 20_000 - 8_119 - 500
+}
