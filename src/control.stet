@@ -44,6 +44,7 @@ fn nearest_milliamp(amps: F64, name: Text) -> Amps {
 
 // Reads these magnets, and ignores any others that the server has.
 pub fn Server.poll(self, magnets: [Magnet]) -> Snapshot {
+  asked_at = Clock.monotonic()
   reply = @api.get_json<Statuses>("/magnets") catch e { fail PollError { reason: "{e}" } }
   statuses = reply.magnets.group_by(status => status.name)
 
@@ -61,7 +62,7 @@ pub fn Server.poll(self, magnets: [Magnet]) -> Snapshot {
     }
   }
 
-  Snapshot { by_name }
+  Snapshot { by_name, asked_at }
 }
 
 // A command to ramp one magnet. The server takes it only if each magnet in `if_revisions` is still

@@ -16,10 +16,12 @@ pub data Timing { poll_every: Duration, patience: Duration }
 pub data Ending { snapshot: Snapshot, refusals: Map<Int, u16>, has_given_up: Bool }
 
 // Sends a group's ramps in order. Each depends on the one before, so any doubt ends the batch.
-fn send(server: Server, batch: Batch, us: Str, polled_at: MonotonicTime) -> Answer {
+fn send(server: Server, batch: Batch, us: Str, snapshot: Snapshot) -> Answer {
+  claim before Server.start(_, _) { last Snapshot.age returned age and age <= 5s }
+
   var revisions = batch.revisions
   for move in batch.moves {
-    if Clock.monotonic() - polled_at > max_reading_age { return :unsettled }
+    if snapshot.age() > max_reading_age { return :unsettled }
 
     name = move.magnet.name
     answer = server.start(Ramp { magnet: name, to: move.to, by: us, if_revisions: copy revisions })
@@ -66,14 +68,14 @@ pub fn drive(
   var snapshot = first, refusals = Map<Int, u16>()
   var deadline = Clock.monotonic() + timing.patience
   loop {
-    polled_at = Clock.monotonic()
+    now = Clock.monotonic()
     batches = job.advance(layout, snapshot, group => refusals.has(group))
 
     // This comes before the ramps and the list, so that a later run knows all that either rested
     // on.
     has_progressed = record.keep(job)
     if has_progressed {
-      deadline = polled_at + timing.patience
+      deadline = now + timing.patience
       on_progress(job)
     }
 
@@ -81,11 +83,11 @@ pub fn drive(
     may_get_power = snapshot.by_name.any((_, reading) => reading.state is :ramping)
       and job.demands(snapshot).any(demand => not refusals.has(demand.group))
     is_over = batches.is_empty() and not may_get_power
-    if is_over or polled_at >= deadline {
+    if is_over or now >= deadline {
       return Ending { snapshot, refusals, has_given_up: not is_over }
     }
 
-    answers = tasks.map(batches, max_calls_at_once, batch => send(server, batch, job.id, polled_at))
+    answers = tasks.map(batches, max_calls_at_once, batch => send(server, batch, job.id, snapshot))
     for i, answer in answers {
       if answer is :refused(status) { refusals[batches[i].group] = status }
     }

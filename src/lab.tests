@@ -42,6 +42,9 @@ pub shared type Lab {
   pub calls: Int = 0,
   pub events: Map<Int, Event> = Map(),  // Each happens just before the call with that number.
   pub forbidden: Text? = none,          // a magnet that the restore has no right to move
+  pub reply_delay_ms: Int = 0,
+  pub last_poll: Moment = Moment.epoch(),
+  pub oldest_poll_used: Duration = 0s,  // the longest time from a poll to a ramp
 }
 
 data Status is Json {
@@ -140,11 +143,14 @@ pub Lab is Peers {
 
     match request.route {
       ["GET", "magnets"] => {
-        FakeResponse { body: "\{\"magnets\": {json.encode(statuses(@supplies, request.at))}\}" }
+        @last_poll = request.at
+        body = "\{\"magnets\": {json.encode(statuses(@supplies, request.at))}\}"
+        FakeResponse { body, delay_ms: @reply_delay_ms }
       }
       ["POST", "ramps"] => {
         command = json.try_decode<Command>(request.body) else panic("a ramp is malformed")
-        FakeResponse { status: @take_ramp(command, request.at) }
+        @oldest_poll_used = max(@oldest_poll_used, request.at - @last_poll)
+        FakeResponse { status: @take_ramp(command, request.at), delay_ms: @reply_delay_ms }
       }
       else => FakeResponse { status: 404 }
     }

@@ -125,6 +125,17 @@ test "a ramp that the server refuses stops only its group" {
   })
 }
 
+test "a slow server gets no ramp on readings that are over five seconds old" {
+  with_lab(() => {
+    // Q2's turn comes two replies after the poll. If that's too late, it waits for the next poll.
+    (delay, oldest) = each((2_400, 4_800ms), (2_600, 2_600ms), (4_900, 4_900ms))
+    Peers.reply_delay_ms = delay
+    expect run_restore().exit_code == 0
+    expect oldest <= Peers.oldest_poll_used < oldest + 100ms
+    expect_each_sequence_once()
+  })
+}
+
 test "a server that can't be read gets no list" {
   with_lab(() => {
     set_peer("control", each(:down, :status(401), :stall))

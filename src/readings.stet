@@ -14,8 +14,11 @@ pub data Reading {
   changed_by: Text?,  // who sent the last ramp
 }
 
-// One poll, which has a reading for each of the machine's magnets.
-pub data Snapshot { by_name: Map<Text, Reading> }
+// One poll, which has a reading for each of the machine's magnets. The server may have taken them
+// at any time after we asked, so that's when their age is counted from.
+pub data Snapshot { by_name: Map<Text, Reading>, asked_at: MonotonicTime }
+
+pub fn Snapshot.age(self) -> Duration { Clock.monotonic() - @asked_at }
 
 pub fn Snapshot.of(self, magnet: Magnet) -> read Reading {
   @by_name.get(magnet.name) else panic("a poll that lacks a magnet is refused")

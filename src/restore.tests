@@ -8,7 +8,8 @@ fn layout(power_limit_watts: machine.Watts) -> Machine {
 }
 
 fn at_rest() -> Snapshot {
-  Snapshot { by_name: Map.of(layout(0).magnets, magnet => ("{magnet.name}", resting(10))) }
+  by_name = Map.of(layout(0).magnets, magnet => ("{magnet.name}", resting(10)))
+  Snapshot { by_name, asked_at: Clock.monotonic() }
 }
 
 fn begun() -> Restore {
