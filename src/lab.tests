@@ -3,11 +3,19 @@
 import json { Json }
 import server/scenarios { FakeResponse, PeerRequest, Peers }
 
-// Every magnet has 1 ohm and goes from 0 to 100 A, and every ramp takes the same time.
-const ramp_time = 1500ms
+// What a magnet is really like. The defaults are those of `samples.magnet`.
+pub data Rating {
+  min_amps: F64 = 0,
+  max_amps: F64 = 100,
+  step_amps: F64 = 25,
+  ohms: F64 = 1,
+  ramp_watts: F64 = 0,
+  ramp_time: Duration = 1500ms,  // for a ramp of any length
+}
 
 pub data Supply {
   link: Text,  // Magnets with the same link are linked.
+  rating: Rating = Rating {},
   from: F64,
   setpoint: F64,
   started: Moment = Moment.epoch(),
@@ -21,11 +29,20 @@ pub data Supply {
   history: List<F64> = [],
 }
 
-fn Supply.is_ramping(self, now: Moment) -> Bool { not @is_faulted and now < @started + ramp_time }
+fn Supply.is_ramping(self, now: Moment) -> Bool {
+  not @is_faulted and now < @started + @rating.ramp_time
+}
 
 fn Supply.amps(self, now: Moment) -> F64 {
   if not @is_ramping(now) { return @setpoint + @offset }
-  @from + (@setpoint - @from) * max((now - @started).float_seconds(), 0) / ramp_time.float_seconds()
+  elapsed = max((now - @started).float_seconds(), 0)
+  @from + (@setpoint - @from) * elapsed / @rating.ramp_time.float_seconds()
+}
+
+// The most that it will draw from now until its ramp has ended.
+fn Supply.watts(self, now: Moment) -> F64 {
+  heat = max(@amps(now).abs(), @setpoint.abs()).powi(2) * @rating.ohms
+  if @is_ramping(now) { heat + @rating.ramp_watts } else { heat }
 }
 
 fn Supply.ramp(edit self, to: F64, by: Str, now: Moment) {
@@ -116,7 +133,10 @@ fn Lab.take_ramp(edit self, command: Command, now: Moment) -> Int {
   is_stale = command.if_revisions.any((name, revision) => @supplies.get(name)?.revision != revision)
   if is_stale or moved.is_faulted { return 409 }
 
-  expect 0 <= command.to <= 100 and (command.to - moved.amps(now)).abs() <= 25.5
+  expect moved.rating.min_amps <= command.to <= moved.rating.max_amps
+
+  // A drift can add to a step, and so can rounding a reading to the milliamp.
+  expect (command.to - moved.amps(now)).abs() <= moved.rating.step_amps + moved.offset + 0.0005
   for _, other in @supplies {
     if other.link != moved.link { continue }
     expect not other.is_touched
@@ -130,7 +150,7 @@ fn Lab.take_ramp(edit self, command: Command, now: Moment) -> Int {
   supply.ramp(command.to, command.by, now)
   supply.history.push(command.to)
 
-  watts = @supplies.values().sum(each => max(each.amps(now), each.setpoint).powi(2))
+  watts = @supplies.values().sum(each => each.watts(now))
   expect watts <= @power_limit
   @most_power = max(@most_power, watts)
   202

@@ -6,7 +6,7 @@ import server/scenarios {
   checkpoint, CommandResult, Peers, peer_address, read_file, run_command, set_peer, start_command,
   wait, write_file,
 }
-import ./lab { Lab, Supply }
+import ./lab { Lab, Rating, Supply }
 import ./machine { Magnet }
 import ./samples
 
@@ -348,6 +348,13 @@ type Present = Int where 0 <= it <= 100
 type Target = Int where 5 <= it <= 100
 type Headroom = Int where 0 <= it <= 25_000
 
+// The currents end with a rise to the target, from at least 5 A below it.
+fn expect_rise_to(target: Int, sent: [F64]) {
+  dip = sent.find_last_where(amps => amps <= F64(target - 5)) else panic("it never went below")
+  for step in dip + 1..sent.size { expect sent[step - 1] <= sent[step] }
+  expect sent.last() == F64(target)
+}
+
 test "any setup under any limit goes as its dry run says, and comes from below" (
   currents: [(Present, Target); 4],
   headroom: Headroom,
@@ -375,9 +382,7 @@ test "any setup under any limit goes as its dry run says, and comes from below" 
         continue
       }
 
-      dip = sent.find_last_where(amps => amps <= F64(target - 5)) else panic("it never went below")
-      for step in dip + 1..sent.size { expect sent[step - 1] <= sent[step] }
-      expect sent.last() == F64(target)
+      expect_rise_to(target, sent)
     }
   })
 }
@@ -428,5 +433,195 @@ test "a token goes with every call, and isn't printed" {
     expect run.exit_code == 0 and not (run.stdout + run.stderr).contains("placeholder-token")
     expect since.outgoing_calls("")
       .all(call => call.header("authorization") == "Bearer placeholder-token")
+  })
+}
+
+// ## Magnets of different kinds
+
+type Whole = Int where -1000 <= it <= 1000
+
+// A magnet, where it is and where it has to go. Those with the same `link` are linked.
+data Part {
+  link: u8,
+  min_amps: Whole,
+  max_amps: Whole,
+  present: Whole,
+  target: Whole,
+  step_amps: Whole,
+  milliohms: Whole,
+  ramp_watts: Whole,
+  ramp_time: Duration,
+  always_sweep: Bool,
+}
+
+fn Part.magnet(self, name: machine.Name) -> Magnet {
+  Magnet {
+    ..samples.magnet(name),
+    min_amps: machine.Amps.units(@min_amps * 1000),
+    max_amps: machine.Amps.units(@max_amps * 1000),
+    step_amps: machine.Span.units(@step_amps * 1000),
+    ohms: machine.Ohms.units(@milliohms * 1000),
+    ramp_watts: @ramp_watts,
+    always_sweep: @always_sweep,
+  }
+}
+
+fn Part.supply(self) -> Supply {
+  rating = Rating {
+    min_amps: F64(@min_amps),
+    max_amps: F64(@max_amps),
+    step_amps: F64(@step_amps),
+    ohms: F64(@milliohms) / 1000,
+    ramp_watts: F64(@ramp_watts),
+    ramp_time: @ramp_time,
+  }
+
+  Supply { link: "{@link}", rating, from: F64(@present), setpoint: F64(@present) }
+}
+
+fn write_parts(parts: [Part], power_limit_watts: machine.Watts) {
+  var layout = Machine { power_limit_watts, magnets: [] }, saved = Map<Text, Int>()
+  var links = Map<u8, List<machine.Name>>()
+  for i, part in parts {
+    layout.magnets.push(part.magnet("M{i}"))
+    links.get_or_insert(part.link, []).push("M{i}")
+    saved["M{i}"] = part.target
+  }
+
+  layout.links = links.values()
+  write_file("machine.json", json.encode(layout))
+  write_file("setup.json", "\{\"amps\": {json.encode(saved)}\}")
+  Peers.power_limit = F64(power_limit_watts)
+}
+
+// Puts these magnets in the lab, under the lowest limit that a dry run accepts plus `slack`. At
+// that edge, any watts that the program leaves out of its sums take the lab over the limit.
+fn install(parts: [Part], slack: Int) {
+  Peers.supplies.clear()
+  for i, part in parts { Peers.supplies["M{i}"] = part.supply() }
+
+  // There's room here for all of them to ramp at once, past the ends of their ranges.
+  var too_low = -1
+  var enough = parts.sum(part => {
+    (max(-part.min_amps, part.max_amps) + 1).pow(2) * part.milliohms / 1000 + 1 + part.ramp_watts
+  })
+
+  while too_low + 1 < enough {
+    limit = (too_low + enough) / 2
+    write_parts(parts, limit)
+    if run_restore("--dry-run").exit_code == 0 { enough = limit } else { too_low = limit }
+  }
+
+  write_parts(parts, enough + slack)
+}
+
+fn expect_required_sequences(parts: [Part]) {
+  for i, part in parts {
+    sent = history("M{i}")
+    expect_rise_to(part.target, sent)
+
+    linked = parts.filter(other => other.link == part.link)
+    if linked.any(other => other.always_sweep) {
+      top = sent.find(F64(part.max_amps)) else panic("it never reached its top")
+      expect sent[top..].has(F64(part.min_amps))
+    }
+
+    for j, other in parts {
+      if other.link == part.link { expect history("M{j}").size == sent.size }
+    }
+  }
+}
+
+// The numbers from which a Part is made. Its range may be above zero, below it or across it.
+type Choices = [u8; 10]
+
+fn part_from(choices: Choices) -> Part {
+  [link, low, width, present, target, step, ohms, watts, time, sweep] =
+    choices.map(n => Int(n)) else panic("there are ten")
+  (min_amps, span) = (100 - low, 5 + width)
+  Part {
+    link: u8(link % 3),
+    min_amps,
+    max_amps: min_amps + span,
+    present: min_amps + present % (span + 1),
+    target: min_amps + 5 + target % (span - 4),
+    step_amps: 30 + step % 100,
+    milliohms: 1000 - 3 * ohms,
+    ramp_watts: 3 * watts,
+    ramp_time: 500ms + 10ms * time,
+    always_sweep: sweep % 3 == 1,
+  }
+}
+
+test "any magnets, linked in any way, are restored within the tightest limit" (
+  choices: [Choices; 4],
+  slack: Headroom,
+) {
+  set_time_limit(120s)
+  parts = choices.map(part_from)
+  with_lab(() => {
+    install(parts, slack)
+    expect run_restore().exit_code == 0
+    expect_required_sequences(parts)
+  })
+}
+
+// A two-way magnet that sweeps, linked to a small, slow one-way one, and a third that's negative.
+fn unlike_parts() -> List<Part> {
+  two_way = Part {
+    link: 0,
+    min_amps: -120,
+    max_amps: 60,
+    present: -30,
+    target: -50,
+    step_amps: 70,
+    milliohms: 500,
+    ramp_watts: 900,
+    ramp_time: 700ms,
+    always_sweep: true,
+  }
+
+  small = Part { ..two_way, min_amps: 2, max_amps: 12, present: 9, target: 8, step_amps: 4 }
+  [
+    two_way,
+    Part { ..small, ramp_watts: 50, ramp_time: 2500ms, always_sweep: false },
+    Part { ..two_way, link: 1, max_amps: -10, present: -90, target: -100, always_sweep: false },
+  ]
+}
+
+test "unlike magnets keep to the tightest limit through kills and lost calls" {
+  set_time_limit(120s)
+  with_lab(() => {
+    install(unlike_parts(), slack: 0)
+    set_peer("control", each(:ok, :flaky(30)))
+    kill_after(2300ms * each(0..12))
+    _ = run_restore()
+
+    set_peer("control", :ok)
+    expect run_restore().exit_code == 0
+    expect history("M0") == [15, 60, 0, -60, -120, -85, -50]
+    expect history("M1") == [10.5, 12, 8.667, 5.334, 2, 5, 8]
+    expect history("M2") == [-105, -100]
+
+    // The limit was a tight one: only the tolerances were left over.
+    expect Peers.power_limit - Peers.most_power < 100
+  })
+}
+
+test "a sweep leaves room for an operator's ramp to a negative current, and its extra power" {
+  with_lab(() => {
+    parts = unlike_parts()
+    install(parts[..2], slack: 0)
+    needed = Peers.power_limit.to_int() else panic("it's a whole number")
+
+    // M2 will draw 5,011 W at -100.1 A, and 900 W more until it's there.
+    shortfall = each(0, 1)
+    write_parts(parts, needed + 5_011 - shortfall)
+    write_file("setup.json", `{"amps": {"M0": -50, "M1": 8}}`)
+    var moving = Supply { ..parts[2].supply(), from: -10, setpoint: -100, started: Clock.now() }
+    moving.rating.ramp_time = 1m
+    Peers.supplies["M2"] = moving
+
+    expect run_restore().exit_code == shortfall and history("M0").is_empty() == (shortfall == 1)
   })
 }
