@@ -42,6 +42,7 @@ fn is_route_for(goals: [Goal], planned: Route) -> Bool {
     and (sweeps or not goals.any(goal => goal.magnet.always_sweep))
     and every i, goal in goals {
       planned.courses[i] == route.course(goal, planned.courses[i].start, sweeps)
+        and planned.pace.suits(planned.courses[i], goal.magnet.step_amps)
     }
 }
 
@@ -232,11 +233,26 @@ pub fn Group.moves_due(self) -> List<Move> {
   claim if @stage is :left_alone(_) | :halted(_) { result.is_empty() }
   claim every move in result { move.magnet.min_amps <= move.to <= move.magnet.max_amps }
 
+  // Each is at most one step from where its magnet was last confirmed, or from where it started.
+  claim every move in result {
+    @stage is :moving(sequence) and any i, goal in @goals {
+      goal.magnet == move.magnet
+        and (move.to.units - sequence.amps(i, sequence.confirmed).units).abs()
+          <= move.magnet.step_amps.units
+    }
+  }
+
   :moving(sequence) = @stage else return []
 
   var moves = List<Move>()
   for i, goal in @goals {
     if sequence.accepted[i] < sequence.released {
+      proof route.no_step_is_too_long(
+        sequence.route.courses[i],
+        sequence.route.pace,
+        goal.magnet.step_amps,
+        sequence.confirmed,
+      )
       moves.push(Move { magnet: goal.magnet, to: sequence.amps(i, sequence.released) })
     }
   }

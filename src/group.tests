@@ -154,3 +154,12 @@ test "a late ramp from a spoiled sequence keeps its power when a smaller one is 
   expect pair.group.moves_due().map(move => move.to) == [25, 40]
   expect pair.group.watches.map(seen => seen.pending) == [35, 40]
 }
+
+test "a saved group whose steps are too long isn't read" {
+  var pair = bench()
+  pair.readings[0] = resting(75)
+  pair.group.advance(pair.readings)
+  saved = json.encode(pair.group)
+  expect json.try_decode<Group>(saved) is not none
+  expect json.try_decode<Group>(saved.replace(`"down":2`, `"down":1`)) is none
+}

@@ -9,6 +9,7 @@ import ./setup { Goal }
 
 // The longest leg there can be is 200,000 A, in steps of 1 mA.
 pub type LegSteps = Int where 1 <= it <= 200_000_000
+type StepCount = Int where 0 <= it <= 200_000_000
 
 // The currents at which one magnet starts, turns and ends.
 pub data Course { start: Amps, top: Amps, bottom: Amps, target: Amps }
@@ -28,6 +29,7 @@ pub fn Pace.last_step(self) -> Size { @bottom_step() + @approach }
 
 pub fn course(goal: Goal, present: Amps, sweeps: Bool) -> Course {
   claim result.target == goal.target
+  claim if goal.magnet.min_amps <= present <= goal.magnet.max_amps { result.start == present }
   claim result.bottom <= goal.target - goal.magnet.approach_amps
   claim if sweeps {
     result.top == goal.magnet.max_amps and result.bottom == goal.magnet.min_amps
@@ -45,6 +47,17 @@ pub fn course(goal: Goal, present: Amps, sweeps: Bool) -> Course {
   }
 }
 
+fn can_cover(steps: StepCount, from: Amps, to: Amps, longest: Span) -> Bool {
+  (to.units - from.units).abs() <= steps * longest.units
+}
+
+// Whether each leg of a course has enough steps that none is longer than `longest`.
+pub fn Pace.suits(self, path: Course, longest: Span) -> Bool {
+  can_cover(@up else 0, path.start, path.top, longest)
+    and can_cover(@down, path.top, path.bottom, longest)
+    and can_cover(@approach, path.bottom, path.target, longest)
+}
+
 fn steps_needed(from: Amps, to: Amps, longest: Span) -> LegSteps {
   max((to.units - from.units).abs().ceil_div(longest.units), 1)
 }
@@ -56,6 +69,7 @@ pub fn plan(goals: [Goal], present: [Amps], sweeps: Bool) -> Route {
   claim result.courses.size == goals.size
   claim every i, goal in goals { result.courses[i] == course(goal, present[i], sweeps) }
   claim (result.pace.up is not none) == sweeps
+  claim every i, goal in goals { result.pace.suits(result.courses[i], goal.magnet.step_amps) }
 
   var courses = List<Course>(), up: LegSteps = 1, down: LegSteps = 1, approach: LegSteps = 1
   for i, goal in goals {
@@ -73,6 +87,7 @@ pub fn plan(goals: [Goal], present: [Amps], sweeps: Bool) -> Route {
 fn part_way(from: Amps, to: Amps, step: Size, steps: LegSteps) -> Amps {
   require step <= steps
   claim min(from, to) <= result <= max(from, to)
+  claim if step == 0 { result == from }
   claim if step == steps { result == to }
 
   Amps.units(from.units + (to.units - from.units) * step / steps)
@@ -81,6 +96,7 @@ fn part_way(from: Amps, to: Amps, step: Size, steps: LegSteps) -> Amps {
 // Returns the current that a step asks for. Step 0 is the start.
 pub fn Course.at(self, pace: Pace, step: Size) -> Amps {
   require step <= pace.last_step()
+  claim if step == 0 and (pace.up is not none or @top == @start) { result == @start }
   claim if step == pace.bottom_step() { result == @bottom }
   claim if step == pace.last_step() { result == @target }
 
@@ -105,6 +121,25 @@ pub fn Course.largest_from(self, pace: Pace, step: Size) -> Amps {
 pub proof fn stays_in_range(goal: Goal, present: Amps, sweeps: Bool, pace: Pace, step: Size) {
   require step <= pace.last_step()
   claim goal.magnet.min_amps <= course(goal, present, sweeps).at(pace, step) <= goal.magnet.max_amps
+}
+
+proof fn leg_steps_are_short(from: Amps, to: Amps, step: Size, steps: LegSteps, longest: Span) {
+  require step < steps, can_cover(steps, from, to, longest)
+  claim (part_way(from, to, step + 1, steps).units - part_way(from, to, step, steps).units).abs()
+    <= longest.units
+}
+
+pub proof fn no_step_is_too_long(path: Course, pace: Pace, longest: Span, step: Size) {
+  require pace.suits(path, longest), step < pace.last_step()
+  claim (path.at(pace, step + 1).units - path.at(pace, step).units).abs() <= longest.units
+
+  if pace.up is some(up) and step < up {
+    leg_steps_are_short(path.start, path.top, step, up, longest)
+  } else if step < pace.bottom_step() {
+    leg_steps_are_short(path.top, path.bottom, step - pace.top_step(), pace.down, longest)
+  } else {
+    leg_steps_are_short(path.bottom, path.target, step - pace.bottom_step(), pace.approach, longest)
+  }
 }
 
 // After the bottom, the current never falls and never passes the target.
