@@ -3,7 +3,7 @@ import json { Json }
 import ./machine { Amps, Magnet }
 import ./readings { Reading }
 import ./route { Route }
-import ./sequence { Sequence }
+import ./sequence { Sequence, is_resting_at }
 import ./setup { Goal, Goals }
 
 // What spoiled a group's history, and on which magnet.
@@ -32,8 +32,32 @@ pub type Group {
 }
   claim @watches.size == @goals.size
   claim if @stage is :moving(sequence) { is_route_for(@goals, sequence.route) }
+  claim every method { @goals == old @goals }
+  claim every method {
+    if old @stage is :left_alone(_) { @stage == old @stage }
+  }
+  claim every method except [observe] { gains_nothing(old self, self) }
 
 pub Group is Json
+
+// Without a poll, no count changes and no step is accepted or confirmed. A sequence begins at its
+// first step, and after a spoiled history it's a sweep.
+spec fn gains_nothing(was: Group, now: Group) -> Bool {
+  has_same_counts = now.watches.size == was.watches.size
+    and every i, seen in now.watches { seen == Watch { ..was.watches[i], pending: seen.pending } }
+
+  has_same_counts and match now.stage {
+    :moving(run) if was.stage is :moving(before) => run.route == before.route
+      and run.accepted == before.accepted
+      and run.confirmed == before.confirmed
+    :moving(run) => run.confirmed == 0
+      and (every step in run.accepted { step == 0 })
+      and (was.stage is :fresh or run.route.pace.up is not none)
+    :fresh => was.stage is :fresh
+    :repeating(_) => was.stage is :halted(_) | :repeating(_)
+    :halted(_) | :left_alone(_) => now.stage == was.stage
+  }
+}
 
 // Whether a route has the sequence that these goals require.
 fn is_route_for(goals: [Goal], planned: Route) -> Bool {
@@ -53,6 +77,12 @@ fn watch(reading: Reading, pending: Amps?) -> Watch {
 // Starts to watch a group. Here and below, `readings` has one for each goal, in order.
 pub fn Group.new(goals: Goals, readings: [Reading]) -> Group {
   require readings.size == goals.size
+  claim result.goals == goals and result.is_up_to_date(readings)
+  claim if readings.any(reading => reading.state is :ramping) {
+    result.stage is :left_alone(_)
+  } else {
+    result.stage is :fresh
+  }
 
   // We haven't sent anything yet, so a ramp that's under way is someone else's.
   busy = readings.find_where(reading => reading.state is :ramping)
@@ -80,8 +110,9 @@ fn Watch.has_tripped(self, reading: Reading) -> Bool {
 }
 
 fn Group.find_member(self, readings: [Reading], test: fn(Watch, Reading) -> Bool) -> Size? {
-  claim if result is none {
-    every i, reading in readings { not test(@watches[i], reading) }
+  claim match result {
+    some(i) => i < readings.size and test(@watches[i], readings[i])
+    none => every i, reading in readings { not test(@watches[i], reading) }
   }
 
   for i, reading in readings {
@@ -91,24 +122,78 @@ fn Group.find_member(self, readings: [Reading], test: fn(Watch, Reading) -> Bool
   none
 }
 
-spec fn is_resting_at(reading: Reading, amps: Amps, magnet: Magnet) -> Bool {
-  reading.state is :idle and (reading.amps.units - amps.units).abs() <= magnet.tolerance_amps.units
+// How many ramps the server has taken for a magnet since we last looked.
+spec fn new_ramps(seen: Watch, reading: Reading) -> Int {
+  (reading.revision - reading.trips) - (seen.revision - seen.trips)
+}
+
+// Whether a magnet is at this step, or is on its way there from the one before and no further.
+spec fn is_at_or_nearing(reading: Reading, run: Sequence, member: Size, magnet: Magnet) -> Bool {
+  step = run.accepted[member]
+  if step == 0 { return true }
+  if is_resting_at(reading, run.amps(member, step), magnet) { return true }
+
+  (from, to) = (run.amps(member, step - 1).units, run.amps(member, step).units)
+  slack = magnet.tolerance_amps.units
+  reading.state is :ramping
+    and step > run.confirmed
+    and (reading.setpoint.units - to).abs() <= slack
+    and (step == 1 or min(from, to) - slack <= reading.amps.units <= max(from, to) + slack)
+}
+
+// Whether a poll is evidence for all that a sequence has gained, from `was` to `now`.
+spec fn Group.bears_out(self, was: Sequence, now: Sequence, readings: [Reading]) -> Bool {
+  now.route == was.route
+    and now.released == was.released
+    and was.confirmed <= now.confirmed <= was.confirmed + 1
+    and every i, reading in readings {
+      magnet = @goals[i].magnet
+
+      // A magnet accepts a step only by a new ramp, and each new ramp is its next step.
+      now.accepted[i] == was.accepted[i] + new_ramps(@watches[i], reading)
+        and is_at_or_nearing(reading, now, i, magnet)
+        and if now.confirmed > was.confirmed {
+          now.accepted[i] == now.confirmed
+            and is_resting_at(reading, now.amps(i, now.confirmed), magnet)
+        }
+    }
+}
+
+// Whether a poll shows that every magnet has had the released step from us, and is at rest there.
+spec fn Group.has_arrived(self, run: Sequence, readings: [Reading]) -> Bool {
+  run.released > 0 and every i, reading in readings {
+    run.accepted[i] + new_ramps(@watches[i], reading) == run.released
+      and is_resting_at(reading, run.amps(i, run.released), @goals[i].magnet)
+  }
 }
 
 // Returns the stage after a poll that found no touch and no trip.
 fn Group.followed(self, take sequence: Sequence, readings: [Reading]) -> Stage {
   require readings.size == @goals.size, sequence.accepted.size == @goals.size
-  claim if result is :moving(next) {
-    next.route == old sequence.route
-      and next.released == old sequence.released
-      and every i, reading in readings {
-        if next.is_complete() {
-          is_resting_at(reading, next.route.courses[i].target, @goals[i].magnet)
-        }
-      }
+  proved require every i, reading in readings { 0 <= new_ramps(@watches[i], reading) <= 1 }
+  claim result is :moving(_) | :halted(:off_course(_))
+  claim if result is :moving(next) { @bears_out(old sequence, next, readings) }
+  claim if result is :moving(next) and next.is_complete() {
+    every i, reading in readings {
+      is_resting_at(reading, next.route.courses[i].target, @goals[i].magnet)
+    }
   }
 
+  claim if @has_arrived(old sequence, readings) {
+    result is :moving(next) and next.confirmed == next.released
+  }
+
+  spec was = sequence
   for i, reading in readings {
+    invariant sequence.route == was.route
+      and sequence.released == was.released
+      and sequence.confirmed == was.confirmed
+    invariant every j in i..readings.size { sequence.accepted[j] == was.accepted[j] }
+    invariant every j in 0..i {
+      sequence.accepted[j] == was.accepted[j] + new_ramps(@watches[j], readings[j])
+        and is_at_or_nearing(readings[j], sequence, j, @goals[j].magnet)
+    }
+
     invariant every j in 0..i {
       if sequence.is_complete() {
         is_resting_at(readings[j], sequence.route.courses[j].target, @goals[j].magnet)
@@ -124,6 +209,32 @@ fn Group.followed(self, take sequence: Sequence, readings: [Reading]) -> Stage {
 
   sequence.confirm(@goals, readings)
   :moving(sequence)
+}
+
+// Whether each magnet's counts and setpoint are explained by its trips and one ramp of ours at
+// most.
+spec fn Group.is_untouched(self, readings: [Reading], us: Str) -> Bool {
+  every i, reading in readings {
+    seen = @watches[i]
+    is_ours = new_ramps(seen, reading) == 1 and reading.changed_by == us
+    is_unmoved = new_ramps(seen, reading) == 0
+      and (reading.setpoint == seen.setpoint or reading.trips > seen.trips)
+    reading.trips >= seen.trips and (is_ours or is_unmoved)
+  }
+}
+
+spec fn Group.is_untripped(self, readings: [Reading]) -> Bool {
+  every i, reading in readings {
+    reading.trips == @watches[i].trips and reading.state is not :fault
+  }
+}
+
+pub spec fn Group.is_up_to_date(self, readings: [Reading]) -> Bool {
+  readings.size == @watches.size and every i, seen in @watches {
+    seen.revision == readings[i].revision
+      and seen.trips == readings[i].trips
+      and seen.setpoint == readings[i].setpoint
+  }
 }
 
 // Takes in a poll. `us` is the name under which this restore sends its ramps.
@@ -145,10 +256,28 @@ pub fn Group.observe(edit self, readings: [Reading], us: Str) {
 
   claim match @stage {
     :fresh | :repeating(_) => @stage == old @stage
-    :moving(now) =>
-      old @stage is :moving(was) and now.route == was.route and now.released == was.released
+    :moving(now) => old @stage is :moving(was) and (old self).bears_out(was, now, readings)
     :halted(_) | :left_alone(_) => true
   }
+
+  // A group goes on, or keeps its clean history, only if nobody else has been near it.
+  claim if @stage is not :left_alone(_) { (old self).is_untouched(readings, us) }
+  claim if @stage is :fresh | :repeating(_) | :moving(_) { (old self).is_untripped(readings) }
+
+  // It isn't stopped for nothing, and a step that has arrived is confirmed, however late we look.
+  claim if old @stage is not :left_alone(_) and (old self).is_untouched(readings, us) {
+    @stage is not :left_alone(_)
+  }
+
+  claim if old @stage is :moving(was)
+      and (old self).is_untouched(readings, us)
+      and (old self).is_untripped(readings)
+      and (old self).has_arrived(was, readings) {
+    @stage is :moving(now) and now.confirmed == now.released
+  }
+
+  // The next poll is compared with this one, so no ramp or trip is counted twice or missed.
+  claim if old @stage is not :left_alone(_) { @is_up_to_date(readings) }
 
   // A group never counts as restored against the evidence of the latest poll.
   claim if @is_restored() {
@@ -208,6 +337,17 @@ pub fn Group.advance(edit self, readings: [Reading]) {
   require readings.size == @goals.size
   claim if old @stage is :left_alone(_) | :halted(_) { @stage == old @stage }
   claim if @is_restored() { (old self).is_restored() }
+
+  // A route starts from where its magnets are, at rest.
+  claim if old @stage is not :moving(_) and @stage is :moving(begun) {
+    every i, reading in readings {
+      magnet = @goals[i].magnet
+      reading.state is :idle
+        and if magnet.min_amps <= reading.amps <= magnet.max_amps {
+          begun.amps(i, 0) == reading.amps
+        }
+    }
+  }
 
   // A spoiled history is only ever followed by a sweep, from its first step.
   claim if old @stage is :repeating(_) and @stage != old @stage {

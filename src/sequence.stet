@@ -2,7 +2,7 @@
 // the server for one magnet after another, and then confirmed by one poll that finds them all
 // there.
 import json { Json }
-import ./machine { Amps, Span }
+import ./machine { Amps, Magnet, Span }
 import ./readings { Reading }
 import ./route { Route }
 import ./setup { Goal }
@@ -38,6 +38,7 @@ pub fn Sequence.amps(self, member: Size, step: Size) -> Amps {
 // Releases the next step, and returns true, if there is one and the last has been confirmed.
 pub fn Sequence.release(edit self) -> Bool {
   claim @route == old @route and @accepted == old @accepted and @confirmed == old @confirmed
+  claim result == (@released != old @released)
   claim if not @is_complete() { @released == @confirmed + 1 }
 
   if @released > @confirmed or @is_complete() { return false }
@@ -47,7 +48,12 @@ pub fn Sequence.release(edit self) -> Bool {
 
 // Counts a ramp that the server has taken from us. Returns false if none was due.
 pub fn Sequence.accept(edit self, member: Size) -> Bool {
+  require member < @accepted.size
   claim @route == old @route and @released == old @released and @confirmed == old @confirmed
+  claim result == ((old @accepted)[member] < @released)
+  claim every i, was in old @accepted {
+    @accepted[i] == if result and i == member { was + 1 } else { was }
+  }
 
   if @accepted[member] == @released { return false }
   @accepted[member] += 1
@@ -75,15 +81,20 @@ pub fn Sequence.is_on_course(self, member: Size, reading: Reading, tolerance: Sp
   }
 }
 
+pub spec fn is_resting_at(reading: Reading, amps: Amps, magnet: Magnet) -> Bool {
+  reading.state is :idle
+    and (reading.amps.units - amps.units).abs() <= magnet.tolerance_amps.units
+    and (reading.setpoint.units - amps.units).abs() <= magnet.tolerance_amps.units
+}
+
 // Confirms the released step, if every magnet has accepted it and is at rest there.
 pub fn Sequence.confirm(edit self, goals: [Goal], readings: [Reading]) {
   require goals.size == @accepted.size, readings.size == @accepted.size
   claim @route == old @route and @released == old @released and @accepted == old @accepted
   claim @confirmed == old @confirmed or @confirmed == old @confirmed + 1
-  claim if @confirmed != old @confirmed {
-    every i, reading in readings {
-      reading.state is :idle
-        and (reading.amps - @amps(i, @confirmed)).abs() <= goals[i].magnet.tolerance_amps
+  claim if old @confirmed < @released {
+    (@confirmed == @released) == every i, reading in readings {
+      @accepted[i] == @released and is_resting_at(reading, @amps(i, @released), goals[i].magnet)
     }
   }
 
