@@ -32,6 +32,7 @@ pub type Group {
 }
   claim @watches.size == @goals.size
   claim if @stage is :moving(sequence) { is_route_for(@goals, sequence.route) }
+  claim if @stage is :moving(sequence) { are_due_ramps_pending(sequence, @watches) }
   claim every method { @goals == old @goals }
   claim every method {
     if old @stage is :left_alone(_) { @stage == old @stage }
@@ -40,13 +41,15 @@ pub type Group {
 
 pub Group is Json
 
-// Without a poll, no count changes and no step is accepted or confirmed. A sequence begins at its
-// first step, and after a spoiled history it's a sweep.
+// Without a poll, no count changes, no power is given up, and no step is accepted or confirmed. A
+// sequence begins at its first step, and after a spoiled history it's a sweep.
 spec fn gains_nothing(was: Group, now: Group) -> Bool {
-  has_same_counts = now.watches.size == was.watches.size
-    and every i, seen in now.watches { seen == Watch { ..was.watches[i], pending: seen.pending } }
+  keeps_watches = now.watches.size == was.watches.size and every i, seen in was.watches {
+    now.watches[i] == Watch { ..seen, pending: now.watches[i].pending }
+      and if seen.pending is some(size) { now.watches[i].pending is some(kept) and kept >= size }
+  }
 
-  has_same_counts and match now.stage {
+  keeps_watches and match now.stage {
     :moving(run) if was.stage is :moving(before) => run.route == before.route
       and run.accepted == before.accepted
       and run.confirmed == before.confirmed
@@ -68,6 +71,14 @@ fn is_route_for(goals: [Goal], planned: Route) -> Bool {
       planned.courses[i] == route.course(goal, planned.courses[i].start, sweeps)
         and planned.pace.suits(planned.courses[i], goal.magnet.step_amps)
     }
+}
+
+// Whether power is kept for each ramp that's due, since it may have been sent.
+fn are_due_ramps_pending(run: Sequence, watches: [Watch]) -> Bool {
+  watches.size == run.accepted.size and every i, seen in watches {
+    run.accepted[i] == run.released
+      or (seen.pending is some(size) and run.amps(i, run.released).abs() <= size)
+  }
 }
 
 fn watch(reading: Reading, pending: Amps?) -> Watch {
@@ -229,6 +240,18 @@ spec fn Group.is_untripped(self, readings: [Reading]) -> Bool {
   }
 }
 
+// Whether the revisions in a ramp that we sent to this magnet are now stale. It names the magnet's
+// own as we last saw it, and allows each of the others one ramp of ours.
+spec fn Group.rules_out_ramp(self, member: Size, readings: [Reading], us: Str) -> Bool {
+  any i, reading in readings {
+    seen = @watches[i]
+    is_ours = reading.revision == seen.revision + 1
+      and reading.trips == seen.trips
+      and reading.changed_by == us
+    reading.revision != seen.revision and (i == member or not is_ours)
+  }
+}
+
 pub spec fn Group.is_up_to_date(self, readings: [Reading]) -> Bool {
   readings.size == @watches.size and every i, seen in @watches {
     seen.revision == readings[i].revision
@@ -276,6 +299,11 @@ pub fn Group.observe(edit self, readings: [Reading], us: Str) {
     @stage is :moving(now) and now.confirmed == now.released
   }
 
+  // The power that's kept for a ramp is given up only once the server can no longer take it.
+  claim every i, seen in old @watches {
+    @watches[i].pending == seen.pending or (old self).rules_out_ramp(i, readings, us)
+  }
+
   // The next poll is compared with this one, so no ramp or trip is counted twice or missed.
   claim if old @stage is not :left_alone(_) { @is_up_to_date(readings) }
 
@@ -289,8 +317,7 @@ pub fn Group.observe(edit self, readings: [Reading], us: Str) {
 
   if @stage is :left_alone(_) { return }
 
-  touched = @find_member(readings, (seen, reading) => seen.was_touched(reading, us))
-  if touched is some(i) {
+  if @find_member(readings, (seen, reading) => seen.was_touched(reading, us)) is some(i) {
     @stage = :left_alone(@goals[i].magnet.name)
   } else if @find_member(readings, (seen, reading) => seen.has_tripped(reading)) is some(i) {
     @stage = :halted(:tripped(@goals[i].magnet.name))
@@ -300,9 +327,13 @@ pub fn Group.observe(edit self, readings: [Reading], us: Str) {
 
   // A ramp names the revisions of its whole group, so it can't arrive once any of them has moved
   // on. Our own ramps to the other magnets don't count, since it allows for those.
-  has_new_trip = @find_member(readings, (seen, reading) => reading.trips > seen.trips) is not none
+  has_moved_on = @find_member(readings, (seen, reading) => {
+    reading.revision != seen.revision
+      and (reading.trips > seen.trips or seen.was_touched(reading, us))
+  }) is not none
+
   for i, reading in readings {
-    is_settled = touched is not none or has_new_trip or reading.revision != @watches[i].revision
+    is_settled = has_moved_on or reading.revision != @watches[i].revision
     @watches[i] = watch(reading, if is_settled { none } else { @watches[i].pending })
   }
 }

@@ -163,3 +163,29 @@ test "a saved group whose steps are too long isn't read" {
   expect json.try_decode<Group>(saved) is not none
   expect json.try_decode<Group>(saved.replace(`"down":2`, `"down":1`)) is none
 }
+
+test "a ramp keeps its power until a revision in its group rules it out" {
+  var pair = bench()
+  pair.group.advance(pair.readings)  // Both ramps are held up on their way.
+  pending: List<Amps?> = match each(0..4) {
+    0 => {
+      pair.ramp(0, 35, "us")
+      [none, 15]
+    }
+    1 => {
+      pair.ramp(0, 35, "ann")
+      [none, none]
+    }
+    2 => {
+      pair.trip(0)
+      [none, none]
+    }
+    else => {
+      pair.readings[0].setpoint = 77  // This is a touch, but the server would still take the ramps.
+      [35, 15]
+    }
+  }
+
+  pair.poll()
+  expect pair.group.watches.map(seen => seen.pending) == pending
+}
