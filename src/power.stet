@@ -7,8 +7,21 @@ import ./machine { Magnet, Milliamps }
 // The size of a current, which may be a tolerance past the largest that can be asked for.
 pub type Magnitude = Milliamps where 0 <= it <= 200_000
 
+// I²R, rounded up to a whole watt, plus the extra for a ramp.
+pub spec fn watts(magnet: Magnet, milliamps: Int, is_ramping: Bool) -> Int {
+  heat = (milliamps * milliamps * magnet.ohms.units).ceil_div(1000 * 1000 * 1_000_000)
+  if is_ramping { heat + magnet.ramp_watts } else { heat }
+}
+
+pub proof fn more_current_draws_more(magnet: Magnet, less: Int, more: Int) {
+  require 0 <= less <= more
+  claim 0 <= watts(magnet, less, false) <= watts(magnet, more, false)
+}
+
 // Returns the watts that a magnet draws, rounded up.
 pub fn draw(magnet: Magnet, amps: Magnitude, is_ramping: Bool) -> Size {
+  claim result == watts(magnet, amps.units, is_ramping)
+
   // A square milliamp in a microohm makes a picowatt.
   picowatts = i128(amps.units * amps.units) * magnet.ohms.units
   heat = Int((picowatts + 999_999_999_999) / 1_000_000_000_000)

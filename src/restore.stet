@@ -30,33 +30,74 @@ pub fn Restore.resume(edit self, snapshot: Snapshot) {
   for edit each_group in @groups { each_group.resume(readings_for(each_group.goals, snapshot)) }
 }
 
+// The most milliamps that a magnet may carry if nothing more is sent to it: where it is, where it's
+// heading, or where a ramp of this size that's still on its way would take it.
+spec fn worst_milliamps(magnet: Magnet, reading: Reading, pending: Amps?) -> Int {
+  slack = magnet.tolerance_amps.units
+  heading = max(reading.amps.units.abs(), reading.setpoint.units.abs() + slack)
+  if pending is some(size) { max(heading, size.units + slack) } else { heading }
+}
+
+spec fn worst_watts(magnet: Magnet, snapshot: Snapshot, pending: Amps?) -> Int {
+  reading = snapshot.by_name.get(magnet.name) else return 0
+  may_ramp = reading.state is :ramping or pending is not none
+  power.watts(magnet, worst_milliamps(magnet, reading, pending), may_ramp)
+}
+
+// What a group's ramps would add if all that may have been sent were to arrive.
+spec fn pending_watts(members: Group, snapshot: Snapshot) -> Int {
+  range_list(0, members.goals.size).sum(i => {
+    magnet = members.goals[i].magnet
+    worst_watts(magnet, snapshot, members.watches[i].pending) - worst_watts(magnet, snapshot, none)
+  })
+}
+
+// The most that the whole machine may draw, until someone sends another ramp.
+pub spec fn Restore.worst_total(self, layout: Machine, snapshot: Snapshot) -> Int {
+  layout.magnets.sum(magnet => worst_watts(magnet, snapshot, none))
+    + @groups.sum(members => pending_watts(members, snapshot))
+}
+
 // The most that a magnet may carry once it has been sent to this current.
 fn with_tolerance(magnet: Magnet, amps: Amps) -> Magnitude { amps.abs() + magnet.tolerance_amps }
 
 // The most that a magnet may carry if nothing more is sent to it.
 fn largest_amps(magnet: Magnet, reading: Reading, pending: Amps?) -> Magnitude {
+  claim result.units == worst_milliamps(magnet, reading, pending)
+
   sent: Amps = max(reading.setpoint.abs(), pending else 0)
   max(reading.amps.abs(), with_tolerance(magnet, sent))
 }
 
-fn present_draw(magnet: Magnet, reading: Reading, pending: Amps?) -> Size {
+fn present_draw(magnet: Magnet, snapshot: Snapshot, pending: Amps?) -> Size {
+  claim result == worst_watts(magnet, snapshot, pending)
+
+  reading = snapshot.of(magnet)
   may_ramp = reading.state is :ramping or pending is not none
   power.draw(magnet, largest_amps(magnet, reading, pending), may_ramp)
 }
 
-// Returns the limit, less what all of the machine's magnets may draw if nothing more is sent.
-pub fn Restore.spare_watts(self, layout: Machine, snapshot: Snapshot) -> Int {
-  var pending = Map<Text, Amps>()
-  for each_group in @groups {
-    for i, seen in each_group.watches {
-      if seen.pending is some(amps) { pending[each_group.goals[i].magnet.name] = amps }
+fn pending_draw(members: Group, snapshot: Snapshot) -> Int {
+  claim result == pending_watts(members, snapshot)
+
+  var extra = 0
+  for i, goal in members.goals {
+    if members.watches[i].pending is some(size) {
+      extra += present_draw(goal.magnet, snapshot, size) - present_draw(goal.magnet, snapshot, none)
     }
   }
 
-  drawn = layout.magnets.sum(
-    magnet => present_draw(magnet, snapshot.of(magnet), pending.get(magnet.name))
-  )
-  layout.power_limit_watts - drawn
+  extra
+}
+
+// Returns the limit, less what all of the machine's magnets may draw if nothing more is sent.
+pub fn Restore.spare_watts(self, layout: Machine, snapshot: Snapshot) -> Int {
+  claim result == layout.power_limit_watts - @worst_total(layout, snapshot)
+
+  var spare: Int = layout.power_limit_watts
+  for magnet in layout.magnets { spare -= present_draw(magnet, snapshot, none) }
+  for each_group in @groups { spare -= pending_draw(each_group, snapshot) }
+  spare
 }
 
 fn Restore.demand(self, index: Size, snapshot: Snapshot) -> Demand? {
@@ -69,7 +110,7 @@ fn Restore.demand(self, index: Size, snapshot: Snapshot) -> Demand? {
     (magnet, pending) = (goal.magnet, wanting.watches[i].pending)
     ahead = sequence.route.courses[i].largest_from(sequence.route.pace, sequence.confirmed)
     largest = max(largest_amps(magnet, present[i], pending), with_tolerance(magnet, ahead))
-    now += present_draw(magnet, present[i], pending)
+    now += present_draw(magnet, snapshot, pending)
     peak += power.draw(magnet, largest, is_ramping: true)
     end += power.draw(magnet, with_tolerance(magnet, goal.target), is_ramping: false)
   }
