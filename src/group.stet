@@ -352,6 +352,7 @@ pub fn Group.is_restored(self) -> Bool { @stage is :moving(sequence) and sequenc
 // Returns the sequence that the group is on, or would start now. It's none if it has nothing to do.
 pub fn Group.work_left(self, readings: [Reading]) -> Sequence? {
   require readings.size == @goals.size
+  claim if result is some(work) { is_route_for(@goals, work.route) and not work.is_complete() }
 
   sweeps = match @stage {
     :fresh => @goals.any(goal => goal.magnet.always_sweep)
@@ -363,11 +364,23 @@ pub fn Group.work_left(self, readings: [Reading]) -> Sequence? {
   Sequence(route.plan(@goals, readings.map(reading => reading.amps), sweeps))
 }
 
+// Whether the only new power that's kept, since `was`, is for the next step of its work.
+pub spec fn Group.adds_next_step(self, was: Group, readings: [Reading]) -> Bool {
+  @goals == was.goals and readings.size == @goals.size and every i, seen in was.watches {
+    if @watches[i] != seen {
+      was.work_left(readings) is some(work)
+        and @watches[i].pending == max(work.amps(i, work.confirmed + 1).abs(), seen.pending else 0)
+    }
+  }
+}
+
 // Releases the group's next step if it's ready for one. The group has to have been given power.
 pub fn Group.advance(edit self, readings: [Reading]) {
   require readings.size == @goals.size
   claim if old @stage is :left_alone(_) | :halted(_) { @stage == old @stage }
   claim if @is_restored() { (old self).is_restored() }
+
+  claim @adds_next_step(old self, readings)
 
   // A route starts from where its magnets are, at rest.
   claim if old @stage is not :moving(_) and @stage is :moving(begun) {

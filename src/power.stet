@@ -33,6 +33,10 @@ pub data Demand { group: Size, now: Size, peak: Size, end: Size, has_begun: Bool
 
 pub fn Demand.extra(self) -> Size { @peak - @now }
 
+pub spec fn asks(demands: [Demand], group: Int) -> Int {
+  demands.count(demand => demand.group == group)
+}
+
 // When others have gone over the limit, a group that has begun may still come down. No new one may
 // start, since it might have no power to rise from its dip.
 fn Demand.fits(self, room: Int) -> Bool { @extra() <= room or (@has_begun and @extra() == 0) }
@@ -49,9 +53,14 @@ fn Demand.rank(self) -> (Bool, Bool, Int) {
 // `spare` is the limit less all that's drawn now, and is negative if others have gone over it.
 pub fn queue(demands: [Demand], spare: Int) -> List<Demand> {
   claim every demand in result { demands.has(demand) }
+  claim every group: Size { asks(result, group) <= asks(demands, group) }
 
   var queued = List<Demand>(), room = spare
-  for demand in demands.sorted_by(demand => demand.rank()) {
+  ranked = demands.sorted_by(demand => demand.rank())
+  prove every group: Size { asks(ranked, group) == asks(demands, group) }
+  for turn, demand in ranked {
+    invariant every group: Size { asks(queued, group) <= asks(ranked[..turn], group) }
+
     if not demand.fits(room) { continue }
     room += demand.now - demand.end
     queued.push(demand)
@@ -64,6 +73,7 @@ pub fn queue(demands: [Demand], spare: Int) -> List<Demand> {
 // for good.
 pub fn admit(demands: [Demand], spare: Int) -> List<Demand> {
   claim every demand in result { demands.has(demand) }
+  claim every group: Size { asks(result, group) <= asks(demands, group) }
 
   // They fit even if all of them peak at once. With nothing to spare, none draws more than it does.
   claim result.sum(demand => demand.peak - demand.now) <= max(spare, 0)

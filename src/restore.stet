@@ -1,9 +1,13 @@
 // A whole restore: its groups, and which of them move in each round. It uses no ports.
+part proofs/restore
+
 import json { Json }
 import ./group { Group, Move, Watch }
 import ./machine { Amps, Machine, Magnet }
 import ./power { Demand, Magnitude }
 import ./readings { Reading, Snapshot }
+import ./route
+import ./sequence { Sequence }
 import ./setup { Goal, Goals }
 
 // `id` is the name under which it sends ramps, which no operator and no other restore has.
@@ -11,6 +15,9 @@ pub type Restore { pub readonly id: Text, pub readonly groups: List<Group> }
 pub Restore is Json { is_saved = true }
 
 pub fn readings_for(goals: [Goal], snapshot: Snapshot) -> List<Reading> {
+  claim result.size == goals.size
+  claim every i, goal in goals { snapshot.by_name.get(goal.magnet.name) == result[i] }
+
   goals.map(goal => snapshot.of(goal.magnet))
 }
 
@@ -44,12 +51,16 @@ spec fn worst_watts(magnet: Magnet, snapshot: Snapshot, pending: Amps?) -> Int {
   power.watts(magnet, worst_milliamps(magnet, reading, pending), may_ramp)
 }
 
-// What a group's ramps would add if all that may have been sent were to arrive.
+// What a magnet would add if the largest ramp that may have been sent to it were to arrive.
+spec fn late_watts(members: Group, member: Int, snapshot: Snapshot) -> Int {
+  if not (0 <= member < members.goals.size) { return 0 }
+
+  (magnet, pending) = (members.goals[member].magnet, members.watches[member].pending)
+  worst_watts(magnet, snapshot, pending) - worst_watts(magnet, snapshot, none)
+}
+
 spec fn pending_watts(members: Group, snapshot: Snapshot) -> Int {
-  range_list(0, members.goals.size).sum(i => {
-    magnet = members.goals[i].magnet
-    worst_watts(magnet, snapshot, members.watches[i].pending) - worst_watts(magnet, snapshot, none)
-  })
+  range_list(0, members.goals.size).sum(i => late_watts(members, i, snapshot))
 }
 
 // The most that the whole machine may draw, until someone sends another ramp.
@@ -100,13 +111,41 @@ pub fn Restore.spare_watts(self, layout: Machine, snapshot: Snapshot) -> Int {
   spare
 }
 
+// The most that a magnet may draw on the rest of its route, on top of what it may draw already.
+spec fn extra_watts(members: Group, work: Sequence, member: Int, snapshot: Snapshot) -> Int {
+  if not (0 <= member < members.goals.size and member < work.route.courses.size) { return 0 }
+
+  (magnet, pending) = (members.goals[member].magnet, members.watches[member].pending)
+  ahead = work.route.courses[member].largest_from(work.route.pace, work.confirmed)
+  worst_watts(magnet, snapshot, max(ahead, pending else 0)) - worst_watts(magnet, snapshot, pending)
+}
+
+// What a group would add if all of its magnets were at their peaks at once.
+spec fn wanted_watts(members: Group, snapshot: Snapshot) -> Int {
+  work = members.work_left(readings_for(members.goals, snapshot)) else return 0
+  range_list(0, members.goals.size).sum(i => extra_watts(members, work, i, snapshot))
+}
+
+spec fn is_demand_of(demand: Demand, members: Group, snapshot: Snapshot) -> Bool {
+  members.work_left(readings_for(members.goals, snapshot)) is not none
+    and demand.has_begun == (members.stage is :moving(_))
+    and demand.peak - demand.now == wanted_watts(members, snapshot)
+}
+
 fn Restore.demand(self, index: Size, snapshot: Snapshot) -> Demand? {
+  require index < @groups.size
+  claim if result is some(asked) {
+    asked.group == index and is_demand_of(asked, @groups[index], snapshot)
+  }
+
   wanting = @groups[index]
   present = readings_for(wanting.goals, snapshot)
   sequence = try wanting.work_left(present)
 
   var now = 0, peak = 0, end = 0
   for i, goal in wanting.goals {
+    invariant peak - now == range_list(0, i).sum(j => extra_watts(wanting, sequence, j, snapshot))
+
     (magnet, pending) = (goal.magnet, wanting.watches[i].pending)
     ahead = sequence.route.courses[i].largest_from(sequence.route.pace, sequence.confirmed)
     largest = max(largest_amps(magnet, present[i], pending), with_tolerance(magnet, ahead))
@@ -120,6 +159,12 @@ fn Restore.demand(self, index: Size, snapshot: Snapshot) -> Demand? {
 
 // Returns the power that each group with work left asks for.
 pub fn Restore.demands(self, snapshot: Snapshot) -> List<Demand> {
+  claim every asked in result {
+    asked.group < @groups.size and is_demand_of(asked, @groups[asked.group], snapshot)
+  }
+
+  claim every index: Size { power.asks(result, index) <= 1 }
+
   var demands = List<Demand>()
   for index in 0..@groups.size {
     if @demand(index, snapshot) is some(demand) { demands.push(demand) }
@@ -131,6 +176,12 @@ pub fn Restore.demands(self, snapshot: Snapshot) -> List<Demand> {
 // The ramps to send to one group, in order, and the revisions that the first of them depends on.
 pub data Batch { group: Size, moves: List<Move>, revisions: Map<Text, Int> }
 
+spec fn wanted_by(batches: [Batch], groups: [Group], snapshot: Snapshot) -> Int {
+  batches.sum(batch => {
+    if batch.group < groups.size { wanted_watts(groups[batch.group], snapshot) } else { 0 }
+  })
+}
+
 // Releases the next steps that there's power for, and returns a batch for each group that has
 // power. A batch is empty while its group's ramps are under way. `is_held` picks groups to pass
 // over.
@@ -140,12 +191,39 @@ pub fn Restore.advance(
   snapshot: Snapshot,
   is_held: fn(Size) -> Bool,
 ) -> List<Batch> {
+  // A round never takes the machine over its limit, nor further over it than others have.
+  claim @worst_total(layout, snapshot)
+    <= max(layout.power_limit_watts, (old self).worst_total(layout, snapshot))
+
+  // The groups that get a batch fit even if they all peak at once, and none starts over the limit.
+  spec spare = layout.power_limit_watts - (old self).worst_total(layout, snapshot)
+  claim wanted_by(result, old @groups, snapshot) <= max(spare, 0)
+  claim every batch in result {
+    batch.group < @groups.size and (spare >= 0 or (old @groups)[batch.group].stage is :moving(_))
+  }
+
   demands = @demands(snapshot).filter(demand => not is_held(demand.group))
+  granted = power.admit(demands, @spare_watts(layout, snapshot))
 
   var batches = List<Batch>()
-  for demand in power.admit(demands, @spare_watts(layout, snapshot)) {
+  for turn, demand in granted {
+    invariant @groups.size == (old @groups).size
+    invariant every index, was in old @groups {
+      power.asks(granted[..turn], index) > 0 or @groups[index] == was
+    }
+
+    invariant @worst_total(layout, snapshot) - (old self).worst_total(layout, snapshot)
+      <= granted[..turn].sum(each => each.peak - each.now)
+
+    invariant wanted_by(batches, old @groups, snapshot)
+      == granted[..turn].sum(each => each.peak - each.now)
+
+    prove power.asks(granted, demand.group) <= 1
+    prove power.asks(granted[..turn], demand.group) == 0
     edit admitted = @groups[demand.group]
+    spec earlier = admitted
     admitted.advance(readings_for(admitted.goals, snapshot))
+    proof step_fits_demand(earlier, admitted, demand, snapshot)
 
     var revisions = Map<Text, Int>()
     for i, goal in admitted.goals { revisions[goal.magnet.name] = admitted.watches[i].revision }
