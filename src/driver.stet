@@ -60,6 +60,9 @@ pub fn drive(
   take first: Snapshot,
   on_progress: fn(Restore),
 ) -> Ending {
+  proved require job.has_seen(first)
+  claim if succeeds { job.has_seen(result.snapshot) }
+
   // No ramp is sent until the round that decided on it has been kept.
   claim before Server.start(_, _) {
     Restore.advance called and after Restore.advance(_) returned _ { Journal.keep returned _ }
@@ -68,6 +71,8 @@ pub fn drive(
   var snapshot = first, refusals = Map<Int, u16>()
   var deadline = Clock.monotonic() + timing.patience
   loop {
+    invariant job.has_seen(snapshot)
+
     now = Clock.monotonic()
     batches = job.advance(layout, snapshot, group => refusals.has(group))
 

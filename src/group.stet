@@ -224,7 +224,7 @@ fn Group.followed(self, take sequence: Sequence, readings: [Reading]) -> Stage {
 
 // Whether each magnet's counts and setpoint are explained by its trips and one ramp of ours at
 // most.
-spec fn Group.is_untouched(self, readings: [Reading], us: Str) -> Bool {
+pub spec fn Group.is_untouched(self, readings: [Reading], us: Str) -> Bool {
   every i, reading in readings {
     seen = @watches[i]
     is_ours = new_ramps(seen, reading) == 1 and reading.changed_by == us
@@ -258,6 +258,15 @@ pub spec fn Group.is_up_to_date(self, readings: [Reading]) -> Bool {
       and seen.trips == readings[i].trips
       and seen.setpoint == readings[i].setpoint
   }
+}
+
+// Whether the group has taken in these readings, and doesn't count as restored against them.
+pub spec fn Group.agrees_with(self, readings: [Reading]) -> Bool {
+  @stage is :left_alone(_)
+    or (@is_up_to_date(readings)
+      and if @is_restored() {
+        every i, goal in @goals { is_resting_at(readings[i], goal.target, goal.magnet) }
+      })
 }
 
 // Takes in a poll. `us` is the name under which this restore sends its ramps.
@@ -412,10 +421,26 @@ pub fn Group.advance(edit self, readings: [Reading]) {
 
 pub data Move { magnet: Magnet, to: Amps }
 
+// Whether this is the released step of a magnet that has accepted only the steps before it.
+pub spec fn Group.is_due(self, move: Move) -> Bool {
+  @stage is :moving(run) and any i, goal in @goals {
+    goal.magnet == move.magnet
+      and run.accepted[i] == run.confirmed
+      and run.released == run.confirmed + 1
+      and move.to == run.amps(i, run.released)
+  }
+}
+
 // Returns the ramps of the released step that the server hasn't been seen to take.
 pub fn Group.moves_due(self) -> List<Move> {
   claim if @stage is :left_alone(_) | :halted(_) { result.is_empty() }
   claim every move in result { move.magnet.min_amps <= move.to <= move.magnet.max_amps }
+
+  // It returns the ramps that are due, and no others.
+  claim every move in result { @is_due(move) }
+  claim if @stage is :moving(sequence) {
+    result.size == sequence.accepted.count(step => step < sequence.released)
+  }
 
   // Each is at most one step from where its magnet was last confirmed, or from where it started.
   claim every move in result {

@@ -12,7 +12,17 @@ import ./setup { Goal, Goals }
 
 // `id` is the name under which it sends ramps, which no operator and no other restore has.
 pub type Restore { pub readonly id: Text, pub readonly groups: List<Group> }
+  claim every method { continues(old self, self) }
+
 pub Restore is Json { is_saved = true }
+
+// A restore keeps its name and its groups, and never takes back one that it has left alone.
+spec fn continues(was: Restore, now: Restore) -> Bool {
+  now.id == was.id and now.groups.size == was.groups.size and every i, before in was.groups {
+    now.groups[i].goals == before.goals
+      and if before.stage is :left_alone(_) { now.groups[i].stage == before.stage }
+  }
+}
 
 pub fn readings_for(goals: [Goal], snapshot: Snapshot) -> List<Reading> {
   claim result.size == goals.size
@@ -21,11 +31,24 @@ pub fn readings_for(goals: [Goal], snapshot: Snapshot) -> List<Reading> {
   goals.map(goal => snapshot.of(goal.magnet))
 }
 
+// Whether every group has taken in this poll.
+pub spec fn Restore.has_seen(self, snapshot: Snapshot) -> Bool {
+  every members in @groups { members.agrees_with(readings_for(members.goals, snapshot)) }
+}
+
 pub fn Restore.new(id: Text, groups: [Goals], snapshot: Snapshot) -> Restore {
+  claim result.groups.size == groups.size
+  claim every i, goals in groups { result.groups[i].goals == goals }
+
   Restore { id, groups: groups.map(goals => Group(goals, readings_for(goals, snapshot))) }
 }
 
 pub fn Restore.observe(edit self, snapshot: Snapshot) {
+  claim @has_seen(snapshot)
+  claim every i, was in old @groups {
+    @groups[i].stage is :left_alone(_) or was.is_untouched(readings_for(was.goals, snapshot), @id)
+  }
+
   for edit each_group in @groups {
     each_group.observe(readings_for(each_group.goals, snapshot), @id)
   }
@@ -33,6 +56,8 @@ pub fn Restore.observe(edit self, snapshot: Snapshot) {
 
 // Begins a run: catches up with what has happened, and decides which groups have to sweep again.
 pub fn Restore.resume(edit self, snapshot: Snapshot) {
+  claim @has_seen(snapshot)
+
   @observe(snapshot)
   for edit each_group in @groups { each_group.resume(readings_for(each_group.goals, snapshot)) }
 }
@@ -176,6 +201,31 @@ pub fn Restore.demands(self, snapshot: Snapshot) -> List<Demand> {
 // The ramps to send to one group, in order, and the revisions that the first of them depends on.
 pub data Batch { group: Size, moves: List<Move>, revisions: Map<Text, Int> }
 
+// Whether a batch has just the ramps that its group has due, and depends on every magnet of that
+// group being at the revision that this poll showed.
+pub spec fn Restore.calls_for(self, batch: Batch, snapshot: Snapshot) -> Bool {
+  members = @groups.get(batch.group) else return false
+  members.stage is not :left_alone(_) | :halted(_)
+    and batch.moves == members.moves_due()
+    and every goal in members.goals {
+      snapshot.by_name.get(goal.magnet.name) is some(reading)
+        and batch.revisions.get(goal.magnet.name) == reading.revision
+    }
+}
+
+fn revisions_of(members: Group) -> Map<Text, Int> {
+  claim every goal in members.goals {
+    any i, other in members.goals {
+      other.magnet.name == goal.magnet.name
+        and result.get(goal.magnet.name) == members.watches[i].revision
+    }
+  }
+
+  var revisions = Map<Text, Int>()
+  for i, goal in members.goals { revisions[goal.magnet.name] = members.watches[i].revision }
+  revisions
+}
+
 spec fn wanted_by(batches: [Batch], groups: [Group], snapshot: Snapshot) -> Int {
   batches.sum(batch => {
     if batch.group < groups.size { wanted_watts(groups[batch.group], snapshot) } else { 0 }
@@ -191,6 +241,10 @@ pub fn Restore.advance(
   snapshot: Snapshot,
   is_held: fn(Size) -> Bool,
 ) -> List<Batch> {
+  proved require @has_seen(snapshot)
+  claim @has_seen(snapshot)
+  claim every batch in result { @calls_for(batch, snapshot) }
+
   // A round never takes the machine over its limit, nor further over it than others have.
   claim @worst_total(layout, snapshot)
     <= max(layout.power_limit_watts, (old self).worst_total(layout, snapshot))
@@ -207,7 +261,11 @@ pub fn Restore.advance(
 
   var batches = List<Batch>()
   for turn, demand in granted {
-    invariant @groups.size == (old @groups).size
+    invariant continues(old self, self) and @has_seen(snapshot)
+    invariant every batch in batches {
+      @calls_for(batch, snapshot) and power.asks(granted[..turn], batch.group) > 0
+    }
+
     invariant every index, was in old @groups {
       power.asks(granted[..turn], index) > 0 or @groups[index] == was
     }
@@ -225,8 +283,7 @@ pub fn Restore.advance(
     admitted.advance(readings_for(admitted.goals, snapshot))
     proof step_fits_demand(earlier, admitted, demand, snapshot)
 
-    var revisions = Map<Text, Int>()
-    for i, goal in admitted.goals { revisions[goal.magnet.name] = admitted.watches[i].revision }
+    revisions = revisions_of(admitted)
     batches.push(Batch { group: demand.group, moves: admitted.moves_due(), revisions })
   }
 
