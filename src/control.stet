@@ -74,6 +74,9 @@ pub Ramp is Json
 pub type Answer = started | unsettled | refused(status: u16)
 
 pub fn Server.start(self, ramp: Ramp) -> Answer {
+  claim before web.Client.send(_, _, request) { request.body == :json(json.encode(ramp)) }
+  claim web.Client.send.calls.size <= 1
+
   call = web.Request { method: "POST", body: :json(json.encode(ramp)) }
   :response(response) = @api.send("/ramps", call) else return :unsettled
   match response.status {

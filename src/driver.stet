@@ -15,16 +15,53 @@ pub data Timing { poll_every: Duration, patience: Duration }
 // How a run ended. `refusals` has the server's status for each group whose ramp it wouldn't take.
 pub data Ending { snapshot: Snapshot, refusals: Map<Int, u16>, has_given_up: Bool }
 
+// Whether a ramp is the batch's next after `sent` of them. It has to name every magnet of the
+// group, at the revision that the poll showed plus our own ramps since, so that any other change
+// stops it.
+spec fn is_ramp_for(ramp: Ramp, sent: Int, job: Restore, batch: Batch, snapshot: Snapshot) -> Bool {
+  move = batch.moves.get(sent) else return false
+  members = job.groups.get(batch.group) else return false
+  ramp.magnet == move.magnet.name
+    and ramp.to == move.to
+    and ramp.by == job.id
+    and every goal in members.goals {
+      name = goal.magnet.name
+      ours = batch.moves[..sent].count(earlier => earlier.magnet.name == name)
+      snapshot.by_name.get(name) is some(reading)
+        and ramp.if_revisions.get(name) is some(revision)
+        and revision == reading.revision + ours
+    }
+}
+
 // Sends a group's ramps in order. Each depends on the one before, so any doubt ends the batch.
-fn send(server: Server, batch: Batch, us: Str, snapshot: Snapshot) -> Answer {
+fn send(server: Server, job: Restore, batch: Batch, snapshot: Snapshot) -> Answer {
+  proved require job.calls_for(batch, snapshot)
+  claim before Server.start(_, ramp) {
+    is_ramp_for(ramp, Server.start.calls.size, job, batch, snapshot)
+  }
+
+  claim before Server.start(_, _) {
+    every Server.start returned answer { answer is :started }
+  }
+
+  claim if result is :started { Server.start.calls.size == batch.moves.size }
   claim before Server.start(_, _) { last Snapshot.age returned age and age <= 5s }
 
   var revisions = batch.revisions
-  for move in batch.moves {
+  for sent, move in batch.moves {
+    invariant Server.start.calls.size == sent
+    invariant every goal in job.groups[batch.group].goals {
+      ours = batch.moves[..sent].count(earlier => earlier.magnet.name == goal.magnet.name)
+      batch.revisions.get(goal.magnet.name) is some(polled)
+        and revisions.get(goal.magnet.name) is some(revision)
+        and revision == polled + ours
+    }
+
     if snapshot.age() > max_reading_age { return :unsettled }
 
     name = move.magnet.name
-    answer = server.start(Ramp { magnet: name, to: move.to, by: us, if_revisions: copy revisions })
+    ramp = Ramp { magnet: name, to: move.to, by: job.id, if_revisions: copy revisions }
+    answer = server.start(ramp)
     if answer is not :started { return answer }
     revisions.increment(name)
   }
@@ -68,6 +105,11 @@ pub fn drive(
     Restore.advance called and after Restore.advance(_) returned _ { Journal.keep returned _ }
   }
 
+  claim before send(job: sending) { last Journal.keep(job: kept) returned _ and kept == sending }
+
+  // The same goes for the list.
+  claim if succeeds { last Journal.keep(job: kept) returned _ and kept == job }
+
   var snapshot = first, refusals = Map<Int, u16>()
   var deadline = Clock.monotonic() + timing.patience
   loop {
@@ -92,7 +134,7 @@ pub fn drive(
       return Ending { snapshot, refusals, has_given_up: not is_over }
     }
 
-    answers = tasks.map(batches, max_calls_at_once, batch => send(server, batch, job.id, snapshot))
+    answers = tasks.map(batches, max_calls_at_once, batch => send(server, job, batch, snapshot))
     for i, answer in answers {
       if answer is :refused(status) { refusals[batches[i].group] = status }
     }

@@ -35,6 +35,8 @@ pub fn load(folder: Path, groups: [Goals]) -> Restore? {
 pub type Journal { folder: Path, _lock: io.Lock, kept: Restore? }
 
 pub fn open(folder: Path) -> Journal {
+  claim if succeeds { result.kept is none }
+
   io.make_folders(folder) catch e { fail JournalError.disk(e) }
   lock = io.lock("{folder}/", 0s) catch e {
     fail if e.reason is :busy { JournalError.in_use } else { JournalError.disk(e) }
@@ -45,6 +47,10 @@ pub fn open(folder: Path) -> Journal {
 
 // Makes the state durable, and returns whether it was news.
 pub fn Journal.keep(edit self, job: Restore) -> Bool {
+  claim if succeeds { @kept == job }
+  claim if @kept != old @kept { io.save returned _ }
+  claim before io.save(_, contents) { contents == json.encode(job).bytes }
+
   if @kept is some(last) and last == job { return false }
 
   io.save(file_in(@folder), json.encode(job)) catch e { fail JournalError.disk(e) }

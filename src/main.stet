@@ -16,6 +16,9 @@ import ./report
 import ./restore { Restore }
 import ./setup { Goals, Setup }
 
+// Every ramp goes through `send`, whose claims say what it may be.
+claim never uses Server.start except [driver.send]
+
 // Returns magnets to a saved setup, through the control server at CONTROL_URL.
 data Options {
   machine: cli.File,  // the magnets, their links and the power limit, as JSON
