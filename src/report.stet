@@ -8,6 +8,7 @@ import ./power
 import ./readings { Snapshot }
 import ./restore { Restore }
 import ./sequence { Sequence }
+import ./setup { Goal }
 
 fn cause(upset: Upset) -> Text {
   match upset {
@@ -17,6 +18,8 @@ fn cause(upset: Upset) -> Text {
 }
 
 fn outcome(each_group: Group, refusal: u16?, has_given_up: Bool) -> Text {
+  claim (result == "restored") == each_group.is_restored()
+
   if each_group.is_restored() { return "restored" }
 
   match each_group.stage {
@@ -29,20 +32,64 @@ fn outcome(each_group: Group, refusal: u16?, has_given_up: Bool) -> Text {
   }
 }
 
-// Lists each magnet of the setup, and whether it's restored.
-pub fn results(job: Restore, ending: Ending) -> Text {
-  var rows: List<List<Text>> = [["MAGNET", "SAVED", "NOW", "RESULT"]]
-  var restored = 0
+// Whether a row of the list is this goal's, and says "restored" just if its group is.
+spec fn is_row_for(row: [Text], goal: Goal, members: Group) -> Bool {
+  row.size == 4 and row[0] == goal.magnet.name and (row[3] == "restored") == members.is_restored()
+}
+
+fn result_rows(job: Restore, ending: Ending) -> List<List<Text>> {
+  claim result.size == job.groups.sum(members => members.goals.size)
+  claim every members in job.groups {
+    every goal in members.goals {
+      any row in result { is_row_for(row, goal, members) }
+    }
+  }
+
+  claim every row in result {
+    any members in job.groups {
+      any goal in members.goals { is_row_for(row, goal, members) }
+    }
+  }
+
+  var rows = List<List<Text>>()
   for index, each_group in job.groups {
     verdict = outcome(each_group, ending.refusals.get(index), ending.has_given_up)
-    if each_group.is_restored() { restored += each_group.goals.size }
     for goal in each_group.goals {
       now = ending.snapshot.of(goal.magnet).amps
       rows.push([goal.magnet.name, "{goal.target}", "{now}", verdict])
     }
   }
 
-  unicode.format_table(rows, [:left, :right, :right]) + "Restored: {restored} of {rows.size - 1}\n"
+  rows
+}
+
+// Whether a magnet has had its whole sequence confirmed, and this poll shows it at its saved
+// current.
+spec fn is_truly_restored(name: Str, job: Restore, snapshot: Snapshot) -> Bool {
+  reading = snapshot.by_name.get(name) else return false
+  any members in job.groups {
+    members.stage is :moving(run)
+      and run.confirmed == run.route.pace.last_step()
+      and any goal in members.goals {
+        goal.magnet.name == name and sequence.is_resting_at(reading, goal.target, goal.magnet)
+      }
+  }
+}
+
+// Lists each magnet of the setup, and whether it's restored.
+pub fn results(job: Restore, ending: Ending) -> Text {
+  proved require job.has_seen(ending.snapshot)
+  claim before unicode.format_table(rows, _) {
+    every row in rows {
+      row.size == 4 and if row[3] == "restored" { is_truly_restored(row[0], job, ending.snapshot) }
+    }
+  }
+
+  heading: List<List<Text>> = [["MAGNET", "SAVED", "NOW", "RESULT"]]
+  rows = result_rows(job, ending)
+  restored = rows.count(row => row[3] == "restored")
+  listing = unicode.format_table(heading + rows, [:left, :right, :right])
+  "{listing}Restored: {restored} of {rows.size}\n"
 }
 
 // Returns the currents at which a magnet has yet to turn, and then its target.
