@@ -21,6 +21,8 @@ fn file_in(folder: Path) -> Path { "{folder}/restore.json" }
 
 // Returns the restore of these groups that an earlier run began, if any did.
 pub fn load(folder: Path, groups: [Goals]) -> Restore? {
+  claim if succeeds and result is some(job) { job.groups.map(members => members.goals) == groups }
+
   contents = io.read(file_in(folder)) catch e {
     if e.reason is :missing { return none }
     fail JournalError.disk(e)

@@ -47,6 +47,7 @@ fn print(text: Str) {
 // Takes up the journal's restore, or begins one if there's none, as of a new poll.
 fn take_up(folder: Path, server: Server, layout: Machine, groups: [Goals]) -> (Restore, Snapshot) {
   claim if succeeds { result.0.has_seen(result.1) }
+  claim if succeeds { result.0.groups.map(members => members.goals) == groups }
 
   earlier = journal.load(folder, groups)
   snapshot = server.poll(layout.magnets)

@@ -39,18 +39,76 @@ pub fn is_reachable(magnet: Magnet, target: Amps) -> Bool {
   magnet.min_amps + magnet.approach_amps <= target <= magnet.max_amps
 }
 
-// Returns the machine's links, and then a set of one for each other magnet.
-fn linked_sets(machine: Machine) -> List<List<Magnet>> {
+spec fn named(magnets: [Magnet], name: Str) -> Int { magnets.count(magnet => magnet.name == name) }
+spec fn named_in(sets: [List<Magnet>], name: Str) -> Int { sets.sum(set => named(set, name)) }
+
+spec fn are_from(sets: [List<Magnet>], machine: Machine) -> Bool {
+  every set in sets {
+    every magnet in set { machine.magnets.has(magnet) }
+  }
+}
+
+spec fn is_set_of(set: [Magnet], link: [Name]) -> Bool {
+  set.size == link.size and every i, name in link { set[i].name == name }
+}
+
+fn magnets_by_name(machine: Machine) -> Map<Text, Magnet> {
+  claim if succeeds {
+    every name, magnet in result { magnet.name == name and machine.magnets.has(magnet) }
+  }
+
+  claim if succeeds {
+    every name: Text {
+      named(machine.magnets, name) == if result.has(name) { 1 } else { 0 }
+    }
+  }
+
   var by_name = Map<Text, Magnet>()
-  for magnet in machine.magnets {
+  for i, magnet in machine.magnets {
+    invariant every name: Text {
+      named(machine.magnets[..i], name) == if by_name.has(name) { 1 } else { 0 }
+    }
+
     if by_name.has(magnet.name) { fail Mistake.listed_twice(magnet.name) }
     by_name[magnet.name] = magnet
   }
 
+  by_name
+}
+
+// Returns the machine's links, and then a set of one for each other magnet.
+fn linked_sets(machine: Machine) -> List<List<Magnet>> {
+  claim if succeeds { are_from(result, machine) }
+  claim if succeeds {
+    result.size >= machine.links.size
+      and every i, link in machine.links { is_set_of(result[i], link) }
+  }
+
+  claim if succeeds {
+    every name: Text { named_in(result, name) == named(machine.magnets, name) <= 1 }
+  }
+
+  by_name = magnets_by_name(machine)
+
   var sets = List<List<Magnet>>(), linked = Set<Text>()
-  for link in machine.links {
+  for done, link in machine.links {
+    invariant sets.size == done and are_from(sets, machine)
+    invariant every i in 0..done { is_set_of(sets[i], machine.links[i]) }
+    invariant every name: Text {
+      named_in(sets, name) == if linked.has(name) { 1 } else { 0 }
+    }
+
+    invariant every name in linked { by_name.has(name) }
+
     var set = List<Magnet>()
-    for name in link {
+    for i, name in link {
+      invariant is_set_of(set, link[..i]) and every magnet in set { machine.magnets.has(magnet) }
+      invariant every other: Text {
+        named_in(sets, other) + named(set, other) == if linked.has(other) { 1 } else { 0 }
+      }
+
+      invariant every other in linked { by_name.has(other) }
+
       if linked.has(name) { fail Mistake.linked_twice(name) }
       linked.add(name)
       set.push(by_name.get(name) else fail Mistake.unknown(name))
@@ -59,7 +117,14 @@ fn linked_sets(machine: Machine) -> List<List<Magnet>> {
     sets.push(set)
   }
 
-  for magnet in machine.magnets {
+  for done, magnet in machine.magnets {
+    invariant sets.size >= machine.links.size and are_from(sets, machine)
+    invariant every i, link in machine.links { is_set_of(sets[i], link) }
+    invariant every name: Text {
+      named_in(sets, name)
+        == if linked.has(name) { 1 } else { named(machine.magnets[..done], name) }
+    }
+
     if not linked.has(magnet.name) { sets.push([magnet]) }
   }
 
@@ -67,22 +132,67 @@ fn linked_sets(machine: Machine) -> List<List<Magnet>> {
 }
 
 fn Setup.goal(self, magnet: Magnet) -> Goal {
+  claim if succeeds {
+    result.magnet == magnet and @amps.get(magnet.name) == result.target
+  }
+
   target = @amps.get(magnet.name) else fail Mistake.link_left_out(magnet.name)
   if not is_reachable(magnet, target) { fail Mistake.out_of_reach(magnet.name) }
   Goal { magnet, target }
 }
 
+spec fn magnets_of(goals: [Goal]) -> List<Magnet> { goals.map(goal => goal.magnet) }
+
 // Sorts the setup's magnets into groups. Magnets that the setup leaves out are in none.
 pub fn Setup.groups(self, machine: Machine) -> List<Goals> {
+  // Each goal is a magnet of the machine's, with its saved current.
+  claim if succeeds {
+    every goals in result {
+      every goal in goals {
+        machine.magnets.has(goal.magnet) and @amps.get(goal.magnet.name) == goal.target
+      }
+    }
+  }
+
+  // A link is never split, and each of the setup's magnets is in just one group.
+  claim if succeeds {
+    every link in machine.links {
+      if link.any(name => @amps.has(name)) {
+        any goals in result { is_set_of(magnets_of(goals), link) }
+      }
+    }
+  }
+
+  claim if succeeds {
+    every name, _ in @amps { result.sum(goals => named(magnets_of(goals), name)) == 1 }
+  }
+
   if @amps.is_empty() { fail Mistake.empty }
   known = Set.of(machine.magnets.map(magnet => "{magnet.name}"))
   for name, _ in @amps {
     if not known.has(name) { fail Mistake.unknown(name) }
   }
 
+  prove every name, _ in @amps { named(machine.magnets, name) >= 1 }
+
+  sets = linked_sets(machine)
   var groups = List<Goals>()
-  for set in linked_sets(machine) {
-    if set.any(magnet => @amps.has(magnet.name)) { groups.push(set.map(magnet => @goal(magnet))) }
+  for done, set in sets {
+    invariant every i in 0..done {
+      if sets[i].any(magnet => @amps.has(magnet.name)) {
+        any goals in groups { magnets_of(goals) == sets[i] }
+      }
+    }
+
+    invariant every name, _ in @amps {
+      groups.sum(goals => named(magnets_of(goals), name)) == named_in(sets[..done], name)
+    }
+
+    if set.any(magnet => @amps.has(magnet.name)) {
+      goals = set.map(magnet => @goal(magnet))
+      prove magnets_of(goals) == set
+      groups.push(goals)
+    }
   }
 
   groups
