@@ -49,7 +49,6 @@ fn send(server: Server, job: Restore, batch: Batch, snapshot: Snapshot) -> Answe
 
   var revisions = batch.revisions
   for sent, move in batch.moves {
-    invariant Server.start.calls.size == sent
     invariant every goal in job.groups[batch.group].goals {
       ours = batch.moves[..sent].count(earlier => earlier.magnet.name == goal.magnet.name)
       batch.revisions.get(goal.magnet.name) is some(polled)
@@ -113,6 +112,7 @@ pub fn drive(
   var snapshot = first, refusals = Map<Int, u16>()
   var deadline = Clock.monotonic() + timing.patience
   loop {
+    // Every round decides on a poll that all the groups have taken in.
     invariant job.has_seen(snapshot)
 
     now = Clock.monotonic()

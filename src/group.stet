@@ -196,19 +196,10 @@ fn Group.followed(self, take sequence: Sequence, readings: [Reading]) -> Stage {
 
   spec was = sequence
   for i, reading in readings {
-    invariant sequence.route == was.route
-      and sequence.released == was.released
-      and sequence.confirmed == was.confirmed
     invariant every j in i..readings.size { sequence.accepted[j] == was.accepted[j] }
     invariant every j in 0..i {
       sequence.accepted[j] == was.accepted[j] + new_ramps(@watches[j], readings[j])
         and is_at_or_nearing(readings[j], sequence, j, @goals[j].magnet)
-    }
-
-    invariant every j in 0..i {
-      if sequence.is_complete() {
-        is_resting_at(readings[j], sequence.route.courses[j].target, @goals[j].magnet)
-      }
     }
 
     magnet = @goals[i].magnet

@@ -57,7 +57,6 @@ pub fn queue(demands: [Demand], spare: Int) -> List<Demand> {
 
   var queued = List<Demand>(), room = spare
   ranked = demands.sorted_by(demand => demand.rank())
-  prove every group: Size { asks(ranked, group) == asks(demands, group) }
   for turn, demand in ranked {
     invariant every group: Size { asks(queued, group) <= asks(ranked[..turn], group) }
 

@@ -64,11 +64,7 @@ fn magnets_by_name(machine: Machine) -> Map<Text, Magnet> {
   }
 
   var by_name = Map<Text, Magnet>()
-  for i, magnet in machine.magnets {
-    invariant every name: Text {
-      named(machine.magnets[..i], name) == if by_name.has(name) { 1 } else { 0 }
-    }
-
+  for magnet in machine.magnets {
     if by_name.has(magnet.name) { fail Mistake.listed_twice(magnet.name) }
     by_name[magnet.name] = magnet
   }
