@@ -97,6 +97,7 @@ pub fn drive(
   on_progress: fn(Restore),
 ) -> Ending {
   proved require job.has_seen(first)
+  claim restore.continues(old job, job)
   claim if succeeds { job.has_seen(result.snapshot) }
 
   // No ramp is sent until the round that decided on it has been kept.

@@ -59,6 +59,10 @@ fn take_up(folder: Path, server: Server, layout: Machine, groups: [Goals]) -> (R
 // Returns whether every magnet is restored, or in a dry run, whether every one would be.
 fn run(options: Options) -> Bool {
   claim if options.dry_run { Server.start never called and io.save never called }
+  claim before report.results(job, _) {
+    last Setup.groups returned groups and job.groups.map(members => members.goals) == groups
+  }
+
   claim if succeeds and not options.dry_run {
     last report.results(job, _) returned _
       and result == job.groups.all(members => members.is_restored())

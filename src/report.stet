@@ -80,6 +80,10 @@ spec fn is_truly_restored(name: Str, job: Restore, snapshot: Snapshot) -> Bool {
 pub fn results(job: Restore, ending: Ending) -> Text {
   proved require job.has_seen(ending.snapshot)
   claim before unicode.format_table(rows, _) {
+    rows.size > 0 and rows[1..] == result_rows(job, ending)
+  }
+
+  claim before unicode.format_table(rows, _) {
     every row in rows {
       row.size == 4 and if row[3] == "restored" { is_truly_restored(row[0], job, ending.snapshot) }
     }

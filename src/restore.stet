@@ -17,7 +17,7 @@ pub type Restore { pub readonly id: Text, pub readonly groups: List<Group> }
 pub Restore is Json { is_saved = true }
 
 // A restore keeps its name and its groups, and never takes back one that it has left alone.
-spec fn continues(was: Restore, now: Restore) -> Bool {
+pub spec fn continues(was: Restore, now: Restore) -> Bool {
   now.id == was.id and now.groups.size == was.groups.size and every i, before in was.groups {
     now.groups[i].goals == before.goals
       and if before.stage is :left_alone(_) { now.groups[i].stage == before.stage }
