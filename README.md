@@ -57,17 +57,22 @@ Currents have up to three decimal places and are within ±100,000 A. A resistanc
 The server answers 2xx if it has taken the ramp. It has to refuse with 409 if the magnet has a fault, or if any magnet in `if_revisions` is at another revision. That's what makes a repeated or late ramp harmless, and keeps the restore off a group that an operator touched a moment ago.
 
 ## What's proved, and what's only tested
+The proofs run from the two files and the polls, once they've been read, to the body of each ramp and the rows of the list. They don't cover a call that panics.
+
 Proved:
-- Every route ends at the saved current. It first goes at least `approach_amps` below, and from there never falls or overshoots. A sweep reaches the maximum and then the minimum. No ramp that's due is outside its magnet's range.
-- A group's steps are confirmed one at a time, each by a poll that finds all of its magnets at rest and in tolerance. No step is released before the last is confirmed, so the steps that linked magnets are known to have accepted differ by at most one.
-- A group counts as restored after a poll only if that poll shows it at rest at its saved currents, with no new trip. A group that starts again after a trip or a drift starts with a sweep.
-- A group is left alone once a poll shows that a magnet's last ramp is new and someone else's. It then stays that way, and has no ramps due. Keeping the counts that tell a new ramp or trip from an old one is only tested.
-- The groups that are given power fit in what's spare, even if they all peak at once. Working out what's spare, and each group's peak, is only tested.
-- No ramp is sent until the call that saves its round has succeeded, and a dry run neither sends a ramp nor saves.
+- **Groups.** Each magnet of the setup is in just one group, with its saved current and its description from the machine file. A link is never split.
+- **Routes.** Every route ends at the saved current. It first goes at least `approach_amps` below, and from there never falls or overshoots. A sweep reaches the maximum and then the minimum. No step is outside its magnet's range, or more than `step_amps` from the one before. The first step is measured from the magnet's reading when the route began, if that was in range.
+- **Order.** A sequence starts with nothing confirmed, and only a poll moves it on. A magnet accepts its next step only by one new ramp of ours. A step is confirmed only when all of the group's magnets have accepted it, and one poll finds them at rest there, in tolerance. No step is released before the last is confirmed, so the steps that linked magnets are known to have accepted differ by at most one.
+- **Interruptions.** A poll that shows a trip, a drift from an accepted step or an overshoot of any step but the first ends the sequence, and the group's next one is a sweep. A poll that finds the released step arrived, with no touch or trip, confirms it, however late it comes.
+- **Operators.** A group is left alone once a poll shows a change in a magnet's counts or setpoint that its trips and one ramp of ours don't explain. It then stays that way, and gets no ramps.
+- **Ramps.** Each ramp that's sent is the released step of a magnet that hasn't been seen to accept it. Its `if_revisions` has every magnet of the group, at the revision in the poll that the group last took in, plus our own ramps to it in that round. No ramp is sent until the state that calls for it has been saved, and a dry run neither sends a ramp nor saves.
+- **Power.** The machine's worst case counts each magnet at the largest of its reading, its setpoint and any ramp of ours that could still arrive, the last two with its tolerance, and adds `ramp_watts` if it is or may be ramping. A round never takes that over the limit, nor further over it than others have. The groups that move fit even if they all peak at once. Every ramp that's due is counted, and stays so until a revision has changed that makes it stale. This is as of the poll: it can't allow for what an operator does afterward.
+- **The list.** It has one row for each magnet of the setup. A row says `restored` just if its group's whole sequence is confirmed, and then the poll that the list shows has that magnet at rest at its saved current.
 
-Only tested, mostly by running the whole command against a fake server that checks the range, the step size, the links, the touched magnets and the power at every ramp:
-- Reading the files and the server's replies, sending just the ramps that are due, and printing the list.
-- That the rules hold through kills, power cuts, disk failures, lost and late calls, touches and trips, and that an interruption alone repeats no step.
-- That no step is longer than `step_amps`, and that the groups are given an order in which their peaks fit the limit whenever one exists.
+Only tested, mostly by running the whole command against a fake server. Its magnets have different ranges, signs, resistances, speeds and `ramp_watts`, and it checks the range, the step size, the links, the touched magnets and the power at every ramp:
+- Reading the files, the server's replies and the journal, passing on the machine file's limit, and turning the list and the plan into text and an exit code.
+- That a valid setup is accepted and does get restored, and that the groups are given an order in which their peaks fit the limit whenever one exists.
+- That the parts work together through kills, power cuts, disk failures, lost and late calls, touches and trips, and that an interruption alone repeats no step.
+- Measuring a poll's age. That no ramp is sent once the measure is over 5 s is proved.
 
-A journal is checked at run time, as it's read, against the rules for routes and steps. Everything rests on the server keeping to the API above, and on the machine file being right. It has never been run against real magnets.
+A journal is checked at run time, as it's read, against the rules for routes, steps and pending ramps. Everything rests on the server keeping to the API above, and on the machine file being right. It has never been run against real magnets.
