@@ -1,6 +1,7 @@
 // These tests run the real main against the fake control server in lab.tests, which checks the
 // range, the links, the operators' magnets and the power at every ramp.
 import json
+import sim
 import tasks
 import server/scenarios {
   checkpoint, CommandResult, Peers, peer_address, read_file, run_command, set_peer, start_command,
@@ -414,6 +415,7 @@ test "whatever fails, a trip is followed by a whole sweep" {
 
 test "two restores with their own journals take each other for operators" {
   with_lab(() => {
+    sim.set_max_delay(50ms)  // Both begin before a step has ended. The next test has later starts.
     runs = simulate(only: [], () => {
       tasks.map(["one", "two"], folder => run_command("machine.json setup.json {folder}"))
     })
@@ -423,6 +425,25 @@ test "two restores with their own journals take each other for operators" {
     }
 
     expect_each_sequence_once()
+  })
+}
+
+test "a second restore that begins between two steps takes over, with a whole sequence" {
+  with_lab(() => {
+    process = start_command("machine.json setup.json one")
+    head_start = 200ms * each(0..30)
+    wait(head_start)
+    second = run_command("machine.json setup.json two")
+    expect process.wait_for_exit(1m) is not none
+
+    runs = [CommandResult { stdout: process.stdout() }, second]
+    for (name, target) in [("D", 30), ("Q1", 40), ("Q2", 50)] {
+      expect runs.count(run => verdict(run, name) == "restored") == 1
+      expect_rise_to(target, history(name))
+    }
+
+    expect history("D").last_items(7) == [100, 75, 50, 25, 0, 15, 30]
+    if head_start == 3800ms { expect history("D") == [75, 100, 100, 75, 50, 25, 0, 15, 30] }
   })
 }
 
