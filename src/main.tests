@@ -225,6 +225,24 @@ test "a magnet that's touched between runs is left alone with its group" {
   })
 }
 
+test "a ramp that wasn't taken isn't sent again once an operator has used its power" {
+  with_lab(() => {
+    write_file("setup.json", `{"amps": {"D": 30}}`)
+    write_machine(16_500)
+    Peers.supplies["D"] = Supply { link: "D", from: 75, setpoint: 75 }
+    Peers.forbidden = "D"
+    expect verdict(run_restore(), "D") == "unfinished: the server refused a ramp with 403"
+
+    // The machine now draws 14,950 W, and D's step to 100 A would add 4,375 W.
+    Peers.forbidden = none
+    Peers.supplies["X"] = Supply { link: "X", from: 60, setpoint: 60 }
+    expect verdict(run_restore(), "D") == "unfinished: not enough power" and history("D").is_empty()
+
+    Peers.supplies["X"] = Supply { link: "X", from: 20, setpoint: 20 }
+    expect run_restore().exit_code == 0 and history("D") == [100, 75, 50, 25, 0, 15, 30]
+  })
+}
+
 test "a finished restore is checked again, and sweeps a magnet that has drifted" {
   with_lab(() => {
     first = run_restore()
