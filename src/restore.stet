@@ -232,6 +232,11 @@ spec fn wanted_by(batches: [Batch], groups: [Group], snapshot: Snapshot) -> Int 
   })
 }
 
+// Whether a ramp would have its magnet draw no more than the poll shows that it may already.
+spec fn draws_no_more(move: Move, snapshot: Snapshot) -> Bool {
+  worst_watts(move.magnet, snapshot, move.to.abs()) <= worst_watts(move.magnet, snapshot, none)
+}
+
 // Releases the next steps that there's power for, and returns a batch for each group that has
 // power. A batch is empty while its group's ramps are under way. `is_held` picks groups to pass
 // over.
@@ -248,6 +253,11 @@ pub fn Restore.advance(
   // A round never takes the machine over its limit, nor further over it than others have.
   claim @worst_total(layout, snapshot)
     <= max(layout.power_limit_watts, (old self).worst_total(layout, snapshot))
+
+  // A ramp that adds power is sent only if the machine has room, even if it was sent before.
+  claim @worst_total(layout, snapshot) <= layout.power_limit_watts or every batch in result {
+    every move in batch.moves { draws_no_more(move, snapshot) }
+  }
 
   // The groups that get a batch fit even if they all peak at once, and none starts over the limit.
   spec spare = layout.power_limit_watts - (old self).worst_total(layout, snapshot)
