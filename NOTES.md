@@ -31,7 +31,7 @@
 - Only one run may use a journal at a time. Restores with different journals treat each other as operators, and don't share out the power between them.
 - A group starts only when there's room for each of its magnets to be at its own largest current at once, plus its tolerance. One that can't get that isn't moved, and the rest go on.
 - A ramp that may still reach the server counts toward the power until a revision in its group has changed, in this run and later ones.
-- If others take the machine over the limit, no group starts, and one that has begun goes on only if it will draw no more than it does.
+- If others take the machine over the limit, no group starts, and one that has begun goes on only if it will draw no more than it does. That goes for sending a ramp again too, if others have used the power that was kept for it.
 - No ramp is sent more than 5 s after the poll that it rests on was asked for. It waits for the next poll.
 - If the server refuses a ramp with a status other than 408, 409, 429 or 5xx, that group stops for this run.
 - A first poll that fails ends the run at once. Later ones are tried again until the patience runs out.

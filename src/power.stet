@@ -29,7 +29,14 @@ pub fn draw(magnet: Magnet, amps: Magnitude, is_ramping: Bool) -> Size {
 }
 
 // The watts that a group draws now, at most on the rest of its route, and once it's restored.
-pub data Demand { group: Size, now: Size, peak: Size, end: Size, has_begun: Bool } where now <= peak
+pub data Demand {
+  group: Size,
+  now: Size,
+  peak: Size,
+  end: Size,
+  pending: Size,  // the part of `now` that's kept for ramps that the server hasn't taken
+  has_begun: Bool,
+} where now <= peak
 
 pub fn Demand.extra(self) -> Size { @peak - @now }
 
@@ -38,15 +45,18 @@ pub spec fn asks(demands: [Demand], group: Int) -> Int {
 }
 
 // When others have gone over the limit, a group that has begun may still come down. No new one may
-// start, since it might have no power to rise from its dip.
-fn Demand.fits(self, room: Int) -> Bool { @extra() <= room or (@has_begun and @extra() == 0) }
+// start, since it might have no power to rise from its dip. Nor may one use the power that was kept
+// for it, since that's no longer there.
+fn Demand.fits(self, room: Int) -> Bool {
+  @extra() <= room or (@has_begun and @extra() == 0 and @pending == 0)
+}
 
 // Groups that have begun come first. Next come those that will give power back, the cheapest first.
 // The rest go by how far their peak is above their end, since each leaves less room for the next.
 // If any order can restore all the groups that haven't begun, one at a time, this one can.
-fn Demand.rank(self) -> (Bool, Bool, Int) {
+fn Demand.rank(self) -> (Bool, Bool, Int, Int) {
   takes_power = @end > @now
-  (not @has_begun, takes_power, if takes_power { @end - @peak } else { @extra() })
+  (not @has_begun, takes_power, if takes_power { @end - @peak } else { @extra() }, @pending)
 }
 
 // Returns the groups in the order that they get power, without those that won't fit in their turn.
@@ -77,7 +87,9 @@ pub fn admit(demands: [Demand], spare: Int) -> List<Demand> {
   // They fit even if all of them peak at once. With nothing to spare, none draws more than it does.
   claim result.sum(demand => demand.peak - demand.now) <= max(spare, 0)
   claim if spare < 0 {
-    every demand in result { demand.has_begun }
+    every demand in result {
+      demand.has_begun and demand.extra() == 0 and demand.pending == 0
+    }
   }
 
   var admitted = List<Demand>(), room = spare

@@ -155,6 +155,7 @@ spec fn is_demand_of(demand: Demand, members: Group, snapshot: Snapshot) -> Bool
   members.work_left(readings_for(members.goals, snapshot)) is not none
     and demand.has_begun == (members.stage is :moving(_))
     and demand.peak - demand.now == wanted_watts(members, snapshot)
+    and demand.pending == pending_watts(members, snapshot)
 }
 
 fn Restore.demand(self, index: Size, snapshot: Snapshot) -> Demand? {
@@ -179,7 +180,8 @@ fn Restore.demand(self, index: Size, snapshot: Snapshot) -> Demand? {
     end += power.draw(magnet, with_tolerance(magnet, goal.target), is_ramping: false)
   }
 
-  Demand { group: index, now, peak, end, has_begun: wanting.stage is :moving(_) }
+  pending = pending_draw(wanting, snapshot)
+  Demand { group: index, now, peak, end, pending, has_begun: wanting.stage is :moving(_) }
 }
 
 // Returns the power that each group with work left asks for.
@@ -268,6 +270,7 @@ pub fn Restore.advance(
 
   demands = @demands(snapshot).filter(demand => not is_held(demand.group))
   granted = power.admit(demands, @spare_watts(layout, snapshot))
+  prove every index: Size { power.asks(granted, index) <= power.asks(demands, index) <= 1 }
 
   var batches = List<Batch>()
   for turn, demand in granted {
@@ -286,12 +289,17 @@ pub fn Restore.advance(
     invariant wanted_by(batches, old @groups, snapshot)
       == granted[..turn].sum(each => each.peak - each.now)
 
+    invariant spare >= 0 or every batch in batches {
+      every move in batch.moves { draws_no_more(move, snapshot) }
+    }
+
     prove power.asks(granted, demand.group) <= 1
     prove power.asks(granted[..turn], demand.group) == 0
     edit admitted = @groups[demand.group]
     spec earlier = admitted
     admitted.advance(readings_for(admitted.goals, snapshot))
     proof step_fits_demand(earlier, admitted, demand, snapshot)
+    proof due_ramps_are_counted(admitted, snapshot)
 
     revisions = revisions_of(admitted)
     batches.push(Batch { group: demand.group, moves: admitted.moves_due(), revisions })

@@ -20,6 +20,32 @@ proof fn step_fits_demand(was: Group, now: Group, demand: Demand, snapshot: Snap
   }
 }
 
+// If no power is kept for a group, none of the ramps that it has due needs any.
+proof fn due_ramps_are_counted(members: Group, snapshot: Snapshot) {
+  claim pending_watts(members, snapshot) > 0 or every move: Move {
+    if members.is_due(move) { draws_no_more(move, snapshot) }
+  }
+
+  :moving(run) = members.stage else return
+  prove every i in 0..members.goals.size { late_watts(members, i, snapshot) >= 0 } by {
+    if members.watches[i].pending is some(size) {
+      larger_ramp_draws_more(members.goals[i].magnet, snapshot, none, size)
+    }
+  }
+
+  if pending_watts(members, snapshot) > 0 { return }
+  prove every i in 0..members.goals.size { late_watts(members, i, snapshot) == 0 }
+  prove every i, goal in members.goals {
+    run.accepted[i] == run.released
+      or draws_no_more(Move { magnet: goal.magnet, to: run.amps(i, run.released) }, snapshot)
+  } by {
+    prove late_watts(members, i, snapshot) == 0
+    if run.accepted[i] < run.released and members.watches[i].pending is some(size) {
+      larger_ramp_draws_more(goal.magnet, snapshot, run.amps(i, run.released).abs(), size)
+    }
+  }
+}
+
 proof fn larger_ramp_draws_more(magnet: Magnet, snapshot: Snapshot, less: Amps?, more: Amps) {
   require if less is some(size) { size <= more }
   claim worst_watts(magnet, snapshot, less) <= worst_watts(magnet, snapshot, more)
