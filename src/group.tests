@@ -106,6 +106,16 @@ test "a magnet that drifts isn't restored, even if it drifts back" {
   expect pair.group.stage == :halted(:off_course("A"))
 }
 
+test "an overshoot of the first step halts the group" {
+  var pair = bench()
+  pair.group.advance(pair.readings)
+  pair.ramp(0, 35, "us")
+  pair.readings[0].state = :ramping
+  pair.readings[0].amps = each(0, 34.899, 40.201, 120)
+  pair.poll()
+  expect pair.group.stage == :halted(:off_course("A"))
+}
+
 test "a touch at any point leaves the group alone for good" {
   var pair = bench()
   _ = pair.step(each(0, 1, 2))

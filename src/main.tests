@@ -243,6 +243,19 @@ test "a ramp that wasn't taken isn't sent again once an operator has used its po
   })
 }
 
+test "a magnet that strays before its first step is taken starts again from where it is" {
+  with_lab(() => {
+    Peers.forbidden = "Q1"
+    _ = run_restore()
+
+    // Its first step was to be from 75 A to 55 A, and it now reads 5 A.
+    Peers.forbidden = none
+    Peers.supplies["Q1"] = Supply { link: "Q", from: 75, setpoint: 75, offset: -70 }
+    expect run_restore().exit_code == 0
+    expect history("Q1") == [28.75, 52.5, 76.25, 100, 75, 50, 25, 0, 20, 40]
+  })
+}
+
 test "a finished restore is checked again, and sweeps a magnet that has drifted" {
   with_lab(() => {
     first = run_restore()

@@ -270,7 +270,9 @@ pub fn Restore.advance(
 
   demands = @demands(snapshot).filter(demand => not is_held(demand.group))
   granted = power.admit(demands, @spare_watts(layout, snapshot))
-  prove every index: Size { power.asks(granted, index) <= power.asks(demands, index) <= 1 }
+  prove every index: Size {
+    power.asks(granted, index) <= power.asks(demands, index) <= 1
+  }
 
   var batches = List<Batch>()
   for turn, demand in granted {
