@@ -138,10 +138,19 @@ spec fn new_ramps(seen: Watch, reading: Reading) -> Int {
   (reading.revision - reading.trips) - (seen.revision - seen.trips)
 }
 
+// Whether a magnet hasn't left the start of its route. That came from a reading, so it and this one
+// may each be a tolerance out. A start at an end of the range stands for any current beyond it.
+spec fn is_at_start(reading: Reading, start: Amps, magnet: Magnet) -> Bool {
+  (reading.amps.units - start.units).abs() <= 2 * magnet.tolerance_amps.units
+    or (start == magnet.min_amps and reading.amps < start)
+    or (start == magnet.max_amps and reading.amps > start)
+}
+
 // Whether a magnet is at this step, or is on its way there from the one before and no further.
 spec fn is_at_or_nearing(reading: Reading, run: Sequence, member: Size, magnet: Magnet) -> Bool {
   step = run.accepted[member]
-  if step == 0 { return true }
+  is_unmoved = is_at_start(reading, run.amps(member, 0), magnet)
+  if step == 0 { return is_unmoved }
   if is_resting_at(reading, run.amps(member, step), magnet) { return true }
 
   (from, to) = (run.amps(member, step - 1).units, run.amps(member, step).units)
@@ -149,7 +158,8 @@ spec fn is_at_or_nearing(reading: Reading, run: Sequence, member: Size, magnet: 
   reading.state is :ramping
     and step > run.confirmed
     and (reading.setpoint.units - to).abs() <= slack
-    and (step == 1 or min(from, to) - slack <= reading.amps.units <= max(from, to) + slack)
+    and ((step == 1 and is_unmoved)
+      or min(from, to) - slack <= reading.amps.units <= max(from, to) + slack)
 }
 
 // Whether a poll is evidence for all that a sequence has gained, from `was` to `now`.
