@@ -25,7 +25,8 @@
 - A magnet that's ramping when a restore begins counts as touched. So does one whose counts or setpoint have changed in a way that our ramps and its trips don't explain. Clearing a fault isn't a touch.
 - A touch counts even after the group was restored. A group that's left alone stays wherever it had got to, and only a new journal takes it back.
 - A trip, an overshoot or a reading out of tolerance stops the group for the rest of the run. The next run sweeps it, once its faults are cleared. That goes for a fault that was there at the start too.
-- An overshoot isn't looked for during a route's first step, which may begin outside the range and is never part of the last rise.
+- A route starts from a reading, so until its first step has ended, a magnet may read up to twice its tolerance from that. If it starts at an end of its range, it may read anywhere beyond that end.
+- A wrong current before a group's route has begun spoils nothing.
 - A new journal knows nothing of the trips and unfinished sweeps in an old one.
 - A journal is refused if the setup, or the description of one of its magnets or links, has changed. The power limit and other magnets may change between runs.
 - Only one run may use a journal at a time. Restores with different journals treat each other as operators, and don't share out the power between them.

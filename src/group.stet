@@ -214,7 +214,7 @@ fn Group.followed(self, take sequence: Sequence, readings: [Reading]) -> Stage {
 
     magnet = @goals[i].magnet
     is_expected = @watches[i].ramps_until(reading) == 0 or sequence.accept(i)
-    if not is_expected or not sequence.is_on_course(i, reading, magnet.tolerance_amps) {
+    if not is_expected or not sequence.is_on_course(i, reading, magnet) {
       return :halted(:off_course(magnet.name))
     }
   }

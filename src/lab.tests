@@ -135,8 +135,9 @@ fn Lab.take_ramp(edit self, command: Command, now: Moment) -> Int {
 
   expect moved.rating.min_amps <= command.to <= moved.rating.max_amps
 
-  // A drift can add to a step, and so can rounding a reading to the milliamp.
-  expect (command.to - moved.amps(now)).abs() <= moved.rating.step_amps + moved.offset + 0.0005
+  // A small drift can add to a step, and so can rounding a reading to the milliamp.
+  drift = min(moved.offset.abs(), 0.2)
+  expect (command.to - moved.amps(now)).abs() <= moved.rating.step_amps + drift + 0.0005
   for _, other in @supplies {
     if other.link != moved.link { continue }
     expect not other.is_touched

@@ -64,19 +64,26 @@ fn is_between(amps: Amps, one_end: Amps, other_end: Amps, tolerance: Span) -> Bo
   min(one_end, other_end) - tolerance <= amps <= max(one_end, other_end) + tolerance
 }
 
-// Whether a magnet is at the last step that it accepted, or on its way there without overshooting.
-pub fn Sequence.is_on_course(self, member: Size, reading: Reading, tolerance: Span) -> Bool {
-  step = @accepted[member]
-  if step == 0 { return true }
+// A route starts from a reading, which may itself be a tolerance out, or outside the range.
+fn Sequence.is_near_start(self, member: Size, amps: Amps, magnet: Magnet) -> Bool {
+  start = @amps(member, 0)
+  (amps - start).abs() <= magnet.tolerance_amps * 2
+    or min(max(amps, magnet.min_amps), magnet.max_amps) == start
+}
 
-  to = @amps(member, step)
+// Whether a magnet is at the last step that it accepted, or on its way there without overshooting.
+pub fn Sequence.is_on_course(self, member: Size, reading: Reading, magnet: Magnet) -> Bool {
+  step = @accepted[member]
+  if step == 0 { return @is_near_start(member, reading.amps, magnet) }
+
+  (to, tolerance) = (@amps(member, step), magnet.tolerance_amps)
   if not is_between(reading.setpoint, to, to, tolerance) { return false }
   match reading.state {
     :idle => is_between(reading.amps, to, to, tolerance)
     // It had come to rest, and we've sent it nothing since.
     :ramping if step == @confirmed => false
-    // The first step may begin outside the magnet's range, where the route doesn't go.
-    :ramping => step == 1 or is_between(reading.amps, @amps(member, step - 1), to, tolerance)
+    :ramping if step == 1 and @is_near_start(member, reading.amps, magnet) => true
+    :ramping => is_between(reading.amps, @amps(member, step - 1), to, tolerance)
     :fault => false
   }
 }
@@ -101,7 +108,7 @@ pub fn Sequence.confirm(edit self, goals: [Goal], readings: [Reading]) {
   for i, reading in readings {
     has_arrived = @accepted[i] == @released
       and reading.state is :idle
-      and @is_on_course(i, reading, goals[i].magnet.tolerance_amps)
+      and @is_on_course(i, reading, goals[i].magnet)
     if not has_arrived { return }
   }
 

@@ -47,21 +47,39 @@ test "a wrong current, a wrong setpoint and an overshoot are off course" {
   sequence.confirm(goals(), [resting(35), resting(15)])
   sequence.send_step()
 
-  expect sequence.is_on_course(0, Reading { ..resting(40), amps: 37, state: :ramping }, 0.1)
+  expect sequence.is_on_course(
+    0,
+    Reading { ..resting(40), amps: 37, state: :ramping },
+    samples.magnet("A"),
+  )
   wrong = each(
     Reading { ..resting(40), amps: 39.899 },
     Reading { ..resting(40), setpoint: 45 },
     Reading { ..resting(40), amps: 40.101, state: :ramping },
     Reading { ..resting(40), state: :fault },
   )
-  expect not sequence.is_on_course(0, wrong, 0.1)
+  expect not sequence.is_on_course(0, wrong, samples.magnet("A"))
+}
+
+test "a route may begin with a noisy reading, or outside the range" {
+  (first, later): (Amps, Amps) = each((39.9, 40.1), (40.1, 39.9), (120, 110), (-9, -5))
+  var sequence = Sequence(route.plan(goals(), [first, 20], false))
+  expect sequence.is_on_course(0, resting(later), samples.magnet("A"))
+
+  sequence.send_step()
+  leaving = Reading { ..resting(sequence.amps(0, 1)), amps: later, state: :ramping }
+  expect sequence.is_on_course(0, leaving, samples.magnet("A"))
 }
 
 test "a magnet that moves again after its step was confirmed is off course" {
   var sequence = dip()
   sequence.send_step()
   sequence.confirm(goals(), [resting(35), resting(15)])
-  expect not sequence.is_on_course(0, Reading { ..resting(35), state: :ramping }, 0.1)
+  expect not sequence.is_on_course(
+    0,
+    Reading { ..resting(35), state: :ramping },
+    samples.magnet("A"),
+  )
 }
 
 test "a saved sequence that's out of step isn't read" {
