@@ -59,6 +59,7 @@ pub shared type Lab {
   pub calls: Int = 0,
   pub events: Map<Int, Event> = Map(),  // Each happens just before the call with that number.
   pub forbidden: Text? = none,          // a magnet that the restore has no right to move
+  pub silent: Set<Text> = Set(),        // magnets whose ramps hang, and are never taken
   pub reply_delay_ms: Int = 0,
   pub last_poll: Moment = Moment.epoch(),
   pub oldest_poll_used: Duration = 0s,  // the longest time from a poll to a ramp
@@ -170,6 +171,8 @@ pub Lab is Peers {
       }
       ["POST", "ramps"] => {
         command = json.try_decode<Command>(request.body) else panic("a ramp is malformed")
+        if @silent.has(command.magnet) { return FakeResponse { status: 504, delay_ms: 30_000 } }
+
         @oldest_poll_used = max(@oldest_poll_used, request.at - @last_poll)
         FakeResponse { status: @take_ramp(command, request.at), delay_ms: @reply_delay_ms }
       }

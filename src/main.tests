@@ -677,3 +677,24 @@ test "a sweep leaves room for an operator's ramp to a negative current, and its 
     expect run_restore().exit_code == shortfall and history("M0").is_empty() == (shortfall == 1)
   })
 }
+
+// ## Supplies that don't answer
+
+// Puts this many magnets in the lab, with no links and with power for all of them.
+fn install_unlinked(count: u8) {
+  parts = List.filled_by(count, i => Part { ..unlike_parts()[2], link: u8(i) })
+  Peers.supplies.clear()
+  for i, part in parts { Peers.supplies["M{i}"] = part.supply() }
+  write_parts(parts, 10_000 * Int(count))
+  Peers.reply_delay_ms = 20  // A real poll takes some time, which counts toward its age.
+}
+
+test "eight magnets whose ramps hang don't hold up a ninth" {
+  with_lab(() => {
+    install_unlinked(9)
+    for i in 0..8 { Peers.silent.add("M{i}") }
+    run = run_restore("--patience 1m")
+    expect verdict(run, "M0") == "unfinished: gave up waiting"
+    expect verdict(run, "M8") == "restored"
+  })
+}
