@@ -698,3 +698,16 @@ test "eight magnets whose ramps hang don't hold up a ninth" {
     expect verdict(run, "M8") == "restored"
   })
 }
+
+test "whichever magnets hang, all the others are restored" (is_answering: [Bool; 24]) {
+  set_time_limit(120s)
+  with_lab(() => {
+    install_unlinked(24)
+    for i, answers in is_answering {
+      if not answers { Peers.silent.add("M{i}") }
+    }
+
+    run = run_restore("--patience 30s")
+    for i, answers in is_answering { expect (verdict(run, "M{i}") == "restored") == answers }
+  })
+}
