@@ -34,6 +34,7 @@
 - A ramp that may still reach the server counts toward the power until a revision in its group has changed, in this run and later ones.
 - If others take the machine over the limit, no group starts, and one that has begun goes on only if it will draw no more than it does. That goes for sending a ramp again too, if others have used the power that was kept for it.
 - No ramp is sent more than 5 s after the poll that it rests on was asked for. It waits for the next poll.
+- Up to eight groups are sent their ramps at once. Those whose calls have failed least often in this run go first, so supplies that hang slow the others down but don't stop them. They do keep their share of the power.
 - If the server refuses a ramp with a status other than 408, 409, 429 or 5xx, that group stops for this run.
 - A first poll that fails ends the run at once. Later ones are tried again until the patience runs out.
 - Stopping the command doesn't stop the steps that the server has already taken.

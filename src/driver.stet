@@ -34,7 +34,8 @@ spec fn is_ramp_for(ramp: Ramp, sent: Int, job: Restore, batch: Batch, snapshot:
 }
 
 // Sends a group's ramps in order. Each depends on the one before, so any doubt ends the batch.
-fn send(server: Server, job: Restore, batch: Batch, snapshot: Snapshot) -> Answer {
+// Returns none if the poll grew too old first.
+fn send(server: Server, job: Restore, batch: Batch, snapshot: Snapshot) -> Answer? {
   proved require job.calls_for(batch, snapshot)
   claim before Server.start(_, ramp) {
     is_ramp_for(ramp, Server.start.calls.size, job, batch, snapshot)
@@ -44,7 +45,7 @@ fn send(server: Server, job: Restore, batch: Batch, snapshot: Snapshot) -> Answe
     every Server.start returned answer { answer is :started }
   }
 
-  claim if result is :started { Server.start.calls.size == batch.moves.size }
+  claim if result is some(:started) { Server.start.calls.size == batch.moves.size }
   claim before Server.start(_, _) { last Snapshot.age returned age and age <= 5s }
 
   var revisions = batch.revisions
@@ -56,7 +57,7 @@ fn send(server: Server, job: Restore, batch: Batch, snapshot: Snapshot) -> Answe
         and revision == polled + ours
     }
 
-    if snapshot.age() > max_reading_age { return :unsettled }
+    if snapshot.age() > max_reading_age { return none }
 
     name = move.magnet.name
     ramp = Ramp { magnet: name, to: move.to, by: job.id, if_revisions: copy revisions }
@@ -110,7 +111,7 @@ pub fn drive(
   // The same goes for the list.
   claim if succeeds { last Journal.keep(job: kept) returned _ and kept == job }
 
-  var snapshot = first, refusals = Map<Int, u16>()
+  var snapshot = first, refusals = Map<Int, u16>(), unsettled_calls = Map<Int, Int>()
   var deadline = Clock.monotonic() + timing.patience
   loop {
     // Every round decides on a poll that all the groups have taken in.
@@ -135,9 +136,15 @@ pub fn drive(
       return Ending { snapshot, refusals, has_given_up: not is_over }
     }
 
-    answers = tasks.map(batches, max_calls_at_once, batch => send(server, job, batch, snapshot))
+    // Calls that hang can use up all of a poll's time, so the groups that have had most go last.
+    turns = batches.sorted_by(batch => unsettled_calls.get(batch.group) else 0)
+    answers = tasks.map(turns, max_calls_at_once, batch => send(server, job, batch, snapshot))
     for i, answer in answers {
-      if answer is :refused(status) { refusals[batches[i].group] = status }
+      match answer {
+        some(:refused(status)) => refusals[turns[i].group] = status
+        some(:unsettled) => unsettled_calls.increment(turns[i].group)
+        some(:started) | none => {}
+      }
     }
 
     snapshot = next_poll(server, layout, timing, deadline)
