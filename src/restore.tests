@@ -75,3 +75,19 @@ test "a ramp that could still arrive counts for its extra power and its size, of
   expect restore.advance(alone, at_rest(), _ => false)[0].moves == [Move { magnet, to: -90 }]
   expect restore.spare_watts(alone, at_rest()) == 20_000 - 8_119 - 500
 }
+
+test "the largest link that a poll can hold is found to need too much power" {
+  magnet = Magnet {
+    ..samples.magnet("A"),
+    max_amps: 100_000,
+    ohms: 100,
+    ramp_watts: 1_000_000_000_000,
+    always_sweep: true,
+  }
+
+  // A reply has at most 16 MiB, and over 64 bytes for each magnet.
+  count = (16 << 20) / 64
+  var restore = Restore("us", [List.filled(count, Goal { magnet, target: 40 })], at_rest())
+  huge = Machine { power_limit_watts: 1_000_000_000_000, magnets: List.filled(count, magnet) }
+  expect restore.advance(huge, at_rest(), _ => false).is_empty()
+}
