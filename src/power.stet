@@ -28,17 +28,20 @@ pub fn draw(magnet: Magnet, amps: Magnitude, is_ramping: Bool) -> Size {
   if is_ramping { heat + magnet.ramp_watts } else { heat }
 }
 
+// The watts of several magnets together, which may be too many for a Size.
+pub type Load = Int where it >= 0
+
 // The watts that a group draws now, at most on the rest of its route, and once it's restored.
 pub data Demand {
   group: Size,
-  now: Size,
-  peak: Size,
-  end: Size,
-  pending: Size,  // the part of `now` that's kept for ramps that the server hasn't taken
+  now: Load,
+  peak: Load,
+  end: Load,
+  pending: Load,  // the part of `now` that's kept for ramps that the server hasn't taken
   has_begun: Bool,
 } where now <= peak
 
-pub fn Demand.extra(self) -> Size { @peak - @now }
+pub fn Demand.extra(self) -> Load { @peak - @now }
 
 pub spec fn asks(demands: [Demand], group: Int) -> Int {
   demands.count(demand => demand.group == group)
