@@ -77,6 +77,11 @@ pub fn Server.start(self, ramp: Ramp) -> Answer {
   claim before web.Client.send(_, _, request) { request.body == :json(json.encode(ramp)) }
   claim web.Client.send.calls.size <= 1
 
+  // The group's next ramp allows for one more revision, which mustn't be an operator's.
+  claim if result is :started {
+    last web.Client.send returned :response(reply) and 200 <= reply.status <= 299
+  }
+
   call = web.Request { method: "POST", body: :json(json.encode(ramp)) }
   :response(response) = @api.send("/ramps", call) else return :unsettled
   match response.status {
