@@ -62,6 +62,15 @@ spec fn gains_nothing(was: Group, now: Group) -> Bool {
   }
 }
 
+// Whether the group can only be restored by a sweep, if at all.
+pub spec fn Group.needs_sweep(self) -> Bool {
+  match @stage {
+    :fresh => false
+    :moving(run) => run.route.pace.up is not none
+    :repeating(_) | :halted(_) | :left_alone(_) => true
+  }
+}
+
 // Whether a route has the sequence that these goals require.
 fn is_route_for(goals: [Goal], planned: Route) -> Bool {
   sweeps = planned.pace.up is not none
@@ -235,7 +244,7 @@ pub spec fn Group.is_untouched(self, readings: [Reading], us: Str) -> Bool {
   }
 }
 
-spec fn Group.is_untripped(self, readings: [Reading]) -> Bool {
+pub spec fn Group.is_untripped(self, readings: [Reading]) -> Bool {
   every i, reading in readings {
     reading.trips == @watches[i].trips and reading.state is not :fault
   }
@@ -351,6 +360,9 @@ pub fn Group.observe(edit self, readings: [Reading], us: Str) {
 // Gives a halted group another try, unless a fault is still waiting to be cleared.
 pub fn Group.resume(edit self, readings: [Reading]) {
   claim @stage == old @stage or (old @stage is :halted(_) and @stage is :repeating(_))
+  claim if old @stage is :halted(_) {
+    (@stage is :halted(_)) == readings.any(reading => reading.state is :fault)
+  }
 
   if @stage is :halted(upset) and not readings.any(reading => reading.state is :fault) {
     @stage = :repeating(upset)

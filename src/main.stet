@@ -49,6 +49,12 @@ fn take_up(folder: Path, server: Server, layout: Machine, groups: [Goals]) -> (R
   claim if succeeds { result.0.has_seen(result.1) }
   claim if succeeds { result.0.groups.map(members => members.goals) == groups }
 
+  // Nothing that an earlier run knew of is forgotten, and nothing since then is missed.
+  claim if succeeds {
+    last journal.load returned loaded
+      and if loaded is some(saved) { restore.heeds(saved, result.0, result.1) }
+  }
+
   earlier = journal.load(folder, groups)
   snapshot = server.poll(layout.magnets)
   var job = earlier else Restore("restore-{uuid.v4(Random.bytes(16))}", groups, snapshot)

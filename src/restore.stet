@@ -16,11 +16,13 @@ pub type Restore { pub readonly id: Text, pub readonly groups: List<Group> }
 
 pub Restore is Json { is_saved = true }
 
-// A restore keeps its name and its groups, and never takes back one that it has left alone.
+// A restore keeps its name and its groups. It never takes back one that it has left alone, and
+// never lets one off a sweep.
 pub spec fn continues(was: Restore, now: Restore) -> Bool {
   now.id == was.id and now.groups.size == was.groups.size and every i, before in was.groups {
     now.groups[i].goals == before.goals
       and if before.stage is :left_alone(_) { now.groups[i].stage == before.stage }
+      and if before.needs_sweep() { now.groups[i].needs_sweep() }
   }
 }
 
@@ -43,11 +45,18 @@ pub fn Restore.new(id: Text, groups: [Goals], snapshot: Snapshot) -> Restore {
   Restore { id, groups: groups.map(goals => Group(goals, readings_for(goals, snapshot))) }
 }
 
+// Whether each touch that a poll shows has left its group alone, and each trip called for a sweep.
+pub spec fn heeds(was: Restore, now: Restore, snapshot: Snapshot) -> Bool {
+  continues(was, now) and every i, before in was.groups {
+    readings = readings_for(before.goals, snapshot)
+    (now.groups[i].stage is :left_alone(_) or before.is_untouched(readings, was.id))
+      and (now.groups[i].needs_sweep() or before.is_untripped(readings))
+  }
+}
+
 pub fn Restore.observe(edit self, snapshot: Snapshot) {
   claim @has_seen(snapshot)
-  claim every i, was in old @groups {
-    @groups[i].stage is :left_alone(_) or was.is_untouched(readings_for(was.goals, snapshot), @id)
-  }
+  claim heeds(old self, self, snapshot)
 
   for edit each_group in @groups {
     each_group.observe(readings_for(each_group.goals, snapshot), @id)
@@ -57,6 +66,7 @@ pub fn Restore.observe(edit self, snapshot: Snapshot) {
 // Begins a run: catches up with what has happened, and decides which groups have to sweep again.
 pub fn Restore.resume(edit self, snapshot: Snapshot) {
   claim @has_seen(snapshot)
+  claim heeds(old self, self, snapshot)
 
   @observe(snapshot)
   for edit each_group in @groups { each_group.resume(readings_for(each_group.goals, snapshot)) }
