@@ -444,6 +444,39 @@ test "whatever fails, a trip is followed by a whole sweep" {
   })
 }
 
+type Member = Int where 0 <= it <= 2
+type Tenths = Int where 0 <= it <= 100
+
+// A run that's killed, with a magnet whose ramps are refused in it, and one that trips after it.
+data Attempt { headroom: Headroom, tenths: Tenths, refused: Member?, tripped: Member? }
+
+test "runs that are cut short keep to a limit that changes between them" (attempts: [Attempt; 4]) {
+  set_time_limit(120s)
+  names = ["D", "Q1", "Q2"]
+  with_lab(() => {
+    for attempt in attempts {
+      drawn = Peers.supplies.values().sum(supply => supply.setpoint.powi(2))
+      write_machine((drawn.ceil().to_int() else panic("it's a whole number")) + attempt.headroom)
+      Peers.forbidden = attempt.refused.map(i => "{names[i]}")
+      kill_after(100ms * attempt.tenths)
+
+      wait(2s)
+      if attempt.tripped is some(i) { Peers.happen(:trip(names[i]), Clock.now()) }
+      Peers.clear_faults()
+    }
+
+    Peers.forbidden = none
+    write_machine(40_000)
+    expect run_restore().exit_code == 0
+    for i, target in [30, 40, 50] { expect_rise_to(target, history(names[i])) }
+    for attempt in attempts {
+      if attempt.tripped is some(i) {
+        expect history(names[i]).last_items(7)[..5] == [100, 75, 50, 25, 0]
+      }
+    }
+  })
+}
+
 test "two restores with their own journals take each other for operators" {
   with_lab(() => {
     sim.set_max_delay(50ms)  // Both begin before a step has ended. The next test has later starts.
