@@ -7,13 +7,21 @@
 - **What is "below" for a negative current?** Here it's the lower number, so -5 A is approached from -7 A.
 - **What about a saved current at the very bottom of a magnet's range,** such as 0 A on a one-way supply? It can't be approached from below, so the setup is refused.
 - **What does the power limit cover?** Here it's the heat in the coils (I²R) of every magnet in the machine file, moving or not, plus a fixed extra for each one that's ramping.
+- **Can the server enforce the power limit?** Here only the restore does, as of its last poll. So an operator's ramp just after that poll, or a second restore with its own journal, can take the machine over. Naming every magnet in `if_revisions` would close that, but then only one group could be sent ramps at a time.
+- **Does a ramp that was never answered expire?** Here it doesn't, so its power stays set aside. If others use that room, the groups wait until it's back, even if the magnets really draw less than the limit. A deadline that the server keeps would free it.
+- **How should a magnet come back from outside its range,** as after a trip to 0 A? Here its first step is longer than `step_amps` by that distance: with a range from 50 A and steps of 5 A, it goes from 0 A to 55 A at once. It could instead be refused, or be stepped through currents outside its range.
+- **Should a sweep that has lost its power to an operator hold up the other groups?** Here they go on, and may take that room for good, which leaves the sweep unfinished partway. If they waited, none might be restored.
+- **What should a linked magnet do when its partner trips?** Here it stays where it is. Their sweep then starts from wherever each one is, and counts its steps afresh.
+- **Should a new journal inherit an old one's trips and unfinished sweeps?** Here it doesn't, so a magnet whose trip was cleared before it began is listed as restored with no sweep. That would take one record for the whole machine.
+- **Should an overshoot that no poll could see count?** Here a step that ended during an interruption is confirmed by where it came to rest. The cautious rule would be to sweep after every interruption in the last rise.
+- **Is 5 s the right limit on a poll's age?** A server so slow that a poll and a save take longer gets no ramps, and the list only says "gave up waiting".
 
 ## Rules that must always hold
 1. A magnet is listed as restored only if every step of its required sequence was confirmed in order, and nothing has disturbed it since.
 2. Every saved current is reached from below, after a full sweep if one is required.
 3. Linked magnets never differ by more than one commanded step.
 4. A magnet that an operator has touched meanwhile gets no more commands, and nor does its group.
-5. The restore never takes the magnets over the shared power limit.
+5. The restore never takes the magnets over the shared power limit, as of its latest poll.
 6. No magnet is sent outside its range.
 7. These hold wherever a run is cut off, and the next run repeats a sweep only if it can't vouch for a group's history.
 
@@ -21,15 +29,13 @@
 - A setup has all of a link's magnets or none. Magnets that it leaves out aren't moved, but count toward the power.
 - A magnet that's already at its saved current still goes through its sequence, since its history is unknown.
 - If one magnet of a group sweeps, they all do. Each gets a command at every step, even one that doesn't move it.
-- A magnet that reads outside its range starts its route from the nearest end, so its first step is longer by that much.
 - A magnet that's ramping when a restore begins counts as touched. So does one whose counts or setpoint have changed in a way that our ramps and its trips don't explain. Clearing a fault isn't a touch.
 - A touch counts even after the group was restored. A group that's left alone stays wherever it had got to, and only a new journal takes it back.
 - A trip, an overshoot or a reading out of tolerance stops the group for the rest of the run. The next run sweeps it, once its faults are cleared. That goes for a fault that was there at the start too.
 - A route starts from a reading, so until its first step has ended, a magnet may read up to twice its tolerance from that. If it starts at an end of its range, it may read anywhere beyond that end.
 - A wrong current before a group's route has begun spoils nothing.
-- A new journal knows nothing of the trips and unfinished sweeps in an old one.
-- A journal is refused if the setup, or the description of one of its magnets or links, has changed. The power limit and other magnets may change between runs.
-- Only one run may use a journal at a time. Restores with different journals treat each other as operators, and don't share out the power between them.
+- A journal is refused if the setup, or the description or order of its magnets or links in the machine file, has changed. The power limit and other magnets may change between runs.
+- Only one run may use a journal at a time. Restores with different journals treat each other as operators.
 - A group starts only when there's room for each of its magnets to be at its own largest current at once, plus its tolerance. One that can't get that isn't moved, and the rest go on.
 - A ramp that may still reach the server counts toward the power until a revision in its group has changed, in this run and later ones.
 - If others take the machine over the limit, no group starts, and one that has begun goes on only if it will draw no more than it does. That goes for sending a ramp again too, if others have used the power that was kept for it.

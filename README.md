@@ -6,7 +6,7 @@
 
 `CONTROL_URL` is the control server's address, and `CONTROL_TOKEN` is its bearer token, if it wants one. JOURNAL is a folder for this one restore. **After any interruption, run the same command again.** It carries on from the last confirmed step, and repeats a sweep only for a group that has tripped or strayed. For a new restore, name a new folder.
 
-`--dry-run` prints the plan and changes nothing. `--patience` is how long a run waits, with nothing making progress, before it stops.
+`--dry-run` prints the plan and changes nothing. `--patience` is how long a run waits, with no step beginning or ending, before it stops. Make it longer than your slowest step.
 
 | Exit code | Meaning |
 |-|-|
@@ -31,7 +31,7 @@ SETUP has the saved currents, as in `{"amps": {"QF": 61.25, "QD": 88}}`. MACHINE
 |-|-|
 | `name` | Its name on the control server |
 | `min_amps`, `max_amps` | Its range. A sweep goes up to the maximum and then down to the minimum |
-| `step_amps` | The most that one command may move it |
+| `step_amps` | The most that one command may move it. A magnet that reads outside its range gets a longer first step |
 | `approach_amps` | The last rise starts at least this far below the saved current |
 | `tolerance_amps` | How far a reading may be from what was asked for. It's under half of `approach_amps` |
 | `ohms` | Its resistance, for the I²R that counts toward the limit |
@@ -63,15 +63,16 @@ Proved:
 - **Groups.** Each magnet of the setup is in just one group, with its saved current and its description from the machine file. A link is never split.
 - **Routes.** Every route ends at the saved current. It first goes at least `approach_amps` below, and from there never falls or overshoots. A sweep reaches the maximum and then the minimum. No step is outside its magnet's range, or more than `step_amps` from the one before. The first step is measured from the magnet's reading when the route began, if that was in range.
 - **Order.** A sequence starts with nothing confirmed, and only a poll moves it on. A magnet accepts its next step only by one new ramp of ours. A step is confirmed only when all of the group's magnets have accepted it, and one poll finds them at rest there, in tolerance. No step is released before the last is confirmed, so the steps that linked magnets are known to have accepted differ by at most one.
-- **Interruptions.** A poll that shows a trip, a drift from the route's start or from an accepted step, or an overshoot ends the sequence, and the group's next one is a sweep. NOTES.md says what counts as being at the start. A poll that finds the released step arrived, with no touch or trip, confirms it, however late it comes.
-- **Operators.** A group is left alone once a poll shows a change in a magnet's counts or setpoint that its trips and one ramp of ours don't explain. It then stays that way, and gets no ramps.
-- **Ramps.** Each ramp that's sent is the released step of a magnet that hasn't been seen to accept it. Its `if_revisions` has every magnet of the group, at the revision in the poll that the group last took in, plus our own ramps to it in that round. No ramp is sent until the state that calls for it has been saved, and a dry run neither sends a ramp nor saves.
-- **Power.** The machine's worst case counts each magnet at the largest of its reading, its setpoint and any ramp of ours that could still arrive, the last two with its tolerance, and adds `ramp_watts` if it is or may be ramping. A round never takes that over the limit, nor further over it than others have. The groups that move fit even if they all peak at once. Every ramp that's due is counted, and stays so until a revision has changed that makes it stale. This is as of the poll: it can't allow for what an operator does afterward.
+- **Interruptions.** A poll that shows a trip, a drift from the route's start or from an accepted step, or an overshoot ends the sequence, and the group's next one is a sweep. NOTES.md says what counts as being at the start. No later round, and no run that has read the journal, lets the group off that sweep. A poll that finds the released step arrived, with no touch or trip, confirms it, however late it comes.
+- **Operators.** A group is left alone once a poll shows a change in a magnet's counts or setpoint that its trips and one ramp of ours don't explain. It then stays that way, in any run that has read the journal too, and gets no ramps.
+- **Ramps.** Each ramp that's sent is the released step of a magnet that hasn't been seen to accept it. Its `if_revisions` has every magnet of the group, at the revision in the poll that the group last took in, plus our own ramps to it in that round, each of which the server answered with 2xx. No ramp is sent until the state that calls for it has been saved, and a dry run neither sends a ramp nor saves.
+- **Power.** The machine's worst case counts each magnet at the largest of its reading, its setpoint and any ramp of ours that could still arrive, the last two with its tolerance, and adds `ramp_watts` if it is or may be ramping. A round never takes that over the limit, nor further over it than others have. While it's over, no ramp that would add to its magnet's power is sent, or sent again. The groups that move fit even if they all peak at once. Every ramp that's due is counted, and stays so until a revision has changed that makes it stale. This is as of the poll: it can't allow for what an operator does afterward.
 - **The list.** It has one row for each magnet of the setup. A row says `restored` just if its group's whole sequence is confirmed, and then the poll that the list shows has that magnet at rest at its saved current.
 
 Only tested, mostly by running the whole command against a fake server. Its magnets have different ranges, signs, resistances, speeds and `ramp_watts`, and it checks the range, the step size, the links, the touched magnets and the power at every ramp:
 - Reading the files, the server's replies and the journal, passing on the machine file's limit, and turning the list and the plan into text and an exit code.
 - That a valid setup is accepted and does get restored, and that the groups are given an order in which their peaks fit the limit whenever one exists.
+- That magnets whose ramps hang don't stop the others.
 - That the parts work together through kills, power cuts, disk failures, lost and late calls, touches and trips, and that an interruption alone repeats no step.
 - Measuring a poll's age. That no ramp is sent once the measure is over 5 s is proved.
 

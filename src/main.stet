@@ -26,7 +26,7 @@ data Options {
   journal: cli.File,  // a folder for this restore. Name it again to carry on after an interruption
   dry_run: Bool,  // print the plan, and change nothing
   poll: Wait = 1s,  // the time between polls
-  patience: Wait = 10m,  // stop once nothing has made progress for this long
+  patience: Wait = 10m,  // stop once no step has begun or ended for this long
 }
 
 type Wait = Duration where it > 0s, "has to be more than 0"

@@ -1,7 +1,7 @@
 // Shares the power limit among groups.
 //
 // A group may move only while there's room for the most that it will draw on the rest of its route.
-// So a sweep that has begun isn't left waiting for power that another group of ours has taken.
+// Those that have begun come first, so a sweep keeps its room unless others take some of it.
 import ./machine { Magnet, Milliamps }
 
 // The size of a current, which may be a tolerance past the largest that can be asked for.
