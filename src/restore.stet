@@ -204,6 +204,10 @@ pub fn Restore.demands(self, snapshot: Snapshot) -> List<Demand> {
 
   var demands = List<Demand>()
   for index in 0..@groups.size {
+    invariant every other: Size {
+      power.asks(demands, other) <= if other < index { 1 } else { 0 }
+    }
+
     if @demand(index, snapshot) is some(demand) { demands.push(demand) }
   }
 
