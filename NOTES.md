@@ -2,7 +2,7 @@
 
 ## Open questions
 - **What is the control server's API?** SPEC.md gives none, so README.md defines one. It has to count the changes to each magnet, and take a ramp only if those counts are still as we saw them. Without that, no client can keep off a magnet that an operator has just touched.
-- **When does "meanwhile" begin?** Here it begins at the first run with a journal, and lasts through every later run with it. Changes from before then are what the restore is meant to undo.
+- **When does "meanwhile" begin?** Here it begins at the first poll that's saved in a journal, and lasts through every later run with it. Changes from before then are what the restore is meant to undo.
 - **When is a sweep required?** Here it's when the machine file says so for any magnet of a group, or when a trip or a wrong current has spoiled the group's history. A pause alone, however long, spoils nothing.
 - **What is "below" for a negative current?** Here it's the lower number, so -5 A is approached from -7 A.
 - **What about a saved current at the very bottom of a magnet's range,** such as 0 A on a one-way supply? It can't be approached from below, so the setup is refused.

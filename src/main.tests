@@ -454,6 +454,7 @@ test "runs that are cut short keep to a limit that changes between them" (attemp
   set_time_limit(120s)
   names = ["D", "Q1", "Q2"]
   with_lab(() => {
+    var has_to_sweep = List<Text>()
     for attempt in attempts {
       drawn = Peers.supplies.values().sum(supply => supply.setpoint.powi(2))
       write_machine((drawn.ceil().to_int() else panic("it's a whole number")) + attempt.headroom)
@@ -461,7 +462,13 @@ test "runs that are cut short keep to a limit that changes between them" (attemp
       kill_after(100ms * attempt.tenths)
 
       wait(2s)
-      if attempt.tripped is some(i) { Peers.happen(:trip(names[i]), Clock.now()) }
+      if attempt.tripped is some(i) {
+        Peers.happen(:trip(names[i]), Clock.now())
+
+        // Until a run has saved, the restore hasn't begun, and this is like any older trip.
+        if read_file("journal/restore.json") is not none { has_to_sweep.push(names[i]) }
+      }
+
       Peers.clear_faults()
     }
 
@@ -469,10 +476,8 @@ test "runs that are cut short keep to a limit that changes between them" (attemp
     write_machine(40_000)
     expect run_restore().exit_code == 0
     for i, target in [30, 40, 50] { expect_rise_to(target, history(names[i])) }
-    for attempt in attempts {
-      if attempt.tripped is some(i) {
-        expect history(names[i]).last_items(7)[..5] == [100, 75, 50, 25, 0]
-      }
+    for name in has_to_sweep {
+      expect history(name).last_items(7)[..5] == [100, 75, 50, 25, 0]
     }
   })
 }
