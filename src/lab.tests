@@ -19,7 +19,8 @@ pub data Supply {
   from: F64,
   setpoint: F64,
   started: Moment = Moment.epoch(),
-  offset: F64 = 0,  // how far it has drifted from its setpoint
+  offset: F64 = 0,     // how far it has drifted from its setpoint
+  swing: F64? = none,  // what it reads at the next poll that finds it ramping
   is_faulted: Bool = false,
   is_touched: Bool = false,
   revision: Int = 0,
@@ -80,7 +81,11 @@ data Command is Json { magnet: Text, to: F64, by: Text, if_revisions: Map<Text, 
 fn statuses(supplies: Map<Text, Supply>, now: Moment) -> List<Status> {
   supplies.map((name, supply) => Status {
     name,
-    amps: supply.amps(now),
+    amps: if supply.is_ramping(now) and supply.swing is some(amps) {
+      amps
+    } else {
+      supply.amps(now)
+    },
     setpoint: supply.setpoint,
     state: if supply.is_faulted {
       "fault"
@@ -136,9 +141,11 @@ fn Lab.take_ramp(edit self, command: Command, now: Moment) -> Int {
 
   expect moved.rating.min_amps <= command.to <= moved.rating.max_amps
 
-  // A small drift can add to a step, and so can rounding a reading to the milliamp.
+  // A small drift can add to a step, and so can rounding a reading to the milliamp. From outside
+  // the range, a step is measured from its nearer end.
   drift = min(moved.offset.abs(), 0.2)
-  expect (command.to - moved.amps(now)).abs() <= moved.rating.step_amps + drift + 0.0005
+  from = moved.amps(now).clamp(moved.rating.min_amps, moved.rating.max_amps)
+  expect (command.to - from).abs() <= moved.rating.step_amps + drift + 0.0005
   for _, other in @supplies {
     if other.link != moved.link { continue }
     expect not other.is_touched
@@ -167,6 +174,10 @@ pub Lab is Peers {
       ["GET", "magnets"] => {
         @last_poll = request.at
         body = "\{\"magnets\": {json.encode(statuses(@supplies, request.at))}\}"
+        for _, edit supply in @supplies {
+          if supply.is_ramping(request.at) { supply.swing = none }
+        }
+
         FakeResponse { body, delay_ms: @reply_delay_ms }
       }
       ["POST", "ramps"] => {

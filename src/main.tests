@@ -749,3 +749,67 @@ test "whichever magnets hang, all the others are restored" (is_answering: [Bool;
     for i, answers in is_answering { expect (verdict(run, "M{i}") == "restored") == answers }
   })
 }
+
+// ## Wrong currents in the first step
+
+// A magnet whose last rise is 10 A.
+fn plain(name: machine.Name) -> Magnet { Magnet { ..samples.magnet(name), approach_amps: 10 } }
+
+// Puts these magnets in the lab at these currents, and writes the two files.
+fn install_at(
+  magnets: [(Magnet, F64)],
+  saved: Str,
+  power_limit_watts: machine.Watts = 1_000_000,
+  links: List<List<machine.Name>> = [],
+) {
+  Peers.supplies.clear()
+  for (magnet, amps) in magnets {
+    rating = Rating {
+      min_amps: F64(magnet.min_amps.units) / 1000,
+      max_amps: F64(magnet.max_amps.units) / 1000,
+      step_amps: F64(magnet.step_amps.units) / 1000,
+      ohms: F64(magnet.ohms.units) / 1_000_000,
+    }
+
+    link = links.first_where(names => names.has(magnet.name))?.first() else magnet.name
+    Peers.supplies[magnet.name] = Supply { link, rating, from: amps, setpoint: amps }
+  }
+
+  layout = Machine { power_limit_watts, magnets: magnets.map(pair => pair.0), links }
+  write_file("machine.json", json.encode(layout))
+  write_file("setup.json", "\{\"amps\": {saved}\}")
+  Peers.power_limit = F64(power_limit_watts)
+}
+
+fn swing(name: Str, amps: F64) {
+  edit supply = Peers.supplies.get(name) else panic("no such magnet")
+  supply.swing = amps
+}
+
+test "a magnet that swings past the end of its range, where it started, needs a sweep" {
+  with_lab(() => {
+    install_at([(plain("A"), 100)], `{"A": 40}`)
+    swing("A", 160)
+    run = run_restore()
+    expect verdict(run, "A") == "needs a sweep: A wasn't where it had been sent"
+    expect run.exit_code == 1 and history("A") == [76.667]
+
+    wait(1s)
+    expect run_restore().exit_code == 0 and history("A")[1..] == [100, 75, 50, 25, 0, 20, 40]
+  })
+}
+
+test "a magnet that starts outside its range may come toward it, and not go further out" {
+  with_lab(() => {
+    install_at([(Magnet { ..plain("A"), min_amps: 50, step_amps: 5 }, 0)], `{"A": 70}`)
+    amps = each(25.0, -5.0)
+    swing("A", amps)
+    run = run_restore()
+    if amps == 25 {
+      expect verdict(run, "A") == "restored" and history("A") == [50, 55, 60, 65, 70]
+    } else {
+      expect verdict(run, "A") == "needs a sweep: A wasn't where it had been sent"
+      expect history("A") == [50]
+    }
+  })
+}
