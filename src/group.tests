@@ -199,3 +199,43 @@ test "a ramp keeps its power until a revision in its group rules it out" {
   pair.poll()
   expect pair.group.watches.map(seen => seen.pending) == pending
 }
+
+type NearRange = Amps where -60 <= it <= 160
+
+// A begins a route at `origin`, and then reads `amps`, before or after its first step is taken.
+fn expect_first_step_watched(origin: Amps, amps: Amps) {
+  var pair = bench()
+  if each(false, true) { pair.group.stage = :repeating(:tripped("B")) }
+  pair.readings[0].amps = origin
+  pair.group.advance(pair.readings)
+  to = pair.group.moves_due()[0].to
+  is_taken = each(false, true)
+  if is_taken {
+    pair.ramp(0, to, "us")
+    pair.readings[0].state = :ramping
+  }
+
+  pair.readings[0].amps = amps
+  pair.restart()
+
+  is_unmoved = (amps - origin).abs() <= 0.2
+  is_on_the_way = min(origin, to) - 0.1 <= amps <= max(origin, to) + 0.1
+  if not is_unmoved and not is_on_the_way {
+    expect pair.group.stage == :repeating(:off_course("A"))
+  } else if is_unmoved or is_taken {
+    expect pair.group.stage is :moving(_)
+  }
+}
+
+test "wherever a route begins, a magnet may read only from there to its first step" (
+  origin: NearRange,
+  amps: NearRange,
+) {
+  expect_first_step_watched(origin, amps)
+}
+
+test "the first step's allowances are the same at and beyond the ends of the range" {
+  origin: Amps = each(-20, -0.05, 0, 0.05, 50, 99, 100, 100.05, 120)
+  near: Amps = each(origin, 0, 100)
+  expect_first_step_watched(origin, near + each(-60, -0.201, -0.2, -0.101, 0.1, 0.2, 0.201, 60))
+}
