@@ -17,7 +17,7 @@
 - **Is 5 s the right limit on a poll's age?** A server so slow that a poll and a save take longer gets no ramps, and the list only says "gave up waiting".
 
 ## Rules that must always hold
-1. A magnet is listed as restored only if every step of its required sequence was confirmed in order, and nothing has disturbed it since.
+1. A magnet is listed as restored only if every step of its required sequence was confirmed in order, and nothing has disturbed it since. Once a poll has shown it off its route, that takes a new sweep.
 2. Every saved current is reached from below, after a full sweep if one is required.
 3. Linked magnets never differ by more than one commanded step.
 4. A magnet that an operator has touched meanwhile gets no more commands, and nor does its group.
@@ -32,7 +32,8 @@
 - A magnet that's ramping when a restore begins counts as touched. So does one whose counts or setpoint have changed in a way that our ramps and its trips don't explain. Clearing a fault isn't a touch.
 - A touch counts even after the group was restored. A group that's left alone stays wherever it had got to, and only a new journal takes it back.
 - A trip, an overshoot or a reading out of tolerance stops the group for the rest of the run. The next run sweeps it, once its faults are cleared. That goes for a fault that was there at the start too.
-- A route starts from a reading, so until its first step has ended, a magnet may read up to twice its tolerance from that. If it starts at an end of its range, it may read anywhere beyond that end.
+- Until its first step has ended, a magnet may read only from what it really read when its route began to that step's current, give or take its tolerance, or up to twice its tolerance from that first reading. Until the server has taken the step, it has to stay where it was, or if that's outside its range, between there and the range.
+- A route in an older journal, which lacks that first reading, may read anywhere beyond an end of the range that it started at, until its first step has ended.
 - A wrong current before a group's route has begun spoils nothing.
 - A journal is refused if the setup, or the description or order of its magnets or links in the machine file, has changed. The power limit and other magnets may change between runs.
 - Only one run may use a journal at a time. Restores with different journals treat each other as operators.

@@ -63,7 +63,7 @@ Proved:
 - **Groups.** Each magnet of the setup is in just one group, with its saved current and its description from the machine file. A link is never split.
 - **Routes.** Every route ends at the saved current. It first goes at least `approach_amps` below, and from there never falls or overshoots. A sweep reaches the maximum and then the minimum. No step is outside its magnet's range, or more than `step_amps` from the one before. The first step is measured from the magnet's reading when the route began, if that was in range.
 - **Order.** A sequence starts with nothing confirmed, and only a poll moves it on. A magnet accepts its next step only by one new ramp of ours. A step is confirmed only when all of the group's magnets have accepted it, and one poll finds them at rest there, in tolerance. No step is released before the last is confirmed, so the steps that linked magnets are known to have accepted differ by at most one.
-- **Interruptions.** A poll that shows a trip, a drift from the route's start or from an accepted step, or an overshoot ends the sequence, and the group's next one is a sweep. NOTES.md says what counts as being at the start. No later round, and no run that has read the journal, lets the group off that sweep. A poll that finds the released step arrived, with no touch or trip, confirms it, however late it comes.
+- **Interruptions.** A poll that shows a trip, a drift from an accepted step, or an overshoot ends the sequence, and the group's next one is a sweep. So does a reading, before the first step has ended, that isn't between what the magnet really read when its route began and that step. NOTES.md gives the allowances, for tolerance and for older journals. No later round, and no run that has read the journal, lets the group off that sweep. A poll that finds the released step arrived, with no touch or trip, confirms it, however late it comes.
 - **Operators.** A group is left alone once a poll shows a change in a magnet's counts or setpoint that its trips and one ramp of ours don't explain. It then stays that way, in any run that has read the journal too, and gets no ramps.
 - **Ramps.** Each ramp that's sent is the released step of a magnet that hasn't been seen to accept it. Its `if_revisions` has every magnet of the group, at the revision in the poll that the group last took in, plus our own ramps to it in that round, each of which the server answered with 2xx. No ramp is sent until the state that calls for it has been saved, and a dry run neither sends a ramp nor saves.
 - **Power.** The machine's worst case counts each magnet at the largest of its reading, its setpoint and any ramp of ours that could still arrive, the last two with its tolerance, and adds `ramp_watts` if it is or may be ramping. A round never takes that over the limit, nor further over it than others have. While it's over, no ramp that would add to its magnet's power is sent, or sent again. The groups that move fit even if they all peak at once. Every ramp that's due is counted, and stays so until a revision has changed that makes it stale. This is as of the poll: it can't allow for what an operator does afterward.

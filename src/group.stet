@@ -2,7 +2,7 @@
 import json { Json }
 import ./machine { Amps, Magnet }
 import ./readings { Reading }
-import ./route { Route }
+import ./route { Course, Route }
 import ./sequence { Sequence, is_resting_at }
 import ./setup { Goal, Goals }
 
@@ -77,8 +77,10 @@ fn is_route_for(goals: [Goal], planned: Route) -> Bool {
   planned.courses.size == goals.size
     and (sweeps or not goals.any(goal => goal.magnet.always_sweep))
     and every i, goal in goals {
-      planned.courses[i] == route.course(goal, planned.courses[i].start, sweeps)
-        and planned.pace.suits(planned.courses[i], goal.magnet.step_amps)
+      path = planned.courses[i]
+      required = route.course(goal, path.origin else path.start, sweeps)
+      path == Course { ..required, origin: path.origin }
+        and planned.pace.suits(path, goal.magnet.step_amps)
     }
 }
 
@@ -147,28 +149,38 @@ spec fn new_ramps(seen: Watch, reading: Reading) -> Int {
   (reading.revision - reading.trips) - (seen.revision - seen.trips)
 }
 
-// Whether a magnet hasn't left the start of its route. That came from a reading, so it and this one
-// may each be a tolerance out. A start at an end of the range stands for any current beyond it.
-spec fn is_at_start(reading: Reading, start: Amps, magnet: Magnet) -> Bool {
-  (reading.amps.units - start.units).abs() <= 2 * magnet.tolerance_amps.units
-    or (start == magnet.min_amps and reading.amps < start)
-    or (start == magnet.max_amps and reading.amps > start)
+// Whether a reading is from one current to the other, give or take a tolerance.
+spec fn reads_between(reading: Reading, from: Amps, to: Amps, magnet: Magnet) -> Bool {
+  slack = magnet.tolerance_amps.units
+  min(from.units, to.units) - slack <= reading.amps.units <= max(from.units, to.units) + slack
+}
+
+// Whether a magnet reads from what it did when its route began to `to`. Those two readings may each
+// be a tolerance out. Only in an older journal does an end of the range stand for all beyond it.
+spec fn reads_from_origin(reading: Reading, path: Course, to: Amps, magnet: Magnet) -> Bool {
+  origin = path.origin else path.start
+  is_past_start = (path.start == magnet.min_amps and reading.amps < path.start)
+    or (path.start == magnet.max_amps and reading.amps > path.start)
+  (reading.amps.units - origin.units).abs() <= 2 * magnet.tolerance_amps.units
+    or reads_between(reading, origin, to, magnet)
+    or (path.origin is none and is_past_start)
 }
 
 // Whether a magnet is at this step, or is on its way there from the one before and no further.
 spec fn is_at_or_nearing(reading: Reading, run: Sequence, member: Size, magnet: Magnet) -> Bool {
-  step = run.accepted[member]
-  is_unmoved = is_at_start(reading, run.amps(member, 0), magnet)
-  if step == 0 { return is_unmoved }
-  if is_resting_at(reading, run.amps(member, step), magnet) { return true }
+  (path, step) = (run.route.courses[member], run.accepted[member])
+  to = run.amps(member, step)
+  if step == 0 { return reads_from_origin(reading, path, to, magnet) }
+  if is_resting_at(reading, to, magnet) { return true }
 
-  (from, to) = (run.amps(member, step - 1).units, run.amps(member, step).units)
-  slack = magnet.tolerance_amps.units
   reading.state is :ramping
     and step > run.confirmed
-    and (reading.setpoint.units - to).abs() <= slack
-    and ((step == 1 and is_unmoved)
-      or min(from, to) - slack <= reading.amps.units <= max(from, to) + slack)
+    and (reading.setpoint.units - to.units).abs() <= magnet.tolerance_amps.units
+    and if step == 1 {
+      reads_from_origin(reading, path, to, magnet)
+    } else {
+      reads_between(reading, run.amps(member, step - 1), to, magnet)
+    }
 }
 
 // Whether a poll is evidence for all that a sequence has gained, from `was` to `now`.
@@ -409,6 +421,7 @@ pub fn Group.advance(edit self, readings: [Reading]) {
     every i, reading in readings {
       magnet = @goals[i].magnet
       reading.state is :idle
+        and begun.route.courses[i].origin == reading.amps
         and if magnet.min_amps <= reading.amps <= magnet.max_amps {
           begun.amps(i, 0) == reading.amps
         }

@@ -813,3 +813,29 @@ test "a magnet that starts outside its range may come toward it, and not go furt
     }
   })
 }
+
+// A release that didn't keep a route's origin wrote this, and was killed in A's first step.
+const older_journal = `{"id":"restore-1","groups":[{"goals":[{"magnet":{"name":"A",`
+  + `"min_amps":0.000,"max_amps":100.000,"step_amps":25.000,"approach_amps":10.000,`
+  + `"tolerance_amps":0.100,"ohms":1.000000,"ramp_watts":0,"always_sweep":false},"target":40.000}],`
+  + `"watches":[{"revision":0,"trips":0,"setpoint":100.000,"pending":76.667}],`
+  + `"stage":{"moving":{"route":{"courses":[{"start":100.000,"top":100.000,"bottom":30.000,`
+  + `"target":40.000}],"pace":{"down":3,"approach":1}},"released":1,"accepted":[0],"confirmed":0}}}]}`
+
+test "an older journal is carried on, though it doesn't say how far out its magnet began" {
+  with_lab(() => {
+    install_at([(plain("A"), 100)], `{"A": 40}`)
+    write_file("journal/restore.json", older_journal)
+    Peers.supplies["A"] = Supply {
+      link: "A",
+      from: each(100.0, 130.0),
+      setpoint: 76.667,
+      started: Clock.now(),
+      revision: 1,
+      changed_by: "restore-1",
+    }
+
+    wait(each(0s, 2s))
+    expect run_restore().exit_code == 0 and history("A") == [53.334, 30, 40]
+  })
+}

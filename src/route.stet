@@ -12,7 +12,15 @@ pub type LegSteps = Int where 1 <= it <= 200_000_000
 type StepCount = Int where 0 <= it <= 200_000_000
 
 // The currents at which one magnet starts, turns and ends.
-pub data Course { start: Amps, top: Amps, bottom: Amps, target: Amps }
+pub data Course {
+  // What it really read, which may be outside its range. Older journals don't have this.
+  origin: Amps?,
+  start: Amps,
+  top: Amps,
+  bottom: Amps,
+  target: Amps,
+}
+
 pub Course is Json
 
 // The number of steps in each leg. Only a sweep has the first.
@@ -28,7 +36,7 @@ pub fn Pace.bottom_step(self) -> Size { @top_step() + @down }
 pub fn Pace.last_step(self) -> Size { @bottom_step() + @approach }
 
 pub fn course(goal: Goal, present: Amps, sweeps: Bool) -> Course {
-  claim result.target == goal.target
+  claim result.origin == present and result.target == goal.target
   claim if goal.magnet.min_amps <= present <= goal.magnet.max_amps { result.start == present }
   claim result.bottom <= goal.target - goal.magnet.approach_amps
   claim if sweeps {
@@ -40,10 +48,16 @@ pub fn course(goal: Goal, present: Amps, sweeps: Bool) -> Course {
   // A magnet can read outside its range, as when its supply is off, but is never sent there.
   start: Amps = min(max(present, magnet.min_amps), magnet.max_amps)
   if sweeps {
-    Course { start, top: magnet.max_amps, bottom: magnet.min_amps, target: goal.target }
+    Course {
+      origin: present,
+      start,
+      top: magnet.max_amps,
+      bottom: magnet.min_amps,
+      target: goal.target,
+    }
   } else {
     bottom = min(start.units, goal.target.units - magnet.approach_amps.units)
-    Course { start, top: start, bottom: Amps.units(bottom), target: goal.target }
+    Course { origin: present, start, top: start, bottom: Amps.units(bottom), target: goal.target }
   }
 }
 

@@ -4,7 +4,7 @@
 import json { Json }
 import ./machine { Amps, Magnet, Span }
 import ./readings { Reading }
-import ./route { Route }
+import ./route { Course, Route }
 import ./setup { Goal }
 
 pub type Sequence {
@@ -64,25 +64,31 @@ fn is_between(amps: Amps, one_end: Amps, other_end: Amps, tolerance: Span) -> Bo
   min(one_end, other_end) - tolerance <= amps <= max(one_end, other_end) + tolerance
 }
 
-// A route starts from a reading, which may itself be a tolerance out, or outside the range.
-fn Sequence.is_near_start(self, member: Size, amps: Amps, magnet: Magnet) -> Bool {
-  start = @amps(member, 0)
-  (amps - start).abs() <= magnet.tolerance_amps * 2
-    or min(max(amps, magnet.min_amps), magnet.max_amps) == start
+// Whether a magnet is where its route found it, or between there and `to`. The route began from a
+// reading, which may itself be a tolerance out.
+fn is_setting_out(amps: Amps, path: Course, to: Amps, magnet: Magnet) -> Bool {
+  // In an older journal, a start at an end of the range stands for any current beyond it.
+  if path.origin is none and min(max(amps, magnet.min_amps), magnet.max_amps) == path.start {
+    return true
+  }
+
+  origin = path.origin else path.start
+  (amps - origin).abs() <= magnet.tolerance_amps * 2
+    or is_between(amps, origin, to, magnet.tolerance_amps)
 }
 
 // Whether a magnet is at the last step that it accepted, or on its way there without overshooting.
 pub fn Sequence.is_on_course(self, member: Size, reading: Reading, magnet: Magnet) -> Bool {
-  step = @accepted[member]
-  if step == 0 { return @is_near_start(member, reading.amps, magnet) }
-
+  (path, step) = (@route.courses[member], @accepted[member])
   (to, tolerance) = (@amps(member, step), magnet.tolerance_amps)
+  if step == 0 { return is_setting_out(reading.amps, path, to, magnet) }
+
   if not is_between(reading.setpoint, to, to, tolerance) { return false }
   match reading.state {
     :idle => is_between(reading.amps, to, to, tolerance)
     // It had come to rest, and we've sent it nothing since.
     :ramping if step == @confirmed => false
-    :ramping if step == 1 and @is_near_start(member, reading.amps, magnet) => true
+    :ramping if step == 1 => is_setting_out(reading.amps, path, to, magnet)
     :ramping => is_between(reading.amps, @amps(member, step - 1), to, tolerance)
     :fault => false
   }
