@@ -51,7 +51,7 @@ fn Supply.ramp(edit self, to: F64, by: Str, now: Moment) {
   @revision += 1
 }
 
-pub type Event = touch(Text) | trip(Text) | drift(Text) | stick(Text)
+pub type Event = touch(Text) | send(Text, F64) | trip(Text) | drift(Text) | stick(Text)
 
 pub shared type Lab {
   pub supplies: Map<Text, Supply> = Map(),
@@ -102,9 +102,10 @@ fn statuses(supplies: Map<Text, Supply>, now: Moment) -> List<Status> {
 
 pub fn Lab.happen(edit self, event: Event, now: Moment) {
   match event {
-    :touch(name) => {
+    :touch(name) => @happen(:send(name, 7), now)
+    :send(name, amps) => {
       edit supply = @supplies.get(name) else panic("no such magnet")
-      supply.ramp(7, "ann", now)
+      supply.ramp(amps, "ann", now)
       supply.is_touched = true
     }
     :drift(name) => {

@@ -839,3 +839,42 @@ test "an older journal is carried on, though it doesn't say how far out its magn
     expect run_restore().exit_code == 0 and history("A") == [53.334, 30, 40]
   })
 }
+
+// ## Power that an operator borrows
+
+fn sweeping(name: machine.Name) -> Magnet { Magnet { ..plain(name), always_sweep: true } }
+
+// A's sweep and B's rise fit only in turn. In A's first step, an operator sends X to this current.
+fn borrow_during_sweep(amps: F64) {
+  install_at([(sweeping("A"), 50), (plain("B"), 10), (plain("X"), 0)], `{"A": 20, "B": 60}`, 11_000)
+  Peers.events[3] = :send("X", amps)
+}
+
+test "power is kept for a sweep that has lost some, until the operator gives it back" {
+  with_lab(() => {
+    borrow_during_sweep(35)
+    for _ in 0..2 {
+      run = run_restore()
+      expect run.exit_code == 1 and history("A") == [75] and history("B").is_empty()
+      expect verdict(run, "A") == "unfinished: not enough power"
+      expect verdict(run, "B") == "unfinished: power is kept for A"
+    }
+
+    planned = run_restore("--dry-run")
+    expect planned.exit_code == 1 and verdict(planned, "A").ends_with(" W not enough power")
+    expect verdict(planned, "B").ends_with(" W power is kept for A")
+
+    Peers.happen(:send("X", 0), Clock.now())
+    expect run_restore().exit_code == 0
+    expect history("A") == [75, 100, 75, 50, 25, 0, 20] and history("B") == [10, 35, 60]
+  })
+}
+
+test "a group that wouldn't fit anyway isn't said to be held back" {
+  with_lab(() => {
+    borrow_during_sweep(45)
+    run = run_restore()
+    expect verdict(run, each("A", "B")) == "unfinished: not enough power"
+    expect history("B").is_empty()
+  })
+}
