@@ -878,3 +878,20 @@ test "a group that wouldn't fit anyway isn't said to be held back" {
     expect history("B").is_empty()
   })
 }
+
+type Borrowed = Int where 0 <= it <= 50
+type Modest = Int where 10 <= it <= 70
+
+test "whatever was borrowed from a sweep, all are restored once it's given back" (
+  borrowed: Borrowed,
+  targets: (Modest, Modest),
+) {
+  set_time_limit(120s)
+  with_lab(() => {
+    borrow_during_sweep(F64(borrowed))
+    write_file("setup.json", "\{\"amps\": \{\"A\": {targets.0}, \"B\": {targets.1}\}\}")
+    _ = run_restore()
+    Peers.happen(:send("X", 0), Clock.now())
+    expect run_restore().exit_code == 0
+  })
+}

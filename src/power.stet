@@ -95,6 +95,13 @@ pub fn admit(demands: [Demand], spare: Int) -> List<Demand> {
     }
   }
 
+  // While a group that has begun goes without, none starts that would leave it with less.
+  claim every demand in result {
+    demand.has_begun or demand.end <= demand.now or every other in demands {
+      if other.has_begun { result.has(other) }
+    }
+  }
+
   var admitted = List<Demand>(), room = spare
   for demand in queue(demands, spare) {
     if not demand.fits(room) { break }

@@ -161,9 +161,26 @@ spec fn wanted_watts(members: Group, snapshot: Snapshot) -> Int {
   range_list(0, members.goals.size).sum(i => extra_watts(members, work, i, snapshot))
 }
 
+// What a group may draw if nothing more is sent to it.
+spec fn present_watts(members: Group, snapshot: Snapshot) -> Int {
+  range_list(0, members.goals.size).sum(i => {
+    if not (0 <= i < members.goals.size) { return 0 }
+    worst_watts(members.goals[i].magnet, snapshot, members.watches[i].pending)
+  })
+}
+
+// What a group may draw at rest at its saved currents.
+spec fn final_watts(members: Group) -> Int {
+  members.goals.sum(goal => {
+    power.watts(goal.magnet, goal.target.units.abs() + goal.magnet.tolerance_amps.units, false)
+  })
+}
+
 spec fn is_demand_of(demand: Demand, members: Group, snapshot: Snapshot) -> Bool {
   members.work_left(readings_for(members.goals, snapshot)) is not none
     and demand.has_begun == (members.stage is :moving(_))
+    and demand.now == present_watts(members, snapshot)
+    and demand.end == final_watts(members)
     and demand.peak - demand.now == wanted_watts(members, snapshot)
     and demand.pending == pending_watts(members, snapshot)
 }
@@ -280,6 +297,18 @@ pub fn Restore.advance(
   claim wanted_by(result, old @groups, snapshot) <= max(spare, 0)
   claim every batch in result {
     batch.group < @groups.size and (spare >= 0 or (old @groups)[batch.group].stage is :moving(_))
+  }
+
+  // While a group that has begun is left waiting, none starts that would end up drawing more.
+  claim every batch in result {
+    was = (old @groups)[batch.group]
+    was.stage is :moving(_)
+      or final_watts(was) <= present_watts(was, snapshot)
+      or every index, other in old @groups {
+        if other.stage is :moving(_) and not other.is_restored() and not is_held(index) {
+          any granted in result { granted.group == index }
+        }
+      }
   }
 
   demands = @demands(snapshot).filter(demand => not is_held(demand.group))
