@@ -1,6 +1,7 @@
 # Notes
 
 ## Open questions
+- **Should a dry run foresee that a group that has yet to start will make room for one that has begun?** Here it doesn't. The plan says "not enough power" for the one that has begun, keeps power for it and exits 1, though a run may then restore them all.
 - **What is the control server's API?** SPEC.md gives none, so README.md defines one. It has to count the changes to each magnet, and take a ramp only if those counts are still as we saw them. Without that, no client can keep off a magnet that an operator has just touched.
 - **When does "meanwhile" begin?** Here it begins at the first poll that's saved in a journal, and lasts through every later run with it. Changes from before then are what the restore is meant to undo.
 - **When is a sweep required?** Here it's when the machine file says so for any magnet of a group, or when a trip or a wrong current has spoiled the group's history. A pause alone, however long, spoils nothing.
@@ -10,7 +11,6 @@
 - **Can the server enforce the power limit?** Here only the restore does, as of its last poll. So an operator's ramp just after that poll, or a second restore with its own journal, can take the machine over. Naming every magnet in `if_revisions` would close that, but then only one group could be sent ramps at a time.
 - **Does a ramp that was never answered expire?** Here it doesn't, so its power stays set aside. If others use that room, the groups wait until it's back, even if the magnets really draw less than the limit. A deadline that the server keeps would free it.
 - **How should a magnet come back from outside its range,** as after a trip to 0 A? Here its first step is longer than `step_amps` by that distance: with a range from 50 A and steps of 5 A, it goes from 0 A to 55 A at once. It could instead be refused, or be stepped through currents outside its range.
-- **Should a sweep that has lost its power to an operator hold up the other groups?** Here they go on, and may take that room for good, which leaves the sweep unfinished partway. If they waited, none might be restored.
 - **What should a linked magnet do when its partner trips?** Here it stays where it is. Their sweep then starts from wherever each one is, and counts its steps afresh.
 - **Should a new journal inherit an old one's trips and unfinished sweeps?** Here it doesn't, so a magnet whose trip was cleared before it began is listed as restored with no sweep. That would take one record for the whole machine.
 - **Should an overshoot that no poll could see count?** Here a step that ended during an interruption is confirmed by where it came to rest. The cautious rule would be to sweep after every interruption in the last rise.
@@ -24,6 +24,7 @@
 5. The restore never takes the magnets over the shared power limit, as of its latest poll.
 6. No magnet is sent outside its range.
 7. These hold wherever a run is cut off, and the next run repeats a sweep only if it can't vouch for a group's history.
+8. While a group that has begun lacks power, no group starts that would leave it with less.
 
 ## Other rules
 - A setup has all of a link's magnets or none. Magnets that it leaves out aren't moved, but count toward the power.
@@ -38,6 +39,9 @@
 - A journal is refused if the setup, or the description or order of its magnets or links in the machine file, has changed. The power limit and other magnets may change between runs.
 - Only one run may use a journal at a time. Restores with different journals treat each other as operators.
 - A group starts only when there's room for each of its magnets to be at its own largest current at once, plus its tolerance. One that can't get that isn't moved, and the rest go on.
+- A group has begun once its first step has been released, even if the server hasn't taken it. While it can't get the power to finish, no other group starts unless it will end up drawing no more than it does now. That holds in later runs and dry runs too. No power is kept for a group that's left alone, is waiting to sweep again, or was refused a ramp in this run.
+- A group that's held back for those that have begun, and whose peak would fit now, is told "power is kept for A", where A is their first magnet in the list's order. Any other that lacks power is told "not enough power".
+- No group overtakes one that's waiting its turn for power, even to give some back.
 - A ramp that may still reach the server counts toward the power until a revision in its group has changed, in this run and later ones.
 - If others take the machine over the limit, no group starts, and one that has begun goes on only if it will draw no more than it does. That goes for sending a ramp again too, if others have used the power that was kept for it.
 - No ramp is sent more than 5 s after the poll that it rests on was asked for. It waits for the next poll.

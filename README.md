@@ -66,7 +66,7 @@ Proved:
 - **Interruptions.** A poll that shows a trip, a drift from an accepted step, or an overshoot ends the sequence, and the group's next one is a sweep. So does a reading, before the first step has ended, that isn't between what the magnet really read when its route began and that step. NOTES.md gives the allowances, for tolerance and for older journals. No later round, and no run that has read the journal, lets the group off that sweep. A poll that finds the released step arrived, with no touch or trip, confirms it, however late it comes.
 - **Operators.** A group is left alone once a poll shows a change in a magnet's counts or setpoint that its trips and one ramp of ours don't explain. It then stays that way, in any run that has read the journal too, and gets no ramps.
 - **Ramps.** Each ramp that's sent is the released step of a magnet that hasn't been seen to accept it. Its `if_revisions` has every magnet of the group, at the revision in the poll that the group last took in, plus our own ramps to it in that round, each of which the server answered with 2xx. No ramp is sent until the state that calls for it has been saved, and a dry run neither sends a ramp nor saves.
-- **Power.** The machine's worst case counts each magnet at the largest of its reading, its setpoint and any ramp of ours that could still arrive, the last two with its tolerance, and adds `ramp_watts` if it is or may be ramping. A round never takes that over the limit, nor further over it than others have. While it's over, no ramp that would add to its magnet's power is sent, or sent again. The groups that move fit even if they all peak at once. Every ramp that's due is counted, and stays so until a revision has changed that makes it stale. This is as of the poll: it can't allow for what an operator does afterward.
+- **Power.** The machine's worst case counts each magnet at the largest of its reading, its setpoint and any ramp of ours that could still arrive, the last two with its tolerance, and adds `ramp_watts` if it is or may be ramping. A round never takes that over the limit, nor further over it than others have. While it's over, no ramp that would add to its magnet's power is sent, or sent again. The groups that move fit even if they all peak at once. In a round in which a group that has begun gets no power, and hasn't been refused a ramp, no group starts that would end up counting for more than it does now. Every ramp that's due is counted, and stays so until a revision has changed that makes it stale. This is as of the poll: it can't allow for what an operator does afterward.
 - **The list.** It has one row for each magnet of the setup. A row says `restored` just if its group's whole sequence is confirmed, and then the poll that the list shows has that magnet at rest at its saved current.
 
 Only tested, mostly by running the whole command against a fake server. Its magnets have different ranges, signs, resistances, speeds and `ramp_watts`, and it checks the range, the step size, the links, the touched magnets and the power at every ramp:

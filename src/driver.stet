@@ -3,6 +3,7 @@ import tasks
 import ./control { Answer, Ramp, Server }
 import ./journal { Journal }
 import ./machine { Machine }
+import ./power { Shortage }
 import ./readings { Snapshot }
 import ./restore { Batch, Restore }
 
@@ -12,8 +13,14 @@ const max_calls_at_once = 8
 
 pub data Timing { poll_every: Duration, patience: Duration }
 
-// How a run ended. `refusals` has the server's status for each group whose ramp it wouldn't take.
-pub data Ending { snapshot: Snapshot, refusals: Map<Int, u16>, has_given_up: Bool }
+// How a run ended. `refusals` has the server's status for each group whose ramp it wouldn't take,
+// and `shortages` has each other group that was waiting for power.
+pub data Ending {
+  snapshot: Snapshot,
+  refusals: Map<Int, u16>,
+  shortages: Map<Int, Shortage>,
+  has_given_up: Bool,
+}
 
 // Whether a ramp is the batch's next after `sent` of them. It has to name every magnet of the
 // group, at the revision that the poll showed plus our own ramps since, so that any other change
@@ -133,7 +140,9 @@ pub fn drive(
       and job.demands(snapshot).any(demand => not refusals.has(demand.group))
     is_over = batches.is_empty() and not may_get_power
     if is_over or now >= deadline {
-      return Ending { snapshot, refusals, has_given_up: not is_over }
+      demands = job.demands(snapshot).filter(demand => not refusals.has(demand.group))
+      shortages = power.shortages(demands, job.spare_watts(layout, snapshot))
+      return Ending { snapshot, refusals, shortages, has_given_up: not is_over }
     }
 
     // Calls that hang can use up all of a poll's time, so the groups that have had most go last.

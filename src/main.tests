@@ -895,3 +895,30 @@ test "whatever was borrowed from a sweep, all are restored once it's given back"
     expect run_restore().exit_code == 0
   })
 }
+
+test "a group that gives power back may start, and frees a sweep and the group behind it" {
+  with_lab(() => {
+    small = Magnet { ..plain("G"), max_amps: 50 }
+    magnets = [(sweeping("A"), 50.0), (plain("B"), 10.0), (small, 40.0), (plain("X"), 0.0)]
+    install_at(magnets, `{"A": 20, "B": 60, "G": 10}`, 12_500)
+    Peers.supplies["G"].is_faulted = true
+    Peers.events[3] = :send("X", 35)
+    expect verdict(run_restore(), "B") == "unfinished: power is kept for A"
+
+    Peers.clear_faults()
+    expect run_restore().exit_code == 0 and history("A") == [75, 100, 75, 50, 25, 0, 20]
+  })
+}
+
+test "no power is kept for a group that's stopped for another reason" {
+  with_lab(() => {
+    borrow_during_sweep(35)
+    match each(0..3) {
+      0 => Peers.forbidden = "A"
+      1 => Peers.events[4] = :trip("A")
+      else => Peers.events[4] = :touch("A")
+    }
+
+    expect verdict(run_restore(), "B") == "restored"
+  })
+}

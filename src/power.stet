@@ -1,7 +1,8 @@
 // Shares the power limit among groups.
 //
 // A group may move only while there's room for the most that it will draw on the rest of its route.
-// Those that have begun come first, so a sweep keeps its room unless others take some of it.
+// Those that have begun come first, so a sweep keeps its room unless an operator takes some of it.
+// Then what's left is kept for it.
 import ./machine { Magnet, Milliamps }
 
 // The size of a current, which may be a tolerance past the largest that can be asked for.
@@ -43,6 +44,8 @@ pub data Demand {
 
 pub fn Demand.extra(self) -> Load { @peak - @now }
 
+fn Demand.takes_power(self) -> Bool { @end > @now }
+
 pub spec fn asks(demands: [Demand], group: Int) -> Int {
   demands.count(demand => demand.group == group)
 }
@@ -58,22 +61,44 @@ fn Demand.fits(self, room: Int) -> Bool {
 // The rest go by how far their peak is above their end, since each leaves less room for the next.
 // If any order can restore all the groups that haven't begun, one at a time, this one can.
 fn Demand.rank(self) -> (Bool, Bool, Int, Int) {
-  takes_power = @end > @now
-  (not @has_begun, takes_power, if takes_power { @end - @peak } else { @extra() }, @pending)
+  (not @has_begun, @takes_power(), if @takes_power() { @end - @peak } else { @extra() }, @pending)
+}
+
+// Whether a group that would start, and end up drawing more, comes after all that have begun.
+pub spec fn yields_to_begun(demand: Demand, ahead: [Demand], demands: [Demand]) -> Bool {
+  demand.has_begun or demand.end <= demand.now or every other in demands {
+    if other.has_begun { ahead.has(other) }
+  }
 }
 
 // Returns the groups in the order that they get power, without those that won't fit in their turn.
+// If one of those has begun, it also leaves out all that would start and end up drawing more.
 // `spare` is the limit less all that's drawn now, and is negative if others have gone over it.
 pub fn queue(demands: [Demand], spare: Int) -> List<Demand> {
   claim every demand in result { demands.has(demand) }
   claim every group: Size { asks(result, group) <= asks(demands, group) }
+  claim every i, demand in result { yields_to_begun(demand, result[..i], demands) }
 
-  var queued = List<Demand>(), room = spare
+  var queued = List<Demand>(), room = spare, is_keeping_power = false
   ranked = demands.sorted_by(demand => demand.rank())
+  prove every i, earlier in ranked {
+    every j in i..ranked.size { earlier.has_begun or not ranked[j].has_begun }
+  }
+
   for turn, demand in ranked {
+    invariant every i, each in queued { yields_to_begun(each, queued[..i], ranked) }
+    invariant is_keeping_power or every other in ranked[..turn] {
+      if other.has_begun { queued.has(other) }
+    }
+
     invariant every group: Size { asks(queued, group) <= asks(ranked[..turn], group) }
 
-    if not demand.fits(room) { continue }
+    if is_keeping_power and not demand.has_begun and demand.takes_power() { continue }
+    if not demand.fits(room) {
+      if demand.has_begun { is_keeping_power = true }
+      continue
+    }
+
     room += demand.now - demand.end
     queued.push(demand)
   }
@@ -96,18 +121,41 @@ pub fn admit(demands: [Demand], spare: Int) -> List<Demand> {
   }
 
   // While a group that has begun goes without, none starts that would leave it with less.
-  claim every demand in result {
-    demand.has_begun or demand.end <= demand.now or every other in demands {
-      if other.has_begun { result.has(other) }
-    }
-  }
+  claim every demand in result { yields_to_begun(demand, result, demands) }
 
   var admitted = List<Demand>(), room = spare
-  for demand in queue(demands, spare) {
+  queued = queue(demands, spare)
+  for turn, demand in queued {
+    invariant admitted == queued[..turn]
+
     if not demand.fits(room) { break }
     room -= demand.extra()
     admitted.push(demand)
   }
 
   admitted
+}
+
+// Why a group can't move now. Power is kept for the first group that has begun and lacks it.
+pub type Shortage = not_enough | kept_for(group: Size)
+
+// Returns the reason for each group that isn't admitted.
+pub fn shortages(demands: [Demand], spare: Int) -> Map<Int, Shortage> {
+  admitted = Set.of(admit(demands, spare).map(demand => demand.group))
+  waiting = demands.filter(demand => not admitted.has(demand.group))
+  first_begun = waiting.filter(demand => demand.has_begun).map(demand => demand.group).min()
+
+  // Even a group that gives power back doesn't overtake one that's waiting in the queue.
+  is_begun_next = queue(demands, spare).get(admitted.size) is some(next) and next.has_begun
+
+  var reasons = Map<Int, Shortage>()
+  for demand in waiting {
+    is_held_back = not demand.has_begun and (demand.takes_power() or is_begun_next)
+    reasons[demand.group] = match first_begun {
+      some(group) if is_held_back and demand.fits(spare) => :kept_for(group)
+      else => :not_enough
+    }
+  }
+
+  reasons
 }

@@ -56,6 +56,33 @@ test "over the limit, a ramp that has power kept for it waits for another group 
   expect groups(admit([unsent, falling], 0)) == [1, 0]
 }
 
+fn under_way(group: Size, now: Size, peak: Size, end: Size) -> Demand {
+  Demand { ..demand(group, now, peak, end), has_begun: true }
+}
+
+test "while a group that has begun lacks power, only those that will draw no more may start" {
+  demands = [
+    demand(0, 10, 20, 11),
+    demand(1, 10, 20, 10),
+    under_way(2, 0, 10, 10),
+    under_way(3, 0, 200, 10),
+    under_way(4, 50, 200, 10),
+    demand(5, 0, 101, 10),
+    demand(6, 10, 105, 0),  // It's only short of the power that group 2 will take.
+  ]
+
+  expect groups(queue(demands, 100)) == [2, 1] and groups(admit(demands, 100)) == [2, 1]
+  expect shortages(demands, 100).filter((_, why) => why is not :not_enough)
+    == Map.of_pairs([(0, Shortage.kept_for(3))])
+  expect shortages(demands, 100).keys() == [0, 3, 4, 5, 6]
+}
+
+test "power is kept for a group that has begun and is waiting for its turn" {
+  demands = [under_way(0, 50, 110, 0), under_way(1, 0, 80, 10), demand(2, 10, 20, each(0, 20))]
+  expect groups(queue(demands, 100)) == [0, 1, 2]
+  expect shortages(demands, 100) == Map.of_pairs([(1, Shortage.not_enough), (2, :kept_for(1))])
+}
+
 // Tries every order.
 fn can_all_finish(demands: [Demand], spare: Int) -> Bool {
   if demands.is_empty() { return true }

@@ -4,7 +4,7 @@ import unicode
 import ./driver { Ending }
 import ./group { Group, Upset }
 import ./machine { Machine }
-import ./power
+import ./power { Shortage }
 import ./readings { Snapshot }
 import ./restore { Restore }
 import ./sequence { Sequence }
@@ -17,7 +17,8 @@ fn cause(upset: Upset) -> Text {
   }
 }
 
-fn outcome(each_group: Group, refusal: u16?, has_given_up: Bool) -> Text {
+// Returns what has become of a group, or none if it has work left.
+fn outcome(each_group: Group) -> Text? {
   claim (result == "restored") == each_group.is_restored()
 
   if each_group.is_restored() { return "restored" }
@@ -25,11 +26,25 @@ fn outcome(each_group: Group, refusal: u16?, has_given_up: Bool) -> Text {
   match each_group.stage {
     :left_alone(name) => "left alone: someone else changed {name}"
     :halted(upset) => "needs a sweep: {cause(upset)}"
-    :fresh | :repeating(_) | :moving(_) => {
-      if refusal is some(status) { return "unfinished: the server refused a ramp with {status}" }
-      if has_given_up { "unfinished: gave up waiting" } else { "unfinished: not enough power" }
-    }
+    :fresh | :repeating(_) | :moving(_) => none
   }
+}
+
+fn lack_of_power(shortage: Shortage, job: Restore) -> Text {
+  match shortage {
+    :not_enough => "not enough power"
+    :kept_for(group) => "power is kept for {job.groups[group].goals[0].magnet.name}"
+  }
+}
+
+// Says why a run ended with work left for a group.
+fn why_unfinished(index: Size, job: Restore, ending: Ending) -> Text {
+  if ending.refusals.get(index) is some(status) { return "the server refused a ramp with {status}" }
+  if not ending.has_given_up and ending.shortages.get(index) is some(shortage) {
+    return lack_of_power(shortage, job)
+  }
+
+  "gave up waiting"
 }
 
 // Whether a row of the list is this goal's, and says "restored" just if its group is.
@@ -53,7 +68,7 @@ fn result_rows(job: Restore, ending: Ending) -> List<List<Text>> {
 
   var rows = List<List<Text>>()
   for index, each_group in job.groups {
-    verdict = outcome(each_group, ending.refusals.get(index), ending.has_given_up)
+    verdict = outcome(each_group) else "unfinished: {why_unfinished(index, job, ending)}"
     for goal in each_group.goals {
       now = ending.snapshot.of(goal.magnet).amps
       rows.push([goal.magnet.name, "{goal.target}", "{now}", verdict])
@@ -117,10 +132,12 @@ pub fn plan(job: Restore, layout: Machine, snapshot: Snapshot) -> Plan {
     verdicts[demand.group] = if turn < starting { "moves at once" } else { "waits for power" }
   }
 
-  for demand in demands { _ = verdicts.get_or_insert(demand.group, "not enough power") }
+  for index, shortage in power.shortages(demands, spare) {
+    _ = verdicts.get_or_insert(index, lack_of_power(shortage, job))
+  }
 
   for index, each_group in job.groups {
-    _ = verdicts.get_or_insert(index, outcome(each_group, none, has_given_up: false))
+    if outcome(each_group) is some(verdict) { verdicts[index] = verdict }
   }
 
   peaks = Map.of(demands, demand => (Int(demand.group), demand.peak))
@@ -166,7 +183,7 @@ fn activity(each_group: Group) -> Text? {
       if sequence.confirmed >= pace.bottom_step() { return "rising to the saved current" }
       if pace.up is none { "going below the saved current" } else { "sweeping down" }
     }
-    :moving(_) | :halted(_) | :left_alone(_) => outcome(each_group, none, has_given_up: false)
+    :moving(_) | :halted(_) | :left_alone(_) => outcome(each_group)
   }
 }
 

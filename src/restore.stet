@@ -179,14 +179,22 @@ spec fn final_watts(members: Group) -> Int {
 spec fn is_demand_of(demand: Demand, members: Group, snapshot: Snapshot) -> Bool {
   members.work_left(readings_for(members.goals, snapshot)) is not none
     and demand.has_begun == (members.stage is :moving(_))
-    and demand.now == present_watts(members, snapshot)
-    and demand.end == final_watts(members)
     and demand.peak - demand.now == wanted_watts(members, snapshot)
     and demand.pending == pending_watts(members, snapshot)
 }
 
+spec fn has_ends_of(demand: Demand, members: Group, snapshot: Snapshot) -> Bool {
+  demand.now == present_watts(members, snapshot) and demand.end == final_watts(members)
+}
+
+spec fn is_under_way(members: Group) -> Bool {
+  members.stage is :moving(_) and not members.is_restored()
+}
+
 fn Restore.demand(self, index: Size, snapshot: Snapshot) -> Demand? {
   require index < @groups.size
+  claim if is_under_way(@groups[index]) { result is not none }
+  claim if result is some(asked) { has_ends_of(asked, @groups[index], snapshot) }
   claim if result is some(asked) {
     asked.group == index and is_demand_of(asked, @groups[index], snapshot)
   }
@@ -217,7 +225,13 @@ pub fn Restore.demands(self, snapshot: Snapshot) -> List<Demand> {
     asked.group < @groups.size and is_demand_of(asked, @groups[asked.group], snapshot)
   }
 
+  claim every asked in result { has_ends_of(asked, @groups[asked.group], snapshot) }
   claim every index: Size { power.asks(result, index) <= 1 }
+  claim every index, members in @groups {
+    if is_under_way(members) {
+      any asked in result { asked.group == index }
+    }
+  }
 
   var demands = List<Demand>()
   for index in 0..@groups.size {
@@ -300,15 +314,15 @@ pub fn Restore.advance(
   }
 
   // While a group that has begun is left waiting, none starts that would end up drawing more.
-  claim every batch in result {
-    was = (old @groups)[batch.group]
-    was.stage is :moving(_)
-      or final_watts(was) <= present_watts(was, snapshot)
-      or every index, other in old @groups {
-        if other.stage is :moving(_) and not other.is_restored() and not is_held(index) {
-          any granted in result { granted.group == index }
-        }
+  claim every index, other in old @groups {
+    if is_under_way(other)
+        and not is_held(index)
+        and every batch in result { batch.group != index } {
+      every batch in result {
+        was = (old @groups)[batch.group]
+        was.stage is :moving(_) or final_watts(was) <= present_watts(was, snapshot)
       }
+    }
   }
 
   demands = @demands(snapshot).filter(demand => not is_held(demand.group))
@@ -317,9 +331,24 @@ pub fn Restore.advance(
     power.asks(granted, index) <= power.asks(demands, index) <= 1
   }
 
+  prove every index, other in @groups {
+    if is_under_way(other) and not is_held(index) {
+      any asked in demands { asked.group == index and asked.has_begun }
+    }
+  }
+
+  prove every index, other in @groups {
+    if is_under_way(other)
+        and not is_held(index)
+        and every given in granted { given.group != index } {
+      every demand in granted { demand.has_begun or demand.end <= demand.now }
+    }
+  }
+
   var batches = List<Batch>()
   for turn, demand in granted {
     invariant continues(old self, self) and @has_seen(snapshot)
+    invariant batches.size == turn and every i, batch in batches { batch.group == granted[i].group }
     invariant every batch in batches {
       @calls_for(batch, snapshot) and power.asks(granted[..turn], batch.group) > 0
     }
@@ -348,6 +377,17 @@ pub fn Restore.advance(
 
     revisions = revisions_of(admitted)
     batches.push(Batch { group: demand.group, moves: admitted.moves_due(), revisions })
+  }
+
+  prove every demand in granted {
+    any batch in batches { batch.group == demand.group }
+  }
+
+  prove if every demand in granted { demand.has_begun or demand.end <= demand.now } {
+    every batch in batches {
+      was = (old @groups)[batch.group]
+      was.stage is :moving(_) or final_watts(was) <= present_watts(was, snapshot)
+    }
   }
 
   batches
