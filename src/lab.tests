@@ -21,6 +21,8 @@ pub data Supply {
   started: Moment = Moment.epoch(),
   offset: F64 = 0,     // how far it has drifted from its setpoint
   swing: F64? = none,  // what it reads at the next poll that finds it ramping
+  // How its next ramps are answered. One with a status isn't taken, and a 0 gets no response.
+  replies: List<Int?> = [],
   is_faulted: Bool = false,
   is_touched: Bool = false,
   revision: Int = 0,
@@ -184,6 +186,10 @@ pub Lab is Peers {
       ["POST", "ramps"] => {
         command = json.try_decode<Command>(request.body) else panic("a ramp is malformed")
         if @silent.has(command.magnet) { return FakeResponse { status: 504, delay_ms: 30_000 } }
+
+        if edit @supplies.get(command.magnet) is some(supply) and not supply.replies.is_empty() {
+          if supply.replies.remove(0) is some(status) { return FakeResponse { status } }
+        }
 
         @oldest_poll_used = max(@oldest_poll_used, request.at - @last_poll)
         FakeResponse { status: @take_ramp(command, request.at), delay_ms: @reply_delay_ms }

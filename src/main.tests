@@ -294,7 +294,8 @@ test "a ramp that never ends is given up on" {
     Peers.happen(:stick("D"), Clock.now())
     expect process.wait_for_exit(2m) == 1
     run = CommandResult { stdout: process.stdout() }
-    expect verdict(run, "D") == "unfinished: gave up waiting" and verdict(run, "Q1") == "restored"
+    expect verdict(run, "D") == "unfinished: D is still ramping"
+    expect verdict(run, "Q1") == "restored"
   })
 }
 
@@ -732,7 +733,7 @@ test "eight magnets whose ramps hang don't hold up a ninth" {
     install_unlinked(9)
     for i in 0..8 { Peers.silent.add("M{i}") }
     run = run_restore("--patience 1m")
-    expect verdict(run, "M0") == "unfinished: gave up waiting"
+    expect verdict(run, "M0") == "unfinished: the server didn't answer a ramp"
     expect verdict(run, "M8") == "restored"
   })
 }
@@ -920,5 +921,68 @@ test "no power is kept for a group that's stopped for another reason" {
     }
 
     expect verdict(run_restore(), "B") == "restored"
+  })
+}
+
+// ## Why a group is unfinished
+
+// Answers all of a magnet's ramps with this status, once it has taken some.
+fn answer_with(name: Str, status: Int, after: Size = 0) {
+  Peers.supplies[name].replies = List<Int?>.filled(after, none) + List<Int?>.filled(1000, status)
+}
+
+test "a ramp that keeps failing is reported once, and is told apart from a lack of power" {
+  with_lab(() => {
+    magnets = [(plain("A"), 50.0), (plain("B"), 50.0), (Magnet { ..plain("C"), ohms: 5 }, 0.0)]
+    install_at(magnets, `{"A": 40, "B": 40, "C": 100}`, 20_000)
+    how = if each(true, false) {
+      answer_with("A", 503)
+      "the server answered a ramp with 503"
+    } else {
+      Peers.silent.add("A")
+      "the server didn't answer a ramp"
+    }
+
+    process = start_command("machine.json setup.json journal --patience 1m")
+    wait(if Peers.silent.is_empty() { 500ms } else { 5500ms })
+    warning = "A: {how}, and it will be tried again if it's still due"
+    expect process.stderr().lines().last() == warning
+
+    expect process.wait_for_exit(2m) == 1
+    run = CommandResult { stdout: process.stdout() }
+    expect verdict(run, "A") == "unfinished: {how}" and verdict(run, "B") == "restored"
+    expect verdict(run, "C") == "unfinished: not enough power"
+    expect process.stderr().lines().filter(line => line.contains("the server")) == [warning]
+  })
+}
+
+test "a call that failed isn't blamed once its ramp has been taken" {
+  with_lab(() => {
+    install_at([(plain("A"), 50), (plain("B"), 50)], `{"A": 40, "B": 40}`, links: [["A", "B"]])
+    Peers.supplies["A"].replies = [503]
+    Peers.supplies["B"].rating.ramp_time = 1h
+    run = run_restore("--patience 1m")
+    expect history("A") == [30] and history("B") == [30]
+    expect verdict(run, each("A", "B")) == "unfinished: B is still ramping"
+  })
+}
+
+test "a ramp that was held back by its poll's age is put down to a slow server" {
+  with_lab(() => {
+    install_unlinked(9)
+    for i in 0..8 { Peers.silent.add("M{i}") }
+    run = run_restore("--patience 3s")
+    expect verdict(run, "M7") == "unfinished: the server didn't answer a ramp"
+    expect verdict(run, "M8") == "unfinished: the server is too slow"
+  })
+}
+
+test "power is still said to be kept for a sweep when the patience runs out" {
+  with_lab(() => {
+    borrow_during_sweep(35)
+    Peers.supplies["X"].rating.ramp_time = 1h
+    run = run_restore("--patience 1m")
+    expect verdict(run, "A") == "unfinished: not enough power"
+    expect verdict(run, "B") == "unfinished: power is kept for A"
   })
 }
