@@ -986,3 +986,66 @@ test "power is still said to be kept for a sweep when the patience runs out" {
     expect verdict(run, "B") == "unfinished: power is kept for A"
   })
 }
+
+type Trouble = healthy | too_large | refused | busy | broken | dropped | ignored | stuck
+
+// A linked pair. Its second magnet has the trouble, and its first may have one call fail before.
+data Ailing { trouble: Trouble, is_in_last_step: Bool, has_hiccup: Bool }
+
+test "whatever troubles the groups have, each is given its own reason" (pairs: [Ailing; 4]) {
+  set_time_limit(120s)
+  with_lab(() => {
+    var magnets = List<(Magnet, F64)>(), links = List<List<machine.Name>>()
+    for i, pair in pairs {
+      second = if pair.trouble is :too_large {
+        Magnet { ..sweeping("B{i}"), max_amps: 2000 }
+      } else {
+        plain("B{i}")
+      }
+
+      magnets.append([(plain("A{i}"), 50), (second, 50)])
+      links.push(["A{i}", "B{i}"])
+    }
+
+    saved = Map.of(magnets, ((magnet, _)) => ("{magnet.name}", 40))
+    install_at(magnets, json.encode(saved), links: links)
+    for i, pair in pairs {
+      if pair.has_hiccup { Peers.supplies["A{i}"].replies = [502] }
+      (name, after) = ("B{i}", if pair.is_in_last_step { 1 } else { 0 })
+      match pair.trouble {
+        :healthy | :too_large => {}
+        :refused => answer_with(name, 403, after)
+        :busy => answer_with(name, 429, after)
+        :broken => answer_with(name, 500, after)
+        :dropped => answer_with(name, 0, after)
+        :ignored => answer_with(name, 202, after)
+        :stuck => Peers.supplies[name].rating.ramp_time = 1h
+      }
+    }
+
+    run = run_restore("--patience 10s")
+    for i, pair in pairs {
+      expected = match pair.trouble {
+        :healthy => "restored"
+        :too_large => "unfinished: not enough power"
+        :refused => "unfinished: the server refused a ramp with 403"
+        :busy => "unfinished: the server answered a ramp with 429"
+        :broken => "unfinished: the server answered a ramp with 500"
+        :dropped => "unfinished: the server didn't answer a ramp"
+        :ignored => "unfinished: gave up waiting"
+        :stuck => "unfinished: B{i} is still ramping"
+      }
+
+      expect verdict(run, "A{i}") == expected and verdict(run, "B{i}") == expected
+
+      warnings = run.stderr.lines().filter(line => line.starts_with("A{i}, B{i}: the server"))
+      if pair.has_hiccup and pair.trouble is not :too_large {
+        expect warnings.size == 1 and warnings[0].contains("with 502")
+      } else if pair.trouble is :busy | :broken | :dropped {
+        expect warnings.size == 1 and warnings[0].contains(expected.trim_prefix("unfinished: "))
+      } else {
+        expect warnings.is_empty()
+      }
+    }
+  })
+}
