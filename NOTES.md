@@ -14,7 +14,7 @@
 - **What should a linked magnet do when its partner trips?** Here it stays where it is. Their sweep then starts from wherever each one is, and counts its steps afresh.
 - **Should a new journal inherit an old one's trips and unfinished sweeps?** Here it doesn't, so a magnet whose trip was cleared before it began is listed as restored with no sweep. That would take one record for the whole machine.
 - **Should an overshoot that no poll could see count?** Here a step that ended during an interruption is confirmed by where it came to rest. The cautious rule would be to sweep after every interruption in the last rise.
-- **Is 5 s the right limit on a poll's age?** A server so slow that a poll and a save take longer gets no ramps, and the list only says "gave up waiting".
+- **Is 5 s the right limit on a poll's age?** A server so slow that a poll and a save take longer gets no ramps, and the list says "the server is too slow".
 
 ## Rules that must always hold
 1. A magnet is listed as restored only if every step of its required sequence was confirmed in order, and nothing has disturbed it since. Once a poll has shown it off its route, that takes a new sweep.
@@ -25,6 +25,7 @@
 6. No magnet is sent outside its range.
 7. These hold wherever a run is cut off, and the next run repeats a sweep only if it can't vouch for a group's history.
 8. While a group that has begun lacks power, no group starts that would leave it with less.
+9. The reason in each row is true of that row's group.
 
 ## Other rules
 - A setup has all of a link's magnets or none. Magnets that it leaves out aren't moved, but count toward the power.
@@ -47,5 +48,6 @@
 - No ramp is sent more than 5 s after the poll that it rests on was asked for. It waits for the next poll.
 - Up to eight groups are sent their ramps at once. Those whose calls have failed least often in this run go first, so supplies that hang slow the others down but don't stop them. They do keep their share of the power.
 - If the server refuses a ramp with a status other than 408, 409, 429 or 5xx, that group stops for this run.
+- The first time in a run that a group's ramp call gets one of those statuses, or no answer, a line on standard error says so. It doesn't wait for the next poll, which may show that the ramp is no longer due.
 - A first poll that fails ends the run at once. Later ones are tried again until the patience runs out.
 - Stopping the command doesn't stop the steps that the server has already taken.

@@ -15,6 +15,17 @@
 | 2 | A mistake in the command line, the settings or the two files |
 | 3 | The server or the journal couldn't be used, so there's no list |
 
+A group that the run ends without finishing is listed as `unfinished: `, with the first of these that's true of it:
+
+| Reason | When |
+|-|-|
+| `the server refused a ramp with 403` | The status was one that isn't worth trying again |
+| `not enough power`, or `power is kept for A` | None of its magnets is ramping, and it's waiting for power. The second means that it would fit now, but A's group has begun and lacks the power to finish |
+| `the server answered a ramp with 503`, or `the server didn't answer a ramp` | A ramp is still due, and that's how the last call for it went |
+| `the server is too slow` | A ramp is still due, and was held back because its poll was over 5 s old |
+| `B is still ramping` | B is its first magnet that is |
+| `gave up waiting` | The patience ran out, and none of those is true |
+
 ## Try it
 Build it with `stet build`, which writes tmp/main. The example has a pretend server, which stops after ten minutes.
 
@@ -73,6 +84,7 @@ Only tested, mostly by running the whole command against a fake server. Its magn
 - Reading the files, the server's replies and the journal, passing on the machine file's limit, and turning the list and the plan into text and an exit code.
 - That a valid setup is accepted and does get restored, and that the groups are given an order in which their peaks fit the limit whenever one exists.
 - That magnets whose ramps hang don't stop the others.
+- The reason that's given for an unfinished group, whose power is said to be kept, and the warning of a failed call.
 - That the parts work together through kills, power cuts, disk failures, lost and late calls, touches and trips, and that an interruption alone repeats no step.
 - Measuring a poll's age. That no ramp is sent once the measure is over 5 s is proved.
 

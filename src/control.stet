@@ -70,8 +70,8 @@ pub fn Server.poll(self, magnets: [Magnet]) -> Snapshot {
 pub data Ramp { magnet: Text, to: Amps, by: Text, if_revisions: Map<Text, Int> }
 pub Ramp is Json
 
-// After `unsettled`, only a poll can tell what happened.
-pub type Answer = started | unsettled | refused(status: u16)
+// After `unsettled`, only a poll can tell what happened. It has no status if no answer came.
+pub type Answer = started | unsettled(status: u16?) | refused(status: u16)
 
 pub fn Server.start(self, ramp: Ramp) -> Answer {
   claim before web.Client.send(_, _, request) { request.body == :json(json.encode(ramp)) }
@@ -83,10 +83,10 @@ pub fn Server.start(self, ramp: Ramp) -> Answer {
   }
 
   call = web.Request { method: "POST", body: :json(json.encode(ramp)) }
-  :response(response) = @api.send("/ramps", call) else return :unsettled
+  :response(response) = @api.send("/ramps", call) else return :unsettled(none)
   match response.status {
     200..=299 => :started
-    408 | 409 | 429 | 500..=599 => :unsettled
+    408 | 409 | 429 | 500..=599 => :unsettled(response.status)
     else => :refused(response.status)
   }
 }

@@ -36,8 +36,8 @@ test "a poll that can't be trusted is refused" {
 test "a ramp is sent once, with its conditions" {
   (code, answer) = each(
     (u16(202), Answer.started),
-    (u16(409), Answer.unsettled),
-    (u16(503), Answer.unsettled),
+    (u16(409), Answer.unsettled(409)),
+    (u16(503), Answer.unsettled(503)),
     (u16(403), Answer.refused(403)),
   )
   var http = web.FakeHttp { replies: [web.reply(code)] }

@@ -1,6 +1,8 @@
 // Runs a restore against the control server: poll, decide, save, send, and again.
 import tasks
+import ./calls { Calls }
 import ./control { Answer, Ramp, Server }
+import ./group { Group }
 import ./journal { Journal }
 import ./machine { Machine }
 import ./power { Shortage }
@@ -13,14 +15,8 @@ const max_calls_at_once = 8
 
 pub data Timing { poll_every: Duration, patience: Duration }
 
-// How a run ended. `refusals` has the server's status for each group whose ramp it wouldn't take,
-// and `shortages` has each other group that was waiting for power.
-pub data Ending {
-  snapshot: Snapshot,
-  refusals: Map<Int, u16>,
-  shortages: Map<Int, Shortage>,
-  has_given_up: Bool,
-}
+// How a run ended. `shortages` has each group that was waiting for power.
+pub data Ending { snapshot: Snapshot, calls: Calls, shortages: Map<Int, Shortage> }
 
 // Whether a ramp is the batch's next after `sent` of them. It has to name every magnet of the
 // group, at the revision that the poll showed plus our own ramps since, so that any other change
@@ -41,8 +37,8 @@ spec fn is_ramp_for(ramp: Ramp, sent: Int, job: Restore, batch: Batch, snapshot:
 }
 
 // Sends a group's ramps in order. Each depends on the one before, so any doubt ends the batch.
-// Returns none if the poll grew too old first.
-fn send(server: Server, job: Restore, batch: Batch, snapshot: Snapshot) -> Answer? {
+// So does the poll growing too old. Returns the answer to each ramp that was sent.
+fn send(server: Server, job: Restore, batch: Batch, snapshot: Snapshot) -> List<Answer> {
   proved require job.calls_for(batch, snapshot)
   claim before Server.start(_, ramp) {
     is_ramp_for(ramp, Server.start.calls.size, job, batch, snapshot)
@@ -52,10 +48,10 @@ fn send(server: Server, job: Restore, batch: Batch, snapshot: Snapshot) -> Answe
     every Server.start returned answer { answer is :started }
   }
 
-  claim if result is some(:started) { Server.start.calls.size == batch.moves.size }
+  claim result.size == Server.start.calls.size <= batch.moves.size
   claim before Server.start(_, _) { last Snapshot.age returned age and age <= 5s }
 
-  var revisions = batch.revisions
+  var revisions = batch.revisions, answers = List<Answer>()
   for sent, move in batch.moves {
     invariant every goal in job.groups[batch.group].goals {
       ours = batch.moves[..sent].count(earlier => earlier.magnet.name == goal.magnet.name)
@@ -64,16 +60,17 @@ fn send(server: Server, job: Restore, batch: Batch, snapshot: Snapshot) -> Answe
         and revision == polled + ours
     }
 
-    if snapshot.age() > max_reading_age { return none }
+    if snapshot.age() > max_reading_age { break }
 
     name = move.magnet.name
     ramp = Ramp { magnet: name, to: move.to, by: job.id, if_revisions: copy revisions }
     answer = server.start(ramp)
-    if answer is not :started { return answer }
+    answers.push(answer)
+    if answer is not :started { break }
     revisions.increment(name)
   }
 
-  :started
+  answers
 }
 
 // Waits, and then polls until the server answers. Fails if it hasn't by the deadline.
@@ -94,7 +91,8 @@ fn next_poll(server: Server, layout: Machine, timing: Timing, deadline: Monotoni
 }
 
 // Moves the groups until nothing more can be done, or nothing has changed for `timing.patience`.
-// `first` is the poll that the restore has just resumed from.
+// `first` is the poll that the restore has just resumed from. `on_failure` gets each group's first
+// call that failed and may be tried again, with its status if it was answered.
 pub fn drive(
   edit job: Restore,
   edit record: Journal,
@@ -103,6 +101,7 @@ pub fn drive(
   timing: Timing,
   take first: Snapshot,
   on_progress: fn(Restore),
+  on_failure: fn(Group, u16?),
 ) -> Ending {
   proved require job.has_seen(first)
   claim restore.continues(old job, job)
@@ -118,14 +117,14 @@ pub fn drive(
   // The same goes for the list.
   claim if succeeds { last Journal.keep(job: kept) returned _ and kept == job }
 
-  var snapshot = first, refusals = Map<Int, u16>(), unsettled_calls = Map<Int, Int>()
+  var snapshot = first, calls = Calls()
   var deadline = Clock.monotonic() + timing.patience
   loop {
     // Every round decides on a poll that all the groups have taken in.
     invariant job.has_seen(snapshot)
 
     now = Clock.monotonic()
-    batches = job.advance(layout, snapshot, group => refusals.has(group))
+    batches = job.advance(layout, snapshot, group => calls.refusals.has(group))
 
     // This comes before the ramps and the list, so that a later run knows all that either rested
     // on.
@@ -137,23 +136,23 @@ pub fn drive(
 
     // A ramp that's under way, even someone else's, may yet make room for a group that's waiting.
     may_get_power = snapshot.by_name.any((_, reading) => reading.state is :ramping)
-      and job.demands(snapshot).any(demand => not refusals.has(demand.group))
+      and job.demands(snapshot).any(demand => not calls.refusals.has(demand.group))
     is_over = batches.is_empty() and not may_get_power
     if is_over or now >= deadline {
-      demands = job.demands(snapshot).filter(demand => not refusals.has(demand.group))
+      demands = job.demands(snapshot).filter(demand => not calls.refusals.has(demand.group))
       shortages = power.shortages(demands, job.spare_watts(layout, snapshot))
-      return Ending { snapshot, refusals, shortages, has_given_up: not is_over }
+      return Ending { snapshot, calls, shortages }
     }
 
     // Calls that hang can use up all of a poll's time, so the groups that have had most go last.
-    turns = batches.sorted_by(batch => unsettled_calls.get(batch.group) else 0)
+    turns = batches.sorted_by(batch => calls.failures.get(batch.group) else 0)
     answers = tasks.map(turns, max_calls_at_once, batch => send(server, job, batch, snapshot))
-    for i, answer in answers {
-      match answer {
-        some(:refused(status)) => refusals[turns[i].group] = status
-        some(:unsettled) => unsettled_calls.increment(turns[i].group)
-        some(:started) | none => {}
+    for i, batch in turns {
+      if answers[i].last() is some(:unsettled(status)) and not calls.failures.has(batch.group) {
+        on_failure(job.groups[batch.group], status)
       }
+
+      calls.record(batch, answers[i], snapshot)
     }
 
     snapshot = next_poll(server, layout, timing, deadline)

@@ -101,6 +101,7 @@ fn run(options: Options) -> Bool {
     timing,
     snapshot,
     now => commentary.update(now),
+    report.warn_of_failure,
   )
   print(report.results(job, ending))
   job.groups.all(each_group => each_group.is_restored())

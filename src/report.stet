@@ -37,14 +37,31 @@ fn lack_of_power(shortage: Shortage, job: Restore) -> Text {
   }
 }
 
-// Says why a run ended with work left for a group.
+fn failed_call(status: u16?) -> Text {
+  match status {
+    some(code) => "the server answered a ramp with {code}"
+    none => "the server didn't answer a ramp"
+  }
+}
+
+// Says why a run ended with work left for a group. Of the reasons that are true, it's the first.
 fn why_unfinished(index: Size, job: Restore, ending: Ending) -> Text {
-  if ending.refusals.get(index) is some(status) { return "the server refused a ramp with {status}" }
-  if not ending.has_given_up and ending.shortages.get(index) is some(shortage) {
+  if ending.calls.refusals.get(index) is some(status) {
+    return "the server refused a ramp with {status}"
+  }
+
+  members = job.groups[index]
+  ramping = members.goals.first_where(goal => ending.snapshot.of(goal.magnet).state is :ramping)
+  if ramping is none and ending.shortages.get(index) is some(shortage) {
     return lack_of_power(shortage, job)
   }
 
-  "gave up waiting"
+  match ending.calls.setback(members.moves_due(), ending.snapshot) {
+    some(:failed(status)) => failed_call(status)
+    some(:poll_too_old) => "the server is too slow"
+    none if ramping is some(goal) => "{goal.magnet.name} is still ramping"
+    none => "gave up waiting"
+  }
 }
 
 // Whether a row of the list is this goal's, and says "restored" just if its group is.
@@ -187,6 +204,16 @@ fn activity(each_group: Group) -> Text? {
   }
 }
 
+// Prints a line about a group on standard error.
+fn say(each_group: Group, news: Str) {
+  names = each_group.goals.map(goal => "{goal.magnet.name}").join(", ")
+  io.print_error("{names}: {news}")
+}
+
+pub fn warn_of_failure(each_group: Group, status: u16?) {
+  say(each_group, "{failed_call(status)}, and it will be tried again if it's still due")
+}
+
 // What each group was last said to be doing.
 pub data Commentary { said: Map<Int, Text> = Map() }
 
@@ -196,8 +223,7 @@ pub fn Commentary.update(edit self, job: Restore) {
     doing = activity(each_group) else continue
     if @said.get(index) == doing { continue }
 
-    names = each_group.goals.map(goal => "{goal.magnet.name}").join(", ")
-    io.print_error("{names}: {doing}")
+    say(each_group, doing)
     @said[index] = doing
   }
 }
