@@ -2,19 +2,6 @@
 
 ## Open questions
 - **Should a dry run foresee that a group that has yet to start will make room for one that has begun?** Here it doesn't. The plan says "not enough power" for the one that has begun, keeps power for it and exits 1, though a run may then restore them all.
-- **What is the control server's API?** SPEC.md gives none, so README.md defines one. It has to count the changes to each magnet, and take a ramp only if those counts are still as we saw them. Without that, no client can keep off a magnet that an operator has just touched.
-- **When does "meanwhile" begin?** Here it begins at the first poll that's saved in a journal, and lasts through every later run with it. Changes from before then are what the restore is meant to undo.
-- **When is a sweep required?** Here it's when the machine file says so for any magnet of a group, or when a trip or a wrong current has spoiled the group's history. A pause alone, however long, spoils nothing.
-- **What is "below" for a negative current?** Here it's the lower number, so -5 A is approached from -7 A.
-- **What about a saved current at the very bottom of a magnet's range,** such as 0 A on a one-way supply? It can't be approached from below, so the setup is refused.
-- **What does the power limit cover?** Here it's the heat in the coils (I²R) of every magnet in the machine file, moving or not, plus a fixed extra for each one that's ramping.
-- **Can the server enforce the power limit?** Here only the restore does, as of its last poll. So an operator's ramp just after that poll, or a second restore with its own journal, can take the machine over. Naming every magnet in `if_revisions` would close that, but then only one group could be sent ramps at a time.
-- **Does a ramp that was never answered expire?** Here it doesn't, so its power stays set aside. If others use that room, the groups wait until it's back, even if the magnets really draw less than the limit. A deadline that the server keeps would free it.
-- **How should a magnet come back from outside its range,** as after a trip to 0 A? Here its first step is longer than `step_amps` by that distance: with a range from 50 A and steps of 5 A, it goes from 0 A to 55 A at once. It could instead be refused, or be stepped through currents outside its range.
-- **What should a linked magnet do when its partner trips?** Here it stays where it is. Their sweep then starts from wherever each one is, and counts its steps afresh.
-- **Should a new journal inherit an old one's trips and unfinished sweeps?** Here it doesn't, so a magnet whose trip was cleared before it began is listed as restored with no sweep. That would take one record for the whole machine.
-- **Should an overshoot that no poll could see count?** Here a step that ended during an interruption is confirmed by where it came to rest. The cautious rule would be to sweep after every interruption in the last rise.
-- **Is 5 s the right limit on a poll's age?** A server so slow that a poll and a save take longer gets no ramps, and the list says "the server is too slow".
 
 ## Rules that must always hold
 1. A magnet is listed as restored only if every step of its required sequence was confirmed in order, and nothing has disturbed it since. Once a poll has shown it off its route, that takes a new sweep.
@@ -28,24 +15,34 @@
 9. The reason in each row is true of that row's group.
 
 ## Other rules
+- The control server has the API in README.md. It counts the changes to each magnet, and takes a ramp only if those counts are still as we saw them.
+- "Meanwhile" begins at the first poll that's saved in a journal, and lasts through every later run with it. Changes from before then are what the restore is meant to undo.
+- A sweep is required when the machine file says so for any magnet of a group, or when a trip or a wrong current has spoiled the group's history. A pause alone, however long, spoils nothing.
+- "Below" means the lower number, so -5 A is approached from -7 A.
+- A setup is refused if a saved current is too near the bottom of its magnet's range to be approached from below, such as 0 A on a one-way supply.
 - A setup has all of a link's magnets or none. Magnets that it leaves out aren't moved, but count toward the power.
 - A magnet that's already at its saved current still goes through its sequence, since its history is unknown.
 - If one magnet of a group sweeps, they all do. Each gets a command at every step, even one that doesn't move it.
+- A magnet that's outside its range gets a first step that's longer than `step_amps` by that distance. With a range from 50 A and steps of 5 A, it may go from 0 A to 55 A at once.
 - A magnet that's ramping when a restore begins counts as touched. So does one whose counts or setpoint have changed in a way that our ramps and its trips don't explain. Clearing a fault isn't a touch.
 - A touch counts even after the group was restored. A group that's left alone stays wherever it had got to, and only a new journal takes it back.
 - A trip, an overshoot or a reading out of tolerance stops the group for the rest of the run. The next run sweeps it, once its faults are cleared. That goes for a fault that was there at the start too.
+- A linked magnet stays where it is when its partner trips. Their sweep then starts from wherever each one is, and counts its steps afresh.
+- A step that ended during an interruption is confirmed by where it came to rest. An overshoot that no poll saw doesn't count.
 - Until its first step has ended, a magnet may read only from what it really read when its route began to that step's current, give or take its tolerance, or up to twice its tolerance from that first reading. Until the server has taken the step, it has to stay where it was, or if that's outside its range, between there and the range.
 - A route in an older journal, which lacks that first reading, may read anywhere beyond an end of the range that it started at, until its first step has ended.
 - A wrong current before a group's route has begun spoils nothing.
+- A new journal inherits no trips or unfinished sweeps from an old one.
 - A journal is refused if the setup, or the description or order of its magnets or links in the machine file, has changed. The power limit and other magnets may change between runs.
 - Only one run may use a journal at a time. Restores with different journals treat each other as operators.
+- The power limit covers the heat in the coils (I²R) of every magnet in the machine file, moving or not, plus a fixed extra for each one that's ramping. Only the restore enforces it, as of its last poll.
 - A group starts only when there's room for each of its magnets to be at its own largest current at once, plus its tolerance. One that can't get that isn't moved, and the rest go on.
 - A group has begun once its first step has been released, even if the server hasn't taken it. While it can't get the power to finish, no other group starts unless it will end up drawing no more than it does now. That holds in later runs and dry runs too. No power is kept for a group that's left alone, is waiting to sweep again, or was refused a ramp in this run.
 - A group that's held back for those that have begun, and whose peak would fit now, is told "power is kept for A", where A is their first magnet in the list's order. Any other that lacks power is told "not enough power".
 - No group overtakes one that's waiting its turn for power, even to give some back.
-- A ramp that may still reach the server counts toward the power until a revision in its group has changed, in this run and later ones.
+- A ramp that may still reach the server counts toward the power until a revision in its group has changed, in this run and later ones. It never expires, so if others use that room, the groups wait until it's back, even if the magnets really draw less than the limit.
 - If others take the machine over the limit, no group starts, and one that has begun goes on only if it will draw no more than it does. That goes for sending a ramp again too, if others have used the power that was kept for it.
-- No ramp is sent more than 5 s after the poll that it rests on was asked for. It waits for the next poll.
+- No ramp is sent more than 5 s after the poll that it rests on was asked for. It waits for the next poll, so a server so slow that a poll and a save take longer gets no ramps.
 - Up to eight groups are sent their ramps at once. Those whose calls have failed least often in this run go first, so supplies that hang slow the others down but don't stop them. They do keep their share of the power.
 - If the server refuses a ramp with a status other than 408, 409, 429 or 5xx, that group stops for this run.
 - The first time in a run that a group's ramp call gets one of those statuses, or no answer, a line on standard error says so. It doesn't wait for the next poll, which may show that the ramp is no longer due.

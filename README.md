@@ -26,6 +26,10 @@ A group that the run ends without finishing is listed as `unfinished: `, with th
 | `B is still ramping` | B is its first magnet that is |
 | `gave up waiting` | The patience ran out, and none of those is true |
 
+## Two limits
+- **An operator's ramp just after a poll, or a second restore, can take the machine over its power limit.** The restore keeps to the limit as of its last poll, and the server doesn't enforce it.
+- **A trip that was cleared before a journal began gets no sweep.** The magnet is listed as restored without one, unless its group has to sweep for another reason, such as `always_sweep`.
+
 ## Try it
 Build it with `stet build`, which writes tmp/main. The example has a pretend server, which stops after ten minutes.
 
