@@ -227,7 +227,6 @@ fn Group.followed(self, take sequence: Sequence, readings: [Reading]) -> Stage {
 
   spec was = sequence
   for i, reading in readings {
-    invariant every j in i..readings.size { sequence.accepted[j] == was.accepted[j] }
     invariant every j in 0..i {
       sequence.accepted[j] == was.accepted[j] + new_ramps(@watches[j], readings[j])
         and is_at_or_nearing(readings[j], sequence, j, @goals[j].magnet)

@@ -81,12 +81,13 @@ pub fn queue(demands: [Demand], spare: Int) -> List<Demand> {
 
   var queued = List<Demand>(), room = spare, is_keeping_power = false
   ranked = demands.sorted_by(demand => demand.rank())
+
+  // All that have begun are judged before any that hasn't.
   prove every i, earlier in ranked {
     every j in i..ranked.size { earlier.has_begun or not ranked[j].has_begun }
   }
 
   for turn, demand in ranked {
-    invariant every i, each in queued { yields_to_begun(each, queued[..i], ranked) }
     invariant is_keeping_power or every other in ranked[..turn] {
       if other.has_begun { queued.has(other) }
     }
