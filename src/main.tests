@@ -1049,3 +1049,48 @@ test "whatever troubles the groups have, each is given its own reason" (pairs: [
     }
   })
 }
+
+// ## Setups with counts
+
+// Writes a setup that has A at 40 A and B at 50 A, with these counts.
+fn write_counts(counts: Str?) {
+  more = counts.map(text => ", \"counts\": {text}") else ""
+  write_file("setup.json", "\{\"amps\": \{\"A\": 40, \"B\": 50\}{more}\}")
+}
+
+const a_counts = `"A": {"revision": 0, "trips": 0}`
+const b_counts = `"B": {"revision": 0, "trips": 0}`
+
+test "counts have to name just the magnets that have currents" {
+  with_lab(() => {
+    install_at([(plain("A"), 40), (plain("B"), 50), (plain("C"), 0)], `{}`)
+    (counts, complaint) = each(
+      ("\{{a_counts}\}", "counts leave out B"),
+      ("\{{a_counts}, {b_counts}, {b_counts.replace("B", "C")}\}", "counts for C, but no current"),
+      ("\{{a_counts}, {b_counts.replace("0", "-1")}\}", "revision"),
+      ("\{\}", "counts leave out A"),
+      ("null", "counts"),
+    )
+    write_counts(counts)
+    run = run_restore()
+    expect run.exit_code == 2 and run.stderr.contains(complaint) and Peers.calls == 0
+  })
+}
+
+test "a journal is refused if counts have been changed, added or removed" {
+  with_lab(() => {
+    install_at([(plain("A"), 30), (plain("B"), 30)], `{}`)
+    choices: List<Text?> = [
+      none,
+      "\{{a_counts}, {b_counts}\}",
+      "\{{a_counts}, {b_counts.replace("0,", "1,")}\}",
+      "\{{a_counts}, {b_counts.replace("0\}", "1\}")}\}",
+    ]
+    (first, second) = (each(0..4), each(0..4))
+    write_counts(choices[first])
+    expect run_restore().exit_code == 0
+
+    write_counts(choices[second])
+    expect run_restore().exit_code == if first == second { 0 } else { 3 }
+  })
+}

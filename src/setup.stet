@@ -2,11 +2,17 @@
 import json { Json }
 import ./machine { Amps, Machine, Magnet, Name }
 
-pub data Setup { amps: Map<Text, Amps> }
-pub Setup is Json
+// How many changes a magnet had had when it was saved, and how many of those were trips.
+pub data Counts { revision: Size, trips: Size }
+pub Counts is Json
 
-// A magnet, and the current to return it to.
-pub data Goal { magnet: Magnet, target: Amps } where is_reachable(magnet, target)
+pub data Setup { amps: Map<Text, Amps>, counts: Map<Text, Counts>? }
+pub Setup is Json { null_is_none = false }
+
+// A magnet, the current to return it to, and its saved counts if the setup has any.
+pub data Goal { magnet: Magnet, target: Amps, counts: Counts? = none }
+  where is_reachable(magnet, target)
+
 pub Goal is Json
 
 // The goals of magnets that are linked, or of one magnet that has no link.
@@ -18,6 +24,8 @@ pub type Mistake =
   | unknown(Text)
   | link_left_out(Text)
   | out_of_reach(Text)
+  | no_counts(Text)
+  | only_counts(Text)
   | empty
 
 pub Mistake is Shown {
@@ -29,6 +37,8 @@ pub Mistake is Shown {
       :link_left_out(name) => "the setup leaves out {name}, but has a magnet that's linked to it"
       :out_of_reach(name) =>
         "the saved current of {name} has to be from min_amps + approach_amps to max_amps"
+      :no_counts(name) => "the setup's counts leave out {name}"
+      :only_counts(name) => "the setup has counts for {name}, but no current"
       :empty => "the setup has no magnets"
     }
   }
@@ -127,6 +137,17 @@ fn linked_sets(machine: Machine) -> List<List<Magnet>> {
   sets
 }
 
+fn Setup.check_counts(self) {
+  counts = @counts else return
+  for name, _ in @amps {
+    if not counts.has(name) { fail Mistake.no_counts(name) }
+  }
+
+  for name, _ in counts {
+    if not @amps.has(name) { fail Mistake.only_counts(name) }
+  }
+}
+
 fn Setup.goal(self, magnet: Magnet) -> Goal {
   claim if succeeds {
     result.magnet == magnet and @amps.get(magnet.name) == result.target
@@ -134,7 +155,7 @@ fn Setup.goal(self, magnet: Magnet) -> Goal {
 
   target = @amps.get(magnet.name) else fail Mistake.link_left_out(magnet.name)
   if not is_reachable(magnet, target) { fail Mistake.out_of_reach(magnet.name) }
-  Goal { magnet, target }
+  Goal { magnet, target, counts: @counts?.get(magnet.name) }
 }
 
 spec fn magnets_of(goals: [Goal]) -> List<Magnet> { goals.map(goal => goal.magnet) }
@@ -171,6 +192,7 @@ pub fn Setup.groups(self, machine: Machine) -> List<Goals> {
 
   prove every name, _ in @amps { named(machine.magnets, name) >= 1 }
 
+  @check_counts()
   sets = linked_sets(machine)
   var groups = List<Goals>()
   for done, set in sets {
