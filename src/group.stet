@@ -7,7 +7,7 @@ import ./sequence { Sequence, is_resting_at }
 import ./setup { Goal, Goals }
 
 // What spoiled a group's history, and on which magnet.
-pub type Upset = tripped(Text) | off_course(Text)
+pub type Upset = tripped(Text) | off_course(Text) | miscounted(Text)
 
 pub type Stage =
   | fresh             // it hasn't been moved yet
@@ -96,19 +96,47 @@ fn watch(reading: Reading, pending: Amps?) -> Watch {
   Watch { revision: reading.revision, trips: reading.trips, setpoint: reading.setpoint, pending }
 }
 
+// Whether a magnet's counts differ from any that were saved only by ramps.
+spec fn has_only_ramped(goal: Goal, reading: Reading) -> Bool {
+  saved = goal.counts else return true
+  reading.trips == saved.trips and reading.revision >= saved.revision
+}
+
+// Returns what has spoiled a magnet's history since it was saved, as far as its counts can tell.
+fn upset_since_save(goal: Goal, reading: Reading) -> Upset? {
+  saved = try goal.counts
+  (changes, trips) = (reading.revision - saved.revision, reading.trips - saved.trips)
+  if not (0 <= trips <= changes) { return :miscounted(goal.magnet.name) }
+  if trips > 0 { :tripped(goal.magnet.name) } else { none }
+}
+
+// Compares a journal's first poll with the save.
+fn first_stage(goals: [Goal], readings: [Reading]) -> Stage {
+  // We haven't sent anything yet, so a ramp that's under way is someone else's.
+  if readings.find_where(reading => reading.state is :ramping) is some(i) {
+    return :left_alone(goals[i].magnet.name)
+  }
+
+  for i, goal in goals {
+    if upset_since_save(goal, readings[i]) is some(upset) { return :repeating(upset) }
+  }
+
+  :fresh
+}
+
 // Starts to watch a group. Here and below, `readings` has one for each goal, in order.
 pub fn Group.new(goals: Goals, readings: [Reading]) -> Group {
   require readings.size == goals.size
   claim result.goals == goals and result.is_up_to_date(readings)
   claim if readings.any(reading => reading.state is :ramping) {
     result.stage is :left_alone(_)
+  } else if any i, goal in goals { not has_only_ramped(goal, readings[i]) } {
+    result.stage is :repeating(_)
   } else {
     result.stage is :fresh
   }
 
-  // We haven't sent anything yet, so a ramp that's under way is someone else's.
-  busy = readings.find_where(reading => reading.state is :ramping)
-  stage: Stage = if busy is some(i) { :left_alone(goals[i].magnet.name) } else { :fresh }
+  stage = first_stage(goals, readings)
   Group { goals, watches: readings.map(reading => watch(reading, none)), stage }
 }
 

@@ -1094,3 +1094,98 @@ test "a journal is refused if counts have been changed, added or removed" {
     expect run_restore().exit_code == if first == second { 0 } else { 3 }
   })
 }
+
+// ## Trips since the save
+
+// Puts a magnet at rest at this current, with these counts.
+fn place(name: Str, amps: F64, revision: Int, trips: Int) {
+  edit supply = Peers.supplies.get(name) else panic("no such magnet")
+  supply = Supply { ..supply, from: amps, setpoint: amps, revision, trips }
+}
+
+// Writes a setup that has each magnet of the lab as it is now.
+fn write_saved_setup() {
+  var amps = json.object(), counts = json.object()
+  for name, supply in Peers.supplies {
+    amps = amps.put(name, supply.setpoint)
+    counts =
+      counts.put(name, Map.of_pairs([("revision", supply.revision), ("trips", supply.trips)]))
+  }
+
+  write_file("setup.json", "\{\"amps\": {amps.finish()}, \"counts\": {counts.finish()}\}")
+}
+
+// Saves the linked A and B, and then has A trip and be cleared.
+fn trip_after_save() {
+  install_at([(plain("A"), 40), (plain("B"), 50)], `{}`, links: [["A", "B"]])
+  place("A", 40, 17, 1)
+  place("B", 50, 9, 0)
+  write_saved_setup()
+  place("A", 0, 18, 2)
+}
+
+test "a group that has tripped since the save is swept by the first run" {
+  with_lab(() => {
+    trip_after_save()
+    planned = run_restore("--dry-run")
+    expect planned.exit_code == 0
+    expect verdict(planned, each("A", "B"))
+      .ends_with(" W moves at once, and sweeps since A tripped")
+
+    for _ in 0..2 {
+      run = run_restore()
+      expect run.exit_code == 0 and run.stdout.ends_with("\nRestored: 2 of 2\n")
+      expect history("A") == [25, 50, 75, 100, 75, 50, 25, 0, 20, 40]
+      expect history("B") == [62.5, 75, 87.5, 100, 75, 50, 25, 0, 25, 50]
+    }
+  })
+}
+
+test "a new journal doesn't let a group off the sweep that an old one began" {
+  with_lab(() => {
+    trip_after_save()
+    kill_after(500ms)
+    wait(2s)
+    expect history("A") == [25] and history("B") == [62.5]
+
+    expect run_command("machine.json setup.json other").exit_code == 0
+    expect history("A").last_items(7) == [100, 75, 50, 25, 0, 20, 40]
+    expect history("B").last_items(7) == [100, 75, 50, 25, 0, 25, 50]
+  })
+}
+
+test "a magnet whose counts don't add up is swept" {
+  with_lab(() => {
+    install_at([(plain("A"), 40)], `{}`)
+    place("A", 40, 17, 1)
+    write_saved_setup()
+    (revision, trips) = each((0, 0), (18, 3), (16, 1), (20, 0), (17, 2))
+    place("A", 40, revision, trips)
+    expect verdict(run_restore("--dry-run"), "A")
+      .ends_with(" W moves at once, and sweeps since A's counts don't add up")
+    expect run_restore().exit_code == 0 and history("A") == [60, 80, 100, 75, 50, 25, 0, 20, 40]
+  })
+}
+
+test "a sweep is put down to the group's first magnet that calls for one" {
+  with_lab(() => {
+    trip_after_save()
+    (revision, trips, cause) = each((18, 2, "A tripped"), (18, 1, "B's counts don't add up"))
+    place("A", 0, revision, trips)
+    place("B", 50, 0, 0)
+    expect verdict(run_restore("--dry-run"), "A").ends_with(", and sweeps since {cause}")
+  })
+}
+
+test "a fault that's still there, or a touch, stops a group that has to sweep" {
+  with_lab(() => {
+    trip_after_save()
+    (event, expected) = each(
+      (lab.Event.trip("B"), "needs a sweep: B tripped"),
+      (lab.Event.touch("B"), "left alone: someone else changed B"),
+    )
+    Peers.happen(event, Clock.now())
+    run = run_restore()
+    expect run.exit_code == 1 and verdict(run, "A") == expected and Peers.calls == 1
+  })
+}

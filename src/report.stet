@@ -14,6 +14,7 @@ fn cause(upset: Upset) -> Text {
   match upset {
     :tripped(name) => "{name} tripped"
     :off_course(name) => "{name} wasn't where it had been sent"
+    :miscounted(name) => "{name}'s counts don't add up"
   }
 }
 
