@@ -4,12 +4,13 @@ import ./machine { Amps, Magnet }
 import ./readings { Reading }
 import ./route { Course, Route }
 import ./sequence { Sequence, is_resting_at }
-import ./setup { Goal, Goals }
+import ./setup { Counts, Goal, Goals }
 
 // What spoiled a group's history, and on which magnet.
 pub type Upset = tripped(Text) | off_course(Text) | miscounted(Text)
 
 pub type Stage =
+  | unchanged         // every poll has found it as it was saved
   | fresh             // it hasn't been moved yet
   | repeating(Upset)  // it will start again, with a sweep
   | moving(Sequence)  // it's on its route, or at the end of it
@@ -58,14 +59,14 @@ spec fn gains_nothing(was: Group, now: Group) -> Bool {
       and (was.stage is :fresh or run.route.pace.up is not none)
     :fresh => was.stage is :fresh
     :repeating(_) => was.stage is :halted(_) | :repeating(_)
-    :halted(_) | :left_alone(_) => now.stage == was.stage
+    :unchanged | :halted(_) | :left_alone(_) => now.stage == was.stage
   }
 }
 
 // Whether the group can only be restored by a sweep, if at all.
 pub spec fn Group.needs_sweep(self) -> Bool {
   match @stage {
-    :fresh => false
+    :unchanged | :fresh => false
     :moving(run) => run.route.pace.up is not none
     :repeating(_) | :halted(_) | :left_alone(_) => true
   }
@@ -110,6 +111,22 @@ fn upset_since_save(goal: Goal, reading: Reading) -> Upset? {
   if trips > 0 { :tripped(goal.magnet.name) } else { none }
 }
 
+// Whether nothing shows that a magnet has changed since it was saved. Without counts, we can't say.
+fn is_as_saved(goal: Goal, reading: Reading) -> Bool {
+  goal.counts == Counts { revision: reading.revision, trips: reading.trips }
+    and reading.state is :idle
+    and reading.setpoint == goal.target
+    and (reading.amps - goal.target).abs() <= goal.magnet.tolerance_amps
+}
+
+fn find_changed(goals: [Goal], readings: [Reading]) -> Size? {
+  for i, goal in goals {
+    if not is_as_saved(goal, readings[i]) { return i }
+  }
+
+  none
+}
+
 // Compares a journal's first poll with the save.
 fn first_stage(goals: [Goal], readings: [Reading]) -> Stage {
   // We haven't sent anything yet, so a ramp that's under way is someone else's.
@@ -121,7 +138,7 @@ fn first_stage(goals: [Goal], readings: [Reading]) -> Stage {
     if upset_since_save(goal, readings[i]) is some(upset) { return :repeating(upset) }
   }
 
-  :fresh
+  if find_changed(goals, readings) is none { :unchanged } else { :fresh }
 }
 
 // Starts to watch a group. Here and below, `readings` has one for each goal, in order.
@@ -133,7 +150,7 @@ pub fn Group.new(goals: Goals, readings: [Reading]) -> Group {
   } else if any i, goal in goals { not has_only_ramped(goal, readings[i]) } {
     result.stage is :repeating(_)
   } else {
-    result.stage is :fresh
+    result.stage is :unchanged | :fresh
   }
 
   stage = first_stage(goals, readings)
@@ -336,14 +353,14 @@ pub fn Group.observe(edit self, readings: [Reading], us: Str) {
   }
 
   claim match @stage {
-    :fresh | :repeating(_) => @stage == old @stage
+    :unchanged | :fresh | :repeating(_) => @stage == old @stage
     :moving(now) => old @stage is :moving(was) and (old self).bears_out(was, now, readings)
     :halted(_) | :left_alone(_) => true
   }
 
   // A group goes on, or keeps its clean history, only if nobody else has been near it.
   claim if @stage is not :left_alone(_) { (old self).is_untouched(readings, us) }
-  claim if @stage is :fresh | :repeating(_) | :moving(_) { (old self).is_untripped(readings) }
+  claim if @stage is not :halted(_) | :left_alone(_) { (old self).is_untripped(readings) }
 
   // It isn't stopped for nothing, and a step that has arrived is confirmed, however late we look.
   claim if old @stage is not :left_alone(_) and (old self).is_untouched(readings, us) {
@@ -381,6 +398,8 @@ pub fn Group.observe(edit self, readings: [Reading], us: Str) {
     @stage = :halted(:tripped(@goals[i].magnet.name))
   } else if @stage is :moving(sequence) {
     @stage = @followed(copy sequence, readings)
+  } else if @stage is :unchanged and find_changed(@goals, readings) is some(i) {
+    @stage = :halted(:off_course(@goals[i].magnet.name))
   }
 
   // A ramp names the revisions of its whole group, so it can't arrive once any of them has moved
@@ -410,6 +429,8 @@ pub fn Group.resume(edit self, readings: [Reading]) {
 
 pub fn Group.is_restored(self) -> Bool { @stage is :moving(sequence) and sequence.is_complete() }
 
+pub fn Group.is_done(self) -> Bool { @is_restored() or @stage is :unchanged }
+
 // Returns the sequence that the group is on, or would start now. It's none if it has nothing to do.
 pub fn Group.work_left(self, readings: [Reading]) -> Sequence? {
   require readings.size == @goals.size
@@ -419,7 +440,7 @@ pub fn Group.work_left(self, readings: [Reading]) -> Sequence? {
     :fresh => @goals.any(goal => goal.magnet.always_sweep)
     :repeating(_) => true
     :moving(sequence) => return if sequence.is_complete() { none } else { sequence }
-    :halted(_) | :left_alone(_) => return none
+    :unchanged | :halted(_) | :left_alone(_) => return none
   }
 
   Sequence(route.plan(@goals, readings.map(reading => reading.amps), sweeps))
@@ -438,7 +459,7 @@ pub spec fn Group.adds_next_step(self, was: Group, readings: [Reading]) -> Bool 
 // Releases the group's next step if it's ready for one. The group has to have been given power.
 pub fn Group.advance(edit self, readings: [Reading]) {
   require readings.size == @goals.size
-  claim if old @stage is :left_alone(_) | :halted(_) { @stage == old @stage }
+  claim if old @stage is :unchanged | :left_alone(_) | :halted(_) { @stage == old @stage }
   claim if @is_restored() { (old self).is_restored() }
 
   claim @adds_next_step(old self, readings)
@@ -486,7 +507,7 @@ pub spec fn Group.is_due(self, move: Move) -> Bool {
 
 // Returns the ramps of the released step that the server hasn't been seen to take.
 pub fn Group.moves_due(self) -> List<Move> {
-  claim if @stage is :left_alone(_) | :halted(_) { result.is_empty() }
+  claim if @stage is :unchanged | :left_alone(_) | :halted(_) { result.is_empty() }
   claim every move in result { move.magnet.min_amps <= move.to <= move.magnet.max_amps }
 
   // It returns the ramps that are due, and no others.

@@ -53,7 +53,13 @@ fn Supply.ramp(edit self, to: F64, by: Str, now: Moment) {
   @revision += 1
 }
 
-pub type Event = touch(Text) | send(Text, F64) | trip(Text) | drift(Text) | stick(Text)
+pub type Event =
+  | touch(Text)
+  | send(Text, F64)
+  | trip(Text)
+  | drift(Text)
+  | stray(Text, F64)
+  | stick(Text)
 
 pub shared type Lab {
   pub supplies: Map<Text, Supply> = Map(),
@@ -110,9 +116,10 @@ pub fn Lab.happen(edit self, event: Event, now: Moment) {
       supply.ramp(amps, "ann", now)
       supply.is_touched = true
     }
-    :drift(name) => {
+    :drift(name) => @happen(:stray(name, 0.2), now)
+    :stray(name, offset) => {
       edit supply = @supplies.get(name) else panic("no such magnet")
-      supply.offset = 0.2
+      supply.offset = offset
     }
     :stick(name) => {
       edit supply = @supplies.get(name) else panic("no such magnet")

@@ -62,7 +62,8 @@ fn take_up(folder: Path, server: Server, layout: Machine, groups: [Goals]) -> (R
   (job, snapshot)
 }
 
-// Returns whether every magnet is restored, or in a dry run, whether every one would be.
+// Returns whether every magnet is restored or unchanged, or in a dry run, whether every one would
+// be.
 fn run(options: Options) -> Bool {
   claim if options.dry_run { Server.start never called and io.save never called }
   claim before report.results(job, _) {
@@ -71,7 +72,7 @@ fn run(options: Options) -> Bool {
 
   claim if succeeds and not options.dry_run {
     last report.results(job, _) returned _
-      and result == job.groups.all(members => members.is_restored())
+      and result == job.groups.all(members => members.is_done())
   }
 
   layout = read_json<Machine>(options.machine, "the machine file")
@@ -104,7 +105,7 @@ fn run(options: Options) -> Bool {
     report.warn_of_failure,
   )
   print(report.results(job, ending))
-  job.groups.all(each_group => each_group.is_restored())
+  job.groups.all(each_group => each_group.is_done())
 }
 
 fn main() -> u8 {
@@ -112,7 +113,7 @@ fn main() -> u8 {
 
   // The driver reports an outage once, where the pool would log every call.
   with Http = client.new_pool(quiet: true) {
-    is_all_restored = run(options) catch failure {
+    is_all_done = run(options) catch failure {
       return match failure {
         Failure(:bad_input(message)) => io.report(2, "magnet-restore: {message}")
         Failure(:stopped(message)) => io.report(3, "magnet-restore: {message}")
@@ -122,6 +123,6 @@ fn main() -> u8 {
       }
     }
 
-    if is_all_restored { 0 } else { 1 }
+    if is_all_done { 0 } else { 1 }
   }
 }

@@ -1189,3 +1189,126 @@ test "a fault that's still there, or a touch, stops a group that has to sweep" {
     expect run.exit_code == 1 and verdict(run, "A") == expected and Peers.calls == 1
   })
 }
+
+// ## Unchanged groups
+
+// Saves A, which always sweeps and reads a whole tolerance high, and B and C.
+fn save_three() {
+  install_at([(sweeping("A"), 40), (plain("B"), 50), (plain("C"), 10)], `{}`)
+  place("A", 40, 17, 1)
+  place("B", 50, 9, 0)
+  Peers.supplies["A"].offset = 0.1
+  write_saved_setup()
+}
+
+fn moved_magnets() -> List<Text> {
+  Peers.supplies.keys().filter(name => not history(name).is_empty())
+}
+
+test "magnets that are as they were saved get no command" {
+  with_lab(() => {
+    save_three()
+    planned = run_restore("--dry-run")
+    expect planned.exit_code == 0
+    expect planned.stdout.lines()[1..4].all(row => row.ends_with("  unchanged"))
+
+    for _ in 0..2 {
+      run = run_restore()
+      expect run.exit_code == 0 and moved_magnets().is_empty()
+      expect run.stdout == """
+        MAGNET   SAVED     NOW  RESULT
+        A       40.000  40.100  unchanged
+        B       50.000  50.000  unchanged
+        C       10.000  10.000  unchanged
+        Restored: 0 of 3, unchanged: 3
+
+        """
+    }
+  })
+}
+
+test "a magnet that was ramped since the save is restored, even if it was put back" {
+  with_lab(() => {
+    save_three()
+    (amps, revision) = each((55.0, 10), (50.0, 11))
+    place("B", amps, revision, 0)
+    run = run_restore()
+    expect run.exit_code == 0 and run.stdout.ends_with("\nRestored: 1 of 3, unchanged: 2\n")
+    expect moved_magnets() == ["B"] and history("B") == [40, 50]
+  })
+}
+
+test "a saved current that was edited by less than the tolerance is restored" {
+  with_lab(() => {
+    save_three()
+    saved = read_file("setup.json") else panic("it was just written")
+    write_file("setup.json", saved.replace(`"B":50`, `"B":50.05`))
+    expect run_restore().exit_code == 0
+    expect moved_magnets() == ["B"] and history("B") == [40.05, 50.05]
+  })
+}
+
+test "a later run leaves a touched group alone, and sweeps one that has drifted" {
+  with_lab(() => {
+    save_three()
+    _ = run_restore()
+    Peers.happen(:stray("A", 0.101), Clock.now())
+    Peers.happen(:send("B", 55), Clock.now())
+    wait(2s)
+
+    run = run_restore()
+    expect verdict(run, "B") == "left alone: someone else changed B"
+    expect verdict(run, "A") == "restored" and moved_magnets() == ["A"]
+    expect history("A").last_items(7) == [100, 75, 50, 25, 0, 20, 40]
+    expect run.exit_code == 1 and run.stdout.ends_with("\nRestored: 1 of 3, unchanged: 1\n")
+  })
+}
+
+test "an unchanged magnet that drifts for one poll needs a sweep" {
+  with_lab(() => {
+    save_three()
+    place("B", 55, 10, 0)
+    Peers.events[3] = :stray("A", 0.101)
+    Peers.events[4] = :stray("A", 0)
+    run = run_restore()
+    expect verdict(run, "A") == "needs a sweep: A wasn't where it had been sent"
+    expect run.exit_code == 1 and moved_magnets() == ["B"]
+
+    expect verdict(run_restore(), "A") == "restored"
+    expect history("A") == [60, 80, 100, 75, 50, 25, 0, 20, 40]
+  })
+}
+
+test "an unchanged magnet that trips needs a sweep" {
+  with_lab(() => {
+    save_three()
+    place("A", 45, 18, 1)
+    Peers.events[each(2..=10)] = :trip("B")
+    expect verdict(run_restore(), "B") == "needs a sweep: B tripped" and moved_magnets() == ["A"]
+
+    Peers.clear_faults()
+    expect run_restore().exit_code == 0
+    expect history("B") == [25, 50, 75, 100, 75, 50, 25, 0, 25, 50]
+  })
+}
+
+test "an unchanged magnet counts toward the power" {
+  with_lab(() => {
+    magnets = [(plain("A"), 80.0), (plain("B"), 40.0)]
+    install_at(magnets, `{}`, 15_000)
+    write_saved_setup()
+    place("B", 0, 1, 1)
+    run = run_restore()
+    expect verdict(run, "A") == "unchanged" and verdict(run, "B") == "unfinished: not enough power"
+    expect run.exit_code == 1 and moved_magnets().is_empty()
+
+    install_at(magnets, `{}`, 17_000)
+    write_saved_setup()
+    place("B", 0, 1, 1)
+    expect run_restore().exit_code == 0 and moved_magnets() == ["B"]
+    expect history("B") == [25, 50, 75, 100, 75, 50, 25, 0, 20, 40]
+
+    write_saved_setup()  // This differs only in B's counts.
+    expect run_restore().exit_code == 3
+  })
+}

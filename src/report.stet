@@ -25,6 +25,7 @@ fn outcome(each_group: Group) -> Text? {
   if each_group.is_restored() { return "restored" }
 
   match each_group.stage {
+    :unchanged => "unchanged"
     :left_alone(name) => "left alone: someone else changed {name}"
     :halted(upset) => "needs a sweep: {cause(upset)}"
     :fresh | :repeating(_) | :moving(_) => none
@@ -125,8 +126,10 @@ pub fn results(job: Restore, ending: Ending) -> Text {
   heading: List<List<Text>> = [["MAGNET", "SAVED", "NOW", "RESULT"]]
   rows = result_rows(job, ending)
   restored = rows.count(row => row[3] == "restored")
+  unchanged = rows.count(row => row[3] == "unchanged")
+  note = if unchanged > 0 { ", unchanged: {unchanged}" } else { "" }
   listing = unicode.format_table(heading + rows, [:left, :right, :right])
-  "{listing}Restored: {restored} of {rows.size}\n"
+  "{listing}Restored: {restored} of {rows.size}{note}\n"
 }
 
 // Returns the currents at which a magnet has yet to turn, and then its target.
@@ -185,7 +188,7 @@ pub fn plan(job: Restore, layout: Machine, snapshot: Snapshot) -> Plan {
   listing = unicode.format_table(rows, [:left, :right, :right, :right, :right])
   Plan {
     text: "{listing}Drawn now: {layout.power_limit_watts - spare} of {layout.power_limit_watts} W\n",
-    restores_all: queued.size + job.groups.count(each_group => each_group.is_restored())
+    restores_all: queued.size + job.groups.count(each_group => each_group.is_done())
       == job.groups.size,
   }
 }
@@ -201,7 +204,7 @@ fn activity(each_group: Group) -> Text? {
       if sequence.confirmed >= pace.bottom_step() { return "rising to the saved current" }
       if pace.up is none { "going below the saved current" } else { "sweeping down" }
     }
-    :moving(_) | :halted(_) | :left_alone(_) => outcome(each_group)
+    :unchanged | :moving(_) | :halted(_) | :left_alone(_) => outcome(each_group)
   }
 }
 

@@ -252,7 +252,7 @@ pub data Batch { group: Size, moves: List<Move>, revisions: Map<Text, Int> }
 // group being at the revision that this poll showed.
 pub spec fn Restore.calls_for(self, batch: Batch, snapshot: Snapshot) -> Bool {
   members = @groups.get(batch.group) else return false
-  members.stage is not :left_alone(_) | :halted(_)
+  members.stage is not :unchanged | :left_alone(_) | :halted(_)
     and batch.moves == members.moves_due()
     and every goal in members.goals {
       snapshot.by_name.get(goal.magnet.name) is some(reading)
