@@ -76,6 +76,7 @@ pub spec fn Group.needs_sweep(self) -> Bool {
 fn is_route_for(goals: [Goal], planned: Route) -> Bool {
   sweeps = planned.pace.up is not none
   planned.courses.size == goals.size
+    and goals.all(goal => goal.is_in_reach())
     and (sweeps or not goals.any(goal => goal.magnet.always_sweep))
     and every i, goal in goals {
       path = planned.courses[i]
@@ -431,10 +432,16 @@ pub fn Group.is_restored(self) -> Bool { @stage is :moving(sequence) and sequenc
 
 pub fn Group.is_done(self) -> Bool { @is_restored() or @stage is :unchanged }
 
+// Returns the first goal that has no route. Such a group is watched like any other, but never
+// moved.
+pub fn Group.out_of_reach(self) -> read Goal? { @goals.first_where(goal => not goal.is_in_reach()) }
+
 // Returns the sequence that the group is on, or would start now. It's none if it has nothing to do.
 pub fn Group.work_left(self, readings: [Reading]) -> Sequence? {
   require readings.size == @goals.size
   claim if result is some(work) { is_route_for(@goals, work.route) and not work.is_complete() }
+
+  if @out_of_reach() is not none { return none }
 
   sweeps = match @stage {
     :fresh => @goals.any(goal => goal.magnet.always_sweep)

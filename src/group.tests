@@ -239,3 +239,12 @@ test "the first step's allowances are the same at and beyond the ends of the ran
   near: Amps = each(origin, 0, 100)
   expect_first_step_watched(origin, near + each(-60, -0.201, -0.2, -0.101, 0.1, 0.2, 0.201, 60))
 }
+
+test "a saved group with a route to a current that's out of reach isn't read" {
+  var pair = bench()
+  pair.group.advance(pair.readings)
+  counts = `"counts":{"revision":0,"trips":0},`
+  saved = json.encode(pair.group).replace(`"magnet":`, counts + `"magnet":`)
+  expect json.try_decode<Group>(saved) is not none
+  expect json.try_decode<Group>(saved.replace(`"min_amps":0.000`, `"min_amps":16`)) is none
+}

@@ -1192,9 +1192,9 @@ test "a fault that's still there, or a touch, stops a group that has to sweep" {
 
 // ## Unchanged groups
 
-// Saves A, which always sweeps and reads a whole tolerance high, and B and C.
+// Saves A, which always sweeps and reads a whole tolerance high, B, and C, which is off.
 fn save_three() {
-  install_at([(sweeping("A"), 40), (plain("B"), 50), (plain("C"), 10)], `{}`)
+  install_at([(sweeping("A"), 40), (plain("B"), 50), (plain("C"), 0)], `{}`)
   place("A", 40, 17, 1)
   place("B", 50, 9, 0)
   Peers.supplies["A"].offset = 0.1
@@ -1219,7 +1219,7 @@ test "magnets that are as they were saved get no command" {
         MAGNET   SAVED     NOW  RESULT
         A       40.000  40.100  unchanged
         B       50.000  50.000  unchanged
-        C       10.000  10.000  unchanged
+        C        0.000   0.000  unchanged
         Restored: 0 of 3, unchanged: 3
 
         """
@@ -1310,5 +1310,52 @@ test "an unchanged magnet counts toward the power" {
 
     write_saved_setup()  // This differs only in B's counts.
     expect run_restore().exit_code == 3
+  })
+}
+
+// ## Currents that are out of reach
+
+const c_not_moved = "not moved: the saved current of C is out of reach"
+
+test "a magnet that was saved switched off isn't moved back, and the others go on" {
+  with_lab(() => {
+    save_three()
+    place("B", 55, 10, 0)
+    place("C", 20, 1, 0)
+    run = run_restore()
+    expect verdict(run, "B") == "restored" and history("B") == [40, 50]
+    expect verdict(run, "C") == c_not_moved and moved_magnets() == ["B"]
+    expect run.exit_code == 1 and run.stdout.ends_with("\nRestored: 1 of 3, unchanged: 1\n")
+
+    write_file("setup.json", `{"amps": {"A": 40, "B": 50, "C": 0}}`)
+    expect run_restore().exit_code == 2
+  })
+}
+
+test "whatever changes a group that's out of reach, and whenever, it's said not to be moved" {
+  with_lab(() => {
+    magnets = [(plain("D"), 0.0), (plain("B"), 50.0), (plain("C"), each(-5.0, 9.999, 100.001))]
+    install_at(magnets, `{}`, links: [["B", "C", "D"]])
+    write_saved_setup()
+    if each(false, true) { expect run_restore().exit_code == 0 }
+
+    match each(0..5) {
+      0 => Peers.happen(:touch("B"), Clock.now())
+      1 => Peers.happen(:drift("B"), Clock.now())
+      2 => Peers.happen(:trip("B"), Clock.now())
+      3 => place("B", 50, 2, 1)
+      else => place("B", 50, 0, 1)
+    }
+
+    planned = run_restore("--dry-run")
+    expect planned.exit_code == 1
+    expect planned.stdout.lines()[1..4].all(row => row.ends_with("  {c_not_moved}"))
+    for _ in 0..2 {
+      run = run_restore()
+      expect run.exit_code == 1 and verdict(run, "B") == c_not_moved and moved_magnets().is_empty()
+      expect run.stderr == "B, C, D: {c_not_moved}\n"
+      Peers.happen(:stray("B", 0), Clock.now())
+      Peers.clear_faults()
+    }
   })
 }

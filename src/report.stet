@@ -23,6 +23,9 @@ fn outcome(each_group: Group) -> Text? {
   claim (result == "restored") == each_group.is_restored()
 
   if each_group.is_restored() { return "restored" }
+  if each_group.stage is not :unchanged and each_group.out_of_reach() is some(goal) {
+    return "not moved: the saved current of {goal.magnet.name} is out of reach"
+  }
 
   match each_group.stage {
     :unchanged => "unchanged"
@@ -167,7 +170,7 @@ pub fn plan(job: Restore, layout: Machine, snapshot: Snapshot) -> Plan {
     each_group = job.groups[index]
     present = restore.readings_for(each_group.goals, snapshot)
     work_left = each_group.work_left(present)
-    note = if each_group.stage is :repeating(upset) {
+    note = if work_left is not none and each_group.stage is :repeating(upset) {
       ", and sweeps since {cause(upset)}"
     } else {
       ""
@@ -195,16 +198,17 @@ pub fn plan(job: Restore, layout: Machine, snapshot: Snapshot) -> Plan {
 
 // Returns what a group is doing, or none if it has yet to begin.
 fn activity(each_group: Group) -> Text? {
+  if outcome(each_group) is some(verdict) { return verdict }
+
   match each_group.stage {
-    :fresh => none
     :repeating(upset) => "will start again with a sweep, since {cause(upset)}"
-    :moving(sequence) if not sequence.is_complete() => {
+    :moving(sequence) => {
       pace = sequence.route.pace
       if sequence.confirmed < pace.top_step() { return "sweeping up" }
       if sequence.confirmed >= pace.bottom_step() { return "rising to the saved current" }
       if pace.up is none { "going below the saved current" } else { "sweeping down" }
     }
-    :unchanged | :moving(_) | :halted(_) | :left_alone(_) => outcome(each_group)
+    :unchanged | :fresh | :halted(_) | :left_alone(_) => none
   }
 }
 

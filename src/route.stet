@@ -36,6 +36,7 @@ pub fn Pace.bottom_step(self) -> Size { @top_step() + @down }
 pub fn Pace.last_step(self) -> Size { @bottom_step() + @approach }
 
 pub fn course(goal: Goal, present: Amps, sweeps: Bool) -> Course {
+  require goal.is_in_reach()
   claim result.origin == present and result.target == goal.target
   claim if goal.magnet.min_amps <= present <= goal.magnet.max_amps { result.start == present }
   claim result.bottom <= goal.target - goal.magnet.approach_amps
@@ -79,7 +80,7 @@ fn steps_needed(from: Amps, to: Amps, longest: Span) -> LegSteps {
 // Plans a group's route from its magnets' present currents. In each leg, the magnet that needs the
 // most steps sets the pace.
 pub fn plan(goals: [Goal], present: [Amps], sweeps: Bool) -> Route {
-  require present.size == goals.size
+  require present.size == goals.size, goals.all(goal => goal.is_in_reach())
   claim result.courses.size == goals.size
   claim every i, goal in goals { result.courses[i] == course(goal, present[i], sweeps) }
   claim (result.pace.up is not none) == sweeps
@@ -133,7 +134,7 @@ pub fn Course.largest_from(self, pace: Pace, step: Size) -> Amps {
 }
 
 pub proof fn stays_in_range(goal: Goal, present: Amps, sweeps: Bool, pace: Pace, step: Size) {
-  require step <= pace.last_step()
+  require goal.is_in_reach(), step <= pace.last_step()
   claim goal.magnet.min_amps <= course(goal, present, sweeps).at(pace, step) <= goal.magnet.max_amps
 }
 
@@ -158,14 +159,14 @@ pub proof fn no_step_is_too_long(path: Course, pace: Pace, longest: Span, step: 
 
 // After the bottom, the current never falls and never passes the target.
 pub proof fn ends_from_below(goal: Goal, present: Amps, sweeps: Bool, pace: Pace, step: Size) {
-  require pace.bottom_step() <= step < pace.last_step()
+  require goal.is_in_reach(), pace.bottom_step() <= step < pace.last_step()
 
   spec path = course(goal, present, sweeps)
   claim path.at(pace, step) <= path.at(pace, step + 1) <= goal.target
 }
 
 pub proof fn sweeps_the_whole_range(goal: Goal, present: Amps, pace: Pace) {
-  require pace.up is not none
+  require goal.is_in_reach(), pace.up is not none
 
   spec path = course(goal, present, true)
   claim 0 < pace.top_step() < pace.bottom_step() < pace.last_step()

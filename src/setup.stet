@@ -11,7 +11,7 @@ pub Setup is Json { null_is_none = false }
 
 // A magnet, the current to return it to, and its saved counts if the setup has any.
 pub data Goal { magnet: Magnet, target: Amps, counts: Counts? = none }
-  where is_reachable(magnet, target)
+  where counts is not none or is_reachable(magnet, target)
 
 pub Goal is Json
 
@@ -48,6 +48,8 @@ pub Mistake is Shown {
 pub fn is_reachable(magnet: Magnet, target: Amps) -> Bool {
   magnet.min_amps + magnet.approach_amps <= target <= magnet.max_amps
 }
+
+pub fn Goal.is_in_reach(self) -> Bool { is_reachable(@magnet, @target) }
 
 spec fn named(magnets: [Magnet], name: Str) -> Int { magnets.count(magnet => magnet.name == name) }
 spec fn named_in(sets: [List<Magnet>], name: Str) -> Int { sets.sum(set => named(set, name)) }
@@ -154,8 +156,11 @@ fn Setup.goal(self, magnet: Magnet) -> Goal {
   }
 
   target = @amps.get(magnet.name) else fail Mistake.link_left_out(magnet.name)
-  if not is_reachable(magnet, target) { fail Mistake.out_of_reach(magnet.name) }
-  Goal { magnet, target, counts: @counts?.get(magnet.name) }
+  counts = @counts?.get(magnet.name)
+
+  // Without counts, such a magnet could be neither restored nor found unchanged.
+  if counts is none and not is_reachable(magnet, target) { fail Mistake.out_of_reach(magnet.name) }
+  Goal { magnet, target, counts }
 }
 
 spec fn magnets_of(goals: [Goal]) -> List<Magnet> { goals.map(goal => goal.magnet) }
