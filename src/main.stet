@@ -1,7 +1,8 @@
 // magnet-restore MACHINE SETUP JOURNAL
+// magnet-restore save MACHINE
 //
-// Returns accelerator magnets to a saved setup. CONTROL_URL says where the control server is, and
-// CONTROL_TOKEN is its token, if it wants one.
+// Returns accelerator magnets to a saved setup, or saves one. CONTROL_URL says where the control
+// server is, and CONTROL_TOKEN is its token, if it wants one.
 import cli
 import client
 import io
@@ -14,6 +15,7 @@ import ./machine { Machine }
 import ./readings { Snapshot }
 import ./report
 import ./restore { Restore }
+import ./save
 import ./setup { Goals, Setup }
 
 // Every ramp goes through `send`, whose claims say what it may be.
@@ -21,17 +23,23 @@ claim never uses Server.start except [driver.send]
 
 // Returns magnets to a saved setup, through the control server at CONTROL_URL.
 data Options {
-  machine: cli.File,  // the magnets, their links and the power limit, as JSON
-  setup: cli.File,  // the saved currents, as JSON
-  journal: cli.File,  // a folder for this restore. Name it again to carry on after an interruption
+  machine: cli.File?,  // the magnets, their links and the power limit, as JSON
+  setup: cli.File?,  // the saved currents, as JSON
+  journal: cli.File?,  // a folder for this restore. Name it again to carry on after an interruption
   dry_run: Bool,  // print the plan, and change nothing
   poll: Wait = 1s,  // the time between polls
   patience: Wait = 10m,  // stop once no step has begun or ended for this long
+  command: Command?,
 }
+
+type Command =
+  | save(machine: cli.File)  // print the magnets' present setup, as JSON
 
 type Wait = Duration where it > 0s, "has to be more than 0"
 
-Options is cli.Cli { machine as "MACHINE", setup as "SETUP", journal as "JOURNAL" }
+Options is cli.Cli {
+  machine as "MACHINE", setup as "SETUP", journal as "JOURNAL", command as "COMMAND"
+}
 
 // The ways that a run can fail. Each one holds the message for the user.
 type Failure = bad_input(LogLine) | stopped(LogLine)
@@ -40,8 +48,8 @@ fn read_json<T: Json + Owned>(file: cli.File, what: LogLine) -> T {
   json.decode_strict<T>(io.read(file.path())) catch e { fail Failure.bad_input("{what}: {e}") }
 }
 
-fn print(text: Str) {
-  io.write_stdout(text) catch e { fail Failure.stopped("the list is incomplete: {e}") }
+fn print(text: Str, what: LogLine) {
+  io.write_stdout(text) catch e { fail Failure.stopped("{what} is incomplete: {e}") }
 }
 
 // Takes up the journal's restore, or begins one if there's none, as of a new poll.
@@ -64,7 +72,7 @@ fn take_up(folder: Path, server: Server, layout: Machine, groups: [Goals]) -> (R
 
 // Returns whether every magnet is restored or unchanged, or in a dry run, whether every one would
 // be.
-fn run(options: Options) -> Bool {
+fn run(machine_file: cli.File, setup_file: cli.File, folder: Path, options: Options) -> Bool {
   claim if options.dry_run { Server.start never called and io.save never called }
   claim before report.results(job, _) {
     last Setup.groups returned groups and job.groups.map(members => members.goals) == groups
@@ -75,16 +83,15 @@ fn run(options: Options) -> Bool {
       and result == job.groups.all(members => members.is_done())
   }
 
-  layout = read_json<Machine>(options.machine, "the machine file")
-  saved = read_json<Setup>(options.setup, "the setup")
+  layout = read_json<Machine>(machine_file, "the machine file")
+  saved = read_json<Setup>(setup_file, "the setup")
   groups = saved.groups(layout) catch e { fail Failure.bad_input("{e}") }
   server = control.from_env() catch e { fail Failure.bad_input("{e}") }
-  folder = options.journal.path()
 
   if options.dry_run {
     (job, snapshot) = take_up(folder, server, layout, groups)
     plan = report.plan(job, layout, snapshot)
-    print(plan.text)
+    print(plan.text, "the list")
     return plan.restores_all
   }
 
@@ -104,8 +111,32 @@ fn run(options: Options) -> Bool {
     now => commentary.update(now),
     report.warn_of_failure,
   )
-  print(report.results(job, ending))
+  print(report.results(job, ending), "the list")
   job.groups.all(each_group => each_group.is_done())
+}
+
+// Prints the present setup, and returns whether it has every magnet.
+fn run_save(machine_file: cli.File) -> Bool {
+  claim Server.start never called and io.save never called and Server.poll.calls.size <= 1
+
+  layout = read_json<Machine>(machine_file, "the machine file")
+  sets = setup.linked_sets(layout) catch e { fail Failure.bad_input("{e}") }
+  server = control.from_env() catch e { fail Failure.bad_input("{e}") }
+  snapshot = server.poll(layout.magnets)
+
+  report.warn_of_unsaved(sets, snapshot)
+  saved = save.capture(layout, sets, snapshot) else return false
+  print("{json.pretty(json.encode(saved))}\n", "the setup")
+  saved.amps.size == layout.magnets.size
+}
+
+fn dispatch(options: Options) -> Bool {
+  if options.command is some(:save(machine_file)) { return run_save(machine_file) }
+
+  operands = (options.machine, options.setup, options.journal)
+  (some(machine_file), some(setup_file), some(folder)) = operands
+    else fail Failure.bad_input("expected MACHINE SETUP JOURNAL, or save MACHINE (see --help)")
+  run(machine_file, setup_file, folder.path(), options)
 }
 
 fn main() -> u8 {
@@ -113,7 +144,7 @@ fn main() -> u8 {
 
   // The driver reports an outage once, where the pool would log every call.
   with Http = client.new_pool(quiet: true) {
-    is_all_done = run(options) catch failure {
+    is_all_done = dispatch(options) catch failure {
       return match failure {
         Failure(:bad_input(message)) => io.report(2, "magnet-restore: {message}")
         Failure(:stopped(message)) => io.report(3, "magnet-restore: {message}")

@@ -3,10 +3,11 @@ import io
 import unicode
 import ./driver { Ending }
 import ./group { Group, Upset }
-import ./machine { Machine }
+import ./machine { Machine, Magnet }
 import ./power { Shortage }
 import ./readings { Snapshot }
 import ./restore { Restore }
+import ./save
 import ./sequence { Sequence }
 import ./setup { Goal }
 
@@ -220,6 +221,15 @@ fn say(each_group: Group, news: Str) {
 
 pub fn warn_of_failure(each_group: Group, status: u16?) {
   say(each_group, "{failed_call(status)}, and it will be tried again if it's still due")
+}
+
+// Prints a line on standard error for each linked set that a save leaves out.
+pub fn warn_of_unsaved(sets: [List<Magnet>], snapshot: Snapshot) {
+  for set in sets {
+    (name, obstacle) = save.first_obstacle(set, snapshot) else continue
+    names = set.map(magnet => "{magnet.name}").join(", ")
+    io.print_error("{names}: not saved, since {name} {obstacle.phrase}")
+  }
 }
 
 // What each group was last said to be doing.

@@ -85,7 +85,7 @@ fn magnets_by_name(machine: Machine) -> Map<Text, Magnet> {
 }
 
 // Returns the machine's links, and then a set of one for each other magnet.
-fn linked_sets(machine: Machine) -> List<List<Magnet>> {
+pub fn linked_sets(machine: Machine) -> List<List<Magnet>> {
   claim if succeeds { are_from(result, machine) }
   claim if succeeds {
     result.size >= machine.links.size
