@@ -162,8 +162,8 @@ test "a mistake in a file is named" {
 
 // ## Interruptions
 
-fn kill_after(time: Duration) {
-  process = start_command("machine.json setup.json journal")
+fn kill_after(time: Duration, command: Str = "machine.json setup.json journal") {
+  process = start_command(command)
   wait(time)
   process.signal(:kill)
   expect process.wait_for_exit(1s) is not none
@@ -1501,5 +1501,88 @@ test "a restore accepts whatever a save prints, and finds it unchanged" (specime
     run = run_restore()
     expect run.stdout.ends_with("Restored: 0 of {kept}, unchanged: {kept}\n")
     expect run.exit_code == 0 and Peers.calls == 2
+  })
+}
+
+// ## Mixtures after a save
+
+type Happening =
+  | trips(Member)
+  | is_put_back(Member)  // An operator sends it to its saved current.
+  | drifts(Member)
+  | all_settle
+  | run_is_killed(Tenths)
+  | run_ends
+  | new_journal
+
+test "whatever follows a save, no trip goes unswept and no change is overlooked" (
+  happenings: [Happening; 8],
+) {
+  set_time_limit(120s)
+  (names, targets, links) = (["D", "Q1", "Q2"], [50.0, 75.0, 10.0], ["D", "Q", "Q"])
+  with_lab(() => {
+    write_file("setup.json", save_machine().stdout)
+
+    // These hold links. `strayed` has those that a whole run has seen adrift.
+    var tripped = Set<Text>(), ramped = Set<Text>(), strayed = Set<Text>(), journals = 0
+    for happening in (copy happenings[..]) + [:all_settle, :run_ends] {
+      command = "machine.json setup.json journal{journals}"
+      match happening {
+        :trips(i) => {
+          Peers.happen(:trip(names[i]), Clock.now())
+          Peers.clear_faults()
+          tripped.add(links[i])
+        }
+        :is_put_back(i) => {
+          Peers.happen(:send(names[i], targets[i]), Clock.now())
+          has_begun = read_file("journal{journals}/restore.json") is not none
+          Peers.supplies[names[i]].is_touched = has_begun
+          ramped.add(links[i])
+        }
+        :drifts(i) => Peers.happen(:drift(names[i]), Clock.now())
+        :all_settle => for name in names { Peers.happen(:stray(name, 0), Clock.now()) }
+        :run_is_killed(tenths) => kill_after(100ms * tenths, command)
+        :new_journal => {
+          journals += 1
+          for name in names { Peers.supplies[name].is_touched = false }
+        }
+        :run_ends => {
+          for i, name in names {
+            if Peers.supplies[name].offset != 0 { strayed.add(links[i]) }
+          }
+
+          run = run_command(command)
+          expect verdict(run, "X") == "unchanged" and history("X").is_empty()
+          for i, name in names {
+            if verdict(run, name) == "unchanged" {
+              expect not tripped.union(ramped).union(strayed).has(links[i])
+              expect history(name).is_empty()
+            } else if verdict(run, name) == "restored" and tripped.has(links[i]) {
+              top = history(name).find_last_where(amps => amps == 100) else panic("it wasn't swept")
+              expect history(name)[top..].first_items(5) == [100, 75, 50, 25, 0]
+            }
+          }
+
+          if names.all(
+            name => Peers.supplies[name].offset == 0 and not Peers.supplies[name].is_touched
+          ) {
+            expect run.exit_code == 0
+          }
+        }
+      }
+
+      wait(2s)
+    }
+  })
+}
+
+test "whatever fails, a trip since the save gets one sweep, and an unchanged group no ramp" {
+  set_time_limit(120s)
+  with_lab(() => {
+    save_three()
+    place("B", 0, 10, 1)
+    _ = simulate(() => run_restore())
+    expect run_restore().stdout.ends_with("\nRestored: 1 of 3, unchanged: 2\n")
+    expect moved_magnets() == ["B"] and history("B") == [25, 50, 75, 100, 75, 50, 25, 0, 25, 50]
   })
 }
