@@ -107,6 +107,12 @@ pub fn drive(
   claim restore.continues(old job, job)
   claim if succeeds { job.has_seen(result.snapshot) }
 
+  // A group ends up unchanged only if all of the run's polls found it so.
+  claim if succeeds {
+    job.overlooks_nothing_in(old first)
+      and every Server.poll returned polled { job.overlooks_nothing_in(polled) }
+  }
+
   // No ramp is sent until the round that decided on it has been kept.
   claim before Server.start(_, _) {
     Restore.advance called and after Restore.advance(_) returned _ { Journal.keep returned _ }
@@ -122,6 +128,8 @@ pub fn drive(
   loop {
     // Every round decides on a poll that all the groups have taken in.
     invariant job.has_seen(snapshot)
+    invariant job.overlooks_nothing_in(old first)
+    invariant every Server.poll returned polled { job.overlooks_nothing_in(polled) }
 
     now = Clock.monotonic()
     batches = job.advance(layout, snapshot, group => calls.refusals.has(group))

@@ -34,6 +34,7 @@ pub type Group {
   claim @watches.size == @goals.size
   claim if @stage is :moving(sequence) { is_route_for(@goals, sequence.route) }
   claim if @stage is :moving(sequence) { are_due_ramps_pending(sequence, @watches) }
+  claim @stage.needs_sweep() or has_saved_trips(@goals, @watches)
   claim every method { @goals == old @goals }
   claim every method {
     if old @stage is :left_alone(_) { @stage == old @stage }
@@ -64,11 +65,18 @@ spec fn gains_nothing(was: Group, now: Group) -> Bool {
 }
 
 // Whether the group can only be restored by a sweep, if at all.
-pub spec fn Group.needs_sweep(self) -> Bool {
-  match @stage {
+pub fn Stage.needs_sweep(self) -> Bool {
+  match self {
     :unchanged | :fresh => false
     :moving(run) => run.route.pace.up is not none
     :repeating(_) | :halted(_) | :left_alone(_) => true
+  }
+}
+
+// Whether each magnet that has saved counts was last seen with the same number of trips.
+fn has_saved_trips(goals: [Goal], watches: [Watch]) -> Bool {
+  watches.size == goals.size and every i, goal in goals {
+    goal.counts is none or goal.counts?.trips == watches[i].trips
   }
 }
 
@@ -112,6 +120,17 @@ fn upset_since_save(goal: Goal, reading: Reading) -> Upset? {
   if trips > 0 { :tripped(goal.magnet.name) } else { none }
 }
 
+// Whether a poll shows each magnet at rest, with its saved counts and just its saved setpoint.
+pub spec fn match_save(goals: [Goal], readings: [Reading]) -> Bool {
+  readings.size == goals.size and every i, goal in goals {
+    goal.counts is some(saved)
+      and readings[i].revision == saved.revision
+      and readings[i].trips == saved.trips
+      and readings[i].setpoint == goal.target
+      and is_resting_at(readings[i], goal.target, goal.magnet)
+  }
+}
+
 // Whether nothing shows that a magnet has changed since it was saved. Without counts, we can't say.
 fn is_as_saved(goal: Goal, reading: Reading) -> Bool {
   goal.counts == Counts { revision: reading.revision, trips: reading.trips }
@@ -146,6 +165,7 @@ fn first_stage(goals: [Goal], readings: [Reading]) -> Stage {
 pub fn Group.new(goals: Goals, readings: [Reading]) -> Group {
   require readings.size == goals.size
   claim result.goals == goals and result.is_up_to_date(readings)
+  claim (result.stage is :unchanged) == match_save(goals, readings)
   claim if readings.any(reading => reading.state is :ramping) {
     result.stage is :left_alone(_)
   } else if any i, goal in goals { not has_only_ramped(goal, readings[i]) } {
@@ -327,10 +347,12 @@ pub spec fn Group.is_up_to_date(self, readings: [Reading]) -> Bool {
   }
 }
 
-// Whether the group has taken in these readings, and doesn't count as restored against them.
+// Whether the group has taken in these readings, and doesn't count as restored or unchanged against
+// them.
 pub spec fn Group.agrees_with(self, readings: [Reading]) -> Bool {
   @stage is :left_alone(_)
     or (@is_up_to_date(readings)
+      and if @stage is :unchanged { match_save(@goals, readings) }
       and if @is_restored() {
         every i, goal in @goals { is_resting_at(readings[i], goal.target, goal.magnet) }
       })
@@ -389,6 +411,14 @@ pub fn Group.observe(edit self, readings: [Reading], us: Str) {
       is_resting_at(reading, @goals[i].target, @goals[i].magnet)
         and reading.trips == (old @watches)[i].trips
     }
+  }
+
+  // It stays unchanged for just as long as the polls match the save.
+  claim if @stage is :unchanged { match_save(@goals, readings) }
+  claim if old @stage is :unchanged
+      and (old self).is_up_to_date(readings)
+      and match_save(@goals, readings) {
+    @stage is :unchanged
   }
 
   if @stage is :left_alone(_) { return }
@@ -515,6 +545,7 @@ pub spec fn Group.is_due(self, move: Move) -> Bool {
 // Returns the ramps of the released step that the server hasn't been seen to take.
 pub fn Group.moves_due(self) -> List<Move> {
   claim if @stage is :unchanged | :left_alone(_) | :halted(_) { result.is_empty() }
+  claim if not @goals.all(goal => goal.is_in_reach()) { result.is_empty() }
   claim every move in result { move.magnet.min_amps <= move.to <= move.magnet.max_amps }
 
   // It returns the ramps that are due, and no others.

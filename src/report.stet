@@ -22,6 +22,7 @@ fn cause(upset: Upset) -> Text {
 // Returns what has become of a group, or none if it has work left.
 fn outcome(each_group: Group) -> Text? {
   claim (result == "restored") == each_group.is_restored()
+  claim (result == "unchanged") == (each_group.stage is :unchanged)
 
   if each_group.is_restored() { return "restored" }
   if each_group.stage is not :unchanged and each_group.out_of_reach() is some(goal) {
@@ -70,9 +71,13 @@ fn why_unfinished(index: Size, job: Restore, ending: Ending) -> Text {
   }
 }
 
-// Whether a row of the list is this goal's, and says "restored" just if its group is.
+// Whether a row of the list is this goal's, and says "restored" or "unchanged" just if its group
+// is.
 spec fn is_row_for(row: [Text], goal: Goal, members: Group) -> Bool {
-  row.size == 4 and row[0] == goal.magnet.name and (row[3] == "restored") == members.is_restored()
+  row.size == 4
+    and row[0] == goal.magnet.name
+    and (row[3] == "restored") == members.is_restored()
+    and (row[3] == "unchanged") == (members.stage is :unchanged)
 }
 
 fn result_rows(job: Restore, ending: Ending) -> List<List<Text>> {
@@ -102,15 +107,29 @@ fn result_rows(job: Restore, ending: Ending) -> List<List<Text>> {
 }
 
 // Whether a magnet has had its whole sequence confirmed, and this poll shows it at its saved
-// current.
+// current. That was a sweep, unless the poll shows its whole group with the trips that were saved.
 spec fn is_truly_restored(name: Str, job: Restore, snapshot: Snapshot) -> Bool {
   reading = snapshot.by_name.get(name) else return false
   any members in job.groups {
     members.stage is :moving(run)
       and run.confirmed == run.route.pace.last_step()
+      and (run.route.pace.up is not none or every goal in members.goals {
+        if goal.counts is some(saved) {
+          snapshot.by_name.get(goal.magnet.name) is some(now) and now.trips == saved.trips
+        }
+      })
       and any goal in members.goals {
         goal.magnet.name == name and sequence.is_resting_at(reading, goal.target, goal.magnet)
       }
+  }
+}
+
+// Whether a magnet's group has always been unchanged, and this poll shows it so.
+spec fn is_truly_unchanged(name: Str, job: Restore, snapshot: Snapshot) -> Bool {
+  any members in job.groups {
+    members.stage is :unchanged
+      and group.match_save(members.goals, restore.readings_for(members.goals, snapshot))
+      and any goal in members.goals { goal.magnet.name == name }
   }
 }
 
@@ -124,6 +143,13 @@ pub fn results(job: Restore, ending: Ending) -> Text {
   claim before unicode.format_table(rows, _) {
     every row in rows {
       row.size == 4 and if row[3] == "restored" { is_truly_restored(row[0], job, ending.snapshot) }
+    }
+  }
+
+  claim before unicode.format_table(rows, _) {
+    every row in rows {
+      row.size == 4
+        and if row[3] == "unchanged" { is_truly_unchanged(row[0], job, ending.snapshot) }
     }
   }
 

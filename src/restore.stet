@@ -16,13 +16,14 @@ pub type Restore { pub readonly id: Text, pub readonly groups: List<Group> }
 
 pub Restore is Json { is_saved = true }
 
-// A restore keeps its name and its groups. It never takes back one that it has left alone, and
-// never lets one off a sweep.
+// A restore keeps its name and its groups. It never takes back one that it has left alone, never
+// lets one off a sweep, and never finds one unchanged that once wasn't.
 pub spec fn continues(was: Restore, now: Restore) -> Bool {
   now.id == was.id and now.groups.size == was.groups.size and every i, before in was.groups {
     now.groups[i].goals == before.goals
       and if before.stage is :left_alone(_) { now.groups[i].stage == before.stage }
-      and if before.needs_sweep() { now.groups[i].needs_sweep() }
+      and if before.stage.needs_sweep() { now.groups[i].stage.needs_sweep() }
+      and if now.groups[i].stage is :unchanged { before.stage is :unchanged }
   }
 }
 
@@ -38,6 +39,15 @@ pub spec fn Restore.has_seen(self, snapshot: Snapshot) -> Bool {
   every members in @groups { members.agrees_with(readings_for(members.goals, snapshot)) }
 }
 
+// Whether this poll shows each group that counts as unchanged to be as it was saved.
+pub spec fn Restore.overlooks_nothing_in(self, snapshot: Snapshot) -> Bool {
+  every members in @groups {
+    if members.stage is :unchanged {
+      group.match_save(members.goals, readings_for(members.goals, snapshot))
+    }
+  }
+}
+
 pub fn Restore.new(id: Text, groups: [Goals], snapshot: Snapshot) -> Restore {
   claim result.groups.size == groups.size
   claim every i, goals in groups { result.groups[i].goals == goals }
@@ -50,7 +60,7 @@ pub spec fn heeds(was: Restore, now: Restore, snapshot: Snapshot) -> Bool {
   continues(was, now) and every i, before in was.groups {
     readings = readings_for(before.goals, snapshot)
     (now.groups[i].stage is :left_alone(_) or before.is_untouched(readings, was.id))
-      and (now.groups[i].needs_sweep() or before.is_untripped(readings))
+      and (now.groups[i].stage.needs_sweep() or before.is_untripped(readings))
   }
 }
 

@@ -150,10 +150,19 @@ fn Setup.check_counts(self) {
   }
 }
 
+spec fn Setup.has_counts_of(self, goal: Goal) -> Bool {
+  match @counts {
+    some(counts) => goal.counts == counts.get(goal.magnet.name)
+    none => goal.counts is none
+  }
+}
+
 fn Setup.goal(self, magnet: Magnet) -> Goal {
   claim if succeeds {
     result.magnet == magnet and @amps.get(magnet.name) == result.target
   }
+
+  claim if succeeds { @has_counts_of(result) }
 
   target = @amps.get(magnet.name) else fail Mistake.link_left_out(magnet.name)
   counts = @counts?.get(magnet.name)
@@ -167,11 +176,13 @@ spec fn magnets_of(goals: [Goal]) -> List<Magnet> { goals.map(goal => goal.magne
 
 // Sorts the setup's magnets into groups. Magnets that the setup leaves out are in none.
 pub fn Setup.groups(self, machine: Machine) -> List<Goals> {
-  // Each goal is a magnet of the machine's, with its saved current.
+  // Each goal is a magnet of the machine's, with its saved current and counts.
   claim if succeeds {
     every goals in result {
       every goal in goals {
-        machine.magnets.has(goal.magnet) and @amps.get(goal.magnet.name) == goal.target
+        machine.magnets.has(goal.magnet)
+          and @amps.get(goal.magnet.name) == goal.target
+          and @has_counts_of(goal)
       }
     }
   }
