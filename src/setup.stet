@@ -84,17 +84,43 @@ fn magnets_by_name(machine: Machine) -> Map<Text, Magnet> {
   by_name
 }
 
-// Returns the machine's links, and then a set of one for each other magnet.
-pub fn linked_sets(machine: Machine) -> List<List<Magnet>> {
-  claim if succeeds { are_from(result, machine) }
-  claim if succeeds {
-    result.size >= machine.links.size
-      and every i, link in machine.links { is_set_of(result[i], link) }
-  }
+// Whether these are the machine's links, and then a set of one for each other magnet.
+pub spec fn are_sets_of(sets: [List<Magnet>], machine: Machine) -> Bool {
+  are_from(sets, machine)
+    and sets.size >= machine.links.size
+    and (every i, link in machine.links { is_set_of(sets[i], link) })
+    and (every i in machine.links.size..sets.size { sets[i].size == 1 })
+    and every name: Text { named_in(sets, name) == named(machine.magnets, name) <= 1 }
+}
 
-  claim if succeeds {
-    every name: Text { named_in(result, name) == named(machine.magnets, name) <= 1 }
+spec fn share_no_name(set: [Magnet], other: [Magnet]) -> Bool {
+  every magnet in set {
+    every stranger in other { stranger.name != magnet.name }
   }
+}
+
+pub spec fn are_disjoint(sets: [List<Magnet>]) -> Bool {
+  every i, set in sets {
+    every j in 0..i { share_no_name(set, sets[j]) }
+  }
+}
+
+pub proof fn sets_are_disjoint(sets: [List<Magnet>], machine: Machine) {
+  require are_sets_of(sets, machine)
+  claim are_disjoint(sets)
+
+  prove every i in 0..sets.size {
+    every j in 0..i { share_no_name(sets[i], sets[j]) }
+  } by {
+    prove every magnet in sets[i] { named(sets[j], magnet.name) == 0 } by {
+      sum_without(sets, i, set => named(set, magnet.name))
+      prove sets.without(i)[j] == sets[j]
+    }
+  }
+}
+
+pub fn linked_sets(machine: Machine) -> List<List<Magnet>> {
+  claim if succeeds { are_sets_of(result, machine) }
 
   by_name = magnets_by_name(machine)
 
@@ -174,6 +200,19 @@ fn Setup.goal(self, magnet: Magnet) -> Goal {
 
 spec fn magnets_of(goals: [Goal]) -> List<Magnet> { goals.map(goal => goal.magnet) }
 
+// Whether it has currents and counts for the same magnets of this machine, and splits no link.
+pub spec fn Setup.is_save_of(self, machine: Machine) -> Bool {
+  counts = @counts else return false
+  not @amps.is_empty()
+    and (every name: Text { @amps.has(name) == counts.has(name) })
+    and (every name, _ in @amps {
+      any magnet in machine.magnets { magnet.name == name }
+    })
+    and every link in machine.links {
+      link.all(name => @amps.has(name)) or not link.any(name => @amps.has(name))
+    }
+}
+
 // Sorts the setup's magnets into groups. Magnets that the setup leaves out are in none.
 pub fn Setup.groups(self, machine: Machine) -> List<Goals> {
   // Each goal is a magnet of the machine's, with its saved current and counts.
@@ -199,6 +238,9 @@ pub fn Setup.groups(self, machine: Machine) -> List<Goals> {
   claim if succeeds {
     every name, _ in @amps { result.sum(goals => named(magnets_of(goals), name)) == 1 }
   }
+
+  // Whatever its currents and counts, a save is refused only for a mistake in the machine file.
+  claim if @is_save_of(machine) and fails { linked_sets failed _ }
 
   if @amps.is_empty() { fail Mistake.empty }
   known = Set.of(machine.magnets.map(magnet => "{magnet.name}"))
