@@ -112,10 +112,7 @@ pub proof fn sets_are_disjoint(sets: [List<Magnet>], machine: Machine) {
   prove every i in 0..sets.size {
     every j in 0..i { share_no_name(sets[i], sets[j]) }
   } by {
-    prove every magnet in sets[i] { named(sets[j], magnet.name) == 0 } by {
-      sum_without(sets, i, set => named(set, magnet.name))
-      prove sets.without(i)[j] == sets[j]
-    }
+    prove every magnet in sets[i] { named(sets[j], magnet.name) == 0 }
   }
 }
 
