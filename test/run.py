@@ -48,7 +48,7 @@ def the_example_survives_a_kill_and_an_operator():
 
 
 # As many magnets as a large ring has, in linked fours, with power for about half to sweep at once.
-def a_large_machine_is_restored(count):
+def write_large_machine(count):
     names = [f"M{i}" for i in range(count)]
     kind = {"min_amps": 0, "max_amps": 100, "step_amps": 100, "approach_amps": 5, "tolerance_amps": 0.1, "ohms": 1}
     machine = {
@@ -57,6 +57,18 @@ def a_large_machine_is_restored(count):
         "links": [names[i:i + 4] for i in range(0, count, 4)],
     }
     pathlib.Path("machine.json").write_text(json.dumps(machine))
+    return machine
+
+
+def save_setup(server):
+    code, output = finish(start(server, "save", "machine.json"))
+    assert code == 0
+    pathlib.Path("setup.json").write_text(output)
+
+
+def a_large_machine_is_restored(count):
+    machine = write_large_machine(count)
+    names = [magnet["name"] for magnet in machine["magnets"]]
     pathlib.Path("setup.json").write_text(json.dumps({"amps": {name: 40 for name in names}}))
 
     server = control_server.start(machine, port + 1, ramp_seconds=0.01)
@@ -64,6 +76,26 @@ def a_large_machine_is_restored(count):
     assert code == 0 and output.endswith(f"Restored: {count} of {count}\n"), output[-500:]
     assert all(supply.history == [100, 0, 40] for supply in server.supplies.values())
 
+    # After a save, only the group that has changed is moved.
+    save_setup(server)
+    with server.lock:
+        server.supplies["M0"].ramp(33, "ann")
+    time.sleep(0.02)
+    code, output = finish(start(server, "machine.json", "setup.json", "again"))
+    assert code == 0 and output.endswith(f"Restored: 4 of {count}, unchanged: {count - 4}\n"), output[-500:]
+    assert [name for name in names if len(server.supplies[name].history) > 3] == names[:4]
+
+
+# A poll of this many nearly fills the 16 MiB that a reply may have.
+def the_largest_save_is_accepted(count=135_000):
+    server = control_server.start(write_large_machine(count), port + 2)
+    save_setup(server)
+    code, output = finish(start(server, "machine.json", "setup.json", "largest", "--dry-run"))
+    assert code == 0 and output.count(" unchanged\n") == count, output[-500:]
+    code, output = finish(start(server, "machine.json", "setup.json", "largest"))
+    assert code == 0 and output.endswith(f"Restored: 0 of {count}, unchanged: {count}\n"), output[-500:]
+
 
 the_example_survives_a_kill_and_an_operator()
 a_large_machine_is_restored(int(os.environ.get("MAGNETS", 4000)))
+the_largest_save_is_accepted()
