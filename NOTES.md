@@ -1,7 +1,7 @@
 # Notes
 
 ## Open questions
-None.
+- **Is a poll that no journal saved a "poll of this restore", in rule 11?** Here it isn't, as for "meanwhile". If only a dry run, or a run that's cut off between its poll and its save, sees a magnet out of tolerance, and it then reads right again, a later run lists it as unchanged. Ramps and trips can't be missed that way, since they're counted.
 
 ## Rules that must always hold
 1. A magnet is listed as restored only if every step of its required sequence was confirmed in order, and nothing has disturbed it since. Once a poll has shown it off its route, that takes a new sweep.
@@ -28,7 +28,6 @@ None.
 - Only a journal's first poll can find a group unchanged, or find that it has to sweep for what happened since the save. Counts that stop adding up after that poll are a touch.
 - A group's first magnet is the first in its link. The plan names the first that has tripped or whose counts don't add up, and blames the counts if both are true of it.
 - An unchanged group is watched like a restored one, so it also needs a sweep if a magnet is found ramping with no new ramp counted. With that journal, it's never unchanged again.
-- A later run knows only of the polls that the journal took in, so not of a dry run's, nor of one that a run was cut off before saving.
 - A setup has all of a link's magnets or none. Magnets that it leaves out aren't moved, but count toward the power.
 - Unless its group is unchanged, a magnet that's already at its saved current still goes through its sequence, since its history is unknown.
 - If one magnet of a group sweeps, they all do. Each gets a command at every step, even one that doesn't move it.
