@@ -80,7 +80,7 @@ fn run(machine_file: cli.File, setup_file: cli.File, folder: Path, options: Opti
 
   claim if succeeds and not options.dry_run {
     last report.results(job, _) returned _
-      and result == job.groups.all(members => members.is_done())
+      and result == job.groups.all(members => members.is_restored() or members.stage is :unchanged)
   }
 
   layout = read_json<Machine>(machine_file, "the machine file")

@@ -51,6 +51,9 @@ pub spec fn Restore.overlooks_nothing_in(self, snapshot: Snapshot) -> Bool {
 pub fn Restore.new(id: Text, groups: [Goals], snapshot: Snapshot) -> Restore {
   claim result.groups.size == groups.size
   claim every i, goals in groups { result.groups[i].goals == goals }
+  claim every i, goals in groups {
+    result.groups[i] == Group(goals, readings_for(goals, snapshot))
+  }
 
   Restore { id, groups: groups.map(goals => Group(goals, readings_for(goals, snapshot))) }
 }
