@@ -1,7 +1,8 @@
 # Notes
 
 ## Open questions
-- **Is a poll that no journal saved a "poll of this restore", in rule 11?** Here it isn't, as for "meanwhile". If only a dry run, or a run that's cut off between its poll and its save, sees a magnet out of tolerance, and it then reads right again, a later run lists it as unchanged. Ramps and trips can't be missed that way, since they're counted.
+- **Should `--only` bring a named magnet's whole link?** Here it does, and lists them all, since moving one alone would break rule 3. The other way to keep that rule is to refuse the name.
+- **Should a named magnet wait for a group that has begun and is left for later?** Here it does, by rule 8, if it would otherwise end up with power that the group needs to finish. Its row then says "power is kept for A", though A has no row. Naming A too lets A go first.
 
 ## Rules that must always hold
 1. A magnet is listed as restored only if every step of its required sequence was confirmed in order, and nothing has disturbed it since. Once a poll has shown it off its route, that takes a new sweep.
@@ -14,9 +15,11 @@
 8. While a group that has begun lacks power, no group starts that would leave it with less.
 9. The reason in each row is true of that row's group.
 10. A group that has tripped since its counts were saved is never listed as restored without a full sweep after that trip, whichever journal is used.
-11. A magnet is listed as unchanged only if no poll of this restore has shown anything in its group differing from the save.
+11. A magnet is listed as unchanged only if no poll of this restore has shown anything in its group differing from the save. A poll that no journal saved doesn't count as a poll of the restore.
 12. A restore with the same machine file accepts every setup that `save` prints.
 13. A group gets no command while it's unchanged, nor ever if one of its saved currents is out of reach.
+14. A run sends no command to a magnet that its list leaves out.
+15. A run exits 0 only if every magnet that was named is restored or unchanged, or in a dry run, would be.
 
 ## Other rules
 - The control server has the API in README.md. It counts the changes to each magnet, and takes a ramp only if those counts are still as we saw them.
@@ -48,6 +51,9 @@
 - A group has begun once its first step has been released, even if the server hasn't taken it. While it can't get the power to finish, no other group starts unless it will end up drawing no more than it does now. That holds in later runs and dry runs too. No power is kept for a group that's left alone, is waiting to sweep again, or was refused a ramp in this run.
 - A group that's held back for those that have begun, and whose peak would fit now, is told "power is kept for A", where A is their first magnet in the list's order. Any other that lacks power is told "not enough power".
 - A dry run needn't foresee that a group that has yet to start will make room for one that has begun. Its plan says "not enough power" for the one that has begun, keeps power for it and exits 1.
+- A group that has begun and is left for later is paused, and gets no ramp, even one that's due. A group that will end up drawing more starts only if the paused ones could still finish afterward, one at a time and in any order. It may use their room on the way. If it's held back, "power is kept for A" names the first that it would leave short, or if they're short only together, the first that needs any power.
+- A named group that has itself begun doesn't wait for a paused one. No power is kept for a group that's left for later and hasn't begun.
+- A group that's left for later is still watched, from the journal's first poll. A touch, a trip or a wrong current counts against it as usual, and is reported by the next run that lists it.
 - No group overtakes one that's waiting its turn for power, even to give some back.
 - A ramp that may still reach the server counts toward the power until a revision in its group has changed, in this run and later ones. It never expires, so if others use that room, the groups wait until it's back, even if the magnets really draw less than the limit.
 - If others take the machine over the limit, no group starts, and one that has begun goes on only if it will draw no more than it does. That goes for sending a ramp again too, if others have used the power that was kept for it.
