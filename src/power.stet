@@ -3,6 +3,9 @@
 // A group may move only while there's room for the most that it will draw on the rest of its route.
 // Those that have begun come first, so a sweep keeps its room unless an operator takes some of it.
 // Then what's left is kept for it.
+//
+// A group is paused if it has begun, and this run leaves it for later. It gives no power back.
+// Others may use its room for a while, but none starts that would keep it.
 import ./machine { Magnet, Milliamps }
 
 // The size of a current, which may be a tolerance past the largest that can be asked for.
@@ -46,6 +49,25 @@ pub fn Demand.extra(self) -> Load { @peak - @now }
 
 fn Demand.takes_power(self) -> Bool { @end > @now }
 
+// The power that it takes for good.
+fn Demand.gain(self) -> Load { max(@end - @now, 0) }
+
+// Returns the room in which these groups can finish one at a time, in any order.
+fn room_to_finish(paused: [Demand]) -> Int {
+  var gains = 0, highest_climb = 0
+  for demand in paused {
+    gains += demand.gain()
+    highest_climb = max(highest_climb, demand.extra() - demand.gain())
+  }
+
+  gains + highest_climb
+}
+
+// Whether it would start, and take more than this for good.
+fn Demand.would_keep_over(self, watts: Int) -> Bool {
+  not @has_begun and @takes_power() and @gain() > watts
+}
+
 pub spec fn asks(demands: [Demand], group: Int) -> Int {
   demands.count(demand => demand.group == group)
 }
@@ -74,12 +96,13 @@ pub spec fn yields_to_begun(demand: Demand, ahead: [Demand], demands: [Demand]) 
 // Returns the groups in the order that they get power, without those that won't fit in their turn.
 // If one of those has begun, it also leaves out all that would start and end up drawing more.
 // `spare` is the limit less all that's drawn now, and is negative if others have gone over it.
-pub fn queue(demands: [Demand], spare: Int) -> List<Demand> {
+pub fn queue(demands: [Demand], spare: Int, paused: [Demand] = []) -> List<Demand> {
   claim every demand in result { demands.has(demand) }
   claim every group: Size { asks(result, group) <= asks(demands, group) }
   claim every i, demand in result { yields_to_begun(demand, result[..i], demands) }
 
   var queued = List<Demand>(), room = spare, is_keeping_power = false
+  reserved = room_to_finish(paused)
   ranked = demands.sorted_by(demand => demand.rank())
 
   // All that have begun are judged before any that hasn't.
@@ -95,6 +118,7 @@ pub fn queue(demands: [Demand], spare: Int) -> List<Demand> {
     invariant every group: Size { asks(queued, group) <= asks(ranked[..turn], group) }
 
     if is_keeping_power and not demand.has_begun and demand.takes_power() { continue }
+    if demand.would_keep_over(room - reserved) { continue }
     if not demand.fits(room) {
       if demand.has_begun { is_keeping_power = true }
       continue
@@ -109,7 +133,7 @@ pub fn queue(demands: [Demand], spare: Int) -> List<Demand> {
 
 // Returns the groups that may move now. None overtakes one that's waiting, whose room it could take
 // for good.
-pub fn admit(demands: [Demand], spare: Int) -> List<Demand> {
+pub fn admit(demands: [Demand], spare: Int, paused: [Demand] = []) -> List<Demand> {
   claim every demand in result { demands.has(demand) }
   claim every group: Size { asks(result, group) <= asks(demands, group) }
 
@@ -125,12 +149,16 @@ pub fn admit(demands: [Demand], spare: Int) -> List<Demand> {
   claim every demand in result { yields_to_begun(demand, result, demands) }
 
   var admitted = List<Demand>(), room = spare
-  queued = queue(demands, spare)
+  queued = queue(demands, spare, paused)
+
+  // Unlike the queue, this doesn't count on power that a group has yet to give back.
+  var unreserved = spare - room_to_finish(paused)
   for turn, demand in queued {
     invariant admitted == queued[..turn]
 
-    if not demand.fits(room) { break }
+    if not demand.fits(room) or demand.would_keep_over(unreserved) { break }
     room -= demand.extra()
+    unreserved -= demand.gain()
     admitted.push(demand)
   }
 
@@ -140,20 +168,36 @@ pub fn admit(demands: [Demand], spare: Int) -> List<Demand> {
 // Why a group can't move now. Power is kept for the first group that has begun and lacks it.
 pub type Shortage = not_enough | kept_for(group: Size)
 
-// Returns the reason for each group that isn't admitted.
-pub fn shortages(demands: [Demand], spare: Int) -> Map<Int, Shortage> {
-  admitted = Set.of(admit(demands, spare).map(demand => demand.group))
+// Of groups that can't all finish in this room, returns the first that can't even by itself, or
+// else the first that needs any of it.
+fn first_short(paused: [Demand], room: Int) -> Size? {
+  paused.first_where(other => other.extra() > room)?.group
+    else paused.first_where(other => other.extra() > 0)?.group
+}
+
+// Returns the reason for each group that isn't admitted. `paused` is in the list's order.
+pub fn shortages(demands: [Demand], spare: Int, paused: [Demand] = []) -> Map<Int, Shortage> {
+  granted = admit(demands, spare, paused)
+  admitted = Set.of(granted.map(demand => demand.group))
   waiting = demands.filter(demand => not admitted.has(demand.group))
   first_begun = waiting.filter(demand => demand.has_begun).map(demand => demand.group).min()
 
   // Even a group that gives power back doesn't overtake one that's waiting in the queue.
-  is_begun_next = queue(demands, spare).get(admitted.size) is some(next) and next.has_begun
+  is_begun_next = queue(demands, spare, paused).get(admitted.size) is some(next) and next.has_begun
+  (left, reserved) = (spare - granted.sum(demand => demand.gain()), room_to_finish(paused))
 
   var reasons = Map<Int, Shortage>()
   for demand in waiting {
+    var owed = List<Size>()
     is_held_back = not demand.has_begun and (demand.takes_power() or is_begun_next)
-    reasons[demand.group] = match first_begun {
-      some(group) if is_held_back and demand.fits(spare) => :kept_for(group)
+    if is_held_back and first_begun is some(group) { owed.push(group) }
+    if demand.would_keep_over(left - reserved)
+        and first_short(paused, left - demand.gain()) is some(group) {
+      owed.push(group)
+    }
+
+    reasons[demand.group] = match owed.min() {
+      some(group) if demand.fits(spare) => :kept_for(group)
       else => :not_enough
     }
   }

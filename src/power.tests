@@ -103,3 +103,59 @@ test "every group is queued if any order could restore them all" (
 
   expect (queue(demands, spare).size == 5) == can_all_finish(demands, spare)
 }
+
+// ## Paused groups
+
+test "a group may use a paused one's room on its way, but may not keep it" {
+  paused = [under_way(0, 50, 120, 10)]
+  expect groups(admit([demand(1, 10, 110, 40)], 100, paused)) == [1]
+
+  expect groups(queue([demand(1, 10, 110, 41)], 100, paused)) == []
+  expect shortages([demand(1, 10, 110, 41), demand(2, 10, 111, 41)], 100, paused)
+    == Map.of_pairs([(1, Shortage.kept_for(0)), (2, :not_enough)])
+}
+
+test "while a paused group lacks power, only those that have begun or will draw no more may move" {
+  paused = [under_way(0, 0, 5, 5), under_way(1, 0, 200, 10), under_way(2, 0, 300, 10)]
+  demands = [demand(3, 10, 20, 11), demand(4, 10, 20, 10), under_way(5, 0, 10, 10)]
+  expect groups(admit(demands, 100, paused)) == [5, 4]
+  expect shortages(demands, 100, paused) == Map.of_pairs([(3, Shortage.kept_for(1))])
+}
+
+test "power is kept for the first group that lacks it, whether or not it's paused" {
+  (waiting, paused) = each((0, 1), (1, 0))
+  demands = [under_way(waiting, 0, 200, 10), demand(2, 10, 20, 20)]
+  expect shortages(demands, 100, [under_way(paused, 0, 200, 10)]).get(2) == :kept_for(0)
+}
+
+test "a paused group's room isn't given away on the promise of power that's yet to come back" {
+  (demands, paused) = ([demand(1, 0, 20, 20), demand(2, 50, 50, 0)], [under_way(0, 0, 100, 0)])
+  expect groups(queue(demands, 100, paused)) == [2, 1]
+  expect groups(admit(demands, 100, paused)) == [2]
+}
+
+test "paused groups are kept room to finish in turn, and not all at once" {
+  paused = [under_way(0, 50, 50, 0), under_way(1, 0, 60, 10), under_way(2, 0, 60, 20)]
+  expect groups(admit([demand(3, 0, 15, 15), demand(4, 0, 5, 5)], 100, paused)) == [3, 4]
+  expect shortages([demand(3, 0, 15, 15), demand(4, 0, 6, 6)], 100, paused)
+    == Map.of_pairs([(4, Shortage.kept_for(1))])
+}
+
+test "paused groups that could all finish still can, once the queue is done" (
+  watts: [(u8, u8, u8, Bool); 5],
+  spare: [u8; 3],
+) {
+  var demands = List<Demand>(), paused = List<Demand>()
+  for group, (now, rise, end, is_paused) in watts {
+    peak = max(Int(now), Int(end)) + rise
+    if is_paused {
+      paused.push(under_way(group, now, peak, end))
+    } else {
+      demands.push(demand(group, now, peak, end))
+    }
+  }
+
+  room = spare.sum(part => Int(part))
+  left = room - queue(demands, room, paused).sum(done => done.end - done.now)
+  if can_all_finish(paused, room) { expect can_all_finish(paused, left) }
+}
