@@ -8,6 +8,7 @@ import ./machine { Machine }
 import ./power { Shortage }
 import ./readings { Snapshot }
 import ./restore { Batch, Restore }
+import ./selection { Selection }
 
 // Readings older than this say too little about the power in use to send a ramp on.
 const max_reading_age = 5s
@@ -90,14 +91,16 @@ fn next_poll(server: Server, layout: Machine, timing: Timing, deadline: Monotoni
   }
 }
 
-// Moves the groups until nothing more can be done, or nothing has changed for `timing.patience`.
-// `first` is the poll that the restore has just resumed from. `on_failure` gets each group's first
-// call that failed and may be tried again, with its status if it was answered.
+// Moves the chosen groups, and watches them all, until nothing more can be done, or nothing has
+// changed for `timing.patience`. `first` is the poll that the restore has just resumed from.
+// `on_failure` gets each group's first call that failed and may be tried again, with its status if
+// it was answered.
 pub fn drive(
   edit job: Restore,
   edit record: Journal,
   server: Server,
   layout: Machine,
+  chosen: Selection,
   timing: Timing,
   take first: Snapshot,
   on_progress: fn(Restore),
@@ -132,7 +135,7 @@ pub fn drive(
     invariant every Server.poll returned polled { job.overlooks_nothing_in(polled) }
 
     now = Clock.monotonic()
-    batches = job.advance(layout, snapshot, group => calls.refusals.has(group))
+    batches = job.advance(layout, snapshot, group => calls.refusals.has(group), chosen)
 
     // This comes before the ramps and the list, so that a later run knows all that either rested
     // on.
@@ -144,11 +147,12 @@ pub fn drive(
 
     // A ramp that's under way, even someone else's, may yet make room for a group that's waiting.
     may_get_power = snapshot.by_name.any((_, reading) => reading.state is :ramping)
-      and job.demands(snapshot).any(demand => not calls.refusals.has(demand.group))
+      and job.demands(snapshot, chosen).any(demand => not calls.refusals.has(demand.group))
     is_over = batches.is_empty() and not may_get_power
     if is_over or now >= deadline {
-      demands = job.demands(snapshot).filter(demand => not calls.refusals.has(demand.group))
-      shortages = power.shortages(demands, job.spare_watts(layout, snapshot))
+      demands = job.demands(snapshot, chosen).filter(demand => not calls.refusals.has(demand.group))
+      paused = job.paused(snapshot, chosen)
+      shortages = power.shortages(demands, job.spare_watts(layout, snapshot), paused)
       return Ending { snapshot, calls, shortages }
     }
 

@@ -1,4 +1,4 @@
-// magnet-restore MACHINE SETUP JOURNAL
+// magnet-restore MACHINE SETUP JOURNAL [--only NAME]...
 // magnet-restore save MACHINE
 //
 // Returns accelerator magnets to a saved setup, or saves one. CONTROL_URL says where the control
@@ -16,6 +16,7 @@ import ./readings { Snapshot }
 import ./report
 import ./restore { Restore }
 import ./save
+import ./selection { Selection }
 import ./setup { Goals, Setup }
 
 // Every ramp goes through `send`, whose claims say what it may be.
@@ -26,6 +27,7 @@ data Options {
   machine: cli.File?,  // the magnets, their links and the power limit, as JSON
   setup: cli.File?,  // the saved currents, as JSON
   journal: cli.File?,  // a folder for this restore. Name it again to carry on after an interruption
+  only: List<Text>,  // restore this magnet and any linked to it, and leave the rest for later
   dry_run: Bool,  // print the plan, and change nothing
   poll: Wait = 1s,  // the time between polls
   patience: Wait = 10m,  // stop once no step has begun or ended for this long
@@ -38,7 +40,11 @@ type Command =
 type Wait = Duration where it > 0s, "has to be more than 0"
 
 Options is cli.Cli {
-  machine as "MACHINE", setup as "SETUP", journal as "JOURNAL", command as "COMMAND"
+  machine as "MACHINE",
+  setup as "SETUP",
+  journal as "JOURNAL",
+  only as "--only NAME",
+  command as "COMMAND"
 }
 
 // The ways that a run can fail. Each one holds the message for the user.
@@ -50,6 +56,15 @@ fn read_json<T: Json + Owned>(file: cli.File, what: LogLine) -> T {
 
 fn print(text: Str, what: LogLine) {
   io.write_stdout(text) catch e { fail Failure.stopped("{what} is incomplete: {e}") }
+}
+
+fn select(names: [Text], saved: Setup) -> Selection {
+  unknown = names.filter(name => not saved.amps.has(name))
+  if unknown.min() is some(name) {
+    fail Failure.bad_input("--only names {name}, which isn't one of the setup's magnets")
+  }
+
+  Selection { names: Set.of(names) }
 }
 
 // Takes up the journal's restore, or begins one if there's none, as of a new poll.
@@ -70,27 +85,30 @@ fn take_up(folder: Path, server: Server, layout: Machine, groups: [Goals]) -> (R
   (job, snapshot)
 }
 
-// Returns whether every magnet is restored or unchanged, or in a dry run, whether every one would
-// be.
+// Returns whether every magnet that it lists is restored or unchanged, or in a dry run, whether
+// every one would be.
 fn run(machine_file: cli.File, setup_file: cli.File, folder: Path, options: Options) -> Bool {
   claim if options.dry_run { Server.start never called and io.save never called }
-  claim before report.results(job, _) {
+  claim before report.results(job, _, _) {
     last Setup.groups returned groups and job.groups.map(members => members.goals) == groups
   }
 
   claim if succeeds and not options.dry_run {
-    last report.results(job, _) returned _
-      and result == job.groups.all(members => members.is_restored() or members.stage is :unchanged)
+    last report.results(job, chosen, _) returned _
+      and result == every members in job.groups {
+        if chosen.has(members.goals) { members.is_restored() or members.stage is :unchanged }
+      }
   }
 
   layout = read_json<Machine>(machine_file, "the machine file")
   saved = read_json<Setup>(setup_file, "the setup")
   groups = saved.groups(layout) catch e { fail Failure.bad_input("{e}") }
+  chosen = select(options.only, saved)
   server = control.from_env() catch e { fail Failure.bad_input("{e}") }
 
   if options.dry_run {
     (job, snapshot) = take_up(folder, server, layout, groups)
-    plan = report.plan(job, layout, snapshot)
+    plan = report.plan(job, chosen, layout, snapshot)
     print(plan.text, "the list")
     return plan.restores_all
   }
@@ -98,7 +116,7 @@ fn run(machine_file: cli.File, setup_file: cli.File, folder: Path, options: Opti
   var record = journal.open(folder)
   (resumed, snapshot) = take_up(folder, server, layout, groups)
   var job = resumed, commentary = report.Commentary {}
-  commentary.update(job)
+  commentary.update(job, chosen)
 
   timing = Timing { poll_every: options.poll, patience: options.patience }
   ending = driver.drive(
@@ -106,13 +124,14 @@ fn run(machine_file: cli.File, setup_file: cli.File, folder: Path, options: Opti
     edit record,
     server,
     layout,
+    chosen,
     timing,
     snapshot,
-    now => commentary.update(now),
+    now => commentary.update(now, chosen),
     report.warn_of_failure,
   )
-  print(report.results(job, ending), "the list")
-  job.groups.all(each_group => each_group.is_done())
+  print(report.results(job, chosen, ending), "the list")
+  job.groups.all(each_group => each_group.is_done() or not chosen.has(each_group.goals))
 }
 
 // Prints the present setup, and returns whether it has every magnet.
@@ -131,7 +150,10 @@ fn run_save(machine_file: cli.File) -> Bool {
 }
 
 fn dispatch(options: Options) -> Bool {
-  if options.command is some(:save(machine_file)) { return run_save(machine_file) }
+  if options.command is some(:save(machine_file)) {
+    if not options.only.is_empty() { fail Failure.bad_input("save doesn't take --only") }
+    return run_save(machine_file)
+  }
 
   operands = (options.machine, options.setup, options.journal)
   (some(machine_file), some(setup_file), some(folder)) = operands

@@ -1586,3 +1586,122 @@ test "whatever fails, a trip since the save gets one sweep, and an unchanged gro
     expect moved_magnets() == ["B"] and history("B") == [25, 50, 75, 100, 75, 50, 25, 0, 25, 50]
   })
 }
+
+// ## Restoring only the magnets that are named
+
+fn install_three(power_limit_watts: machine.Watts = 1_000_000) {
+  magnets = ["A", "B", "C"].map(name => (plain(name), 50.0))
+  install_at(magnets, `{"A": 40, "B": 40, "C": 40}`, power_limit_watts)
+}
+
+// Returns the name in each row of a list or a plan.
+fn listed(run: CommandResult) -> List<Text> {
+  lines = run.stdout.lines()
+  lines[1..lines.size - 1].map(row => "{row.cut(' ').0}")
+}
+
+test "one journal restores the named magnet, then others, and then the rest" {
+  with_lab(() => {
+    install_three()
+    first = run_restore("--only B")
+    expect first.exit_code == 0 and moved_magnets() == ["B"] and history("B") == [30, 40]
+    expect first.stdout == """
+      MAGNET   SAVED     NOW  RESULT
+      B       40.000  40.000  restored
+      Restored: 1 of 1
+
+      """
+
+    second = run_restore("--only C --only B --only C")
+    expect second.exit_code == 0 and moved_magnets() == ["B", "C"]
+    expect listed(second) == ["B", "C"] and second.stdout.ends_with("\nRestored: 2 of 2\n")
+
+    third = run_restore()
+    expect third.exit_code == 0 and third.stdout.ends_with("\nRestored: 3 of 3\n")
+    for name in ["A", "B", "C"] { expect history(name) == [30, 40] }
+  })
+}
+
+test "a plan has only the named magnet, and the whole machine's power" {
+  with_lab(() => {
+    install_three(20_000)
+    planned = run_restore("--only B --dry-run")
+    expect planned.exit_code == 0 and Peers.calls == 1
+    expect planned.stdout == """
+      MAGNET     NOW            ROUTE  STEPS  GROUP PEAK  PLAN
+      B       50.000  30.000 > 40.000      2      2511 W  moves at once
+      Drawn now: 7533 of 20000 W
+
+      """
+  })
+}
+
+test "a named magnet may be unchanged, and nothing is said of the others" {
+  with_lab(() => {
+    names: List<machine.Name> = ["A", "B", "C", "D"]
+    install_at(names.map(name => (plain(name), 50.0)), `{}`)
+    for name in names { place(name, 50, 9, 0) }
+    write_saved_setup()
+    for name in ["A", "B"] { place(name, 55, 10, 0) }
+
+    run = run_restore("--only B --only C")
+    expect moved_magnets() == ["B"] and history("B") == [40, 50]
+    expect verdict(run, "B") == "restored" and verdict(run, "C") == "unchanged"
+    expect run.exit_code == 0 and run.stdout.ends_with("\nRestored: 1 of 2, unchanged: 1\n")
+    expect run.stderr.lines().all(line => line.starts_with("B: ") or line.starts_with("C: "))
+  })
+}
+
+test "a fault counts against a run only if its magnet is named" {
+  with_lab(() => {
+    install_at([(plain("A"), 50), (plain("B"), 50)], `{"A": 40, "B": 40}`)
+    Peers.happen(:trip("A"), Clock.now())
+    if each(true, false) {
+      expect run_restore("--only B --dry-run").exit_code == 0
+      run = run_restore("--only B")
+      expect run.exit_code == 0 and run.stdout.ends_with("\nRestored: 1 of 1\n")
+      expect history("B") == [30, 40] and not run.stderr.contains("A")
+    } else {
+      expect run_restore("--only A --dry-run").exit_code == 1
+      run = run_restore("--only A")
+      expect run.exit_code == 1 and run.stdout.ends_with("\nRestored: 0 of 1\n")
+      expect verdict(run, "A") == "needs a sweep: A tripped" and Peers.calls == 2
+    }
+  })
+}
+
+test "a name that isn't the setup's is refused before anything is done, as is a bad setup" {
+  with_lab(() => {
+    install_three()
+    (a_amps, options, complaint) = each(
+      (40, "--only C", "--only names C, which"),
+      (40, "--only b", "--only names b, which"),
+      (40, "--only A --only Z", "--only names Z, which"),
+      (40, "--only A,B", `--only names "A,B", which`),
+      (40, "--only=", `--only names "", which`),
+      (0, "--only B", "the saved current of A has to be"),
+    )
+    write_file("setup.json", "\{\"amps\": \{\"A\": {a_amps}, \"B\": 40\}\}")
+    run = run_restore("{options} {each("", "--dry-run")}")
+    expect run.exit_code == 2 and run.stdout == "" and run.stderr.contains(complaint)
+    expect Peers.calls == 0 and read_file("journal/restore.json") is none
+  })
+}
+
+test "a save refuses names" {
+  with_lab(() => {
+    run = run_command(each("save machine.json --only D", "--only D save machine.json"))
+    expect run.exit_code == 2 and run.stdout == "" and Peers.calls == 0
+    expect run.stderr == "magnet-restore: save doesn't take --only\n"
+  })
+}
+
+test "a named magnet brings those that are linked to it, in step and in the list" {
+  with_lab(() => {
+    expect listed(run_restore("--only Q2 --dry-run")) == ["Q1", "Q2"]
+    run = run_restore("--only Q2")
+    expect listed(run) == ["Q1", "Q2"] and moved_magnets() == ["Q1", "Q2"]
+    expect run.exit_code == 0 and run.stdout.ends_with("\nRestored: 2 of 2\n")
+    expect history("Q1") == [55, 35, 37.5, 40] and history("Q2") == [10, 10, 30, 50]
+  })
+}

@@ -8,6 +8,7 @@ import ./power { Shortage }
 import ./readings { Snapshot }
 import ./restore { Restore }
 import ./save
+import ./selection { Selection }
 import ./sequence { Sequence }
 import ./setup { Goal }
 
@@ -80,22 +81,27 @@ spec fn is_row_for(row: [Text], goal: Goal, members: Group) -> Bool {
     and (row[3] == "unchanged") == (members.stage is :unchanged)
 }
 
-fn result_rows(job: Restore, ending: Ending) -> List<List<Text>> {
-  claim result.size == job.groups.sum(members => members.goals.size)
+fn result_rows(job: Restore, chosen: Selection, ending: Ending) -> List<List<Text>> {
+  claim result.size
+    == job.groups.sum(members => if chosen.has(members.goals) { members.goals.size } else { 0 })
   claim every members in job.groups {
-    every goal in members.goals {
-      any row in result { is_row_for(row, goal, members) }
+    if chosen.has(members.goals) {
+      every goal in members.goals {
+        any row in result { is_row_for(row, goal, members) }
+      }
     }
   }
 
   claim every row in result {
     any members in job.groups {
-      any goal in members.goals { is_row_for(row, goal, members) }
+      chosen.has(members.goals) and any goal in members.goals { is_row_for(row, goal, members) }
     }
   }
 
   var rows = List<List<Text>>()
   for index, each_group in job.groups {
+    if not chosen.has(each_group.goals) { continue }
+
     verdict = outcome(each_group) else "unfinished: {why_unfinished(index, job, ending)}"
     for goal in each_group.goals {
       now = ending.snapshot.of(goal.magnet).amps
@@ -133,11 +139,11 @@ spec fn is_truly_unchanged(name: Str, job: Restore, snapshot: Snapshot) -> Bool 
   }
 }
 
-// Lists each magnet of the setup, and whether it's restored.
-pub fn results(job: Restore, ending: Ending) -> Text {
+// Lists each magnet of the chosen groups, and whether it's restored.
+pub fn results(job: Restore, chosen: Selection, ending: Ending) -> Text {
   proved require job.has_seen(ending.snapshot)
   claim before unicode.format_table(rows, _) {
-    rows.size > 0 and rows[1..] == result_rows(job, ending)
+    rows.size > 0 and rows[1..] == result_rows(job, chosen, ending)
   }
 
   claim before unicode.format_table(rows, _) {
@@ -154,7 +160,7 @@ pub fn results(job: Restore, ending: Ending) -> Text {
   }
 
   heading: List<List<Text>> = [["MAGNET", "SAVED", "NOW", "RESULT"]]
-  rows = result_rows(job, ending)
+  rows = result_rows(job, chosen, ending)
   restored = rows.count(row => row[3] == "restored")
   unchanged = rows.count(row => row[3] == "unchanged")
   note = if unchanged > 0 { ", unchanged: {unchanged}" } else { "" }
@@ -172,22 +178,24 @@ fn turns_left(work: Sequence, member: Size) -> Text {
 pub data Plan { text: Text, restores_all: Bool }
 
 // Says what a run would do now. The groups that would move come first, in the order of their turns.
-pub fn plan(job: Restore, layout: Machine, snapshot: Snapshot) -> Plan {
-  demands = job.demands(snapshot)
+pub fn plan(job: Restore, chosen: Selection, layout: Machine, snapshot: Snapshot) -> Plan {
+  demands = job.demands(snapshot, chosen)
+  paused = job.paused(snapshot, chosen)
   spare = job.spare_watts(layout, snapshot)
-  queued = power.queue(demands, spare)
-  starting = power.admit(demands, spare).size
+  queued = power.queue(demands, spare, paused)
+  starting = power.admit(demands, spare, paused).size
 
   var verdicts = Map<Int, Text>()
   for turn, demand in queued {
     verdicts[demand.group] = if turn < starting { "moves at once" } else { "waits for power" }
   }
 
-  for index, shortage in power.shortages(demands, spare) {
+  for index, shortage in power.shortages(demands, spare, paused) {
     _ = verdicts.get_or_insert(index, lack_of_power(shortage, job))
   }
 
   for index, each_group in job.groups {
+    if not chosen.has(each_group.goals) { continue }
     if outcome(each_group) is some(verdict) { verdicts[index] = verdict }
   }
 
@@ -218,8 +226,8 @@ pub fn plan(job: Restore, layout: Machine, snapshot: Snapshot) -> Plan {
   listing = unicode.format_table(rows, [:left, :right, :right, :right, :right])
   Plan {
     text: "{listing}Drawn now: {layout.power_limit_watts - spare} of {layout.power_limit_watts} W\n",
-    restores_all: queued.size + job.groups.count(each_group => each_group.is_done())
-      == job.groups.size,
+    restores_all: queued.size
+      == job.groups.count(each_group => chosen.has(each_group.goals) and not each_group.is_done()),
   }
 }
 
@@ -261,9 +269,10 @@ pub fn warn_of_unsaved(sets: [List<Magnet>], snapshot: Snapshot) {
 // What each group was last said to be doing.
 pub data Commentary { said: Map<Int, Text> = Map() }
 
-// Prints a line on standard error for each group that has gone on to something else.
-pub fn Commentary.update(edit self, job: Restore) {
+// Prints a line on standard error for each chosen group that has gone on to something else.
+pub fn Commentary.update(edit self, job: Restore, chosen: Selection) {
   for index, each_group in job.groups {
+    if not chosen.has(each_group.goals) { continue }
     doing = activity(each_group) else continue
     if @said.get(index) == doing { continue }
 

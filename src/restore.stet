@@ -7,6 +7,7 @@ import ./machine { Amps, Machine, Magnet }
 import ./power { Demand, Magnitude }
 import ./readings { Reading, Snapshot }
 import ./route
+import ./selection { Selection }
 import ./sequence { Sequence }
 import ./setup { Goal, Goals }
 
@@ -232,8 +233,8 @@ fn Restore.demand(self, index: Size, snapshot: Snapshot) -> Demand? {
   Demand { group: index, now, peak, end, pending, has_begun: wanting.stage is :moving(_) }
 }
 
-// Returns the power that each group with work left asks for.
-pub fn Restore.demands(self, snapshot: Snapshot) -> List<Demand> {
+// Returns the power that each chosen group with work left asks for.
+pub fn Restore.demands(self, snapshot: Snapshot, chosen: Selection) -> List<Demand> {
   claim every asked in result {
     asked.group < @groups.size and is_demand_of(asked, @groups[asked.group], snapshot)
   }
@@ -241,7 +242,7 @@ pub fn Restore.demands(self, snapshot: Snapshot) -> List<Demand> {
   claim every asked in result { has_ends_of(asked, @groups[asked.group], snapshot) }
   claim every index: Size { power.asks(result, index) <= 1 }
   claim every index, members in @groups {
-    if is_under_way(members) {
+    if is_under_way(members) and chosen.has(members.goals) {
       any asked in result { asked.group == index }
     }
   }
@@ -252,10 +253,22 @@ pub fn Restore.demands(self, snapshot: Snapshot) -> List<Demand> {
       power.asks(demands, other) <= if other < index { 1 } else { 0 }
     }
 
+    if not chosen.has(@groups[index].goals) { continue }
     if @demand(index, snapshot) is some(demand) { demands.push(demand) }
   }
 
   demands
+}
+
+// Returns the power that will be needed by each group that has begun and is left for later.
+pub fn Restore.paused(self, snapshot: Snapshot, chosen: Selection) -> List<Demand> {
+  var paused = List<Demand>()
+  for index, members in @groups {
+    if members.stage is not :moving(_) or chosen.has(members.goals) { continue }
+    if @demand(index, snapshot) is some(demand) { paused.push(demand) }
+  }
+
+  paused
 }
 
 // The ramps to send to one group, in order, and the revisions that the first of them depends on.
@@ -297,14 +310,15 @@ spec fn draws_no_more(move: Move, snapshot: Snapshot) -> Bool {
   worst_watts(move.magnet, snapshot, move.to.abs()) <= worst_watts(move.magnet, snapshot, none)
 }
 
-// Releases the next steps that there's power for, and returns a batch for each group that has
-// power. A batch is empty while its group's ramps are under way. `is_held` picks groups to pass
-// over.
+// Releases the next steps that there's power for, and returns a batch for each chosen group that
+// has power. A batch is empty while its group's ramps are under way. `is_held` picks chosen groups
+// to pass over, with no power kept for them.
 pub fn Restore.advance(
   edit self,
   layout: Machine,
   snapshot: Snapshot,
   is_held: fn(Size) -> Bool,
+  chosen: Selection = Selection {},
 ) -> List<Batch> {
   proved require @has_seen(snapshot)
   claim @has_seen(snapshot)
@@ -326,9 +340,11 @@ pub fn Restore.advance(
     batch.group < @groups.size and (spare >= 0 or (old @groups)[batch.group].stage is :moving(_))
   }
 
-  // While a group that has begun is left waiting, none starts that would end up drawing more.
+  // While a chosen group that has begun is left waiting, none starts that would end up drawing
+  // more.
   claim every index, other in old @groups {
     if is_under_way(other)
+        and chosen.has(other.goals)
         and not is_held(index)
         and every batch in result { batch.group != index } {
       every batch in result {
@@ -338,20 +354,22 @@ pub fn Restore.advance(
     }
   }
 
-  demands = @demands(snapshot).filter(demand => not is_held(demand.group))
-  granted = power.admit(demands, @spare_watts(layout, snapshot))
+  demands = @demands(snapshot, chosen).filter(demand => not is_held(demand.group))
+  paused = @paused(snapshot, chosen)
+  granted = power.admit(demands, @spare_watts(layout, snapshot), paused)
   prove every index: Size {
     power.asks(granted, index) <= power.asks(demands, index) <= 1
   }
 
   prove every index, other in @groups {
-    if is_under_way(other) and not is_held(index) {
+    if is_under_way(other) and chosen.has(other.goals) and not is_held(index) {
       any asked in demands { asked.group == index and asked.has_begun }
     }
   }
 
   prove every index, other in @groups {
     if is_under_way(other)
+        and chosen.has(other.goals)
         and not is_held(index)
         and every given in granted { given.group != index } {
       every demand in granted { demand.has_begun or demand.end <= demand.now }
