@@ -1705,3 +1705,178 @@ test "a named magnet brings those that are linked to it, in step and in the list
     expect history("Q1") == [55, 35, 37.5, 40] and history("Q2") == [10, 10, 30, 50]
   })
 }
+
+// ## Groups that are left for later
+
+test "a group that's left for later is watched, and what happens to it counts in a later run" {
+  with_lab(() => {
+    save_three()
+    place("B", 55, 10, 0)
+    event = each(lab.Event.touch("A"), lab.Event.trip("A"), lab.Event.drift("A"))
+    Peers.events[3] = event
+    Peers.events[4] = :stray("A", 0)
+    first = run_restore("--only B")
+    expect first.exit_code == 0 and moved_magnets() == ["B"] and not first.stderr.contains("A")
+
+    Peers.clear_faults()
+    later = run_restore(each("", "--only A"))
+    if event is :touch(_) {
+      expect verdict(later, "A") == "left alone: someone else changed A"
+    } else {
+      expect verdict(later, "A") == "restored"
+      expect history("A").last_items(7) == [100, 75, 50, 25, 0, 20, 40]
+    }
+  })
+}
+
+test "a ramp that's due isn't sent while its group is left for later" {
+  with_lab(() => {
+    Peers.forbidden = "Q2"
+    expect run_restore("--only Q1").exit_code == 1
+
+    Peers.forbidden = none
+    expect run_restore("--only D").exit_code == 0
+    expect history("Q1") == [55] and history("Q2").is_empty()
+    expect run_restore().exit_code == 0
+    expect_each_sequence_once()
+  })
+}
+
+test "an older journal is carried on with a name" {
+  with_lab(() => {
+    install_at([(plain("A"), 100)], `{"A": 40}`)
+    write_file("journal/restore.json", older_journal)
+    place("A", 76.667, 1, 0)
+    Peers.supplies["A"].changed_by = "restore-1"
+    expect run_restore("--only A").exit_code == 0 and history("A") == [53.334, 30, 40]
+  })
+}
+
+test "neither a run nor its plan counts on power from a group that's left for later" {
+  with_lab(() => {
+    write_machine(14_600)  // D's top fits only once Q1 has come down.
+    planned = run_restore("--only D --dry-run")
+    expect planned.exit_code == 1 and verdict(planned, "D").ends_with(" W not enough power")
+
+    run = run_restore("--only D")
+    expect run.exit_code == 1 and verdict(run, "D") == "unfinished: not enough power"
+    expect Peers.calls == 2
+  })
+}
+
+test "a named magnet doesn't wait for a group that hasn't begun, or for others' ramps to end" {
+  with_lab(() => {
+    borrow_during_sweep(1)
+    Peers.supplies["X"].rating.ramp_time = 1h
+    expect verdict(run_restore("--only B --dry-run"), "B").ends_with(" W moves at once")
+
+    process = start_command("machine.json setup.json journal --only B")
+    expect process.wait_for_exit(10s) == 0 and moved_magnets() == ["B"]
+  })
+}
+
+test "a named magnet doesn't take for good the room of a sweep that's left for later" {
+  with_lab(() => {
+    borrow_during_sweep(each(0.0, 35.0))
+    kill_after(1500ms)
+    wait(2s)
+
+    planned = run_restore("--only B --dry-run")
+    expect planned.exit_code == 1 and listed(planned) == ["B"]
+    expect verdict(planned, "B").ends_with(" W power is kept for A")
+
+    run = run_restore("--only B")
+    expect run.exit_code == 1 and verdict(run, "B") == "unfinished: power is kept for A"
+    expect run.stderr == "" and history("A") == [75] and history("B").is_empty()
+
+    Peers.happen(:send("X", 0), Clock.now())
+    expect run_restore("--only B --only A").exit_code == 0
+    expect history("A") == [75, 100, 75, 50, 25, 0, 20] and history("B") == [10, 35, 60]
+  })
+}
+
+test "a named magnet may sweep in the room of one that's left for later, if it gives enough back" {
+  with_lab(() => {
+    // A's top takes 10,021 W, and B ends at 907 W.
+    limit = each(10_927, 10_928)
+    install_at([(sweeping("A"), 0), (sweeping("B"), 10)], `{"A": 20, "B": 30}`, limit)
+    kill_after(500ms, "machine.json setup.json journal --only A")
+
+    planned = run_restore("--only B --dry-run")
+    run = run_restore("--only B")
+    expected = if limit == 10_928 { "restored" } else { "unfinished: power is kept for A" }
+    expect verdict(run, "B") == expected and planned.exit_code == run.exit_code
+    expect history("A") == [25]
+
+    expect run_restore().exit_code == 0 and history("A") == [25, 50, 75, 100, 75, 50, 25, 0, 20]
+  })
+}
+
+// A run with some of the four names, or with none, that may be killed.
+data Errand { is_named: [Bool; 4], killed_after: Tenths? }
+
+test "whatever is named in turn, only listed magnets move, and none repeats a step" (
+  currents: [(Present, Target); 4],
+  headroom: Headroom,
+  errands: [Errand; 3],
+) {
+  set_time_limit(120s)
+  names: List<Text> = ["Q1", "Q2", "D", "X"]
+  with_lab(() => {
+    var targets = Map<Text, Int>()
+    for i, (present, target) in currents {
+      place(names[i], F64(present), 0, 0)
+      targets[names[i]] = target
+    }
+
+    write_file("setup.json", "\{\"amps\": {json.encode(targets)}\}")
+
+    // One whole run, with ample power, shows the steps that each magnet needs.
+    write_machine(50_000)
+    at_first = copy Peers.supplies
+    expect run_command("machine.json setup.json whole").exit_code == 0
+    needed = names.map(name => history(name))
+    Peers.supplies = at_first
+
+    write_machine(currents.sum(((present, _)) => present * present) + headroom)
+    for errand in errands {
+      var options = "", links = Set<Text>()
+      for i, name in names {
+        if not errand.is_named[i] { continue }
+        options = "--only {name} {options}"
+        links.add(Peers.supplies[name].link)
+      }
+
+      shown = names.filter(name => links.is_empty() or links.has(Peers.supplies[name].link))
+      before = names.map(name => history(name))
+      if errand.killed_after is some(tenths) {
+        kill_after(100ms * tenths, "machine.json setup.json journal {options}")
+        wait(100ms)  // A ramp that it sent may still be on its way.
+      } else {
+        planned = run_restore("{options} --dry-run")
+        run = run_restore(options)
+        expect listed(run) == shown and listed(planned).sorted() == shown.sorted()
+        if planned.exit_code == 0 { expect run.exit_code == 0 }
+        for i, name in names {
+          if run.exit_code == 0 and shown.has(name) { expect history(name) == needed[i] }
+        }
+      }
+
+      for i, name in names { expect shown.has(name) or history(name) == before[i] }
+    }
+
+    write_machine(50_000)
+    expect run_restore().exit_code == 0 and names.map(name => history(name)) == needed
+  })
+}
+
+test "whatever fails, a sweep that's left for later gets no ramp, and loses no step" {
+  set_time_limit(120s)
+  with_lab(() => {
+    kill_after(500ms)
+    _ = simulate(() => run_restore("--only Q1"))
+    expect history("D") == [75]
+    expect run_restore().exit_code == 0
+    expect_each_sequence_once()
+  })
+}
