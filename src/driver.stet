@@ -116,6 +116,11 @@ pub fn drive(
       and every Server.poll returned polled { job.overlooks_nothing_in(polled) }
   }
 
+  // No ramp goes to a magnet that's left for later.
+  claim before Server.start(_, ramp) {
+    chosen.lists((old job).groups.map(members => members.goals), ramp.magnet)
+  }
+
   // No ramp is sent until the round that decided on it has been kept.
   claim before Server.start(_, _) {
     Restore.advance called and after Restore.advance(_) returned _ { Journal.keep returned _ }
@@ -134,6 +139,7 @@ pub fn drive(
     invariant job.overlooks_nothing_in(old first)
     invariant every Server.poll returned polled { job.overlooks_nothing_in(polled) }
 
+    spec earlier = job
     now = Clock.monotonic()
     batches = job.advance(layout, snapshot, group => calls.refusals.has(group), chosen)
 
@@ -169,5 +175,6 @@ pub fn drive(
 
     snapshot = next_poll(server, layout, timing, deadline)
     job.observe(snapshot)
+    proof restore.nothing_is_overlooked_later(earlier, job)
   }
 }

@@ -59,6 +59,11 @@ fn print(text: Str, what: LogLine) {
 }
 
 fn select(names: [Text], saved: Setup) -> Selection {
+  claim succeeds == every name in names { saved.amps.has(name) }
+  claim if succeeds {
+    every name: Text { result.names.has(name) == names.has(name) }
+  }
+
   unknown = names.filter(name => not saved.amps.has(name))
   if unknown.min() is some(name) {
     fail Failure.bad_input("--only names {name}, which isn't one of the setup's magnets")
@@ -98,6 +103,26 @@ fn run(machine_file: cli.File, setup_file: cli.File, folder: Path, options: Opti
       and result == every members in job.groups {
         if chosen.has(members.goals) { members.is_restored() or members.stage is :unchanged }
       }
+  }
+
+  // The ramps and the list go by the same groups, which are those of the command line's names.
+  claim select.calls.size <= 1 and Setup.groups.calls.size <= 1
+  claim before select(names, _) { names == options.only }
+  claim before report.results(_, shown, _) { last select returned chosen and shown == chosen }
+  claim before Server.start(_, ramp) {
+    last Setup.groups returned groups
+      and last select returned chosen
+      and chosen.lists(groups, ramp.magnet)
+  }
+
+  // A run never succeeds without a magnet that was asked for.
+  claim if succeeds and result and not options.dry_run {
+    last report.results(job, _, _) returned _ and every name in options.only {
+      any members in job.groups {
+        (members.is_restored() or members.stage is :unchanged)
+          and any goal in members.goals { goal.magnet.name == name }
+      }
+    }
   }
 
   layout = read_json<Machine>(machine_file, "the machine file")

@@ -52,8 +52,21 @@ fn Demand.takes_power(self) -> Bool { @end > @now }
 // The power that it takes for good.
 fn Demand.gain(self) -> Load { max(@end - @now, 0) }
 
+pub spec fn kept_by(demands: [Demand]) -> Int {
+  demands.sum(demand => max(demand.end - demand.now, 0))
+}
+
+// Whether each of these groups has room for its peak, even if all the others finish first.
+pub spec fn can_each_finish(paused: [Demand], room: Int) -> Bool {
+  every last in paused {
+    last.peak - last.now <= room - (kept_by(paused) - max(last.end - last.now, 0))
+  }
+}
+
 // Returns the room in which these groups can finish one at a time, in any order.
 fn room_to_finish(paused: [Demand]) -> Int {
+  claim can_each_finish(paused, result)
+
   var gains = 0, highest_climb = 0
   for demand in paused {
     gains += demand.gain()
@@ -93,6 +106,10 @@ pub spec fn yields_to_begun(demand: Demand, ahead: [Demand], demands: [Demand]) 
   }
 }
 
+pub spec fn starts_to_keep(demand: Demand) -> Bool {
+  not demand.has_begun and demand.end > demand.now
+}
+
 // Returns the groups in the order that they get power, without those that won't fit in their turn.
 // If one of those has begun, it also leaves out all that would start and end up drawing more.
 // `spare` is the limit less all that's drawn now, and is negative if others have gone over it.
@@ -100,6 +117,9 @@ pub fn queue(demands: [Demand], spare: Int, paused: [Demand] = []) -> List<Deman
   claim every demand in result { demands.has(demand) }
   claim every group: Size { asks(result, group) <= asks(demands, group) }
   claim every i, demand in result { yields_to_begun(demand, result[..i], demands) }
+  claim every i, earlier in result {
+    every j in i..result.size { starts_to_keep(result[j]) or not starts_to_keep(earlier) }
+  }
 
   var queued = List<Demand>(), room = spare, is_keeping_power = false
   reserved = room_to_finish(paused)
@@ -147,6 +167,11 @@ pub fn admit(demands: [Demand], spare: Int, paused: [Demand] = []) -> List<Deman
 
   // While a group that has begun goes without, none starts that would leave it with less.
   claim every demand in result { yields_to_begun(demand, result, demands) }
+
+  // Nor does one start that would leave a paused group unable to finish.
+  claim if any demand in result { starts_to_keep(demand) } {
+    can_each_finish(paused, spare - kept_by(result))
+  }
 
   var admitted = List<Demand>(), room = spare
   queued = queue(demands, spare, paused)

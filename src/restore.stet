@@ -49,6 +49,13 @@ pub spec fn Restore.overlooks_nothing_in(self, snapshot: Snapshot) -> Bool {
   }
 }
 
+pub proof fn nothing_is_overlooked_later(was: Restore, now: Restore) {
+  require continues(was, now)
+  claim every polled: Snapshot {
+    if was.overlooks_nothing_in(polled) { now.overlooks_nothing_in(polled) }
+  }
+}
+
 pub fn Restore.new(id: Text, groups: [Goals], snapshot: Snapshot) -> Restore {
   claim result.groups.size == groups.size
   claim every i, goals in groups { result.groups[i].goals == goals }
@@ -240,6 +247,7 @@ pub fn Restore.demands(self, snapshot: Snapshot, chosen: Selection) -> List<Dema
   }
 
   claim every asked in result { has_ends_of(asked, @groups[asked.group], snapshot) }
+  claim every asked in result { chosen.has(@groups[asked.group].goals) }
   claim every index: Size { power.asks(result, index) <= 1 }
   claim every index, members in @groups {
     if is_under_way(members) and chosen.has(members.goals) {
@@ -262,6 +270,12 @@ pub fn Restore.demands(self, snapshot: Snapshot, chosen: Selection) -> List<Dema
 
 // Returns the power that will be needed by each group that has begun and is left for later.
 pub fn Restore.paused(self, snapshot: Snapshot, chosen: Selection) -> List<Demand> {
+  claim every members in @groups {
+    if is_under_way(members) and not chosen.has(members.goals) {
+      any asked in result { asked.peak - asked.now == wanted_watts(members, snapshot) }
+    }
+  }
+
   var paused = List<Demand>()
   for index, members in @groups {
     if members.stage is not :moving(_) or chosen.has(members.goals) { continue }
@@ -305,6 +319,17 @@ spec fn wanted_by(batches: [Batch], groups: [Group], snapshot: Snapshot) -> Int 
   })
 }
 
+// What a group will add for good. One that gives power back counts for nothing.
+spec fn kept_watts(members: Group, snapshot: Snapshot) -> Int {
+  max(final_watts(members) - present_watts(members, snapshot), 0)
+}
+
+spec fn kept_by(batches: [Batch], groups: [Group], snapshot: Snapshot) -> Int {
+  batches.sum(batch => {
+    if batch.group < groups.size { kept_watts(groups[batch.group], snapshot) } else { 0 }
+  })
+}
+
 // Whether a ramp would have its magnet draw no more than the poll shows that it may already.
 spec fn draws_no_more(move: Move, snapshot: Snapshot) -> Bool {
   worst_watts(move.magnet, snapshot, move.to.abs()) <= worst_watts(move.magnet, snapshot, none)
@@ -323,6 +348,9 @@ pub fn Restore.advance(
   proved require @has_seen(snapshot)
   claim @has_seen(snapshot)
   claim every batch in result { @calls_for(batch, snapshot) }
+  claim every batch in result {
+    batch.group < @groups.size and chosen.has(@groups[batch.group].goals)
+  }
 
   // A round never takes the machine over its limit, nor further over it than others have.
   claim @worst_total(layout, snapshot)
@@ -354,6 +382,17 @@ pub fn Restore.advance(
     }
   }
 
+  // If such a group starts, each one that has begun and is left for later will still have its room.
+  claim every other in old @groups {
+    if is_under_way(other) and not chosen.has(other.goals) {
+      wanted_watts(other, snapshot) + kept_by(result, old @groups, snapshot) <= spare
+        or every batch in result {
+          was = (old @groups)[batch.group]
+          was.stage is :moving(_) or final_watts(was) <= present_watts(was, snapshot)
+        }
+    }
+  }
+
   demands = @demands(snapshot, chosen).filter(demand => not is_held(demand.group))
   paused = @paused(snapshot, chosen)
   granted = power.admit(demands, @spare_watts(layout, snapshot), paused)
@@ -376,6 +415,13 @@ pub fn Restore.advance(
     }
   }
 
+  prove every other in @groups {
+    if is_under_way(other) and not chosen.has(other.goals) {
+      wanted_watts(other, snapshot) + power.kept_by(granted) <= spare
+        or every demand in granted { demand.has_begun or demand.end <= demand.now }
+    }
+  }
+
   var batches = List<Batch>()
   for turn, demand in granted {
     invariant continues(old self, self) and @has_seen(snapshot)
@@ -394,6 +440,7 @@ pub fn Restore.advance(
     invariant wanted_by(batches, old @groups, snapshot)
       == granted[..turn].sum(each => each.peak - each.now)
 
+    invariant kept_by(batches, old @groups, snapshot) == power.kept_by(granted[..turn])
     invariant spare >= 0 or every batch in batches {
       every move in batch.moves { draws_no_more(move, snapshot) }
     }
