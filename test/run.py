@@ -47,6 +47,17 @@ def the_example_survives_a_kill_and_an_operator():
     assert server.supplies["BEND1"].history == [300, 400, 300, 200, 100, 0, 91.25, 182.5]
 
 
+def a_name_is_checked_and_brings_its_link():
+    server = control_server.start(json.loads((example / "machine.json").read_text()), port + 3, ramp_seconds=0.01)
+    arguments = [example / "machine.json", example / "setup.json", "named"]
+    assert finish(start(server, *arguments, "--only", "qd")) == (2, "")
+    assert not os.path.exists("named")
+
+    code, output = finish(start(server, "--only", "QD", *arguments))
+    assert code == 0 and output.endswith("Restored: 2 of 2\n"), output
+    assert [name for name, supply in server.supplies.items() if supply.history] == ["QF", "QD"]
+
+
 # As many magnets as a large ring has, in linked fours, with power for about half to sweep at once.
 def write_large_machine(count):
     names = [f"M{i}" for i in range(count)]
@@ -95,7 +106,18 @@ def the_largest_save_is_accepted(count=135_000):
     code, output = finish(start(server, "machine.json", "setup.json", "largest"))
     assert code == 0 and output.endswith(f"Restored: 0 of {count}, unchanged: {count}\n"), output[-500:]
 
+    # Of two groups that have changed, only the one that's among 5,000 names is moved.
+    with server.lock:
+        for name in ["M0", "M4"]:
+            server.supplies[name].ramp(33, "ann")
+    time.sleep(0.5)
+    names = [f"--only=M{i}" for i in range(1, 40_000, 8)]
+    code, output = finish(start(server, "machine.json", "setup.json", "some", *names))
+    assert code == 0 and output.endswith("Restored: 4 of 20000, unchanged: 19996\n"), output[-500:]
+    assert server.supplies["M0"].history == [33, 100, 0, 50] and server.supplies["M4"].history == [33]
+
 
 the_example_survives_a_kill_and_an_operator()
+a_name_is_checked_and_brings_its_link()
 a_large_machine_is_restored(int(os.environ.get("MAGNETS", 4000)))
 the_largest_save_is_accepted()
