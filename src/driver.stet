@@ -175,6 +175,7 @@ pub fn drive(
 
     snapshot = next_poll(server, layout, timing, deadline)
     job.observe(snapshot)
+    prove job.overlooks_nothing_in(snapshot)
     proof restore.nothing_is_overlooked_later(earlier, job)
   }
 }
