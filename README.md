@@ -2,7 +2,7 @@
 
 `magnet-restore` returns accelerator magnets to a saved setup. It brings each current up from below, after a full sweep where one is required, moves linked magnets in step, and stays within a shared power limit. Then it lists the magnets that are truly restored.
 
-    magnet-restore MACHINE SETUP JOURNAL [--dry-run] [--poll 1s] [--patience 10m]
+    magnet-restore MACHINE SETUP JOURNAL [--only NAME]... [--dry-run] [--poll 1s] [--patience 10m]
     magnet-restore save MACHINE > SETUP
 
 `CONTROL_URL` is the control server's address, and `CONTROL_TOKEN` is its bearer token, if it wants one. JOURNAL is a folder for this one restore. **After any interruption, run the same command again.** It carries on from the last confirmed step, and repeats a sweep only for a group that has tripped or strayed. For a new restore, name a new folder.
@@ -11,7 +11,7 @@
 
 | Exit code | Meaning |
 |-|-|
-| 0 | Every magnet is restored or unchanged, or in a dry run, would be. For `save`, every one is saved |
+| 0 | Every magnet in the list is restored or unchanged, or in a dry run, would be. For `save`, every one is saved |
 | 1 | Some aren't, and the list says why. For `save`, standard error does |
 | 2 | A mistake in the command line, the settings or the two files |
 | 3 | The server or the journal couldn't be used, so there's no list or setup |
@@ -21,11 +21,20 @@ A group that the run ends without finishing is listed as `unfinished: `, with th
 | Reason | When |
 |-|-|
 | `the server refused a ramp with 403` | The status was one that isn't worth trying again |
-| `not enough power`, or `power is kept for A` | None of its magnets is ramping, and it's waiting for power. The second means that it would fit now, but A's group has begun and lacks the power to finish |
+| `not enough power`, or `power is kept for A` | None of its magnets is ramping, and it's waiting for power. The second means that it would fit now, but A's group has begun and lacks the power to finish, or is left for later and would then lack it |
 | `the server answered a ramp with 503`, or `the server didn't answer a ramp` | A ramp is still due, and that's how the last call for it went |
 | `the server is too slow` | A ramp is still due, and was held back because its poll was over 5 s old |
 | `B is still ramping` | B is its first magnet that is |
 | `gave up waiting` | The patience ran out, and none of those is true |
+
+## Restoring only some magnets
+`--only NAME` restores that magnet **and any that are linked to it**, and leaves the rest of the setup for later. Give it once for each name, which has to be exactly that of a magnet in the setup. `save` refuses it.
+
+What's left for later gets no command, no row and no line on standard error, and doesn't count in the `Restored:` line or the exit code. It does count toward the power, and is still watched, so if an operator touches it, a later run with that journal leaves it alone.
+
+The names belong to the run. One journal may be used with some names, then with others or with none, and that repeats no step. To take back a magnet that was retuned since a journal began, name a new folder.
+
+If a group has begun and is left for later, it keeps the power that it needs to finish. A named magnet that would use that up isn't started, and its row says `unfinished: power is kept for A`. Name A too, to let it go first.
 
 ## Saving, and restoring from a save
 `save` polls once, sends no ramp, and prints a setup that has each magnet's setpoint and its counts of changes and trips. It leaves out a whole group if one of its magnets has a fault, is ramping or isn't at its setpoint, and says so on standard error, as in `A, B: not saved, since B is ramping`. If no group is left, it prints no setup.
@@ -44,6 +53,7 @@ A save may have currents that can't be approached from below, such as 0 A on a o
 - **An operator's ramp just after a poll, or a second restore, can take the machine over its power limit.** The restore keeps to the limit as of its last poll, and the server doesn't enforce it.
 - **A trip that was cleared before the save gets no sweep.** If the setup has no counts, nor does one that was cleared before the journal began. The magnet can be listed as restored without one, unless its group has to sweep for another reason, such as `always_sweep`.
 - **A dry run doesn't foresee that a group will make room for one that has begun.** It says `not enough power` for the one that has begun and exits 1, though a run may then restore them all.
+- **Names can force an order that a whole run would have avoided.** No power is kept for a group that's left for later and hasn't begun, and a named group that has begun doesn't wait for one that's left. Under a tight limit, what's left may then lack the room for its sweep.
 - **A wrong reading is remembered only by a journal that saved it.** If only a dry run, another journal's run, or a run that was cut off before it could save has seen it, and the magnet then reads right again, its group can be listed as unchanged.
 
 ## Try it
@@ -104,14 +114,16 @@ Proved:
 - **Unchanged groups.** A group starts out unchanged just if a journal's first poll matches the save. It ends a run so only if every poll of that run did too. It gets no ramps, and once it isn't unchanged, no later round or run that has read the journal makes it so.
 - **Operators.** A group is left alone once a poll shows a change in a magnet's counts or setpoint that its trips and one ramp of ours don't explain. It then stays that way, in any run that has read the journal too, and gets no ramps.
 - **Ramps.** Each ramp that's sent is the released step of a magnet that hasn't been seen to accept it. Its `if_revisions` has every magnet of the group, at the revision in the poll that the group last took in, plus our own ramps to it in that round, each of which the server answered with 2xx. No ramp is sent until the state that calls for it has been saved, and a dry run neither sends a ramp nor saves.
-- **Power.** The machine's worst case counts each magnet at the largest of its reading, its setpoint and any ramp of ours that could still arrive, the last two with its tolerance, and adds `ramp_watts` if it is or may be ramping. A round never takes that over the limit, nor further over it than others have. While it's over, no ramp that would add to its magnet's power is sent, or sent again. The groups that move fit even if they all peak at once. In a round in which a group that has begun gets no power, and hasn't been refused a ramp, no group starts that would end up counting for more than it does now. Every ramp that's due is counted, and stays so until a revision has changed that makes it stale. This is as of the poll: it can't allow for what an operator does afterward.
-- **The list.** It has one row for each magnet of the setup. A row says `restored` just if its group's whole sequence is confirmed, and then the poll that the list shows has that magnet at rest at its saved current. It says `unchanged` just if its group is, and then that poll matches the save for the whole group.
+- **Power.** The machine's worst case counts each magnet at the largest of its reading, its setpoint and any ramp of ours that could still arrive, the last two with its tolerance, and adds `ramp_watts` if it is or may be ramping. A round never takes that over the limit, nor further over it than others have. While it's over, no ramp that would add to its magnet's power is sent, or sent again. The groups that move fit even if they all peak at once. In a round in which a group that has begun gets no power, and has been neither refused a ramp nor left for later, no group starts that would end up counting for more than it does now. If one does start, each group that has begun and is left for later has room for its peak, beside all that the round's groups will add for good. Every ramp that's due is counted, and stays so until a revision has changed that makes it stale. This is as of the poll: it can't allow for what an operator does afterward.
+- **Names.** With `--only`, a ramp goes only to a magnet whose group has one of the names, and the list has just those groups. A run that isn't a dry run succeeds only if every named magnet is restored or unchanged.
+- **The list.** It has one row for each magnet of the setup that isn't left for later. A row says `restored` just if its group's whole sequence is confirmed, and then the poll that the list shows has that magnet at rest at its saved current. It says `unchanged` just if its group is, and then that poll matches the save for the whole group.
 
 Only tested, mostly by running the whole command against a fake server. Its magnets have different ranges, signs, resistances, speeds and `ramp_watts`, and it checks the range, the step size, the links, the touched magnets and the power at every ramp:
 - Reading the files, the server's replies and the journal, passing on the machine file's limit, and turning the list and the plan into text and an exit code.
 - That `save` checks the machine file, prints its setup in order as JSON that reads back, and names the groups that it leaves out.
 - The cause that the plan gives for a sweep, and the `not moved` rows.
 - That a valid setup without counts is accepted, that a valid setup does get restored, and that the groups are given an order in which their peaks fit the limit whenever one exists.
+- That a dry run exits 0 only if a run would, that the plan and standard error leave out what's left for later, and that a change of names repeats no step.
 - That magnets whose ramps hang don't stop the others.
 - The reason that's given for an unfinished group, whose power is said to be kept, and the warning of a failed call.
 - That the parts work together through kills, power cuts, disk failures, lost and late calls, touches and trips, and that an interruption alone repeats no step.
