@@ -102,30 +102,35 @@ Currents have up to three decimal places and are within ±100,000 A. A resistanc
 The server answers 2xx if it has taken the ramp. It has to refuse with 409 if the magnet has a fault, or if any magnet in `if_revisions` is at another revision. That's what makes a repeated or late ramp harmless, and keeps the restore off a group that an operator touched a moment ago.
 
 ## What's proved, and what's only tested
-The proofs run from the two files and the polls, once they've been read, to the body of each ramp, the rows of the list and the setup that a save makes. They don't cover a call that panics.
+The proofs begin once the two files, the journal and the server's replies have been read. They end at the ramps that are sent, the rows of the list and the setup that a save makes. They don't cover a crash from a bug.
+
+A *group* is a link, or one magnet that has none. Its *route* is the steps that it has to take. A *round* is one poll and the ramps that are chosen from it.
 
 Proved:
 - **Groups.** Each magnet of the setup is in just one group, with its saved current, any saved counts and its description from the machine file. A link is never split.
-- **Routes.** A group with a saved current that's out of reach has no route, and gets no ramps. Every route ends at the saved current. It first goes at least `approach_amps` below, and from there never falls or overshoots. A sweep reaches the maximum and then the minimum. No step is outside its magnet's range, or more than `step_amps` from the one before. The first step is measured from the magnet's reading when the route began, if that was in range.
-- **Order.** A sequence starts with nothing confirmed, and only a poll moves it on. A magnet accepts its next step only by one new ramp of ours. A step is confirmed only when all of the group's magnets have accepted it, and one poll finds them at rest there, in tolerance. No step is released before the last is confirmed, so the steps that linked magnets are known to have accepted differ by at most one.
-- **Interruptions.** A poll that shows a trip, a drift from an accepted step, or an overshoot ends the sequence, and the group's next one is a sweep. So does a reading, before the first step has ended, that isn't between what the magnet really read when its route began and that step. NOTES.md gives the allowances, for tolerance and for older journals. No later round, and no run that has read the journal, lets the group off that sweep. A poll that finds the released step arrived, with no touch or trip, confirms it, however late it comes.
-- **Saving.** A magnet is saved just if its whole group is idle and within tolerance of its setpoints, and then with the poll's setpoint and counts. A restore refuses such a setup only for a mistake in the machine file's names or links. A save sends no ramp, and polls at most once.
-- **Trips since the save.** A row says `restored` only if its group's sequence was a sweep, or the poll that the list shows has each magnet of the group with the number of trips that was saved, if any was. That holds for any journal. A group whose counts don't add up in a journal's first poll has to sweep too.
-- **Unchanged groups.** A group starts out unchanged just if a journal's first poll matches the save. It ends a run so only if every poll of that run did too. It gets no ramps, and once it isn't unchanged, no later round or run that has read the journal makes it so.
-- **Operators.** A group is left alone once a poll shows a change in a magnet's counts or setpoint that its trips and one ramp of ours don't explain. It then stays that way, in any run that has read the journal too, and gets no ramps.
-- **Ramps.** Each ramp that's sent is the released step of a magnet that hasn't been seen to accept it. Its `if_revisions` has every magnet of the group, at the revision in the poll that the group last took in, plus our own ramps to it in that round, each of which the server answered with 2xx. No ramp is sent until the state that calls for it has been saved, and a dry run neither sends a ramp nor saves.
-- **Power.** The machine's worst case counts each magnet at the largest of its reading, its setpoint and any ramp of ours that could still arrive, the last two with its tolerance, and adds `ramp_watts` if it is or may be ramping. A round never takes that over the limit, nor further over it than others have. While it's over, no ramp that would add to its magnet's power is sent, or sent again. The groups that move fit even if they all peak at once. In a round in which a group that has begun gets no power, and has been neither refused a ramp nor left for later, no group starts that would end up counting for more than it does now. If one does start, each group that has begun and is left for later has room for its peak, beside all that the round's groups will add for good. Every ramp that's due is counted, and stays so until a revision has changed that makes it stale. This is as of the poll: it can't allow for what an operator does afterward.
-- **Names.** With `--only`, a ramp goes only to a magnet whose group has one of the names, and the list has just those groups. A run that isn't a dry run succeeds only if every named magnet is restored or unchanged.
-- **The list.** It has one row for each magnet of the setup that isn't left for later. A row says `restored` just if its group's whole sequence is confirmed, and then the poll that the list shows has that magnet at rest at its saved current. It says `unchanged` just if its group is, and then that poll matches the save for the whole group.
+- **Routes.** A route goes at least `approach_amps` below the saved current, and then rises to it without falling or overshooting. A sweep, which `always_sweep` requires, first reaches the maximum and then the minimum. A group with a saved current that's out of reach gets no ramps.
+- **Steps.** No magnet is sent outside its range. No step is longer than `step_amps`, except the first step of a magnet that starts out of range.
+- **Order.** A step is confirmed only when the server has taken our ramp for each of the group's magnets, and one poll finds them all at rest there, in tolerance. No step is sent before the last is confirmed, so along a route, linked magnets differ by at most one step. If nothing has spoiled the route, a step that has arrived is confirmed, however late the poll comes.
+- **Trips and wrong readings.** A trip ends a group's route, and its next one is a sweep. So does a drift or an overshoot, in any poll that's checked against the route. That every poll is checked for those two is only tested. NOTES.md says what a magnet may read during its first step. No later round, and no run that has read the journal, lets the group off that sweep.
+- **Saving.** A magnet is saved if and only if its whole group is idle and within tolerance of its setpoints. It's saved with the poll's setpoint and counts. A restore refuses such a setup only for a mistake in the machine file's names or links. A save sends no ramp, and polls at most once.
+- **Trips since the save.** If a magnet's count of trips differs from the saved one, its group is listed as `restored` only after a sweep, whichever journal is used. A group whose counts don't add up in a journal's first poll has to sweep too.
+- **Unchanged groups.** A group starts out unchanged if and only if a journal's first poll matches the save. It ends a run so only if every poll of that run did too. It gets no ramps. Once it has changed, no later round or run that has read the journal calls it unchanged.
+- **Operators.** A group is left alone once a poll shows a change in a magnet's counts or setpoint that its trips and one ramp of ours don't explain. It then gets no ramps, in that run or any that has read the journal.
+- **Ramps.** A ramp is always its magnet's next step. It tells the server to refuse it if anything in the group has changed since the poll, apart from our own ramps that the server has just taken. No ramp is sent until its step is in the journal, and a dry run neither sends a ramp nor writes the journal.
+- **The power limit.** The ramps that a round chooses never take the machine over the limit, nor further over it than others have. The groups that move fit even if they all peak at once. Each magnet counts at the largest of its reading, its setpoint and any ramp of ours that could still arrive, with its tolerance added to the last two. `ramp_watts` is added if it may be ramping. This is as of the poll, so it can't allow for what an operator or another restore does afterward.
+- **Power for groups that have begun.** A group that would end up drawing more than it does now doesn't start while one that has begun is waiting for power, unless the server refused that one a ramp. Nor does it start if it would leave too little for one that has begun and is left for later. This only limits which groups start. It doesn't prove that one that has begun will finish.
+- **Names.** With `--only`, a ramp goes only to a magnet whose group has one of the names, and the list has just those groups. A real run succeeds only if every named magnet is restored or unchanged.
+- **The list.** A real run's list has one row for each magnet of the setup that isn't left for later. A row says `restored` if and only if its group's whole route is confirmed, and then the last poll has that magnet at rest within tolerance of its saved current. It says `unchanged` if and only if its group is, and then the last poll matches the save for the whole group.
 
 Only tested, mostly by running the whole command against a fake server. Its magnets have different ranges, signs, resistances, speeds and `ramp_watts`, and it checks the range, the step size, the links, the touched magnets and the power at every ramp:
 - Reading the files, the server's replies and the journal, passing on the machine file's limit, and turning the list and the plan into text and an exit code.
 - That `save` checks the machine file, prints its setup in order as JSON that reads back, and names the groups that it leaves out.
-- The cause that the plan gives for a sweep, and the `not moved` rows.
-- That a valid setup without counts is accepted, that a valid setup does get restored, and that the groups are given an order in which their peaks fit the limit whenever one exists.
-- That a dry run exits 0 only if a run would, that the plan and standard error leave out what's left for later, and that a change of names repeats no step.
+- All that a dry run's plan says, and its exit code. **These can be wrong:** it can exit 0 while the machine is over its limit, though the run won't finish, and it can give a wrong reason. See REVIEWS.md.
+- That a valid setup without counts is accepted, that a valid setup does get restored, and that groups that haven't begun are given an order in which their peaks fit the limit whenever one exists.
+- That standard error leaves out what's left for later, and that a change of names repeats no step.
 - That magnets whose ramps hang don't stop the others.
-- The reason that's given for an unfinished group, whose power is said to be kept, and the warning of a failed call.
+- The reason in any row that isn't `restored` or `unchanged`, and the warning of a failed call.
+- That a run stops when its patience runs out. **It doesn't while a magnet of the setup keeps tripping.** See REVIEWS.md.
 - That the parts work together through kills, power cuts, disk failures, lost and late calls, touches and trips, and that an interruption alone repeats no step.
 - Measuring a poll's age. That no ramp is sent once the measure is over 5 s is proved.
 
