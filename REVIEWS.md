@@ -37,3 +37,41 @@ README.md or NOTES.md allows each of these. I saw them all, and each could hurt 
 - **Names can use up the room for a later sweep.** With 11,000 W, A has `always_sweep` and goes from 10 A to 20 A, and B goes from 10 A to 80 A. The whole plan fits. After `--only B`, a whole run leaves A with `not enough power`.
 - **A magnet that never moved can hold up a named one.** On that same machine, the server refused A's first ramp with 403. `--only B` then says `power is kept for A`, though a whole run restores B.
 - **A first step can be far longer than `step_amps`.** With a range from 50 A and steps of 5 A, a magnet at 0 A was sent straight to 55 A.
+
+## 2027-01-08, again, at a5e6e0a
+I found four more bugs, numbered on from those above, which are still open. None of these sends a wrong ramp either.
+
+I looked where the last review didn't, with the built program and a pretend server of my own:
+- 3,000 random machines, each with a dry run and three runs, with kills in the first two. Ramps were lost, late, repeated or taken without an answer, polls failed, readings were noisy and setpoints were rounded. Half of the journals were begun by one of five older builds. No rule for the range, the steps, the links, the power or the routes was broken. One dry run exited 1 where rounded setpoints then left just enough power.
+- HTTP: paths and queries in the address, tokens, redirects, gzip, HTTP/1.0, closed connections, replies that are cut short or aren't JSON, and very large revisions.
+- Hanging, failing and refused supplies among good ones, with the default poll and patience too.
+- Odd durations and operands, full and closed output streams, a journal that can't be written or is replaced in use, SIGSTOP, and a route of 9,500 steps, which stayed at 4 MB.
+
+The cases use the same usual magnet as above.
+
+### Bugs, worst first
+5. **Eight supplies that hang stop a healthy magnet whose calls failed earlier, and can leave it at full current.**
+   - Input: M0 to M7 and H have `always_sweep`, are at 50 A, and are saved at 40 A. A ramp takes 3.5 s. The server answers H's first 15 ramp calls with 503, and takes all of its later ones. Once it has taken H's ramp to 100 A, the ramp calls for M0 to M7 hang. Polls are always answered at once. Run with `--patience 1m`.
+   - Right: H is restored, since "supplies that hang slow the others down but don't stop them" (NOTES.md). Without the early 503s, it is.
+   - Seen: H got no call after 19 s. At 86 s the run exited 1, with H at 100 A and `unfinished: the server is too slow`. It ended the same way with the default patience, 110 early 503s and ramps of 24.5 s.
+6. **A run whose journal folder was moved aside overwrites the next restore's journal, without a word.**
+   - Input: A and B have `always_sweep` and are at 50 A. One setup has just A at 40 A, and another just B. A's ramps take 0.5 s. Start A's restore with the journal `j`. While it's going, `mv j j.old`, and start B's with `j`. Kill B's run once the server has taken its ramp to 100 A. Let A's finish, and then run B's command again.
+   - Right: B carries on (rule 7), since "only one run may use a journal at a time". A's run keeps to the folder that it began with, or stops with exit code 3.
+   - Seen: A's run exits 0, and B's journal is gone. B's command exits 3 with `the journal is for other magnets or another setup`, and B stays at 100 A. A run with `j.old` says `left alone: someone else changed A`, though nobody did.
+7. **Power is kept for a ramp that the server has refused, so one locked-out magnet blocks another in every run.**
+   - Input: the limit is 11,000 W. A has `always_sweep` and is at 75 A, B is at 10 A, and both are saved at 40 A. The server answers A's ramps with 403.
+   - Right: B is restored. NOTES.md keeps no power for a group that "was refused a ramp in this run", and counts only a ramp "that may still reach the server". The one call that was made had been refused. The machine draws about 5,750 W, and B's peak is 1,609 W.
+   - Seen: B gets no ramp, and says `unfinished: not enough power`. So it does in a second run, and with `--only B`. With a new journal, `--only B` restores it. This goes beyond the gap above, in which a whole run does restore B.
+8. **A run waits ten minutes, in silence, for power that can never come.**
+   - Input: the limit is 5,000 W. A has `always_sweep`, is at 10 A, and is saved at 40 A. X isn't in the setup, and an operator is ramping it from 1 A to 2 A over an hour. Run with no options.
+   - Right: `not enough power` at once, as the dry run says. A's peak of 10,021 W is twice the whole limit, so no ramp can make room.
+   - Seen: no output at all for 600 s, and then that row.
+
+### Known gaps, for the owner to decide
+README.md or NOTES.md allows each of these. I saw them all, and each could hurt a user.
+- **A sweep stays at full current when coming down would end an overload.** With 11,000 W and `ramp_watts` of 500, an operator took X to 40 A as A was sent to 100 A. That run and the next left A there with `not enough power`, and the machine at 11,600 W. Nor does a restore start to bring a lone magnet from 100 A to 40 A under a limit of 9,000 W.
+- **A wrong reading in the first poll is trusted.** A's setpoint was 90 A, and its dead meter read 0 A. The first ramp went to 0 A, a drop of 90 A with steps of 25 A. And a magnet that was saved at 50 A, and read 70 A with the same counts, was listed as `restored` with no sweep.
+- **Each retry moves a link further apart.** A and B were linked, and B tripped to 0 A at every ramp. Three runs, with the fault cleared between them, left A at 30, 47.5 and 60.625 A. SPEC.md's one step is counted afresh each time.
+- **`save` gives no warning of a setup that it can't bring back.** It exited 0 for A at 60 A, linked to B at 5 A. Once A had been retuned, both were `not moved`, since B's current is out of reach. It also saved 100 A for a magnet that a killed run had left at the top of its sweep.
+- **One supply that hangs can block a magnet that has ample power.** With 15,000 W, A, B and C go from 10 A to 20 A, and A and B have `always_sweep`. A's calls hang, B waits for A, and C waits behind B. C ends with `not enough power`, though it needs 405 W and over 13,000 W are free.
+- **One odd magnet on the server stops everything, even if it isn't in the machine file.** With a `state` of `off` or an `amps` of null, which the API doesn't allow, the run exits 3.
