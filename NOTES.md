@@ -1,8 +1,7 @@
 # Notes
 
 ## Open questions
-- **Should `--only` bring a named magnet's whole link?** Here it does, and lists them all, since moving one alone would break rule 3. The other way to keep that rule is to refuse the name.
-- **Should a named magnet wait for a group that has begun and is left for later?** Here it does, by rule 8, if it would otherwise end up with power that the group needs to finish. Its row then says "power is kept for A", though A has no row. Naming A too lets A go first.
+None.
 
 ## Rules that must always hold
 1. A magnet is listed as restored only if every step of its required sequence was confirmed in order, and nothing has disturbed it since. Once a poll has shown it off its route, that takes a new sweep.
@@ -51,6 +50,8 @@
 - A group has begun once its first step has been released, even if the server hasn't taken it. While it can't get the power to finish, no other group starts unless it will end up drawing no more than it does now. That holds in later runs and dry runs too. No power is kept for a group that's left alone, is waiting to sweep again, or was refused a ramp in this run.
 - A group that's held back for those that have begun, and whose peak would fit now, is told "power is kept for A", where A is their first magnet in the list's order. Any other that lacks power is told "not enough power".
 - A dry run needn't foresee that a group that has yet to start will make room for one that has begun. Its plan says "not enough power" for the one that has begun, keeps power for it and exits 1.
+- A name in `--only` brings its whole link, and the list has them all.
+- A named magnet waits for a paused group whose room it would keep. Its row then says "power is kept for A", though A has no row. Naming A too lets A go first.
 - A group that has begun and is left for later is paused, and gets no ramp, even one that's due. A group that will end up drawing more starts only if the paused ones could still finish afterward, one at a time and in any order. It may use their room on the way. If it's held back, "power is kept for A" names the first that it would leave short, or if they're short only together, the first that needs any power.
 - A named group that has itself begun doesn't wait for a paused one. No power is kept for a group that's left for later and hasn't begun.
 - A group that's left for later is still watched, from the journal's first poll. A touch, a trip or a wrong current counts against it as usual, and is reported by the next run that lists it.
