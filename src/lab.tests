@@ -21,6 +21,7 @@ pub data Supply {
   started: Moment = Moment.epoch(),
   offset: F64 = 0,     // how far it has drifted from its setpoint
   swing: F64? = none,  // what it reads at the next poll that finds it ramping
+  meter: F64? = none,  // what its meter is stuck at, whatever the current is
   // How its next ramps are answered. One with a status isn't taken, and a 0 gets no response.
   replies: List<Int?> = [],
   is_faulted: Bool = false,
@@ -92,7 +93,7 @@ fn statuses(supplies: Map<Text, Supply>, now: Moment) -> List<Status> {
     amps: if supply.is_ramping(now) and supply.swing is some(amps) {
       amps
     } else {
-      supply.amps(now)
+      supply.meter else supply.amps(now)
     },
     setpoint: supply.setpoint,
     state: if supply.is_faulted {

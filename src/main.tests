@@ -1880,3 +1880,69 @@ test "whatever fails, a sweep that's left for later gets no ramp, and loses no s
     expect_each_sequence_once()
   })
 }
+
+// ## Readings that are far from their setpoints
+
+const a_not_moved = "not moved: A isn't at its setpoint"
+
+test "a magnet with a dead meter isn't moved, and the same journal takes it once that's mended" {
+  with_lab(() => {
+    install_at([(plain("A"), 90), (plain("B"), 50)], `{"A": 40, "B": 40}`)
+    Peers.supplies["A"].meter = 0
+    planned = run_restore("--dry-run")
+    run = run_restore()
+    expect planned.exit_code == 1 and planned.stdout.lines()[2].ends_with("  {a_not_moved}")
+    expect run.exit_code == 1 and verdict(run, "A") == a_not_moved
+    expect moved_magnets() == ["B"] and history("B") == [30, 40]
+    expect run.stdout.ends_with("\nRestored: 1 of 2\n")
+
+    Peers.supplies["A"].meter = none
+    expect run_restore().exit_code == 0 and history("A") == [70, 50, 30, 40]
+  })
+}
+
+test "a link is refused if a magnet reads over a step from its setpoint, and not at just a step" {
+  with_lab(() => {
+    install_at([(plain("A"), 50), (plain("B"), 75)], `{"A": 40, "B": 40}`, links: [["A", "B"]])
+    offset = each(-25.001, -25.0)
+    Peers.supplies["B"].offset = offset
+    run = run_restore()
+    if offset == -25 {
+      expect run.exit_code == 0 and history("A") == [30, 40] and history("B") == [30, 40]
+    } else {
+      expect run.exit_code == 1 and Peers.calls == 1
+      expect verdict(run, each("A", "B")) == "not moved: B isn't at its setpoint"
+    }
+  })
+}
+
+// Saves A at 90 A, and has it trip and be cleared with its setpoint still there.
+fn leave_setpoint_behind() {
+  install_at([(plain("A"), 90)], `{}`)
+  write_saved_setup()
+  place("A", 90, 1, 1)
+  Peers.supplies["A"].offset = -90
+}
+
+test "a magnet whose trip left its setpoint behind is swept from where it reads" {
+  with_lab(() => {
+    leave_setpoint_behind()
+    expect verdict(run_restore(), "A") == "restored"
+    expect history("A") == [25, 50, 75, 100, 75, 50, 25, 0, 22.5, 45, 67.5, 90]
+  })
+}
+
+test "a meter that dies during a route stops it, and no sweep begins from what it reads" {
+  with_lab(() => {
+    leave_setpoint_behind()
+    process = start_command("machine.json setup.json journal")
+    wait(5s)
+    Peers.supplies["A"].meter = 0
+    expect process.wait_for_exit(1m) == 1 and history("A") == [25, 50, 75]
+
+    wait(2s)
+    run = run_restore()
+    expect verdict(run, "A") == a_not_moved and run.stderr == "A: {a_not_moved}\n"
+    expect history("A") == [25, 50, 75]
+  })
+}
