@@ -385,6 +385,12 @@ pub fn Group.observe(edit self, readings: [Reading], us: Str) {
   claim if @stage is not :left_alone(_) { (old self).is_untouched(readings, us) }
   claim if @stage is not :halted(_) | :left_alone(_) { (old self).is_untripped(readings) }
 
+  // A sweep is put down to a trip only if there was one, and no later poll blames the counts.
+  claim if @stage != old @stage {
+    @stage is not :halted(:miscounted(_))
+      and if @stage is :halted(:tripped(_)) { not (old self).is_untripped(readings) }
+  }
+
   // It isn't stopped for nothing, and a step that has arrived is confirmed, however late we look.
   claim if old @stage is not :left_alone(_) and (old self).is_untouched(readings, us) {
     @stage is not :left_alone(_)
@@ -448,7 +454,7 @@ pub fn Group.observe(edit self, readings: [Reading], us: Str) {
 
 // Gives a halted group another try, unless a fault is still waiting to be cleared.
 pub fn Group.resume(edit self, readings: [Reading]) {
-  claim @stage == old @stage or (old @stage is :halted(_) and @stage is :repeating(_))
+  claim @stage == old @stage or (old @stage is :halted(upset) and @stage == :repeating(upset))
   claim if old @stage is :halted(_) {
     (@stage is :halted(_)) == readings.any(reading => reading.state is :fault)
   }
@@ -510,6 +516,14 @@ pub fn Group.advance(edit self, readings: [Reading]) {
         and if magnet.min_amps <= reading.amps <= magnet.max_amps {
           begun.amps(i, 0) == reading.amps
         }
+    }
+  }
+
+  // It doesn't start from a reading that's over a step from its setpoint, unless a trip or the
+  // counts call for a sweep.
+  claim if old @stage is not :moving(_) and @stage is :moving(_) {
+    old @stage is :repeating(:tripped(_) | :miscounted(_)) or every i, reading in readings {
+      (reading.amps.units - reading.setpoint.units).abs() <= @goals[i].magnet.step_amps.units
     }
   }
 
