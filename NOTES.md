@@ -19,6 +19,7 @@ None.
 13. A group gets no command while it's unchanged, nor ever if one of its saved currents is out of reach.
 14. A run sends no command to a magnet that its list leaves out.
 15. A run exits 0 only if every magnet that was named is restored or unchanged, or in a dry run, would be.
+16. No route begins from a reading that's more than a step from its setpoint, unless a trip or its counts call for a sweep.
 
 ## Other rules
 - The control server has the API in README.md. It counts the changes to each magnet, and takes a ramp only if those counts are still as we saw them.
@@ -42,6 +43,7 @@ None.
 - Until its first step has ended, a magnet may read only from what it really read when its route began to that step's current, give or take its tolerance, or up to twice its tolerance from that first reading. Until the server has taken the step, it has to stay where it was, or if that's outside its range, between there and the range.
 - A route in an older journal, which lacks that first reading, may read anywhere beyond an end of the range that it started at, until its first step has ended.
 - A wrong current before a group's route has begun spoils nothing, unless the group had been found unchanged.
+- A group that's refused for a reading far from its setpoint is judged afresh at every poll, so it starts in the same run if the numbers come to agree while others are moving. A route that has begun isn't refused: a wrong reading stops it, and its next sweep may be.
 - A new journal inherits nothing from an old one. It knows of earlier trips only by the setup's counts, so it sweeps for a trip since the save even if another journal already has.
 - A journal is refused if the setup's currents or counts, or the description or order of its magnets or links in the machine file, have changed. Adding or removing `counts` is a change. The power limit and other magnets may change between runs.
 - Only one run may use a journal at a time. Restores with different journals treat each other as operators.

@@ -27,6 +27,13 @@ A group that the run ends without finishing is listed as `unfinished: `, with th
 | `B is still ramping` | B is its first magnet that is |
 | `gave up waiting` | The patience ran out, and none of those is true |
 
+## A reading that's far from its setpoint
+If a magnet is idle and reads more than its `step_amps` from its setpoint, nobody can tell which is true, so its group doesn't begin a route. The list and the plan say `not moved: A isn't at its setpoint`, unless there's a touch, a fault or a current that's out of reach to report. The run doesn't wait for that group, and keeps no power for it. A trip may leave the setpoint behind, so a group that has to sweep for a trip, or for counts that don't add up, starts from what it reads.
+
+Find out which number is wrong:
+- If it's the meter, have it mended, and run the same command again. The refusal spoils nothing.
+- If it's the setpoint, ramp the magnet by hand to the current that it really has. That's a touch, so then name a new folder. If a trip may have been the cause, first set `always_sweep` for it, since the restore doesn't know of that trip.
+
 ## Restoring only some magnets
 `--only NAME` restores that magnet **and any that are linked to it**, and leaves the rest of the setup for later. Give it once for each name, which has to be exactly that of a magnet in the setup. `save` refuses it.
 
@@ -52,6 +59,8 @@ A save may have currents that can't be approached from below, such as 0 A on a o
 ## Limits
 - **An operator's ramp just after a poll, or a second restore, can take the machine over its power limit.** The restore keeps to the limit as of its last poll, and the server doesn't enforce it.
 - **A trip that was cleared before the save gets no sweep.** If the setup has no counts, nor does one that was cleared before the journal began. The magnet can be listed as restored without one, unless its group has to sweep for another reason, such as `always_sweep`.
+- **A meter that's wrong by `step_amps` or less goes unnoticed when a route begins,** so the first step can really be up to twice as long. So does any error in a group that has to sweep for a trip or its counts. If a meter is in doubt, check it before you restore.
+- **A trip that the restore doesn't know of may be refused.** If it left the setpoint behind, and was cleared before the journal began, then without counts it looks just like a dead meter. See above for what to do.
 - **A dry run doesn't foresee that a group will make room for one that has begun.** It says `not enough power` for the one that has begun and exits 1, though a run may then restore them all.
 - **Names can force an order that a whole run would have avoided.** No power is kept for a group that's left for later and hasn't begun, and a named group that has begun doesn't wait for one that's left. Under a tight limit, what's left may then lack the room for its sweep.
 - **A wrong reading is remembered only by a journal that saved it.** If only a dry run, another journal's run, or a run that was cut off before it could save has seen it, and the magnet then reads right again, its group can be listed as unchanged.
@@ -109,7 +118,7 @@ A *group* is a link, or one magnet that has none. Its *route* is the steps that 
 Proved:
 - **Groups.** Each magnet of the setup is in just one group, with its saved current, any saved counts and its description from the machine file. A link is never split.
 - **Routes.** A route goes at least `approach_amps` below the saved current, and then rises to it without falling or overshooting. A sweep, which `always_sweep` requires, first reaches the maximum and then the minimum. A group with a saved current that's out of reach gets no ramps.
-- **Steps.** No magnet is sent outside its range. No step is longer than `step_amps`, except the first step of a magnet that starts out of range.
+- **Steps.** No magnet is sent outside its range. No step is longer than `step_amps`, except the first step of a magnet that starts out of range. A first step is measured from the reading, and no route begins from one that's more than `step_amps` from its setpoint, unless a trip or the counts call for a sweep.
 - **Order.** A step is confirmed only when the server has taken our ramp for each of the group's magnets, and one poll finds them all at rest there, in tolerance. No step is sent before the last is confirmed, so along a route, linked magnets differ by at most one step. If nothing has spoiled the route, a step that has arrived is confirmed, however late the poll comes.
 - **Trips and wrong readings.** A trip ends a group's route, and its next one is a sweep. So does a drift or an overshoot, in any poll that's checked against the route. That every poll is checked for those two is only tested. NOTES.md says what a magnet may read during its first step. No later round, and no run that has read the journal, lets the group off that sweep.
 - **Saving.** A magnet is saved if and only if its whole group is idle and within tolerance of its setpoints. It's saved with the poll's setpoint and counts. A restore refuses such a setup only for a mistake in the machine file's names or links. A save sends no ramp, and polls at most once.

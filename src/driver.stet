@@ -103,7 +103,7 @@ pub fn drive(
   chosen: Selection,
   timing: Timing,
   take first: Snapshot,
-  on_progress: fn(Restore),
+  on_progress: fn(Restore, Snapshot),
   on_failure: fn(Group, u16?),
 ) -> Ending {
   proved require job.has_seen(first)
@@ -148,7 +148,7 @@ pub fn drive(
     has_progressed = record.keep(job)
     if has_progressed {
       deadline = now + timing.patience
-      on_progress(job)
+      on_progress(job, snapshot)
     }
 
     // A ramp that's under way, even someone else's, may yet make room for a group that's waiting.

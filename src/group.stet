@@ -472,12 +472,26 @@ pub fn Group.is_done(self) -> Bool { @is_restored() or @stage is :unchanged }
 // moved.
 pub fn Group.out_of_reach(self) -> read Goal? { @goals.first_where(goal => not goal.is_in_reach()) }
 
+// Returns the first magnet that keeps a route from beginning, since it's at rest over a step from
+// its setpoint, and we can't tell which is true. A trip may leave the setpoint behind.
+pub fn Group.off_setpoint(self, readings: [Reading]) -> Size? {
+  require readings.size == @goals.size
+
+  if @stage is not :fresh | :repeating(:off_course(_)) { return none }
+  for i, reading in readings {
+    is_far = (reading.amps - reading.setpoint).abs() > @goals[i].magnet.step_amps
+    if reading.state is :idle and is_far { return i }
+  }
+
+  none
+}
+
 // Returns the sequence that the group is on, or would start now. It's none if it has nothing to do.
 pub fn Group.work_left(self, readings: [Reading]) -> Sequence? {
   require readings.size == @goals.size
   claim if result is some(work) { is_route_for(@goals, work.route) and not work.is_complete() }
 
-  if @out_of_reach() is not none { return none }
+  if @out_of_reach() is not none or @off_setpoint(readings) is not none { return none }
 
   sweeps = match @stage {
     :fresh => @goals.any(goal => goal.magnet.always_sweep)

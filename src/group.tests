@@ -159,7 +159,7 @@ test "a late ramp from a spoiled sequence keeps its power when a smaller one is 
   var pair = bench()
   pair.group.advance(pair.readings)  // The ramp of A to 35 is held up on its way.
   pair.readings[0].amps = 0
-  pair.group.stage = :repeating(:off_course("B"))
+  pair.group.stage = :repeating(:tripped("B"))
   pair.group.advance(pair.readings)
   expect pair.group.moves_due().map(move => move.to) == [25, 40]
   expect pair.group.watches.map(seen => seen.pending) == [35, 40]
@@ -205,8 +205,9 @@ type NearRange = Amps where -60 <= it <= 160
 // A begins a route at `origin`, and then reads `amps`, before or after its first step is taken.
 fn expect_first_step_watched(origin: Amps, amps: Amps) {
   var pair = bench()
+  pair.readings[0] = resting(origin)
+  pair.group = Group(pair.group.goals, pair.readings)
   if each(false, true) { pair.group.stage = :repeating(:tripped("B")) }
-  pair.readings[0].amps = origin
   pair.group.advance(pair.readings)
   to = pair.group.moves_due()[0].to
   is_taken = each(false, true)

@@ -141,7 +141,7 @@ fn run(machine_file: cli.File, setup_file: cli.File, folder: Path, options: Opti
   var record = journal.open(folder)
   (resumed, snapshot) = take_up(folder, server, layout, groups)
   var job = resumed, commentary = report.Commentary {}
-  commentary.update(job, chosen)
+  commentary.update(job, chosen, snapshot)
 
   timing = Timing { poll_every: options.poll, patience: options.patience }
   ending = driver.drive(
@@ -152,7 +152,7 @@ fn run(machine_file: cli.File, setup_file: cli.File, folder: Path, options: Opti
     chosen,
     timing,
     snapshot,
-    now => commentary.update(now, chosen),
+    (now, polled) => commentary.update(now, chosen, polled),
     report.warn_of_failure,
   )
   print(report.results(job, chosen, ending), "the list")

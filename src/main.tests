@@ -251,8 +251,11 @@ test "a magnet that strays before its first step is taken starts again from wher
     // Its first step was to be from 75 A to 55 A, and it now reads 5 A.
     Peers.forbidden = none
     Peers.supplies["Q1"] = Supply { link: "Q", from: 75, setpoint: 75, offset: -70 }
+    expect verdict(run_restore(), "Q1") == "not moved: Q1 isn't at its setpoint"
+
+    Peers.supplies["Q1"].offset = -25
     expect run_restore().exit_code == 0
-    expect history("Q1") == [28.75, 52.5, 76.25, 100, 75, 50, 25, 0, 20, 40]
+    expect history("Q1") == [62.5, 75, 87.5, 100, 75, 50, 25, 0, 20, 40]
   })
 }
 
@@ -1944,5 +1947,32 @@ test "a meter that dies during a route stops it, and no sweep begins from what i
     run = run_restore()
     expect verdict(run, "A") == a_not_moved and run.stderr == "A: {a_not_moved}\n"
     expect history("A") == [25, 50, 75]
+  })
+}
+
+test "a touch, a fault and a current that's out of reach are reported before a dead meter" {
+  with_lab(() => {
+    (b_amps, event, expected) = each(
+      (50.0, lab.Event.touch("B"), "left alone: someone else changed B"),
+      (50.0, lab.Event.trip("B"), "needs a sweep: B tripped"),
+      (0.0, lab.Event.drift("B"), "not moved: the saved current of B is out of reach"),
+    )
+    install_at([(plain("A"), 90), (plain("B"), b_amps)], `{}`, links: [["A", "B"]])
+    write_saved_setup()
+    Peers.supplies["A"].meter = 0
+    Peers.happen(event, Clock.now())
+    expect verdict(run_restore(), "A") == expected and moved_magnets().is_empty()
+  })
+}
+
+test "a group that's refused for its reading isn't waited for, and is kept no power" {
+  with_lab(() => {
+    borrow_during_sweep(1)
+    Peers.supplies["X"].rating.ramp_time = 1h
+    amps = each(0.0, 80.0)
+    Peers.supplies["A"].meter = amps
+    process = start_command("machine.json setup.json journal")
+    expect process.wait_for_exit(10s) == 1 and history("B") == [10, 35, 60]
+    expect moved_magnets() == ["B"] and process.stdout().contains(a_not_moved)
   })
 }

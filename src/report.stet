@@ -21,13 +21,17 @@ fn cause(upset: Upset) -> Text {
 }
 
 // Returns what has become of a group, or none if it has work left.
-fn outcome(each_group: Group) -> Text? {
+fn outcome(each_group: Group, snapshot: Snapshot) -> Text? {
   claim (result == "restored") == each_group.is_restored()
   claim (result == "unchanged") == (each_group.stage is :unchanged)
 
   if each_group.is_restored() { return "restored" }
   if each_group.stage is not :unchanged and each_group.out_of_reach() is some(goal) {
     return "not moved: the saved current of {goal.magnet.name} is out of reach"
+  }
+
+  if each_group.off_setpoint(restore.readings_for(each_group.goals, snapshot)) is some(i) {
+    return "not moved: {each_group.goals[i].magnet.name} isn't at its setpoint"
   }
 
   match each_group.stage {
@@ -102,7 +106,8 @@ fn result_rows(job: Restore, chosen: Selection, ending: Ending) -> List<List<Tex
   for index, each_group in job.groups {
     if not chosen.has(each_group.goals) { continue }
 
-    verdict = outcome(each_group) else "unfinished: {why_unfinished(index, job, ending)}"
+    verdict =
+      outcome(each_group, ending.snapshot) else "unfinished: {why_unfinished(index, job, ending)}"
     for goal in each_group.goals {
       now = ending.snapshot.of(goal.magnet).amps
       rows.push([goal.magnet.name, "{goal.target}", "{now}", verdict])
@@ -196,7 +201,7 @@ pub fn plan(job: Restore, chosen: Selection, layout: Machine, snapshot: Snapshot
 
   for index, each_group in job.groups {
     if not chosen.has(each_group.goals) { continue }
-    if outcome(each_group) is some(verdict) { verdicts[index] = verdict }
+    if outcome(each_group, snapshot) is some(verdict) { verdicts[index] = verdict }
   }
 
   peaks = Map.of(demands, demand => (Int(demand.group), demand.peak))
@@ -232,8 +237,8 @@ pub fn plan(job: Restore, chosen: Selection, layout: Machine, snapshot: Snapshot
 }
 
 // Returns what a group is doing, or none if it has yet to begin.
-fn activity(each_group: Group) -> Text? {
-  if outcome(each_group) is some(verdict) { return verdict }
+fn activity(each_group: Group, snapshot: Snapshot) -> Text? {
+  if outcome(each_group, snapshot) is some(verdict) { return verdict }
 
   match each_group.stage {
     :repeating(upset) => "will start again with a sweep, since {cause(upset)}"
@@ -270,10 +275,10 @@ pub fn warn_of_unsaved(sets: [List<Magnet>], snapshot: Snapshot) {
 pub data Commentary { said: Map<Int, Text> = Map() }
 
 // Prints a line on standard error for each chosen group that has gone on to something else.
-pub fn Commentary.update(edit self, job: Restore, chosen: Selection) {
+pub fn Commentary.update(edit self, job: Restore, chosen: Selection, snapshot: Snapshot) {
   for index, each_group in job.groups {
     if not chosen.has(each_group.goals) { continue }
-    doing = activity(each_group) else continue
+    doing = activity(each_group, snapshot) else continue
     if @said.get(index) == doing { continue }
 
     say(each_group, doing)
