@@ -44,6 +44,7 @@ None.
 - A route in an older journal, which lacks that first reading, may read anywhere beyond an end of the range that it started at, until its first step has ended.
 - A wrong current before a group's route has begun spoils nothing, unless the group had been found unchanged.
 - A group that's refused for a reading far from its setpoint is judged afresh at every poll, so it starts in the same run if the numbers come to agree while others are moving. A route that has begun isn't refused: a wrong reading stops it, and its next sweep may be.
+- If a wrong reading spoils the sweep after a trip, only a magnet that has had no ramp since its trip may still be far from its setpoint when the next sweep begins. Older journals don't say which those are.
 - A new journal inherits nothing from an old one. It knows of earlier trips only by the setup's counts, so it sweeps for a trip since the save even if another journal already has.
 - A journal is refused if the setup's currents or counts, or the description or order of its magnets or links in the machine file, have changed. Adding or removing `counts` is a change. The power limit and other magnets may change between runs.
 - Only one run may use a journal at a time. Restores with different journals treat each other as operators.

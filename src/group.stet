@@ -24,6 +24,8 @@ pub data Watch {
   setpoint: Amps,
   // The size of the largest ramp that we may have sent and that could still arrive.
   pending: Amps?,
+  // Whether it has had no ramp since a trip, or since counts that don't add up.
+  is_setpoint_stale: Bool = false,
 }
 
 pub type Group {
@@ -102,8 +104,14 @@ fn are_due_ramps_pending(run: Sequence, watches: [Watch]) -> Bool {
   }
 }
 
-fn watch(reading: Reading, pending: Amps?) -> Watch {
-  Watch { revision: reading.revision, trips: reading.trips, setpoint: reading.setpoint, pending }
+fn watch(reading: Reading, pending: Amps?, is_setpoint_stale: Bool) -> Watch {
+  Watch {
+    revision: reading.revision,
+    trips: reading.trips,
+    setpoint: reading.setpoint,
+    pending,
+    is_setpoint_stale,
+  }
 }
 
 // Whether a magnet's counts differ from any that were saved only by ramps.
@@ -174,8 +182,16 @@ pub fn Group.new(goals: Goals, readings: [Reading]) -> Group {
     result.stage is :unchanged | :fresh
   }
 
-  stage = first_stage(goals, readings)
-  Group { goals, watches: readings.map(reading => watch(reading, none)), stage }
+  claim every i, seen in result.watches {
+    if seen.is_setpoint_stale { upset_since_save(goals[i], readings[i]) is not none }
+  }
+
+  var watches = List<Watch>()
+  for i, goal in goals {
+    watches.push(watch(readings[i], none, upset_since_save(goal, readings[i]) is not none))
+  }
+
+  Group { goals, watches, stage: first_stage(goals, readings) }
 }
 
 fn Watch.ramps_until(self, reading: Reading) -> Int {
@@ -391,6 +407,15 @@ pub fn Group.observe(edit self, readings: [Reading], us: Str) {
       and if @stage is :halted(:tripped(_)) { not (old self).is_untripped(readings) }
   }
 
+  // A setpoint is stale only from a trip until its magnet's next ramp.
+  claim every i, seen in old @watches {
+    if @watches[i].is_setpoint_stale and old @stage is not :left_alone(_) {
+      readings[i].trips > seen.trips
+        or readings[i].state is :fault
+        or (seen.is_setpoint_stale and readings[i].revision == seen.revision)
+    }
+  }
+
   // It isn't stopped for nothing, and a step that has arrived is confirmed, however late we look.
   claim if old @stage is not :left_alone(_) and (old self).is_untouched(readings, us) {
     @stage is not :left_alone(_)
@@ -447,8 +472,11 @@ pub fn Group.observe(edit self, readings: [Reading], us: Str) {
   }) is not none
 
   for i, reading in readings {
-    is_settled = has_moved_on or reading.revision != @watches[i].revision
-    @watches[i] = watch(reading, if is_settled { none } else { @watches[i].pending })
+    seen = @watches[i]
+    has_changed = reading.revision != seen.revision
+    pending = if has_moved_on or has_changed { none } else { seen.pending }
+    is_stale = seen.has_tripped(reading) or (seen.is_setpoint_stale and not has_changed)
+    @watches[i] = watch(reading, pending, is_stale)
   }
 }
 
@@ -480,7 +508,7 @@ pub fn Group.off_setpoint(self, readings: [Reading]) -> Size? {
   if @stage is not :fresh | :repeating(:off_course(_)) { return none }
   for i, reading in readings {
     is_far = (reading.amps - reading.setpoint).abs() > @goals[i].magnet.step_amps
-    if reading.state is :idle and is_far { return i }
+    if reading.state is :idle and is_far and not @watches[i].is_setpoint_stale { return i }
   }
 
   none
@@ -538,6 +566,7 @@ pub fn Group.advance(edit self, readings: [Reading]) {
   claim if old @stage is not :moving(_) and @stage is :moving(_) {
     old @stage is :repeating(:tripped(_) | :miscounted(_)) or every i, reading in readings {
       (reading.amps.units - reading.setpoint.units).abs() <= @goals[i].magnet.step_amps.units
+        or @watches[i].is_setpoint_stale
     }
   }
 

@@ -1976,3 +1976,25 @@ test "a group that's refused for its reading isn't waited for, and is kept no po
     expect moved_magnets() == ["B"] and process.stdout().contains(a_not_moved)
   })
 }
+
+test "a setpoint that a trip left behind is still excused if the sweep is spoiled before any ramp" {
+  with_lab(() => {
+    leave_setpoint_behind()
+    if each(false, true) {
+      write_file("setup.json", `{"amps": {"A": 90}}`)
+      Peers.supplies["A"].is_faulted = true
+      expect verdict(run_restore(), "A") == "needs a sweep: A tripped"
+      Peers.clear_faults()
+    }
+
+    // The last of its current dies away while it's locked out.
+    Peers.supplies["A"].offset = -89
+    Peers.forbidden = "A"
+    expect verdict(run_restore(), "A") == "unfinished: the server refused a ramp with 403"
+
+    Peers.supplies["A"].offset = -90
+    Peers.forbidden = none
+    expect run_restore().exit_code == 0
+    expect history("A") == [25, 50, 75, 100, 75, 50, 25, 0, 22.5, 45, 67.5, 90]
+  })
+}
