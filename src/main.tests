@@ -1998,3 +1998,35 @@ test "a setpoint that a trip left behind is still excused if the sweep is spoile
     expect history("A") == [25, 50, 75, 100, 75, 50, 25, 0, 22.5, 45, 67.5, 90]
   })
 }
+
+// ## Supplies that begin to hang in the middle of a run
+
+// Runs a restore in which all the magnets but one hang, from when `is_time` is first true.
+fn run_until_others_hang(healthy: Str, patience: Str, is_time: fn() -> Bool) -> CommandResult {
+  Peers.reply_delay_ms = 20  // A real poll takes some time, which counts toward its age.
+  process = start_command("machine.json setup.json journal --patience {patience}")
+  while not is_time() {
+    expect process.exit_code() is none
+    wait(500ms)
+  }
+
+  Peers.silent = Set.of(Peers.supplies.keys().filter(name => name != healthy))
+  exit_code = process.wait_for_exit(1h) else panic("it never ended")
+  CommandResult { exit_code, stdout: process.stdout() }
+}
+
+fn install_alike(magnets: [Magnet], ramp_time: Duration) {
+  saved = Map.of(magnets, magnet => ("{magnet.name}", 40))
+  install_at(magnets.map(magnet => (magnet, 50.0)), json.encode(saved))
+  for _, edit supply in Peers.supplies { supply.rating.ramp_time = ramp_time }
+}
+
+test "eight magnets that hang don't stop one whose calls failed earlier" {
+  with_lab(() => {
+    install_alike(List.filled_by(8, i => sweeping("M{i}")) + [sweeping("H")], 3500ms)
+    Peers.supplies["H"].replies = List<Int?>.filled(15, 503)
+    run = run_until_others_hang("H", "1m", () => history("H").has(100))
+    expect verdict(run, "H") == "restored" and history("H") == [75, 100, 75, 50, 25, 0, 20, 40]
+    expect run.exit_code == 1 and run.stdout.ends_with("\nRestored: 1 of 9\n")
+  })
+}
