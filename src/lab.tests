@@ -22,7 +22,8 @@ pub data Supply {
   offset: F64 = 0,     // how far it has drifted from its setpoint
   swing: F64? = none,  // what it reads at the next poll that finds it ramping
   meter: F64? = none,  // what its meter is stuck at, whatever the current is
-  // How its next ramps are answered. One with a status isn't taken, and a 0 gets no response.
+  hangs: Int = 0,      // how many of its next ramps hang, and are never taken
+  // How its ramps are answered after that. One with a status isn't taken, and a 0 gets no response.
   replies: List<Int?> = [],
   is_faulted: Bool = false,
   is_touched: Bool = false,
@@ -194,6 +195,11 @@ pub Lab is Peers {
       ["POST", "ramps"] => {
         command = json.try_decode<Command>(request.body) else panic("a ramp is malformed")
         if @silent.has(command.magnet) { return FakeResponse { status: 504, delay_ms: 30_000 } }
+
+        if edit @supplies.get(command.magnet) is some(supply) and supply.hangs > 0 {
+          supply.hangs -= 1
+          return FakeResponse { status: 504, delay_ms: 30_000 }
+        }
 
         if edit @supplies.get(command.magnet) is some(supply) and not supply.replies.is_empty() {
           if supply.replies.remove(0) is some(status) { return FakeResponse { status } }

@@ -2030,3 +2030,33 @@ test "eight magnets that hang don't stop one whose calls failed earlier" {
     expect run.exit_code == 1 and run.stdout.ends_with("\nRestored: 1 of 9\n")
   })
 }
+
+type Mishaps = Int where 0 <= it <= 20
+type Crowd = Int where 8 <= it <= 24
+
+// How H's calls go before the others hang: some hang, some fail at once, and then some work.
+data Past { hangs: OneOfThree, failures: Mishaps, is_answered: Bool, steps: OneOfThree }
+
+test "however a magnet's calls went earlier, it's restored when all the others hang" (
+  past: Past,
+  others: Crowd,
+  position: u8,
+) {
+  set_time_limit(120s)
+  with_lab(() => {
+    // The others have steps of 5 A, so they're still on their way when they begin to hang.
+    var magnets = List.filled_by(others, i => Magnet { ..sweeping("M{i}"), step_amps: 5 })
+    magnets.insert(Int(position) % (others + 1), sweeping("H"))
+    install_alike(magnets, 1500ms)
+    Peers.supplies["H"].hangs = past.hangs
+    Peers.supplies["H"].replies =
+      List<Int?>.filled(past.failures, if past.is_answered { 503 } else { 0 })
+
+    run = run_until_others_hang("H", "30s", () => {
+      Peers.supplies["H"].replies.is_empty() and history("H").size >= past.steps
+    })
+
+    expect verdict(run, "H") == "restored" and history("H") == [75, 100, 75, 50, 25, 0, 20, 40]
+    expect run.stdout.ends_with("\nRestored: 1 of {others + 1}\n")
+  })
+}
