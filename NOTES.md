@@ -62,7 +62,7 @@ None.
 - A ramp that may still reach the server counts toward the power until a revision in its group has changed, in this run and later ones. It never expires, so if others use that room, the groups wait until it's back, even if the magnets really draw less than the limit.
 - If others take the machine over the limit, no group starts, and one that has begun goes on only if it will draw no more than it does. That goes for sending a ramp again too, if others have used the power that was kept for it.
 - No ramp is sent more than 5 s after the poll that it rests on was asked for. It waits for the next poll, so a server so slow that a poll and a save take longer gets no ramps.
-- Up to eight groups are sent their ramps at once. Those whose calls have failed least often in this run go first, so supplies that hang slow the others down but don't stop them. They do keep their share of the power.
+- Up to eight groups are sent their ramps at once. Those whose last call worked, or that have had none, go first, and then the rest in the order that theirs failed. So supplies that hang slow the others down but don't stop them. They do keep their share of the power.
 - If the server refuses a ramp with a status other than 408, 409, 429 or 5xx, that group stops for this run.
 - The first time in a run that a group's ramp call gets one of those statuses, or no answer, a line on standard error says so. It doesn't wait for the next poll, which may show that the ramp is no longer due.
 - A first poll that fails ends the run at once. Later ones are tried again until the patience runs out.

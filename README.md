@@ -62,6 +62,7 @@ A save may have currents that can't be approached from below, such as 0 A on a o
 - **A meter that's wrong by `step_amps` or less goes unnoticed when a route begins,** so the first step can really be up to twice as long. So does any error in a group that has to sweep for a trip or its counts. If a meter is in doubt, check it before you restore.
 - **A trip that the restore doesn't know of may be refused.** If it left the setpoint behind, and was cleared before the journal began, then without counts it looks just like a dead meter. See above for what to do.
 - **A dry run doesn't foresee that a group will make room for one that has begun.** It says `not enough power` for the one that has begun and exits 1, though a run may then restore them all.
+- **Supplies that hang slow a run down.** Each eight that begin to hang can hold up another magnet's next call by 5 s and a poll, and again after any call of its own that fails. The patience has to cover that wait. The default does for several hundred.
 - **Names can force an order that a whole run would have avoided.** No power is kept for a group that's left for later and hasn't begun, and a named group that has begun doesn't wait for one that's left. Under a tight limit, what's left may then lack the room for its sweep.
 - **A wrong reading is remembered only by a journal that saved it.** If only a dry run, another journal's run, or a run that was cut off before it could save has seen it, and the magnet then reads right again, its group can be listed as unchanged.
 
@@ -137,7 +138,7 @@ Only tested, mostly by running the whole command against a fake server. Its magn
 - All that a dry run's plan says, and its exit code. **These can be wrong:** it can exit 0 while the machine is over its limit, though the run won't finish, and it can give a wrong reason. See REVIEWS.md.
 - That a valid setup without counts is accepted, that a valid setup does get restored, and that groups that haven't begun are given an order in which their peaks fit the limit whenever one exists.
 - That standard error leaves out what's left for later, and that a change of names repeats no step.
-- That magnets whose ramps hang don't stop the others.
+- That magnets whose ramps hang don't stop the others, however those others' calls went earlier.
 - The reason in any row that isn't `restored` or `unchanged`, and the warning of a failed call.
 - That a run stops when its patience runs out. **It doesn't while a magnet of the setup keeps tripping.** See REVIEWS.md.
 - That the parts work together through kills, power cuts, disk failures, lost and late calls, touches and trips, and that an interruption alone repeats no step.

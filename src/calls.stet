@@ -8,13 +8,23 @@ import ./restore { Batch }
 pub type Setback = failed(status: u16?) | poll_too_old
 
 pub type Calls {
-  // For each group, the status of a ramp that the server wouldn't take, and how many others failed.
+  // For each group, the status of a ramp that the server wouldn't take.
   pub readonly refusals: Map<Int, u16>,
-  pub readonly failures: Map<Int, Int>,
+  // For each group that has had any other call fail, its place in line. It's 0 once one has worked.
+  places: Map<Int, Int>,
+  last_place: Int,
   setbacks: Map<(Text, Size), Setback>,
 }
 
-pub fn Calls.new() -> Calls { Calls { refusals: Map(), failures: Map(), setbacks: Map() } }
+pub fn Calls.new() -> Calls {
+  Calls { refusals: Map(), places: Map(), last_place: 0, setbacks: Map() }
+}
+
+pub fn Calls.has_failed(self, group: Size) -> Bool { @places.has(group) }
+
+// Calls that hang can use up all of a poll's time, so a group whose call fails goes to the back of
+// the line. Any that then gets no call is ahead of it in the next round.
+pub fn Calls.place(self, group: Size) -> Int { @places.get(group) else 0 }
 
 // A ramp is known by its magnet's revision, so one that was taken after all isn't mistaken for the
 // next, even if that's to the same current.
@@ -27,13 +37,17 @@ pub fn Calls.record(edit self, batch: Batch, answers: [Answer], snapshot: Snapsh
   for i, move in batch.moves {
     key = ramp_key(move, snapshot)
     match answers.get(i) {
-      some(:started) => _ = @setbacks.swap_remove(key)
+      some(:started) => {
+        if edit @places.get(batch.group) is some(place) { place = 0 }
+        _ = @setbacks.swap_remove(key)
+      }
       some(:refused(status)) => {
         @refusals[batch.group] = status
         return
       }
       some(:unsettled(status)) => {
-        @failures.increment(batch.group)
+        @last_place += 1
+        @places[batch.group] = @last_place
         @setbacks[key] = :failed(status)
         return
       }

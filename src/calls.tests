@@ -40,3 +40,15 @@ test "an unanswered call that was taken after all isn't held against the next ra
   calls.record(Batch { group: 0, moves: moves(), revisions: Map() }, [], poll(1))
   expect calls.setback(moves(), poll(1)) == :poll_too_old
 }
+
+test "a group that fails goes behind all the others, and one that works again is as good as new" {
+  var calls = Calls()
+  for group in [2, 2, 2, 1, 0] {
+    calls.record(Batch { group, moves: moves(), revisions: Map() }, [:unsettled(503)], poll())
+  }
+
+  expect [0, 1, 2, 3].sorted_by(group => calls.place(group)) == [3, 2, 1, 0]
+
+  calls.record(Batch { group: 0, moves: moves(), revisions: Map() }, [:started], poll())
+  expect calls.place(0) == calls.place(3) and calls.has_failed(0)
+}

@@ -162,11 +162,10 @@ pub fn drive(
       return Ending { snapshot, calls, shortages }
     }
 
-    // Calls that hang can use up all of a poll's time, so the groups that have had most go last.
-    turns = batches.sorted_by(batch => calls.failures.get(batch.group) else 0)
+    turns = batches.sorted_by(batch => calls.place(batch.group))
     answers = tasks.map(turns, max_calls_at_once, batch => send(server, job, batch, snapshot))
     for i, batch in turns {
-      if answers[i].last() is some(:unsettled(status)) and not calls.failures.has(batch.group) {
+      if answers[i].last() is some(:unsettled(status)) and not calls.has_failed(batch.group) {
         on_failure(job.groups[batch.group], status)
       }
 
