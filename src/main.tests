@@ -2060,3 +2060,45 @@ test "however a magnet's calls went earlier, it's restored when all the others h
     expect run.stdout.ends_with("\nRestored: 1 of {others + 1}\n")
   })
 }
+
+// ## Power for ramps that were refused
+
+// B fits beside A at 75 A, and not beside A's first step, which is to 100 A.
+fn lock_out_a() {
+  install_at([(sweeping("A"), 75), (plain("B"), 10)], `{"A": 40, "B": 40}`, 11_000)
+  Peers.forbidden = "A"
+}
+
+const refused_with_403 = "unfinished: the server refused a ramp with 403"
+
+test "a magnet that's locked out takes no power from another" {
+  with_lab(() => {
+    lock_out_a()
+    if each(false, true) {
+      expect verdict(run_restore("--only A"), "A") == refused_with_403
+    }
+
+    run = run_restore()
+    expect verdict(run, "B") == "restored" and history("B") == [10, 25, 40]
+    expect verdict(run, "A") == refused_with_403 and run.exit_code == 1
+  })
+}
+
+test "a ramp keeps its power if a call for it got no answer, or none that was saved" {
+  with_lab(() => {
+    lock_out_a()
+    if each(false, true) {
+      Peers.supplies["A"].hangs = 1
+    } else {
+      Peers.reply_delay_ms = 1000
+      kill_after(1500ms)
+      expect Peers.calls == 2
+    }
+
+    for _ in 0..2 {
+      run = run_restore()
+      expect verdict(run, "A") == refused_with_403 and history("B").is_empty()
+      expect verdict(run, "B") == "unfinished: not enough power"
+    }
+  })
+}
