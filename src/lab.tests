@@ -25,6 +25,8 @@ pub data Supply {
   hangs: Int = 0,      // how many of its next ramps hang, and are never taken
   // How its ramps are answered after that. One with a status isn't taken, and a 0 gets no response.
   replies: List<Int?> = [],
+  // Where a call since its last ramp would send it, if that call's answer left the matter open.
+  in_doubt: F64? = none,
   is_faulted: Bool = false,
   is_touched: Bool = false,
   revision: Int = 0,
@@ -53,6 +55,7 @@ fn Supply.watts(self, now: Moment) -> F64 {
 fn Supply.ramp(edit self, to: F64, by: Str, now: Moment) {
   self = Supply { ..self, from: @amps(now), setpoint: to, started: now, offset: 0, changed_by: by }
   @revision += 1
+  @in_doubt = none
 }
 
 pub type Event =
@@ -202,7 +205,10 @@ pub Lab is Peers {
         }
 
         if edit @supplies.get(command.magnet) is some(supply) and not supply.replies.is_empty() {
-          if supply.replies.remove(0) is some(status) { return FakeResponse { status } }
+          if supply.replies.remove(0) is some(status) {
+            if status is 0 | 408 | 409 | 429 | 500..=599 { supply.in_doubt = command.to }
+            return FakeResponse { status }
+          }
         }
 
         @oldest_poll_used = max(@oldest_poll_used, request.at - @last_poll)

@@ -2102,3 +2102,37 @@ test "a ramp keeps its power if a call for it got no answer, or none that was sa
     }
   })
 }
+
+table Reply | status: Int? {
+  taken     | none
+  forbidden | 403
+  malformed | 400
+  conflict  | 409
+  broken    | 503
+  dropped   | 0
+}
+
+test "whatever the answers, power is counted for just the ramps that could still arrive" (
+  replies: [[Reply; 8]; 2],
+) {
+  set_time_limit(120s)
+  with_lab(() => {
+    // With its ramp_watts, even a step down shows in the sum.
+    magnets = ["A", "B"].map(name => (Magnet { ..sweeping(name), ramp_watts: 500 }, 50.0))
+    install_at(magnets, `{"A": 40, "B": 40}`, links: [["A", "B"]])
+    for i, name in ["A", "B"] {
+      Peers.supplies[name].replies = replies[i].map(reply => reply.status)
+    }
+
+    for _ in 0..4 {
+      _ = run_restore("--patience 2500ms")
+      wait(2s)
+      watts = Peers.supplies.values().sum(supply => {
+        amps = max(supply.setpoint, supply.in_doubt else 0) + 0.1
+        (amps * amps).ceil() + if supply.in_doubt is none { 0 } else { 500 }
+      })
+
+      expect run_restore("--dry-run").stdout.lines().last() == "Drawn now: {watts} of 1000000 W"
+    }
+  })
+}
