@@ -59,6 +59,8 @@ None.
 - A named group that has itself begun doesn't wait for a paused one. No power is kept for a group that's left for later and hasn't begun.
 - A group that's left for later is still watched, from the journal's first poll. A touch, a trip or a wrong current counts against it as usual, and is reported by the next run that lists it.
 - No group overtakes one that's waiting its turn for power, even to give some back.
+- A ramp can't arrive if every call for it got a status that isn't worth trying again, or if it has had no call, like that of a refused magnet's partner. Its power is given up when its group is refused or the run ends, and is kept again before it's next sent. Any other may still arrive, and so may one whose answer no journal saved, which includes all in older journals.
+- A group whose ramp was refused has still begun, so a later run that leaves it for later keeps its room.
 - A ramp that may still reach the server counts toward the power until a revision in its group has changed, in this run and later ones. It never expires, so if others use that room, the groups wait until it's back, even if the magnets really draw less than the limit.
 - If others take the machine over the limit, no group starts, and one that has begun goes on only if it will draw no more than it does. That goes for sending a ramp again too, if others have used the power that was kept for it.
 - No ramp is sent more than 5 s after the poll that it rests on was asked for. It waits for the next poll, so a server so slow that a poll and a save take longer gets no ramps.

@@ -126,8 +126,8 @@ Proved:
 - **Trips since the save.** If a magnet's count of trips differs from the saved one, its group is listed as `restored` only after a sweep, whichever journal is used. A group whose counts don't add up in a journal's first poll has to sweep too.
 - **Unchanged groups.** A group starts out unchanged if and only if a journal's first poll matches the save. It ends a run so only if every poll of that run did too. It gets no ramps. Once it has changed, no later round or run that has read the journal calls it unchanged.
 - **Operators.** A group is left alone once a poll shows a change in a magnet's counts or setpoint that its trips and one ramp of ours don't explain. It then gets no ramps, in that run or any that has read the journal.
-- **Ramps.** A ramp is always its magnet's next step. It tells the server to refuse it if anything in the group has changed since the poll, apart from our own ramps that the server has just taken. No ramp is sent until its step is in the journal, and a dry run neither sends a ramp nor writes the journal.
-- **The power limit.** The ramps that a round chooses never take the machine over the limit, nor further over it than others have. The groups that move fit even if they all peak at once. Each magnet counts at the largest of its reading, its setpoint and any ramp of ours that could still arrive, with its tolerance added to the last two. `ramp_watts` is added if it may be ramping. This is as of the poll, so it can't allow for what an operator or another restore does afterward.
+- **Ramps.** A ramp is always its magnet's next step. It tells the server to refuse it if anything in the group has changed since the poll, apart from our own ramps that the server has just taken. No ramp is sent until its step and its power are in the journal, and a dry run neither sends a ramp nor writes the journal.
+- **The power limit.** The ramps that a round chooses never take the machine over the limit, nor further over it than others have. The groups that move fit even if they all peak at once. Each magnet counts at the largest of its reading, its setpoint and any ramp of ours that could still arrive, with its tolerance added to the last two. `ramp_watts` is added if it may be ramping. This is as of the poll, so it can't allow for what an operator or another restore does afterward. A call that wasn't refused is recorded as one that could still arrive. That a run gives up power only for the other ramps is only tested.
 - **Power for groups that have begun.** A group that would end up drawing more than it does now doesn't start while one that has begun is waiting for power, unless the server refused that one a ramp. Nor does it start if it would leave too little for one that has begun and is left for later. This only limits which groups start. It doesn't prove that one that has begun will finish.
 - **Names.** With `--only`, a ramp goes only to a magnet whose group has one of the names, and the list has just those groups. A real run succeeds only if every named magnet is restored or unchanged.
 - **The list.** A real run's list has one row for each magnet of the setup that isn't left for later. A row says `restored` if and only if its group's whole route is confirmed, and then the last poll has that magnet at rest within tolerance of its saved current. It says `unchanged` if and only if its group is, and then the last poll matches the save for the whole group.
@@ -137,6 +137,7 @@ Only tested, mostly by running the whole command against a fake server. Its magn
 - That `save` checks the machine file, prints its setup in order as JSON that reads back, and names the groups that it leaves out.
 - All that a dry run's plan says, and its exit code. **These can be wrong:** it can exit 0 while the machine is over its limit, though the run won't finish, and it can give a wrong reason. See REVIEWS.md.
 - That a valid setup without counts is accepted, that a valid setup does get restored, and that groups that haven't begun are given an order in which their peaks fit the limit whenever one exists.
+- That a ramp takes no power if every call for it was refused, and that any other keeps its power, in later runs too.
 - That standard error leaves out what's left for later, and that a change of names repeats no step.
 - That magnets whose ramps hang don't stop the others, however those others' calls went earlier.
 - The reason in any row that isn't `restored` or `unchanged`, and the warning of a failed call.
@@ -144,4 +145,4 @@ Only tested, mostly by running the whole command against a fake server. Its magn
 - That the parts work together through kills, power cuts, disk failures, lost and late calls, touches and trips, and that an interruption alone repeats no step.
 - Measuring a poll's age. That no ramp is sent once the measure is over 5 s is proved.
 
-A journal is checked at run time, as it's read, against the rules for routes, steps and pending ramps. Everything rests on the server keeping to the API above, and on the machine file being right. It has never been run against real magnets.
+A journal is checked at run time, as it's read, against the rules for routes and steps. Everything rests on the server keeping to the API above, and on the machine file being right. It has never been run against real magnets.

@@ -1,11 +1,15 @@
 // How one run's calls to start ramps have gone.
 import ./control { Answer }
-import ./group { Move }
+import ./group { Group, Move }
+import ./machine { Amps }
 import ./readings { Snapshot }
 import ./restore { Batch }
 
 // Why a ramp is still due. A call that failed has no status if it wasn't answered.
 pub type Setback = failed(status: u16?) | poll_too_old
+
+// The largest ramp that the server may yet take, for a magnet that's still at this revision.
+data Doubt { revision: Size, size: Amps }
 
 pub type Calls {
   // For each group, the status of a ramp that the server wouldn't take.
@@ -14,10 +18,26 @@ pub type Calls {
   places: Map<Int, Int>,
   last_place: Int,
   setbacks: Map<(Text, Size), Setback>,
+  doubts: Map<Text, Doubt>,
 }
 
-pub fn Calls.new() -> Calls {
-  Calls { refusals: Map(), places: Map(), last_place: 0, setbacks: Map() }
+// Any ramp that an earlier run left power for stays in doubt, whatever this run's calls are told.
+pub fn Calls.new(groups: [Group] = []) -> Calls {
+  var doubts = Map<Text, Doubt>()
+  for members in groups {
+    for i, seen in members.watches {
+      size = seen.pending else continue
+      doubts[members.goals[i].magnet.name] = Doubt { revision: seen.revision, size }
+    }
+  }
+
+  Calls { refusals: Map(), places: Map(), last_place: 0, setbacks: Map(), doubts }
+}
+
+// Returns the size of the largest ramp that has had a call that wasn't refused.
+pub fn Calls.could_arrive(self, name: Str, revision: Size) -> Amps? {
+  doubt = try @doubts.get(name)
+  if doubt.revision == revision { doubt.size } else { none }
 }
 
 pub fn Calls.has_failed(self, group: Size) -> Bool { @places.has(group) }
@@ -32,10 +52,34 @@ fn ramp_key(move: Move, snapshot: Snapshot) -> (Text, Size) {
   (move.magnet.name, snapshot.of(move.magnet).revision)
 }
 
+// Whether a ramp of this size is counted as one that could arrive, as of this poll.
+spec fn Calls.allows_for(self, name: Str, size: Amps, snapshot: Snapshot) -> Bool {
+  reading = snapshot.by_name.get(name) else return true
+  @could_arrive(name, reading.revision) is some(largest) and largest >= size
+}
+
 // Takes in the answers to a batch's ramps, as far as they were sent.
 pub fn Calls.record(edit self, batch: Batch, answers: [Answer], snapshot: Snapshot) {
+  // Any call that wasn't refused may yet take effect, and no later answer undoes that.
+  claim every i, move in batch.moves {
+    if answers.get(i) is some(:started | :unsettled(_))
+        and every j in 0..i { answers[j] is :started } {
+      @allows_for(move.magnet.name, move.to.abs(), snapshot)
+    }
+  }
+
+  claim every name: Text, size: Amps {
+    if (old self).allows_for(name, size, snapshot) { @allows_for(name, size, snapshot) }
+  }
+
   for i, move in batch.moves {
     key = ramp_key(move, snapshot)
+    if answers.get(i) is some(:started | :unsettled(_)) {
+      (name, revision) = key
+      size: Amps = max(move.to.abs(), @could_arrive(name, revision) else 0)
+      @doubts[name] = Doubt { revision, size }
+    }
+
     match answers.get(i) {
       some(:started) => {
         if edit @places.get(batch.group) is some(place) { place = 0 }

@@ -131,7 +131,7 @@ pub fn drive(
   // The same goes for the list.
   claim if succeeds { last Journal.keep(job: kept) returned _ and kept == job }
 
-  var snapshot = first, calls = Calls()
+  var snapshot = first, calls = Calls(job.groups)
   var deadline = Clock.monotonic() + timing.patience
   loop {
     // Every round decides on a poll that all the groups have taken in.
@@ -159,6 +159,10 @@ pub fn drive(
       demands = job.demands(snapshot, chosen).filter(demand => not calls.refusals.has(demand.group))
       paused = job.paused(snapshot, chosen)
       shortages = power.shortages(demands, job.spare_watts(layout, snapshot), paused)
+
+      // A ramp that has had no call yet can't arrive either, and the next run should know that.
+      job.withdraw(_ => true, (name, revision) => calls.could_arrive(name, revision))
+      _ = record.keep(job)
       return Ending { snapshot, calls, shortages }
     }
 
@@ -170,6 +174,15 @@ pub fn drive(
       }
 
       calls.record(batch, answers[i], snapshot)
+    }
+
+    // A refusal is saved at once, since the next poll may be a long time coming.
+    if turns.any(batch => calls.refusals.has(batch.group)) {
+      job.withdraw(
+        group => calls.refusals.has(group),
+        (name, revision) => calls.could_arrive(name, revision),
+      )
+      _ = record.keep(job)
     }
 
     snapshot = next_poll(server, layout, timing, deadline)

@@ -35,22 +35,27 @@ pub type Group {
 }
   claim @watches.size == @goals.size
   claim if @stage is :moving(sequence) { is_route_for(@goals, sequence.route) }
-  claim if @stage is :moving(sequence) { are_due_ramps_pending(sequence, @watches) }
   claim @stage.needs_sweep() or has_saved_trips(@goals, @watches)
   claim every method { @goals == old @goals }
   claim every method {
     if old @stage is :left_alone(_) { @stage == old @stage }
   }
   claim every method except [observe] { gains_nothing(old self, self) }
+  claim every method except [observe, withdraw] { keeps_power(old self, self) }
 
 pub Group is Json
 
-// Without a poll, no count changes, no power is given up, and no step is accepted or confirmed. A
-// sequence begins at its first step, and after a spoiled history it's a sweep.
+spec fn keeps_power(was: Group, now: Group) -> Bool {
+  now.watches.size == was.watches.size and every i, seen in was.watches {
+    if seen.pending is some(size) { now.watches[i].pending is some(kept) and kept >= size }
+  }
+}
+
+// Without a poll, no count changes, and no step is accepted or confirmed. A sequence begins at its
+// first step, and after a spoiled history it's a sweep.
 spec fn gains_nothing(was: Group, now: Group) -> Bool {
   keeps_watches = now.watches.size == was.watches.size and every i, seen in was.watches {
     now.watches[i] == Watch { ..seen, pending: now.watches[i].pending }
-      and if seen.pending is some(size) { now.watches[i].pending is some(kept) and kept >= size }
   }
 
   keeps_watches and match now.stage {
@@ -96,9 +101,10 @@ fn is_route_for(goals: [Goal], planned: Route) -> Bool {
     }
 }
 
-// Whether power is kept for each ramp that's due, since it may have been sent.
-fn are_due_ramps_pending(run: Sequence, watches: [Watch]) -> Bool {
-  watches.size == run.accepted.size and every i, seen in watches {
+// Whether power is kept for each ramp that's due, as it has to be before one is sent.
+pub spec fn Group.are_due_ramps_pending(self) -> Bool {
+  :moving(run) = @stage else return true
+  @watches.size == run.accepted.size and every i, seen in @watches {
     run.accepted[i] == run.released
       or (seen.pending is some(size) and run.amps(i, run.released).abs() <= size)
   }
@@ -541,13 +547,15 @@ pub spec fn Group.adds_next_step(self, was: Group, readings: [Reading]) -> Bool 
   }
 }
 
-// Releases the group's next step if it's ready for one. The group has to have been given power.
+// Releases the group's next step if it's ready for one, and keeps power for the ramps that are due.
+// The group has to have been given power.
 pub fn Group.advance(edit self, readings: [Reading]) {
   require readings.size == @goals.size
   claim if old @stage is :unchanged | :left_alone(_) | :halted(_) { @stage == old @stage }
   claim if @is_restored() { (old self).is_restored() }
 
   claim @adds_next_step(old self, readings)
+  claim @are_due_ramps_pending()
 
   // A route starts from where its magnets are, at rest.
   claim if old @stage is not :moving(_) and @stage is :moving(begun) {
@@ -575,16 +583,36 @@ pub fn Group.advance(edit self, readings: [Reading]) {
     @stage is :moving(begun) and begun.route.pace.up is not none and begun.confirmed == 0
   }
 
-  if not readings.all(reading => reading.state is :idle) { return }
   var sequence = @work_left(readings) else return
-  if not sequence.release() { return }
+  if readings.all(reading => reading.state is :idle) { _ = sequence.release() }
+  if sequence.released == sequence.confirmed { return }
 
   for i, edit seen in @watches {
+    if sequence.accepted[i] == sequence.released { continue }
     size: Amps = sequence.amps(i, sequence.released).abs()
     seen.pending = max(size, seen.pending else 0)
   }
 
   @stage = :moving(sequence)
+}
+
+// Gives up the power that's kept for ramps that can't arrive. `could_arrive` has the size of the
+// largest that could, for a magnet at a revision.
+pub fn Group.withdraw(edit self, could_arrive: fn(Str, Size) -> Amps?) {
+  claim @stage == old @stage
+  claim every i, seen in old @watches {
+    if seen.pending is some(size)
+        and could_arrive(@goals[i].magnet.name, seen.revision) is some(open) {
+      @watches[i].pending == min(size, open)
+    } else {
+      @watches[i].pending is none
+    }
+  }
+
+  for i, edit seen in @watches {
+    size = seen.pending else continue
+    seen.pending = could_arrive(@goals[i].magnet.name, seen.revision).map(open => min(size, open))
+  }
 }
 
 pub data Move { magnet: Magnet, to: Amps }

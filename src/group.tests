@@ -249,3 +249,17 @@ test "a saved group with a route to a current that's out of reach isn't read" {
   expect json.try_decode<Group>(saved) is not none
   expect json.try_decode<Group>(saved.replace(`"min_amps":0.000`, `"min_amps":16`)) is none
 }
+
+test "a ramp that's withdrawn leaves the power for a smaller one that could still arrive" {
+  var pair = bench()
+  pair.group.advance(pair.readings)
+  pair.group.withdraw((name, _) => if name == "A" { 20 } else { none })
+  expect pair.group.watches.map(seen => seen.pending) == [20, none]
+
+  // It's kept again even while a partner is ramping, since it's then sent again.
+  pair.ramp(0, 35, "us")
+  pair.readings[0].state = :ramping
+  pair.restart()
+  pair.group.advance(pair.readings)
+  expect pair.group.watches.map(seen => seen.pending) == [none, 15]
+}

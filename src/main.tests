@@ -231,6 +231,7 @@ test "a ramp that wasn't taken isn't sent again once an operator has used its po
     write_machine(16_500)
     Peers.supplies["D"] = Supply { link: "D", from: 75, setpoint: 75 }
     Peers.forbidden = "D"
+    if each(false, true) { Peers.supplies["D"].replies = [503] }  // Then its power is still kept.
     expect verdict(run_restore(), "D") == "unfinished: the server refused a ramp with 403"
 
     // The machine now draws 14,950 W, and D's step to 100 A would add 4,375 W.
@@ -2134,5 +2135,30 @@ test "whatever the answers, power is counted for just the ramps that could still
 
       expect run_restore("--dry-run").stdout.lines().last() == "Drawn now: {watts} of 1000000 W"
     }
+  })
+}
+
+test "a refusal is saved at once, and a later run keeps power again before it sends that ramp" {
+  with_lab(() => {
+    lock_out_a()
+    kill_after(500ms)
+    expect run_restore("--dry-run").stdout.ends_with("Drawn now: 5744 of 11000 W\n")
+
+    Peers.supplies["A"].hangs = 1
+    kill_after(500ms)
+    expect run_restore("--dry-run").stdout.ends_with("Drawn now: 10124 of 11000 W\n")
+
+    Peers.forbidden = none
+    expect run_restore().exit_code == 0 and history("A") == [100, 75, 50, 25, 0, 20, 40]
+  })
+}
+
+test "an older journal's ramp keeps its power, though this run's call for it is refused" {
+  with_lab(() => {
+    install_at([(plain("A"), 100)], `{"A": 40}`)
+    write_file("journal/restore.json", older_journal)
+    Peers.forbidden = "A"
+    expect verdict(run_restore(), "A") == refused_with_403
+    expect read_file("journal/restore.json")?.contains(`"pending":76.667`) == true
   })
 }

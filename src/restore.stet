@@ -93,6 +93,22 @@ pub fn Restore.resume(edit self, snapshot: Snapshot) {
   for edit each_group in @groups { each_group.resume(readings_for(each_group.goals, snapshot)) }
 }
 
+// In each group that will be sent no more in this run, gives up the power that's kept for ramps
+// that can't arrive.
+pub fn Restore.withdraw(
+  edit self,
+  is_stopped: fn(Size) -> Bool,
+  could_arrive: fn(Str, Size) -> Amps?,
+) {
+  claim every polled: Snapshot {
+    if (old self).has_seen(polled) { @has_seen(polled) }
+  }
+
+  for index, edit each_group in @groups {
+    if is_stopped(index) { each_group.withdraw(could_arrive) }
+  }
+}
+
 // The most milliamps that a magnet may carry if nothing more is sent to it: where it is, where it's
 // heading, or where a ramp of this size that's still on its way would take it.
 spec fn worst_milliamps(magnet: Magnet, reading: Reading, pending: Amps?) -> Int {
@@ -288,12 +304,13 @@ pub fn Restore.paused(self, snapshot: Snapshot, chosen: Selection) -> List<Deman
 // The ramps to send to one group, in order, and the revisions that the first of them depends on.
 pub data Batch { group: Size, moves: List<Move>, revisions: Map<Text, Int> }
 
-// Whether a batch has just the ramps that its group has due, and depends on every magnet of that
-// group being at the revision that this poll showed.
+// Whether a batch has just the ramps that its group has due, with power kept for them, and depends
+// on every magnet of that group being at the revision that this poll showed.
 pub spec fn Restore.calls_for(self, batch: Batch, snapshot: Snapshot) -> Bool {
   members = @groups.get(batch.group) else return false
   members.stage is not :unchanged | :left_alone(_) | :halted(_)
     and batch.moves == members.moves_due()
+    and members.are_due_ramps_pending()
     and every goal in members.goals {
       snapshot.by_name.get(goal.magnet.name) is some(reading)
         and batch.revisions.get(goal.magnet.name) == reading.revision

@@ -22,6 +22,7 @@ proof fn step_fits_demand(was: Group, now: Group, demand: Demand, snapshot: Snap
 
 // If no power is kept for a group, none of the ramps that it has due needs any.
 proof fn due_ramps_are_counted(members: Group, snapshot: Snapshot) {
+  require members.are_due_ramps_pending()
   claim pending_watts(members, snapshot) > 0 or every move: Move {
     if members.is_due(move) { draws_no_more(move, snapshot) }
   }
