@@ -2162,3 +2162,27 @@ test "an older journal's ramp keeps its power, though this run's call for it is 
     expect read_file("journal/restore.json")?.contains(`"pending":76.667`) == true
   })
 }
+
+// ## Dry runs over the limit
+
+test "over the limit, a dry run succeeds only if a magnet will have the power to come back up" {
+  with_lab(() => {
+    install_at([(plain("A"), 100), (plain("C"), 0)], `{"A": 40}`, 11_000)
+    kill_after(500ms)
+    amps = each(100.0, 90.0)
+    Peers.happen(:send("C", amps), Clock.now())
+    Peers.power_limit = 20_000  // It's the operator who has taken the lab over the limit.
+    wait(each(2s, 0s))
+
+    planned = run_restore("--dry-run {each("", "--only A")}")
+    run = run_restore()
+    if amps == 100 {
+      expect planned.exit_code == 1 and verdict(planned, "A").ends_with(" W not enough power")
+      expect verdict(run, "A") == "unfinished: not enough power"
+      expect history("A") == [76.667, 53.334, 30]
+    } else {
+      expect planned.exit_code == 0 and run.exit_code == 0
+      expect history("A") == [76.667, 53.334, 30, 40]
+    }
+  })
+}
