@@ -20,6 +20,7 @@ None.
 14. A run sends no command to a magnet that its list leaves out.
 15. A run exits 0 only if every magnet that was named is restored or unchanged, or in a dry run, would be.
 16. No route begins from a reading that's more than a step from its setpoint, unless a trip or its counts call for a sweep.
+17. A dry run exits 0 only if the run would, given supplies that do just as asked and nothing else changing.
 
 ## Other rules
 - The control server has the API in README.md. It counts the changes to each magnet, and takes a ramp only if those counts are still as we saw them.
@@ -55,6 +56,8 @@ None.
 - A dry run needn't foresee that a group that has yet to start will make room for one that has begun. Its plan says "not enough power" for the one that has begun, keeps power for it and exits 1.
 - A name in `--only` brings its whole link, and the list has them all.
 - A named magnet waits for a paused group whose room it would keep. Its row then says "power is kept for A", though A has no row. Naming A too lets A go first.
+- Over the limit, a plan follows each group that has begun down to where it would next need room, and judges it from there. If the supplies' speeds could let another take that room first, it says "not enough power".
+- A plan takes it that the run's patience is long enough, and that it can lock and write the journal.
 - A group that has begun and is left for later is paused, and gets no ramp, even one that's due. A group that will end up drawing more starts only if the paused ones could still finish afterward, one at a time and in any order. It may use their room on the way. If it's held back, "power is kept for A" names the first that it would leave short, or if they're short only together, the first that needs any power.
 - A named group that has itself begun doesn't wait for a paused one. No power is kept for a group that's left for later and hasn't begun.
 - A group that's left for later is still watched, from the journal's first poll. A touch, a trip or a wrong current counts against it as usual, and is reported by the next run that lists it.

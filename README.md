@@ -62,6 +62,8 @@ A save may have currents that can't be approached from below, such as 0 A on a o
 - **A meter that's wrong by `step_amps` or less goes unnoticed when a route begins,** so the first step can really be up to twice as long. So does any error in a group that has to sweep for a trip or its counts. If a meter is in doubt, check it before you restore.
 - **A trip that the restore doesn't know of may be refused.** If it left the setpoint behind, and was cleared before the journal began, then without counts it looks just like a dead meter. See above for what to do.
 - **A dry run doesn't foresee that a group will make room for one that has begun.** It says `not enough power` for the one that has begun and exits 1, though a run may then restore them all.
+- **A dry run errs toward `not enough power` when the machine is over its limit and several groups have begun.** Which of them gets power first then depends on the supplies' speeds, so a run may restore them all the same.
+- **A dry run doesn't try the journal's lock or write to its folder,** and doesn't know how long a step takes. So the run can still stop for those, or for a patience that's too short.
 - **Supplies that hang slow a run down.** Each eight that begin to hang can hold up another magnet's next call by 5 s and a poll, and again after any call of its own that fails. The patience has to cover that wait. The default does for several hundred.
 - **Names can force an order that a whole run would have avoided.** No power is kept for a group that's left for later and hasn't begun, and a named group that has begun doesn't wait for one that's left. Under a tight limit, what's left may then lack the room for its sweep.
 - **A wrong reading is remembered only by a journal that saved it.** If only a dry run, another journal's run, or a run that was cut off before it could save has seen it, and the magnet then reads right again, its group can be listed as unchanged.
@@ -135,7 +137,7 @@ Proved:
 Only tested, mostly by running the whole command against a fake server. Its magnets have different ranges, signs, resistances, speeds and `ramp_watts`, and it checks the range, the step size, the links, the touched magnets and the power at every ramp:
 - Reading the files, the server's replies and the journal, passing on the machine file's limit, and turning the list and the plan into text and an exit code.
 - That `save` checks the machine file, prints its setup in order as JSON that reads back, and names the groups that it leaves out.
-- All that a dry run's plan says, and its exit code. **These can be wrong:** it can exit 0 while the machine is over its limit, though the run won't finish, and it can give a wrong reason. See REVIEWS.md.
+- All that a dry run's plan says, and its exit code. That it exits 0 only if the run would is tried on thousands of machines, cut off anywhere, at the lowest limit that the plan accepts. **It can give a wrong reason.** See REVIEWS.md.
 - That a valid setup without counts is accepted, that a valid setup does get restored, and that groups that haven't begun are given an order in which their peaks fit the limit whenever one exists.
 - That a ramp takes no power if every call for it was refused, and that any other keeps its power, in later runs too.
 - That standard error leaves out what's left for later, and that a change of names repeats no step.

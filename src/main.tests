@@ -2186,3 +2186,38 @@ test "over the limit, a dry run succeeds only if a magnet will have the power to
     }
   })
 }
+
+test "a plan judges a magnet that's still ramping by where its sweep will begin" {
+  with_lab(() => {
+    magnets = [(Magnet { ..sweeping("A"), ohms: 2 }, 50.0), (plain("B"), 50.0)]
+    install_at(magnets, `{"A": 40, "B": 40}`)
+    Peers.supplies["B"].rating.ramp_time = 20s
+    swing("B", 60)
+    kill_after(1500ms)
+
+    // B will come to rest at 30 A. Its sweep then fits, but at 40 A it would leave A short.
+    layout = Machine { power_limit_watts: 21_400, magnets: magnets.map(pair => pair.0) }
+    write_file("machine.json", json.encode(layout))
+    planned = run_restore("--only B --dry-run")
+    expect planned.exit_code == 1 and verdict(planned, "B").contains(" W power is kept for A,")
+    expect verdict(run_restore("--only B"), "B") == "unfinished: power is kept for A"
+  })
+}
+
+test "over the limit, a plan still counts on the room that one sweep makes for another" {
+  with_lab(() => {
+    magnets = [(sweeping("A"), 100.0), (sweeping("B"), 50.0), (plain("C"), 0.0)]
+    install_at(magnets, `{"A": 40, "B": 40}`)
+    kill_after(500ms)
+    wait(2s)
+
+    // A is at 100 A and B at 75 A. B's top takes 10,021 W, A ends at 1,609 W, and C draws 2,511 W.
+    layout = Machine { power_limit_watts: 14_141, magnets: magnets.map(pair => pair.0) }
+    write_file("machine.json", json.encode(layout))
+    place("C", 50, 1, 0)
+    planned = run_restore("--dry-run")
+    expect verdict(planned, "A").ends_with(" W moves at once")
+    expect verdict(planned, "B").ends_with(" W waits for power")
+    expect planned.exit_code == 0 and run_restore().exit_code == 0
+  })
+}

@@ -50,7 +50,7 @@ pub fn Demand.extra(self) -> Load { @peak - @now }
 fn Demand.takes_power(self) -> Bool { @end > @now }
 
 // The power that it takes for good.
-fn Demand.gain(self) -> Load { max(@end - @now, 0) }
+pub fn Demand.gain(self) -> Load { max(@end - @now, 0) }
 
 pub spec fn kept_by(demands: [Demand]) -> Int {
   demands.sum(demand => max(demand.end - demand.now, 0))
@@ -85,12 +85,13 @@ pub spec fn asks(demands: [Demand], group: Int) -> Int {
   demands.count(demand => demand.group == group)
 }
 
+// Whether it has begun, and can take its next step with no room at all.
+pub fn Demand.can_coast(self) -> Bool { @has_begun and @extra() == 0 and @pending == 0 }
+
 // When others have gone over the limit, a group that has begun may still come down. No new one may
 // start, since it might have no power to rise from its dip. Nor may one use the power that was kept
 // for it, since that's no longer there.
-fn Demand.fits(self, room: Int) -> Bool {
-  @extra() <= room or (@has_begun and @extra() == 0 and @pending == 0)
-}
+pub fn Demand.fits(self, room: Int) -> Bool { @extra() <= room or @can_coast() }
 
 // Groups that have begun come first. Next come those that will give power back, the cheapest first.
 // The rest go by how far their peak is above their end, since each leaves less room for the next.
@@ -98,6 +99,8 @@ fn Demand.fits(self, room: Int) -> Bool {
 fn Demand.rank(self) -> (Bool, Bool, Int, Int) {
   (not @has_begun, @takes_power(), if @takes_power() { @end - @peak } else { @extra() }, @pending)
 }
+
+pub fn by_rank(demands: [Demand]) -> List<Demand> { demands.sorted_by(demand => demand.rank()) }
 
 // Whether a group that would start, and end up drawing more, comes after all that have begun.
 pub spec fn yields_to_begun(demand: Demand, ahead: [Demand], demands: [Demand]) -> Bool {
@@ -123,7 +126,7 @@ pub fn queue(demands: [Demand], spare: Int, paused: [Demand] = []) -> List<Deman
 
   var queued = List<Demand>(), room = spare, is_keeping_power = false
   reserved = room_to_finish(paused)
-  ranked = demands.sorted_by(demand => demand.rank())
+  ranked = by_rank(demands)
 
   // All that have begun are judged before any that hasn't.
   prove every i, earlier in ranked {

@@ -2,6 +2,7 @@
 import io
 import unicode
 import ./driver { Ending }
+import ./forecast { Budget }
 import ./group { Group, Upset }
 import ./machine { Machine, Magnet }
 import ./power { Shortage }
@@ -184,20 +185,16 @@ pub data Plan { text: Text, restores_all: Bool }
 
 // Says what a run would do now. The groups that would move come first, in the order of their turns.
 pub fn plan(job: Restore, chosen: Selection, layout: Machine, snapshot: Snapshot) -> Plan {
-  demands = job.demands(snapshot, chosen)
-  paused = job.paused(snapshot, chosen)
-  spare = job.spare_watts(layout, snapshot)
-  queued = power.queue(demands, spare, paused)
-  starting = power.admit(demands, spare, paused).size
+  foreseen = forecast.make(job, chosen, layout, snapshot)
+  Budget { demands, spare, paused } = foreseen.now
+  starting = Set.of(power.admit(demands, spare, paused).map(demand => demand.group))
 
   var verdicts = Map<Int, Text>()
-  for turn, demand in queued {
-    verdicts[demand.group] = if turn < starting { "moves at once" } else { "waits for power" }
+  for index in foreseen.turns {
+    verdicts[index] = if starting.has(index) { "moves at once" } else { "waits for power" }
   }
 
-  for index, shortage in power.shortages(demands, spare, paused) {
-    _ = verdicts.get_or_insert(index, lack_of_power(shortage, job))
-  }
+  for index, shortage in foreseen.shortages { verdicts[index] = lack_of_power(shortage, job) }
 
   for index, each_group in job.groups {
     if not chosen.has(each_group.goals) { continue }
@@ -231,7 +228,7 @@ pub fn plan(job: Restore, chosen: Selection, layout: Machine, snapshot: Snapshot
   listing = unicode.format_table(rows, [:left, :right, :right, :right, :right])
   Plan {
     text: "{listing}Drawn now: {layout.power_limit_watts - spare} of {layout.power_limit_watts} W\n",
-    restores_all: queued.size
+    restores_all: foreseen.turns.size
       == job.groups.count(each_group => chosen.has(each_group.goals) and not each_group.is_done()),
   }
 }

@@ -142,7 +142,9 @@ pub spec fn Restore.worst_total(self, layout: Machine, snapshot: Snapshot) -> In
 }
 
 // The most that a magnet may carry once it has been sent to this current.
-fn with_tolerance(magnet: Magnet, amps: Amps) -> Magnitude { amps.abs() + magnet.tolerance_amps }
+pub fn with_tolerance(magnet: Magnet, amps: Amps) -> Magnitude {
+  amps.abs() + magnet.tolerance_amps
+}
 
 // The most that a magnet may carry if nothing more is sent to it.
 fn largest_amps(magnet: Magnet, reading: Reading, pending: Amps?) -> Magnitude {
