@@ -1,5 +1,6 @@
 // These tests run the real main against the fake control server in lab.tests, which checks the
 // range, the links, the operators' magnets and the power at every ramp.
+import io
 import json
 import sim
 import tasks
@@ -2219,5 +2220,31 @@ test "over the limit, a plan still counts on the room that one sweep makes for a
     expect verdict(planned, "A").ends_with(" W moves at once")
     expect verdict(planned, "B").ends_with(" W waits for power")
     expect planned.exit_code == 0 and run_restore().exit_code == 0
+  })
+}
+
+// ## A journal that's moved while it's in use
+
+fn move_folder(from: Path, to: Path) {
+  scenarios.main_host().run_function(() => {
+    io.rename(from, to) catch _ { panic("the folder is there") }
+  })
+}
+
+test "a run whose folder is moved aside doesn't overwrite the journal that takes its name" {
+  with_lab(() => {
+    install_alike([sweeping("A"), sweeping("B")], 500ms)
+    write_file("a.json", `{"amps": {"A": 40}}`)
+    write_file("b.json", `{"amps": {"B": 40}}`)
+    first = start_command("machine.json a.json j")
+    wait(1500ms)
+    move_folder("j", "j.old")
+    kill_after(1500ms, "machine.json b.json j")
+    expect history("B") == [75, 100] and first.wait_for_exit(1m) == 0
+
+    expect run_command("machine.json b.json j").exit_code == 0
+    again = run_command("machine.json a.json j.old")
+    expect again.exit_code == 0 and verdict(again, "A") == "restored"
+    for name in ["A", "B"] { expect history(name) == [75, 100, 75, 50, 25, 0, 20, 40] }
   })
 }
