@@ -22,6 +22,9 @@ import ./setup { Goals, Setup }
 // Every ramp goes through `send`, whose claims say what it may be.
 claim never uses Server.start except [driver.send]
 
+// Nothing is written by its path, which may have come to name another run's folder.
+claim never uses files except [files.read, io.Folder.open_or_create, io.Folder.lock, io.Folder.save]
+
 // Returns magnets to a saved setup, through the control server at CONTROL_URL.
 data Options {
   machine: cli.File?,  // the magnets, their links and the power limit, as JSON

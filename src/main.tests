@@ -2248,3 +2248,38 @@ test "a run whose folder is moved aside doesn't overwrite the journal that takes
     for name in ["A", "B"] { expect history(name) == [75, 100, 75, 50, 25, 0, 20, 40] }
   })
 }
+
+test "at whichever file operation its folder is moved, a run keeps to the one that it has" {
+  set_time_limit(120s)
+  with_lab(() => {
+    install_alike([plain("A"), plain("B")], 500ms)
+    write_file("a.json", `{"amps": {"A": 40}}`)
+    write_file("b.json", `{"amps": {"B": 40}}`)
+    expect run_command("machine.json b.json other").exit_code == 0
+    theirs = read_file("other/restore.json")
+    write_file("j/note", "")
+
+    operation = each(1..=100)
+    (run, swap) = sim.pause_at_file_operation(
+      operation,
+      1m,
+      () => run_command("machine.json a.json j"),
+      _ => {
+        move_folder("j", "j.old")
+        move_folder("other", "j")
+      },
+    )
+    if operation == 100 { expect swap is none }  // So no operation was left out.
+    if swap is none { return }
+
+    // If it had yet to open the folder, it finds the other's journal, and does nothing.
+    expect read_file("j/restore.json") == theirs
+    if run.stderr.contains("another setup") {
+      expect run.exit_code == 3 and history("A").is_empty()
+    } else {
+      expect run.exit_code == 0
+    }
+
+    expect run_command("machine.json a.json j.old").exit_code == 0 and history("A") == [30, 40]
+  })
+}
