@@ -21,6 +21,7 @@ None.
 15. A run exits 0 only if every magnet that was named is restored or unchanged, or in a dry run, would be.
 16. No route begins from a reading that's more than a step from its setpoint, unless a trip or its counts call for a sweep.
 17. A dry run exits 0 only if the run would, given supplies that do just as asked and nothing else changing.
+18. A run never writes over a journal that another run began under its folder's old name.
 
 ## Other rules
 - The control server has the API in README.md. It counts the changes to each magnet, and takes a ramp only if those counts are still as we saw them.
@@ -48,6 +49,7 @@ None.
 - If a wrong reading spoils the sweep after a trip, only a magnet that has had no ramp since its trip may still be far from its setpoint when the next sweep begins. Older journals don't say which those are.
 - A new journal inherits nothing from an old one. It knows of earlier trips only by the setup's counts, so it sweeps for a trip since the save even if another journal already has.
 - A journal is refused if the setup's currents or counts, or the description or order of its magnets or links in the machine file, have changed. Adding or removing `counts` is a change. The power limit and other magnets may change between runs.
+- A run keeps to the folder that it opened, wherever that's moved. If it's removed, the run stops with exit code 3 at its next save, and sends no step that it hasn't saved. The folder may be a link, but the restore.json in it may not.
 - Only one run may use a journal at a time. Restores with different journals treat each other as operators.
 - The power limit covers the heat in the coils (I²R) of every magnet in the machine file, moving or not, plus a fixed extra for each one that's ramping. Only the restore enforces it, as of its last poll.
 - A group starts only when there's room for each of its magnets to be at its own largest current at once, plus its tolerance. One that can't get that isn't moved, and the rest go on.

@@ -5,7 +5,7 @@
     magnet-restore MACHINE SETUP JOURNAL [--only NAME]... [--dry-run] [--poll 1s] [--patience 10m]
     magnet-restore save MACHINE > SETUP
 
-`CONTROL_URL` is the control server's address, and `CONTROL_TOKEN` is its bearer token, if it wants one. JOURNAL is a folder for this one restore. **After any interruption, run the same command again.** It carries on from the last confirmed step, and repeats a sweep only for a group that has tripped or strayed. For a new restore, name a new folder.
+`CONTROL_URL` is the control server's address, and `CONTROL_TOKEN` is its bearer token, if it wants one. JOURNAL is a folder for this one restore. **After any interruption, run the same command again.** It carries on from the last confirmed step, and repeats a sweep only for a group that has tripped or strayed. For a new restore, name a new folder. A run keeps to its folder even if you move it, so carry that restore on by the new name.
 
 `--dry-run` prints the plan and changes nothing. `--patience` is how long a run waits, with no step beginning or ending, before it stops. Make it longer than your slowest step.
 
@@ -131,6 +131,7 @@ Proved:
 - **Ramps.** A ramp is always its magnet's next step. It tells the server to refuse it if anything in the group has changed since the poll, apart from our own ramps that the server has just taken. No ramp is sent until its step and its power are in the journal, and a dry run neither sends a ramp nor writes the journal.
 - **The power limit.** The ramps that a round chooses never take the machine over the limit, nor further over it than others have. The groups that move fit even if they all peak at once. Each magnet counts at the largest of its reading, its setpoint and any ramp of ours that could still arrive, with its tolerance added to the last two. `ramp_watts` is added if it may be ramping. This is as of the poll, so it can't allow for what an operator or another restore does afterward. A call that wasn't refused is recorded as one that could still arrive. That a run gives up power only for the other ramps is only tested.
 - **Power for groups that have begun.** A group that would end up drawing more than it does now doesn't start while one that has begun is waiting for power, unless the server refused that one a ramp. Nor does it start if it would leave too little for one that has begun and is left for later. This only limits which groups start. It doesn't prove that one that has begun will finish.
+- **The journal's folder.** A run opens at most one folder to write in, and writes no file by its path. That the open folder stays the same one when it's moved is only tested.
 - **Names.** With `--only`, a ramp goes only to a magnet whose group has one of the names, and the list has just those groups. A real run succeeds only if every named magnet is restored or unchanged.
 - **The list.** A real run's list has one row for each magnet of the setup that isn't left for later. A row says `restored` if and only if its group's whole route is confirmed, and then the last poll has that magnet at rest within tolerance of its saved current. It says `unchanged` if and only if its group is, and then the last poll matches the save for the whole group.
 

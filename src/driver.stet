@@ -76,6 +76,10 @@ fn send(server: Server, job: Restore, batch: Batch, snapshot: Snapshot) -> List<
 
 // Waits, and then polls until the server answers. Fails if it hasn't by the deadline.
 fn next_poll(server: Server, layout: Machine, timing: Timing, deadline: MonotonicTime) -> Snapshot {
+  claim if succeeds {
+    every Server.poll returned polled { identical(polled, result) }
+  }
+
   var has_warned = false
   loop {
     _ = tasks.sleep(timing.poll_every)

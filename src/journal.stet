@@ -17,13 +17,21 @@ pub JournalError is Shown {
   }
 }
 
-fn file_in(folder: Path) -> Path { "{folder}/restore.json" }
+const file_name = "restore.json"
+
+// Opens a journal's folder, if there is one, just to read it.
+pub fn find(path: Path) -> io.Folder? {
+  io.Folder.open_to_read(path) catch e {
+    if e.reason is :missing { return none }
+    fail JournalError.disk(e)
+  }
+}
 
 // Returns the restore of these groups that an earlier run began, if any did.
-pub fn load(folder: Path, groups: [Goals]) -> Restore? {
+pub fn load(folder: read io.Folder?, groups: [Goals]) -> Restore? {
   claim if succeeds and result is some(job) { job.groups.map(members => members.goals) == groups }
 
-  contents = io.read(file_in(folder)) catch e {
+  contents = (try folder).read(file_name) catch e {
     if e.reason is :missing { return none }
     fail JournalError.disk(e)
   }
@@ -33,14 +41,15 @@ pub fn load(folder: Path, groups: [Goals]) -> Restore? {
   job
 }
 
-// The right to save in a folder, which one run has at a time. `kept` is what this run last saved.
-pub type Journal { folder: Path, _lock: io.Lock, kept: Restore? }
+// The right to save in a folder, which one run has at a time. The folder is held open, so it's the
+// same one even if it's moved. `kept` is what this run last saved.
+pub type Journal { pub readonly folder: io.Folder, _lock: io.Lock, kept: Restore? }
 
-pub fn open(folder: Path) -> Journal {
+pub fn open(path: Path) -> Journal {
   claim if succeeds { result.kept is none }
 
-  io.make_folders(folder) catch e { fail JournalError.disk(e) }
-  lock = io.lock("{folder}/", 0s) catch e {
+  folder = io.Folder.open_or_create(path) catch e { fail JournalError.disk(e) }
+  lock = folder.lock(0s) catch e {
     fail if e.reason is :busy { JournalError.in_use } else { JournalError.disk(e) }
   }
 
@@ -50,12 +59,12 @@ pub fn open(folder: Path) -> Journal {
 // Makes the state durable, and returns whether it was news.
 pub fn Journal.keep(edit self, job: Restore) -> Bool {
   claim if succeeds { @kept == job }
-  claim if @kept != old @kept { io.save returned _ }
-  claim before io.save(_, contents) { contents == json.encode(job).bytes }
+  claim if @kept != old @kept { io.Folder.save returned _ }
+  claim before io.Folder.save(_, _, contents) { contents == json.encode(job).bytes }
 
   if @kept is some(last) and last == job { return false }
 
-  io.save(file_in(@folder), json.encode(job)) catch e { fail JournalError.disk(e) }
+  @folder.save(file_name, json.encode(job)) catch e { fail JournalError.disk(e) }
   @kept = job
   true
 }

@@ -76,7 +76,12 @@ fn select(names: [Text], saved: Setup) -> Selection {
 }
 
 // Takes up the journal's restore, or begins one if there's none, as of a new poll.
-fn take_up(folder: Path, server: Server, layout: Machine, groups: [Goals]) -> (Restore, Snapshot) {
+fn take_up(
+  folder: read io.Folder?,
+  server: Server,
+  layout: Machine,
+  groups: [Goals],
+) -> (Restore, Snapshot) {
   claim if succeeds { result.0.has_seen(result.1) }
   claim if succeeds { result.0.groups.map(members => members.goals) == groups }
 
@@ -96,7 +101,8 @@ fn take_up(folder: Path, server: Server, layout: Machine, groups: [Goals]) -> (R
 // Returns whether every magnet that it lists is restored or unchanged, or in a dry run, whether
 // every one would be.
 fn run(machine_file: cli.File, setup_file: cli.File, folder: Path, options: Options) -> Bool {
-  claim if options.dry_run { Server.start never called and io.save never called }
+  claim if options.dry_run { Server.start never called and io.Folder.save never called }
+  claim io.Folder.open_or_create.calls.size <= if options.dry_run { 0 } else { 1 }
   claim before report.results(job, _, _) {
     last Setup.groups returned groups and job.groups.map(members => members.goals) == groups
   }
@@ -135,14 +141,15 @@ fn run(machine_file: cli.File, setup_file: cli.File, folder: Path, options: Opti
   server = control.from_env() catch e { fail Failure.bad_input("{e}") }
 
   if options.dry_run {
-    (job, snapshot) = take_up(folder, server, layout, groups)
+    found = journal.find(folder)
+    (job, snapshot) = take_up(found, server, layout, groups)
     plan = report.plan(job, chosen, layout, snapshot)
     print(plan.text, "the list")
     return plan.restores_all
   }
 
   var record = journal.open(folder)
-  (resumed, snapshot) = take_up(folder, server, layout, groups)
+  (resumed, snapshot) = take_up(record.folder, server, layout, groups)
   var job = resumed, commentary = report.Commentary {}
   commentary.update(job, chosen, snapshot)
 
@@ -164,7 +171,7 @@ fn run(machine_file: cli.File, setup_file: cli.File, folder: Path, options: Opti
 
 // Prints the present setup, and returns whether it has every magnet.
 fn run_save(machine_file: cli.File) -> Bool {
-  claim Server.start never called and io.save never called and Server.poll.calls.size <= 1
+  claim Server.start never called and io.Folder.save never called and Server.poll.calls.size <= 1
 
   layout = read_json<Machine>(machine_file, "the machine file")
   sets = setup.linked_sets(layout) catch e { fail Failure.bad_input("{e}") }

@@ -3,6 +3,8 @@
 import json
 import os
 import pathlib
+import shutil
+import signal
 import subprocess
 import sys
 import time
@@ -56,6 +58,41 @@ def a_name_is_checked_and_brings_its_link():
     code, output = finish(start(server, "--only", "QD", *arguments))
     assert code == 0 and output.endswith("Restored: 2 of 2\n"), output
     assert [name for name, supply in server.supplies.items() if supply.history] == ["QF", "QD"]
+
+
+def a_run_keeps_to_a_folder_that_is_moved_and_stops_if_it_is_removed():
+    kind = {"min_amps": 0, "max_amps": 100, "step_amps": 25, "approach_amps": 10, "tolerance_amps": 0.1, "ohms": 1}
+    machine = {"power_limit_watts": 50_000, "magnets": [{"name": name, "always_sweep": True, **kind} for name in "ABC"]}
+    pathlib.Path("machine.json").write_text(json.dumps(machine))
+    for name in "ABC":
+        pathlib.Path(f"{name}.json").write_text(json.dumps({"amps": {name: 40}}))
+    server = control_server.start(machine, port + 4, ramp_seconds=0.5)
+
+    def start_until(name, folder, amps):
+        process = start(server, "machine.json", f"{name}.json", folder)
+        while amps not in server.supplies[name].history:
+            assert process.poll() is None
+            time.sleep(0.005)
+        return process
+
+    first = start_until("A", "j", 75)
+    os.rename("j", "j.old")
+    second = start_until("B", "j", 100)
+    second.kill()
+    second.wait()
+    assert finish(first)[0] == 0
+    assert finish(start(server, "machine.json", "B.json", "j"))[0] == 0
+    assert finish(start(server, "machine.json", "A.json", "j.old"))[0] == 0
+    assert all(server.supplies[name].history == [75, 100, 75, 50, 25, 0, 20, 40] for name in "AB")
+
+    # It's stopped meanwhile, so that it can't save into a folder that's half removed.
+    third = start_until("C", "gone", 75)
+    third.send_signal(signal.SIGSTOP)
+    os.waitpid(third.pid, os.WUNTRACED)
+    shutil.rmtree("gone")
+    os.mkdir("gone")
+    third.send_signal(signal.SIGCONT)
+    assert finish(third) == (3, "") and os.listdir("gone") == []
 
 
 # As many magnets as a large ring has, in linked fours, with power for about half to sweep at once.
@@ -119,5 +156,6 @@ def the_largest_save_is_accepted(count=135_000):
 
 the_example_survives_a_kill_and_an_operator()
 a_name_is_checked_and_brings_its_link()
+a_run_keeps_to_a_folder_that_is_moved_and_stops_if_it_is_removed()
 a_large_machine_is_restored(int(os.environ.get("MAGNETS", 4000)))
 the_largest_save_is_accepted()
