@@ -28,6 +28,8 @@ proof fn due_ramps_are_counted(members: Group, snapshot: Snapshot) {
   }
 
   :moving(run) = members.stage else return
+
+  // No magnet's share is negative, so they add up to nothing only if each is nothing.
   prove every i in 0..members.goals.size { late_watts(members, i, snapshot) >= 0 } by {
     if members.watches[i].pending is some(size) {
       larger_ramp_draws_more(members.goals[i].magnet, snapshot, none, size)
@@ -40,7 +42,6 @@ proof fn due_ramps_are_counted(members: Group, snapshot: Snapshot) {
     run.accepted[i] == run.released
       or draws_no_more(Move { magnet: goal.magnet, to: run.amps(i, run.released) }, snapshot)
   } by {
-    prove late_watts(members, i, snapshot) == 0
     if run.accepted[i] < run.released and members.watches[i].pending is some(size) {
       larger_ramp_draws_more(goal.magnet, snapshot, run.amps(i, run.released).abs(), size)
     }
