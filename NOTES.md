@@ -1,7 +1,7 @@
 # Notes
 
 ## Open questions
-None.
+- **Should a dry run check that the run could use the journal?** Here it only reads it, and so takes it that the run can lock and write the folder, and that the patience is long enough. Rule 17 holds with those given. To try the lock could turn a real run away, and to try a write would change something.
 
 ## Rules that must always hold
 1. A magnet is listed as restored only if every step of its required sequence was confirmed in order, and nothing has disturbed it since. Once a poll has shown it off its route, that takes a new sweep.
@@ -59,7 +59,6 @@ None.
 - A name in `--only` brings its whole link, and the list has them all.
 - A named magnet waits for a paused group whose room it would keep. Its row then says "power is kept for A", though A has no row. Naming A too lets A go first.
 - Over the limit, a plan follows each group that has begun down to where it would next need room, and judges it from there. If the supplies' speeds could let another take that room first, it says "not enough power".
-- A plan takes it that the run's patience is long enough, and that it can lock and write the journal.
 - A group that has begun and is left for later is paused, and gets no ramp, even one that's due. A group that will end up drawing more starts only if the paused ones could still finish afterward, one at a time and in any order. It may use their room on the way. If it's held back, "power is kept for A" names the first that it would leave short, or if they're short only together, the first that needs any power.
 - A named group that has itself begun doesn't wait for a paused one. No power is kept for a group that's left for later and hasn't begun.
 - A group that's left for later is still watched, from the journal's first poll. A touch, a trip or a wrong current counts against it as usual, and is reported by the next run that lists it.

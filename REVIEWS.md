@@ -1,5 +1,7 @@
 # Reviews
 
+Bugs 1, 5, 6 and 7 below have since been fixed, and a first reading that's over a step from its setpoint is now refused. The rest still stands.
+
 ## 2027-01-08, at 0aaaca1
 I found four bugs. None sends a wrong ramp, or lists a magnet as restored that isn't.
 
