@@ -2055,11 +2055,24 @@ test "however a magnet's calls went earlier, it's restored when all the others h
       List<Int?>.filled(past.failures, if past.is_answered { 503 } else { 0 })
 
     run = run_until_others_hang("H", "30s", () => {
-      Peers.supplies["H"].replies.is_empty() and history("H").size >= past.steps
+      Peers.supplies["H"].hangs == 0
+        and Peers.supplies["H"].replies.is_empty()
+        and history("H").size >= past.steps
     })
 
     expect verdict(run, "H") == "restored" and history("H") == [75, 100, 75, 50, 25, 0, 20, 40]
     expect run.stdout.ends_with("\nRestored: 1 of {others + 1}\n")
+  })
+}
+
+test "a magnet that hangs along with the others gets its turns for as long as the patience lasts" {
+  with_lab(() => {
+    // With twenty that hang, eight at a time, H's third call is due after just over 30 s.
+    install_alike([sweeping("H")] + List.filled_by(19, i => sweeping("M{i}")), 1500ms)
+    Peers.supplies["H"].hangs = 2
+    (patience, expected) =
+      each(("30s", "unfinished: the server didn't answer a ramp"), ("35s", "restored"))
+    expect verdict(run_until_others_hang("H", patience, () => true), "H") == expected
   })
 }
 
