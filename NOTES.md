@@ -1,8 +1,5 @@
 # Notes
 
-## Open questions
-- **Should a dry run check that the run could use the journal?** Here it only reads it, and so takes it that the run can lock and write the folder, and that the patience is long enough. Rule 17 holds with those given. To try the lock could turn a real run away, and to try a write would change something.
-
 ## Rules that must always hold
 1. A magnet is listed as restored only if every step of its required sequence was confirmed in order, and nothing has disturbed it since. Once a poll has shown it off its route, that takes a new sweep.
 2. Every magnet that's restored has reached its saved current from below, after a full sweep if one is required.
@@ -20,7 +17,7 @@
 14. A run sends no command to a magnet that its list leaves out.
 15. A run exits 0 only if every magnet that was named is restored or unchanged, or in a dry run, would be.
 16. No route begins from a reading that's more than a step from its setpoint, unless a trip or its counts call for a sweep.
-17. A dry run exits 0 only if the run would, given supplies that do just as asked and nothing else changing.
+17. A dry run exits 0 only if the run would, given a usable journal, enough patience, supplies that do just as asked and nothing else changing.
 18. A run never writes over a journal that another run began under its folder's old name.
 
 ## Other rules
