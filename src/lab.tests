@@ -73,7 +73,6 @@ pub shared type Lab {
   pub calls: Int = 0,
   pub events: Map<Int, Event> = Map(),  // Each happens just before the call with that number.
   pub forbidden: Text? = none,          // a magnet that the restore has no right to move
-  pub silent: Set<Text> = Set(),        // magnets whose ramps hang, and are never taken
   pub reply_delay_ms: Int = 0,
   pub last_poll: Moment = Moment.epoch(),
   pub oldest_poll_used: Duration = 0s,  // the longest time from a poll to a ramp
@@ -143,6 +142,12 @@ pub fn Lab.happen(edit self, event: Event, now: Moment) {
   }
 }
 
+// Has all of a magnet's ramps hang from now on.
+pub fn Lab.hang(edit self, name: Str) {
+  edit supply = @supplies.get(name) else panic("no such magnet")
+  supply.hangs = Int.max_value()
+}
+
 pub fn Lab.clear_faults(edit self) {
   for _, edit supply in @supplies { supply.is_faulted = false }
 }
@@ -197,8 +202,6 @@ pub Lab is Peers {
       }
       ["POST", "ramps"] => {
         command = json.try_decode<Command>(request.body) else panic("a ramp is malformed")
-        if @silent.has(command.magnet) { return FakeResponse { status: 504, delay_ms: 30_000 } }
-
         if edit @supplies.get(command.magnet) is some(supply) and supply.hangs > 0 {
           supply.hangs -= 1
           return FakeResponse { status: 504, delay_ms: 30_000 }

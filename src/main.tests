@@ -450,11 +450,11 @@ test "whatever fails, a trip is followed by a whole sweep" {
   })
 }
 
-type Member = Int where 0 <= it <= 2
+type OneOfThree = Int where 0 <= it <= 2
 type Tenths = Int where 0 <= it <= 100
 
 // A run that's killed, with a magnet whose ramps are refused in it, and one that trips after it.
-data Attempt { headroom: Headroom, tenths: Tenths, refused: Member?, tripped: Member? }
+data Attempt { headroom: Headroom, tenths: Tenths, refused: OneOfThree?, tripped: OneOfThree? }
 
 test "runs that are cut short keep to a limit that changes between them" (attempts: [Attempt; 4]) {
   set_time_limit(120s)
@@ -736,7 +736,7 @@ fn install_unlinked(count: u8) {
 test "eight magnets whose ramps hang don't hold up a ninth" {
   with_lab(() => {
     install_unlinked(9)
-    for i in 0..8 { Peers.silent.add("M{i}") }
+    for i in 0..8 { Peers.hang("M{i}") }
     run = run_restore("--patience 1m")
     expect verdict(run, "M0") == "unfinished: the server didn't answer a ramp"
     expect verdict(run, "M8") == "restored"
@@ -748,7 +748,7 @@ test "whichever magnets hang, all the others are restored" (is_answering: [Bool;
   with_lab(() => {
     install_unlinked(24)
     for i, answers in is_answering {
-      if not answers { Peers.silent.add("M{i}") }
+      if not answers { Peers.hang("M{i}") }
     }
 
     run = run_restore("--patience 30s")
@@ -940,16 +940,17 @@ test "a ramp that keeps failing is reported once, and is told apart from a lack 
   with_lab(() => {
     magnets = [(plain("A"), 50.0), (plain("B"), 50.0), (Magnet { ..plain("C"), ohms: 5 }, 0.0)]
     install_at(magnets, `{"A": 40, "B": 40, "C": 100}`, 20_000)
-    how = if each(true, false) {
+    is_answered = each(true, false)
+    how = if is_answered {
       answer_with("A", 503)
       "the server answered a ramp with 503"
     } else {
-      Peers.silent.add("A")
+      Peers.hang("A")
       "the server didn't answer a ramp"
     }
 
     process = start_command("machine.json setup.json journal --patience 1m")
-    wait(if Peers.silent.is_empty() { 500ms } else { 5500ms })
+    wait(if is_answered { 500ms } else { 5500ms })
     warning = "A: {how}, and it will be tried again if it's still due"
     expect process.stderr().lines().last() == warning
 
@@ -975,7 +976,7 @@ test "a call that failed isn't blamed once its ramp has been taken" {
 test "a ramp that was held back by its poll's age is put down to a slow server" {
   with_lab(() => {
     install_unlinked(9)
-    for i in 0..8 { Peers.silent.add("M{i}") }
+    for i in 0..8 { Peers.hang("M{i}") }
     run = run_restore("--patience 3s")
     expect verdict(run, "M7") == "unfinished: the server didn't answer a ramp"
     expect verdict(run, "M8") == "unfinished: the server is too slow"
@@ -1463,8 +1464,6 @@ test "a command line has three operands, or save and one" {
   })
 }
 
-type OneOfThree = Int where 0 <= it <= 2
-
 // A magnet of any name, in any state that the server could report.
 data Specimen {
   name: Text,
@@ -1512,9 +1511,9 @@ test "a restore accepts whatever a save prints, and finds it unchanged" (specime
 // ## Mixtures after a save
 
 type Happening =
-  | trips(Member)
-  | is_put_back(Member)  // An operator sends it to its saved current.
-  | drifts(Member)
+  | trips(OneOfThree)
+  | is_put_back(OneOfThree)  // An operator sends it to its saved current.
+  | drifts(OneOfThree)
   | all_settle
   | run_is_killed(Tenths)
   | run_ends
@@ -2012,7 +2011,10 @@ fn run_until_others_hang(healthy: Str, patience: Str, is_time: fn() -> Bool) -> 
     wait(500ms)
   }
 
-  Peers.silent = Set.of(Peers.supplies.keys().filter(name => name != healthy))
+  for name in Peers.supplies.keys() {
+    if name != healthy { Peers.hang(name) }
+  }
+
   exit_code = process.wait_for_exit(1h) else panic("it never ended")
   CommandResult { exit_code, stdout: process.stdout() }
 }
