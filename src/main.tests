@@ -15,33 +15,59 @@ import ./samples
 with scenarios
 with Peers = Lab {}
 
-// The dipole D always sweeps, Q1 and Q2 are linked, and X isn't in the setup.
-fn write_machine(power_limit_watts: machine.Watts) {
-  dipole = Magnet { ..samples.magnet("D"), always_sweep: true }
-  magnets = [dipole, samples.magnet("Q1"), samples.magnet("Q2"), samples.magnet("X")]
-  write_file("machine.json", json.encode(Machine {
-    power_limit_watts,
-    magnets,
-    links: [["Q1", "Q2"]],
-  }))
-
-  Peers.power_limit = F64(power_limit_watts)
+// Writes the machine file, and holds the lab to its limit.
+fn write_machine(layout: Machine) {
+  write_file("machine.json", json.encode(layout))
+  Peers.power_limit = F64(layout.power_limit_watts)
 }
 
-fn with_lab(story: fn()) {
-  for (name, link, amps) in [
-    ("D", "D", 50.0),
-    ("Q1", "Q", 75.0),
-    ("Q2", "Q", 10.0),
-    ("X", "X", 20.0),
-  ] {
-    Peers.supplies[name] = Supply { link, from: amps, setpoint: amps }
+fn set_limit(power_limit_watts: machine.Watts) {
+  written = read_file("machine.json") else panic("no machine is installed")
+  layout = json.try_decode<Machine>(written) else panic("the machine file is malformed")
+  write_machine(Machine { ..layout, power_limit_watts })
+}
+
+// Writes a setup without counts. `amps` is a JSON object.
+fn write_setup(amps: Str) { write_file("setup.json", "\{\"amps\": {amps}\}") }
+
+// Leaves just these magnets in the lab, at these currents, and writes the two files.
+fn install(
+  magnets: [(Magnet, F64)],
+  saved_amps: Str,
+  power_limit_watts: machine.Watts = 1_000_000,
+  links: List<List<machine.Name>> = [],
+) {
+  Peers.supplies.clear()
+  for (magnet, amps) in magnets {
+    rating = Rating {
+      min_amps: F64(magnet.min_amps.units) / 1000,
+      max_amps: F64(magnet.max_amps.units) / 1000,
+      step_amps: F64(magnet.step_amps.units) / 1000,
+      ohms: F64(magnet.ohms.units) / 1_000_000,
+      ramp_watts: F64(magnet.ramp_watts),
+    }
+
+    link = links.first_where(names => names.has(magnet.name))?.first() else magnet.name
+    Peers.supplies[magnet.name] = Supply { link, rating, from: amps, setpoint: amps }
   }
+
+  write_machine(Machine { power_limit_watts, magnets: magnets.map(pair => pair.0), links })
+  write_setup(saved_amps)
+}
+
+// Plays a story that can run the command. Until it installs other magnets, the dipole D always
+// sweeps, Q1 and Q2 are linked, and X isn't in the setup.
+fn with_lab(story: fn()) {
+  magnets = [
+    (Magnet { ..samples.magnet("D"), always_sweep: true }, 50.0),
+    (samples.magnet("Q1"), 75.0),
+    (samples.magnet("Q2"), 10.0),
+    (samples.magnet("X"), 20.0),
+  ]
 
   settings: [Str] = ["CONTROL_URL={peer_address("control")}"]
   scenarios.run(main, autostart: false, settings: settings, () => {
-    write_machine(40_000)
-    write_file("setup.json", `{"amps": {"D": 30, "Q1": 40, "Q2": 50}}`)
+    install(magnets, `{"D": 30, "Q1": 40, "Q2": 50}`, 40_000, links: [["Q1", "Q2"]])
     story()
   })
 }
@@ -85,7 +111,7 @@ test "it restores a setup and lists the magnets" {
 
 test "a sweep waits for the power that it needs" {
   with_lab(() => {
-    write_machine(14_600)  // D's top fits only once Q1 has come down.
+    set_limit(14_600)  // D's top fits only once Q1 has come down.
     expect run_restore().exit_code == 0 and Peers.most_power == 14_500
     expect_each_sequence_once()
   })
@@ -93,7 +119,7 @@ test "a sweep waits for the power that it needs" {
 
 test "a group that can't fit isn't started" {
   with_lab(() => {
-    write_machine(12_000)
+    set_limit(12_000)
     run = run_restore()
     expect run.exit_code == 1 and verdict(run, "Q1") == "restored"
     expect verdict(run, "D") == "unfinished: not enough power" and history("D").is_empty()
@@ -102,8 +128,8 @@ test "a group that can't fit isn't started" {
 
 test "a magnet doesn't dip if it would have no power to come back up" {
   with_lab(() => {
-    write_file("setup.json", `{"amps": {"X": 20}}`)
-    write_machine(8_625)  // This is just what the magnets draw, with nothing for their tolerances.
+    write_setup(`{"X": 20}`)
+    set_limit(8_625)  // This is just what the magnets draw, with nothing for their tolerances.
     expect verdict(run_restore(), "X") == "unfinished: not enough power" and history("X").is_empty()
   })
 }
@@ -149,7 +175,7 @@ test "a server that can't be read gets no list" {
 
 test "a mistake in a file is named" {
   with_lab(() => {
-    write_file("setup.json", `{"amps": {"Z": 40}}`)
+    write_setup(`{"Z": 40}`)
     expect run_restore() == CommandResult {
       exit_code: 2,
       stderr: "magnet-restore: \"Z\" isn't one of the machine file's magnets\n",
@@ -181,7 +207,7 @@ test "a run that's killed is carried on, with no step repeated" {
 test "whatever fails, each magnet goes through its sequence once" {
   set_time_limit(120s)
   with_lab(() => {
-    write_machine(14_600)
+    set_limit(14_600)
     _ = simulate(() => run_restore())
     expect run_restore().exit_code == 0
     expect_each_sequence_once()
@@ -190,7 +216,7 @@ test "whatever fails, each magnet goes through its sequence once" {
 
 test "a server that loses and delays calls gets each step once" {
   with_lab(() => {
-    write_machine(14_600)
+    set_limit(14_600)
     set_peer("control", :flaky(each(10, 30, 50)))
     for _ in 0..3 { _ = run_restore() }
 
@@ -228,19 +254,19 @@ test "a magnet that's touched between runs is left alone with its group" {
 
 test "a ramp that wasn't taken isn't sent again once an operator has used its power" {
   with_lab(() => {
-    write_file("setup.json", `{"amps": {"D": 30}}`)
-    write_machine(16_500)
-    Peers.supplies["D"] = Supply { link: "D", from: 75, setpoint: 75 }
+    write_setup(`{"D": 30}`)
+    set_limit(16_500)
+    place("D", 75)
     Peers.forbidden = "D"
     if each(false, true) { Peers.supplies["D"].replies = [503] }  // Then its power is still kept.
     expect verdict(run_restore(), "D") == "unfinished: the server refused a ramp with 403"
 
     // The machine now draws 14,950 W, and D's step to 100 A would add 4,375 W.
     Peers.forbidden = none
-    Peers.supplies["X"] = Supply { link: "X", from: 60, setpoint: 60 }
+    place("X", 60)
     expect verdict(run_restore(), "D") == "unfinished: not enough power" and history("D").is_empty()
 
-    Peers.supplies["X"] = Supply { link: "X", from: 20, setpoint: 20 }
+    place("X", 20)
     expect run_restore().exit_code == 0 and history("D") == [100, 75, 50, 25, 0, 15, 30]
   })
 }
@@ -252,7 +278,7 @@ test "a magnet that strays before its first step is taken starts again from wher
 
     // Its first step was to be from 75 A to 55 A, and it now reads 5 A.
     Peers.forbidden = none
-    Peers.supplies["Q1"] = Supply { link: "Q", from: 75, setpoint: 75, offset: -70 }
+    Peers.supplies["Q1"].offset = -70
     expect verdict(run_restore(), "Q1") == "not moved: Q1 isn't at its setpoint"
 
     Peers.supplies["Q1"].offset = -25
@@ -317,7 +343,7 @@ test "a journal that's damaged, or is for another setup, is refused and kept" {
   with_lab(() => {
     kill_after(3s)
     calls = Peers.calls
-    write_file("setup.json", `{"amps": {"D": 31, "Q1": 40, "Q2": 50}}`)
+    write_setup(`{"D": 31, "Q1": 40, "Q2": 50}`)
     expect run_restore().stderr.contains("the journal is for other magnets or another setup")
 
     write_file("journal/restore.json", "\{")
@@ -349,7 +375,7 @@ test "it says what each group is doing, and why a sweep is repeated" {
 
 test "a dry run prints the plan, and changes nothing" {
   with_lab(() => {
-    write_machine(14_600)
+    set_limit(14_600)
     run = run_restore("--dry-run")
     expect run.exit_code == 0 and Peers.calls == 1 and read_file("journal/restore.json") is none
     expect run.stdout == """
@@ -361,7 +387,7 @@ test "a dry run prints the plan, and changes nothing" {
 
       """
 
-    write_machine(12_000)
+    set_limit(12_000)
     tight = run_restore("--dry-run")
     expect tight.exit_code == 1 and verdict(tight, "D").ends_with("W not enough power")
   })
@@ -402,13 +428,12 @@ test "any setup under any limit goes as its dry run says, and comes from below" 
   with_lab(() => {
     var saved = List<Text>()
     for i, (present, target) in currents {
-      edit supply = Peers.supplies.get(names[i]) else panic("no such magnet")
-      supply.setpoint = F64(present)
+      place(names[i], F64(present))
       saved.push("\"{names[i]}\": {target}")
     }
 
-    write_file("setup.json", "\{\"amps\": \{{saved.join(", ")}\}\}")
-    write_machine(currents.sum(((present, _)) => present * present) + headroom)
+    write_setup("\{{saved.join(", ")}\}")
+    set_limit(currents.sum(((present, _)) => present * present) + headroom)
     planned = run_restore("--dry-run")
     run = run_restore()
     if planned.exit_code == 0 { expect run.exit_code == 0 }
@@ -463,7 +488,7 @@ test "runs that are cut short keep to a limit that changes between them" (attemp
     var has_to_sweep = List<Text>()
     for attempt in attempts {
       drawn = Peers.supplies.values().sum(supply => supply.setpoint.powi(2))
-      write_machine((drawn.ceil().to_int() else panic("it's a whole number")) + attempt.headroom)
+      set_limit((drawn.ceil().to_int() else panic("it's a whole number")) + attempt.headroom)
       Peers.forbidden = attempt.refused.map(i => "{names[i]}")
       kill_after(100ms * attempt.tenths)
 
@@ -479,7 +504,7 @@ test "runs that are cut short keep to a limit that changes between them" (attemp
     }
 
     Peers.forbidden = none
-    write_machine(40_000)
+    set_limit(40_000)
     expect run_restore().exit_code == 0
     for i, target in [30, 40, 50] { expect_rise_to(target, history(names[i])) }
     for name in has_to_sweep {
@@ -562,39 +587,24 @@ fn Part.magnet(self, name: machine.Name) -> Magnet {
   }
 }
 
-fn Part.supply(self) -> Supply {
-  rating = Rating {
-    min_amps: F64(@min_amps),
-    max_amps: F64(@max_amps),
-    step_amps: F64(@step_amps),
-    ohms: F64(@milliohms) / 1000,
-    ramp_watts: F64(@ramp_watts),
-    ramp_time: @ramp_time,
-  }
-
-  Supply { link: "{@link}", rating, from: F64(@present), setpoint: F64(@present) }
-}
-
-fn write_parts(parts: [Part], power_limit_watts: machine.Watts) {
-  var layout = Machine { power_limit_watts, magnets: [] }, saved = Map<Text, Int>()
+// Puts these magnets in the lab and the setup, as M0, M1 and so on.
+fn install_parts(parts: [Part], power_limit_watts: machine.Watts) {
+  var magnets = List<(Magnet, F64)>(), saved = Map<Text, Int>()
   var links = Map<u8, List<machine.Name>>()
   for i, part in parts {
-    layout.magnets.push(part.magnet("M{i}"))
+    magnets.push((part.magnet("M{i}"), F64(part.present)))
     links.get_or_insert(part.link, []).push("M{i}")
     saved["M{i}"] = part.target
   }
 
-  layout.links = links.values()
-  write_file("machine.json", json.encode(layout))
-  write_file("setup.json", "\{\"amps\": {json.encode(saved)}\}")
-  Peers.power_limit = F64(power_limit_watts)
+  install(magnets, json.encode(saved), power_limit_watts, links.values())
+  for i, part in parts { Peers.supplies["M{i}"].rating.ramp_time = part.ramp_time }
 }
 
 // Puts these magnets in the lab, under the lowest limit that a dry run accepts plus `slack`. At
 // that edge, any watts that the program leaves out of its sums take the lab over the limit.
-fn install(parts: [Part], slack: Int) {
-  Peers.supplies.clear()
-  for i, part in parts { Peers.supplies["M{i}"] = part.supply() }
+fn install_tightly(parts: [Part], slack: Int) {
+  install_parts(parts, 0)
 
   // There's room here for all of them to ramp at once, past the ends of their ranges.
   var too_low = -1
@@ -604,11 +614,11 @@ fn install(parts: [Part], slack: Int) {
 
   while too_low + 1 < enough {
     limit = (too_low + enough) / 2
-    write_parts(parts, limit)
+    set_limit(limit)
     if run_restore("--dry-run").exit_code == 0 { enough = limit } else { too_low = limit }
   }
 
-  write_parts(parts, enough + slack)
+  set_limit(enough + slack)
 }
 
 fn expect_required_sequences(parts: [Part]) {
@@ -656,7 +666,7 @@ test "any magnets, linked in any way, are restored within the tightest limit" (
   set_time_limit(120s)
   parts = choices.map(part_from)
   with_lab(() => {
-    install(parts, slack)
+    install_tightly(parts, slack)
     expect run_restore().exit_code == 0
     expect_required_sequences(parts)
   })
@@ -688,7 +698,7 @@ fn unlike_parts() -> List<Part> {
 test "unlike magnets keep to the tightest limit through kills and lost calls" {
   set_time_limit(120s)
   with_lab(() => {
-    install(unlike_parts(), slack: 0)
+    install_tightly(unlike_parts(), slack: 0)
     set_peer("control", each(:ok, :flaky(30)))
     kill_after(2300ms * each(0..12))
     _ = run_restore()
@@ -707,14 +717,14 @@ test "unlike magnets keep to the tightest limit through kills and lost calls" {
 test "a sweep leaves room for an operator's ramp to a negative current, and its extra power" {
   with_lab(() => {
     parts = unlike_parts()
-    install(parts[..2], slack: 0)
+    install_tightly(parts[..2], slack: 0)
     needed = Peers.power_limit.to_int() else panic("it's a whole number")
 
     // M2 will draw 5,011 W at -100.1 A, and 900 W more until it's there.
     shortfall = each(0, 1)
-    write_parts(parts, needed + 5_011 - shortfall)
-    write_file("setup.json", `{"amps": {"M0": -50, "M1": 8}}`)
-    var moving = Supply { ..parts[2].supply(), from: -10, setpoint: -100, started: Clock.now() }
+    install_parts(parts, needed + 5_011 - shortfall)
+    write_setup(`{"M0": -50, "M1": 8}`)
+    var moving = Supply { ..Peers.supplies["M2"], from: -10, setpoint: -100, started: Clock.now() }
     moving.rating.ramp_time = 1m
     Peers.supplies["M2"] = moving
 
@@ -727,9 +737,7 @@ test "a sweep leaves room for an operator's ramp to a negative current, and its 
 // Puts this many magnets in the lab, with no links and with power for all of them.
 fn install_unlinked(count: u8) {
   parts = List.filled_by(count, i => Part { ..unlike_parts()[2], link: u8(i) })
-  Peers.supplies.clear()
-  for i, part in parts { Peers.supplies["M{i}"] = part.supply() }
-  write_parts(parts, 10_000 * Int(count))
+  install_parts(parts, 10_000 * Int(count))
   Peers.reply_delay_ms = 20  // A real poll takes some time, which counts toward its age.
 }
 
@@ -761,32 +769,6 @@ test "whichever magnets hang, all the others are restored" (is_answering: [Bool;
 // A magnet whose last rise is 10 A.
 fn plain(name: machine.Name) -> Magnet { Magnet { ..samples.magnet(name), approach_amps: 10 } }
 
-// Puts these magnets in the lab at these currents, and writes the two files.
-fn install_at(
-  magnets: [(Magnet, F64)],
-  saved: Str,
-  power_limit_watts: machine.Watts = 1_000_000,
-  links: List<List<machine.Name>> = [],
-) {
-  Peers.supplies.clear()
-  for (magnet, amps) in magnets {
-    rating = Rating {
-      min_amps: F64(magnet.min_amps.units) / 1000,
-      max_amps: F64(magnet.max_amps.units) / 1000,
-      step_amps: F64(magnet.step_amps.units) / 1000,
-      ohms: F64(magnet.ohms.units) / 1_000_000,
-    }
-
-    link = links.first_where(names => names.has(magnet.name))?.first() else magnet.name
-    Peers.supplies[magnet.name] = Supply { link, rating, from: amps, setpoint: amps }
-  }
-
-  layout = Machine { power_limit_watts, magnets: magnets.map(pair => pair.0), links }
-  write_file("machine.json", json.encode(layout))
-  write_file("setup.json", "\{\"amps\": {saved}\}")
-  Peers.power_limit = F64(power_limit_watts)
-}
-
 fn swing(name: Str, amps: F64) {
   edit supply = Peers.supplies.get(name) else panic("no such magnet")
   supply.swing = amps
@@ -794,7 +776,7 @@ fn swing(name: Str, amps: F64) {
 
 test "a magnet that swings past the end of its range, where it started, needs a sweep" {
   with_lab(() => {
-    install_at([(plain("A"), 100)], `{"A": 40}`)
+    install([(plain("A"), 100)], `{"A": 40}`)
     swing("A", 160)
     run = run_restore()
     expect verdict(run, "A") == "needs a sweep: A wasn't where it had been sent"
@@ -807,7 +789,7 @@ test "a magnet that swings past the end of its range, where it started, needs a 
 
 test "a magnet that starts outside its range may come toward it, and not go further out" {
   with_lab(() => {
-    install_at([(Magnet { ..plain("A"), min_amps: 50, step_amps: 5 }, 0)], `{"A": 70}`)
+    install([(Magnet { ..plain("A"), min_amps: 50, step_amps: 5 }, 0)], `{"A": 70}`)
     amps = each(25.0, -5.0)
     swing("A", amps)
     run = run_restore()
@@ -830,7 +812,7 @@ const older_journal = `{"id":"restore-1","groups":[{"goals":[{"magnet":{"name":"
 
 test "an older journal is carried on, though it doesn't say how far out its magnet began" {
   with_lab(() => {
-    install_at([(plain("A"), 100)], `{"A": 40}`)
+    install([(plain("A"), 100)], `{"A": 40}`)
     write_file("journal/restore.json", older_journal)
     Peers.supplies["A"] = Supply {
       link: "A",
@@ -852,7 +834,7 @@ fn sweeping(name: machine.Name) -> Magnet { Magnet { ..plain(name), always_sweep
 
 // A's sweep and B's rise fit only in turn. In A's first step, an operator sends X to this current.
 fn borrow_during_sweep(amps: F64) {
-  install_at([(sweeping("A"), 50), (plain("B"), 10), (plain("X"), 0)], `{"A": 20, "B": 60}`, 11_000)
+  install([(sweeping("A"), 50), (plain("B"), 10), (plain("X"), 0)], `{"A": 20, "B": 60}`, 11_000)
   Peers.events[3] = :send("X", amps)
 }
 
@@ -895,7 +877,7 @@ test "whatever was borrowed from a sweep, all are restored once it's given back"
   set_time_limit(120s)
   with_lab(() => {
     borrow_during_sweep(F64(borrowed))
-    write_file("setup.json", "\{\"amps\": \{\"A\": {targets.0}, \"B\": {targets.1}\}\}")
+    write_setup("\{\"A\": {targets.0}, \"B\": {targets.1}\}")
     _ = run_restore()
     Peers.happen(:send("X", 0), Clock.now())
     expect run_restore().exit_code == 0
@@ -906,7 +888,7 @@ test "a group that gives power back may start, and frees a sweep and the group b
   with_lab(() => {
     small = Magnet { ..plain("G"), max_amps: 50 }
     magnets = [(sweeping("A"), 50.0), (plain("B"), 10.0), (small, 40.0), (plain("X"), 0.0)]
-    install_at(magnets, `{"A": 20, "B": 60, "G": 10}`, 12_500)
+    install(magnets, `{"A": 20, "B": 60, "G": 10}`, 12_500)
     Peers.supplies["G"].is_faulted = true
     Peers.events[3] = :send("X", 35)
     expect verdict(run_restore(), "B") == "unfinished: power is kept for A"
@@ -939,7 +921,7 @@ fn answer_with(name: Str, status: Int, after: Size = 0) {
 test "a ramp that keeps failing is reported once, and is told apart from a lack of power" {
   with_lab(() => {
     magnets = [(plain("A"), 50.0), (plain("B"), 50.0), (Magnet { ..plain("C"), ohms: 5 }, 0.0)]
-    install_at(magnets, `{"A": 40, "B": 40, "C": 100}`, 20_000)
+    install(magnets, `{"A": 40, "B": 40, "C": 100}`, 20_000)
     is_answered = each(true, false)
     how = if is_answered {
       answer_with("A", 503)
@@ -964,7 +946,7 @@ test "a ramp that keeps failing is reported once, and is told apart from a lack 
 
 test "a call that failed isn't blamed once its ramp has been taken" {
   with_lab(() => {
-    install_at([(plain("A"), 50), (plain("B"), 50)], `{"A": 40, "B": 40}`, links: [["A", "B"]])
+    install([(plain("A"), 50), (plain("B"), 50)], `{"A": 40, "B": 40}`, links: [["A", "B"]])
     Peers.supplies["A"].replies = [503]
     Peers.supplies["B"].rating.ramp_time = 1h
     run = run_restore("--patience 1m")
@@ -1014,7 +996,7 @@ test "whatever troubles the groups have, each is given its own reason" (pairs: [
     }
 
     saved = Map.of(magnets, ((magnet, _)) => ("{magnet.name}", 40))
-    install_at(magnets, json.encode(saved), links: links)
+    install(magnets, json.encode(saved), links: links)
     for i, pair in pairs {
       if pair.has_hiccup { Peers.supplies["A{i}"].replies = [502] }
       (name, after) = ("B{i}", if pair.is_in_last_step { 1 } else { 0 })
@@ -1069,7 +1051,7 @@ const b_counts = `"B": {"revision": 0, "trips": 0}`
 
 test "counts have to name just the magnets that have currents" {
   with_lab(() => {
-    install_at([(plain("A"), 40), (plain("B"), 50), (plain("C"), 0)], `{}`)
+    install([(plain("A"), 40), (plain("B"), 50), (plain("C"), 0)], `{}`)
     (counts, complaint) = each(
       ("\{{a_counts}\}", "counts leave out B"),
       ("\{{a_counts}, {b_counts}, {b_counts.replace("B", "C")}\}", "counts for C, but no current"),
@@ -1085,7 +1067,7 @@ test "counts have to name just the magnets that have currents" {
 
 test "a journal is refused if counts have been changed, added or removed" {
   with_lab(() => {
-    install_at([(plain("A"), 30), (plain("B"), 30)], `{}`)
+    install([(plain("A"), 30), (plain("B"), 30)], `{}`)
     choices: List<Text?> = [
       none,
       "\{{a_counts}, {b_counts}\}",
@@ -1104,7 +1086,7 @@ test "a journal is refused if counts have been changed, added or removed" {
 // ## Trips since the save
 
 // Puts a magnet at rest at this current, with these counts.
-fn place(name: Str, amps: F64, revision: Int, trips: Int) {
+fn place(name: Str, amps: F64, revision: Int = 0, trips: Int = 0) {
   edit supply = Peers.supplies.get(name) else panic("no such magnet")
   supply = Supply { ..supply, from: amps, setpoint: amps, revision, trips }
 }
@@ -1123,7 +1105,7 @@ fn write_saved_setup() {
 
 // Saves the linked A and B, and then has A trip and be cleared.
 fn trip_after_save() {
-  install_at([(plain("A"), 40), (plain("B"), 50)], `{}`, links: [["A", "B"]])
+  install([(plain("A"), 40), (plain("B"), 50)], `{}`, links: [["A", "B"]])
   place("A", 40, 17, 1)
   place("B", 50, 9, 0)
   write_saved_setup()
@@ -1162,7 +1144,7 @@ test "a new journal doesn't let a group off the sweep that an old one began" {
 
 test "a magnet whose counts don't add up is swept" {
   with_lab(() => {
-    install_at([(plain("A"), 40)], `{}`)
+    install([(plain("A"), 40)], `{}`)
     place("A", 40, 17, 1)
     write_saved_setup()
     (revision, trips) = each((0, 0), (18, 3), (16, 1), (20, 0), (17, 2))
@@ -1200,7 +1182,7 @@ test "a fault that's still there, or a touch, stops a group that has to sweep" {
 
 // Saves A, which always sweeps and reads a whole tolerance high, B, and C, which is off.
 fn save_three() {
-  install_at([(sweeping("A"), 40), (plain("B"), 50), (plain("C"), 0)], `{}`)
+  install([(sweeping("A"), 40), (plain("B"), 50), (plain("C"), 0)], `{}`)
   place("A", 40, 17, 1)
   place("B", 50, 9, 0)
   Peers.supplies["A"].offset = 0.1
@@ -1301,14 +1283,14 @@ test "an unchanged magnet that trips needs a sweep" {
 test "an unchanged magnet counts toward the power" {
   with_lab(() => {
     magnets = [(plain("A"), 80.0), (plain("B"), 40.0)]
-    install_at(magnets, `{}`, 15_000)
+    install(magnets, `{}`, 15_000)
     write_saved_setup()
     place("B", 0, 1, 1)
     run = run_restore()
     expect verdict(run, "A") == "unchanged" and verdict(run, "B") == "unfinished: not enough power"
     expect run.exit_code == 1 and moved_magnets().is_empty()
 
-    install_at(magnets, `{}`, 17_000)
+    install(magnets, `{}`, 17_000)
     write_saved_setup()
     place("B", 0, 1, 1)
     expect run_restore().exit_code == 0 and moved_magnets() == ["B"]
@@ -1333,7 +1315,7 @@ test "a magnet that was saved switched off isn't moved back, and the others go o
     expect verdict(run, "C") == c_not_moved and moved_magnets() == ["B"]
     expect run.exit_code == 1 and run.stdout.ends_with("\nRestored: 1 of 3, unchanged: 1\n")
 
-    write_file("setup.json", `{"amps": {"A": 40, "B": 50, "C": 0}}`)
+    write_setup(`{"A": 40, "B": 50, "C": 0}`)
     expect run_restore().exit_code == 2
   })
 }
@@ -1341,7 +1323,7 @@ test "a magnet that was saved switched off isn't moved back, and the others go o
 test "whatever changes a group that's out of reach, and whenever, it's said not to be moved" {
   with_lab(() => {
     magnets = [(plain("D"), 0.0), (plain("B"), 50.0), (plain("C"), each(-5.0, 9.999, 100.001))]
-    install_at(magnets, `{}`, links: [["B", "C", "D"]])
+    install(magnets, `{}`, links: [["B", "C", "D"]])
     write_saved_setup()
     if each(false, true) { expect run_restore().exit_code == 0 }
 
@@ -1391,7 +1373,7 @@ test "a save prints the setpoints and counts, from which a restore finds nothing
 test "a save is in the machine file's order, whatever the links, and has currents out of range" {
   with_lab(() => {
     magnets = [(plain("Z"), -5.0), (plain("A"), 120.0), (plain("M"), 30.0)]
-    install_at(magnets, `{}`, links: [["M", "A"], []])
+    install(magnets, `{}`, links: [["M", "A"], []])
     expect without_spaces(save_machine().stdout).replace(`{"revision":0,"trips":0}`, "0")
       == `{"amps":{"Z":-5.000,"A":120.000,"M":30.000},"counts":{"Z":0,"A":0,"M":0}}`
   })
@@ -1400,7 +1382,7 @@ test "a save is in the machine file's order, whatever the links, and has current
 test "a save leaves out each group that isn't at rest at its setpoints, and says why" {
   with_lab(() => {
     magnets = ["A", "B", "C", "D", "E"].map(name => (plain(name), 30.0))
-    install_at(magnets, `{}`, links: [["A", "B"]])
+    install(magnets, `{}`, links: [["A", "B"]])
     place("E", 60, 4, 0)
     events: List<lab.Event> = [:stick("B"), :trip("C"), :stray("D", each(0.101, -0.101))]
     for event in events { Peers.happen(event, Clock.now()) }
@@ -1451,7 +1433,7 @@ test "a save prints nothing for a machine file that no restore could use" {
       (Machine { ..pair, magnets: [plain("D"), plain("D")] }, 2),
       (Machine { ..pair, magnets: [] }, 1),
     )
-    write_file("machine.json", json.encode(layout))
+    write_machine(layout)
     saved = save_machine()
     expect saved.exit_code == exit_code and saved.stdout == ""
   })
@@ -1482,7 +1464,7 @@ test "a restore accepts whatever a save prints, and finds it unchanged" (specime
       if specimen.link is some(link) { links[link].push(magnets[i].0.name) }
     }
 
-    install_at(magnets, `{}`, links: links)
+    install(magnets, `{}`, links: links)
     for i, specimen in specimens {
       name = magnets[i].0.name
       inward = if specimen.setpoint > 0 { -0.2 } else { 0.2 }
@@ -1595,7 +1577,7 @@ test "whatever fails, a trip since the save gets one sweep, and an unchanged gro
 
 fn install_three(power_limit_watts: machine.Watts = 1_000_000) {
   magnets = ["A", "B", "C"].map(name => (plain(name), 50.0))
-  install_at(magnets, `{"A": 40, "B": 40, "C": 40}`, power_limit_watts)
+  install(magnets, `{"A": 40, "B": 40, "C": 40}`, power_limit_watts)
 }
 
 // Returns the name in each row of a list or a plan.
@@ -1643,7 +1625,7 @@ test "a plan has only the named magnet, and the whole machine's power" {
 test "a named magnet may be unchanged, and nothing is said of the others" {
   with_lab(() => {
     names: List<machine.Name> = ["A", "B", "C", "D"]
-    install_at(names.map(name => (plain(name), 50.0)), `{}`)
+    install(names.map(name => (plain(name), 50.0)), `{}`)
     for name in names { place(name, 50, 9, 0) }
     write_saved_setup()
     for name in ["A", "B"] { place(name, 55, 10, 0) }
@@ -1658,7 +1640,7 @@ test "a named magnet may be unchanged, and nothing is said of the others" {
 
 test "a fault counts against a run only if its magnet is named" {
   with_lab(() => {
-    install_at([(plain("A"), 50), (plain("B"), 50)], `{"A": 40, "B": 40}`)
+    install([(plain("A"), 50), (plain("B"), 50)], `{"A": 40, "B": 40}`)
     Peers.happen(:trip("A"), Clock.now())
     if each(true, false) {
       expect run_restore("--only B --dry-run").exit_code == 0
@@ -1685,7 +1667,7 @@ test "a name that isn't the setup's is refused before anything is done, as is a 
       (40, "--only=", `--only names "", which`),
       (0, "--only B", "the saved current of A has to be"),
     )
-    write_file("setup.json", "\{\"amps\": \{\"A\": {a_amps}, \"B\": 40\}\}")
+    write_setup("\{\"A\": {a_amps}, \"B\": 40\}")
     run = run_restore("{options} {each("", "--dry-run")}")
     expect run.exit_code == 2 and run.stdout == "" and run.stderr.contains(complaint)
     expect Peers.calls == 0 and read_file("journal/restore.json") is none
@@ -1748,7 +1730,7 @@ test "a ramp that's due isn't sent while its group is left for later" {
 
 test "an older journal is carried on with a name" {
   with_lab(() => {
-    install_at([(plain("A"), 100)], `{"A": 40}`)
+    install([(plain("A"), 100)], `{"A": 40}`)
     write_file("journal/restore.json", older_journal)
     place("A", 76.667, 1, 0)
     Peers.supplies["A"].changed_by = "restore-1"
@@ -1758,7 +1740,7 @@ test "an older journal is carried on with a name" {
 
 test "neither a run nor its plan counts on power from a group that's left for later" {
   with_lab(() => {
-    write_machine(14_600)  // D's top fits only once Q1 has come down.
+    set_limit(14_600)  // D's top fits only once Q1 has come down.
     planned = run_restore("--only D --dry-run")
     expect planned.exit_code == 1 and verdict(planned, "D").ends_with(" W not enough power")
 
@@ -1803,7 +1785,7 @@ test "a named magnet may sweep in the room of one that's left for later, if it g
   with_lab(() => {
     // A's top takes 10,021 W, and B ends at 907 W.
     limit = each(10_927, 10_928)
-    install_at([(sweeping("A"), 0), (sweeping("B"), 10)], `{"A": 20, "B": 30}`, limit)
+    install([(sweeping("A"), 0), (sweeping("B"), 10)], `{"A": 20, "B": 30}`, limit)
     kill_after(500ms, "machine.json setup.json journal --only A")
 
     planned = run_restore("--only B --dry-run")
@@ -1829,20 +1811,20 @@ test "whatever is named in turn, only listed magnets move, and none repeats a st
   with_lab(() => {
     var targets = Map<Text, Int>()
     for i, (present, target) in currents {
-      place(names[i], F64(present), 0, 0)
+      place(names[i], F64(present))
       targets[names[i]] = target
     }
 
-    write_file("setup.json", "\{\"amps\": {json.encode(targets)}\}")
+    write_setup(json.encode(targets))
 
     // One whole run, with ample power, shows the steps that each magnet needs.
-    write_machine(50_000)
+    set_limit(50_000)
     at_first = copy Peers.supplies
     expect run_command("machine.json setup.json whole").exit_code == 0
     needed = names.map(name => history(name))
     Peers.supplies = at_first
 
-    write_machine(currents.sum(((present, _)) => present * present) + headroom)
+    set_limit(currents.sum(((present, _)) => present * present) + headroom)
     for errand in errands {
       var options = "", links = Set<Text>()
       for i, name in names {
@@ -1869,7 +1851,7 @@ test "whatever is named in turn, only listed magnets move, and none repeats a st
       for i, name in names { expect shown.has(name) or history(name) == before[i] }
     }
 
-    write_machine(50_000)
+    set_limit(50_000)
     expect run_restore().exit_code == 0 and names.map(name => history(name)) == needed
   })
 }
@@ -1891,7 +1873,7 @@ const a_not_moved = "not moved: A isn't at its setpoint"
 
 test "a magnet with a dead meter isn't moved, and the same journal takes it once that's mended" {
   with_lab(() => {
-    install_at([(plain("A"), 90), (plain("B"), 50)], `{"A": 40, "B": 40}`)
+    install([(plain("A"), 90), (plain("B"), 50)], `{"A": 40, "B": 40}`)
     Peers.supplies["A"].meter = 0
     planned = run_restore("--dry-run")
     run = run_restore()
@@ -1907,7 +1889,7 @@ test "a magnet with a dead meter isn't moved, and the same journal takes it once
 
 test "a link is refused if a magnet reads over a step from its setpoint, and not at just a step" {
   with_lab(() => {
-    install_at([(plain("A"), 50), (plain("B"), 75)], `{"A": 40, "B": 40}`, links: [["A", "B"]])
+    install([(plain("A"), 50), (plain("B"), 75)], `{"A": 40, "B": 40}`, links: [["A", "B"]])
     offset = each(-25.001, -25.0)
     Peers.supplies["B"].offset = offset
     run = run_restore()
@@ -1922,7 +1904,7 @@ test "a link is refused if a magnet reads over a step from its setpoint, and not
 
 // Saves A at 90 A, and has it trip and be cleared with its setpoint still there.
 fn leave_setpoint_behind() {
-  install_at([(plain("A"), 90)], `{}`)
+  install([(plain("A"), 90)], `{}`)
   write_saved_setup()
   place("A", 90, 1, 1)
   Peers.supplies["A"].offset = -90
@@ -1958,7 +1940,7 @@ test "a touch, a fault and a current that's out of reach are reported before a d
       (50.0, lab.Event.trip("B"), "needs a sweep: B tripped"),
       (0.0, lab.Event.drift("B"), "not moved: the saved current of B is out of reach"),
     )
-    install_at([(plain("A"), 90), (plain("B"), b_amps)], `{}`, links: [["A", "B"]])
+    install([(plain("A"), 90), (plain("B"), b_amps)], `{}`, links: [["A", "B"]])
     write_saved_setup()
     Peers.supplies["A"].meter = 0
     Peers.happen(event, Clock.now())
@@ -1982,7 +1964,7 @@ test "a setpoint that a trip left behind is still excused if the sweep is spoile
   with_lab(() => {
     leave_setpoint_behind()
     if each(false, true) {
-      write_file("setup.json", `{"amps": {"A": 90}}`)
+      write_setup(`{"A": 90}`)
       Peers.supplies["A"].is_faulted = true
       expect verdict(run_restore(), "A") == "needs a sweep: A tripped"
       Peers.clear_faults()
@@ -2021,7 +2003,7 @@ fn run_until_others_hang(healthy: Str, patience: Str, is_time: fn() -> Bool) -> 
 
 fn install_alike(magnets: [Magnet], ramp_time: Duration) {
   saved = Map.of(magnets, magnet => ("{magnet.name}", 40))
-  install_at(magnets.map(magnet => (magnet, 50.0)), json.encode(saved))
+  install(magnets.map(magnet => (magnet, 50.0)), json.encode(saved))
   for _, edit supply in Peers.supplies { supply.rating.ramp_time = ramp_time }
 }
 
@@ -2082,7 +2064,7 @@ test "a magnet that hangs along with the others gets its turns for as long as th
 
 // B fits beside A at 75 A, and not beside A's first step, which is to 100 A.
 fn lock_out_a() {
-  install_at([(sweeping("A"), 75), (plain("B"), 10)], `{"A": 40, "B": 40}`, 11_000)
+  install([(sweeping("A"), 75), (plain("B"), 10)], `{"A": 40, "B": 40}`, 11_000)
   Peers.forbidden = "A"
 }
 
@@ -2136,7 +2118,7 @@ test "whatever the answers, power is counted for just the ramps that could still
   with_lab(() => {
     // With its ramp_watts, even a step down shows in the sum.
     magnets = ["A", "B"].map(name => (Magnet { ..sweeping(name), ramp_watts: 500 }, 50.0))
-    install_at(magnets, `{"A": 40, "B": 40}`, links: [["A", "B"]])
+    install(magnets, `{"A": 40, "B": 40}`, links: [["A", "B"]])
     for i, name in ["A", "B"] {
       Peers.supplies[name].replies = replies[i].map(reply => reply.status)
     }
@@ -2171,7 +2153,7 @@ test "a refusal is saved at once, and a later run keeps power again before it se
 
 test "an older journal's ramp keeps its power, though this run's call for it is refused" {
   with_lab(() => {
-    install_at([(plain("A"), 100)], `{"A": 40}`)
+    install([(plain("A"), 100)], `{"A": 40}`)
     write_file("journal/restore.json", older_journal)
     Peers.forbidden = "A"
     expect verdict(run_restore(), "A") == refused_with_403
@@ -2183,7 +2165,7 @@ test "an older journal's ramp keeps its power, though this run's call for it is 
 
 test "over the limit, a dry run succeeds only if a magnet will have the power to come back up" {
   with_lab(() => {
-    install_at([(plain("A"), 100), (plain("C"), 0)], `{"A": 40}`, 11_000)
+    install([(plain("A"), 100), (plain("C"), 0)], `{"A": 40}`, 11_000)
     kill_after(500ms)
     amps = each(100.0, 90.0)
     Peers.happen(:send("C", amps), Clock.now())
@@ -2206,14 +2188,13 @@ test "over the limit, a dry run succeeds only if a magnet will have the power to
 test "a plan judges a magnet that's still ramping by where its sweep will begin" {
   with_lab(() => {
     magnets = [(Magnet { ..sweeping("A"), ohms: 2 }, 50.0), (plain("B"), 50.0)]
-    install_at(magnets, `{"A": 40, "B": 40}`)
+    install(magnets, `{"A": 40, "B": 40}`)
     Peers.supplies["B"].rating.ramp_time = 20s
     swing("B", 60)
     kill_after(1500ms)
 
     // B will come to rest at 30 A. Its sweep then fits, but at 40 A it would leave A short.
-    layout = Machine { power_limit_watts: 21_400, magnets: magnets.map(pair => pair.0) }
-    write_file("machine.json", json.encode(layout))
+    set_limit(21_400)
     planned = run_restore("--only B --dry-run")
     expect planned.exit_code == 1 and verdict(planned, "B").contains(" W power is kept for A,")
     expect verdict(run_restore("--only B"), "B") == "unfinished: power is kept for A"
@@ -2223,14 +2204,14 @@ test "a plan judges a magnet that's still ramping by where its sweep will begin"
 test "over the limit, a plan still counts on the room that one sweep makes for another" {
   with_lab(() => {
     magnets = [(sweeping("A"), 100.0), (sweeping("B"), 50.0), (plain("C"), 0.0)]
-    install_at(magnets, `{"A": 40, "B": 40}`)
+    install(magnets, `{"A": 40, "B": 40}`)
     kill_after(500ms)
     wait(2s)
 
     // A is at 100 A and B at 75 A. B's top takes 10,021 W, A ends at 1,609 W, and C draws 2,511 W.
-    layout = Machine { power_limit_watts: 14_141, magnets: magnets.map(pair => pair.0) }
-    write_file("machine.json", json.encode(layout))
+    set_limit(14_141)
     place("C", 50, 1, 0)
+    Peers.power_limit = 18_125  // The lab already draws this, and is taken no further over.
     planned = run_restore("--dry-run")
     expect verdict(planned, "A").ends_with(" W moves at once")
     expect verdict(planned, "B").ends_with(" W waits for power")
