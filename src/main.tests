@@ -5,55 +5,21 @@ import json
 import sim
 import tasks
 import server/scenarios {
-  checkpoint, CommandResult, Peers, peer_address, read_file, run_command, set_peer, start_command,
+  checkpoint, CommandResult, peer_address, Peers, read_file, run_command, set_peer, start_command,
   wait, write_file,
 }
-import ./lab { Lab, Rating, Supply }
+import ./lab { Lab, Supply }
 import ./machine { Magnet }
 import ./samples
+import ./scenes/helpers {
+  borrow_during_sweep, expect_each_sequence_once, expect_rise_to, Headroom, history, install,
+  install_alike, kill_after, listed, moved_magnets, OneOfThree, place, plain, Present,
+  refused_with_403, run_restore, save_machine, save_three, set_limit, sweeping, swing, Target,
+  Tenths, verdict, write_machine, write_saved_setup, write_setup,
+}
 
 with scenarios
 with Peers = Lab {}
-
-// Writes the machine file, and holds the lab to its limit.
-fn write_machine(layout: Machine) {
-  write_file("machine.json", json.encode(layout))
-  Peers.power_limit = F64(layout.power_limit_watts)
-}
-
-fn set_limit(power_limit_watts: machine.Watts) {
-  written = read_file("machine.json") else panic("no machine is installed")
-  layout = json.try_decode<Machine>(written) else panic("the machine file is malformed")
-  write_machine(Machine { ..layout, power_limit_watts })
-}
-
-// Writes a setup without counts. `amps` is a JSON object.
-fn write_setup(amps: Str) { write_file("setup.json", "\{\"amps\": {amps}\}") }
-
-// Leaves just these magnets in the lab, at these currents, and writes the two files.
-fn install(
-  magnets: [(Magnet, F64)],
-  saved_amps: Str,
-  power_limit_watts: machine.Watts = 1_000_000,
-  links: List<List<machine.Name>> = [],
-) {
-  Peers.supplies.clear()
-  for (magnet, amps) in magnets {
-    rating = Rating {
-      min_amps: F64(magnet.min_amps.units) / 1000,
-      max_amps: F64(magnet.max_amps.units) / 1000,
-      step_amps: F64(magnet.step_amps.units) / 1000,
-      ohms: F64(magnet.ohms.units) / 1_000_000,
-      ramp_watts: F64(magnet.ramp_watts),
-    }
-
-    link = links.first_where(names => names.has(magnet.name))?.first() else magnet.name
-    Peers.supplies[magnet.name] = Supply { link, rating, from: amps, setpoint: amps }
-  }
-
-  write_machine(Machine { power_limit_watts, magnets: magnets.map(pair => pair.0), links })
-  write_setup(saved_amps)
-}
 
 // Plays a story that can run the command. Until it installs other magnets, the dipole D always
 // sweeps, Q1 and Q2 are linked, and X isn't in the setup.
@@ -70,27 +36,6 @@ fn with_lab(story: fn()) {
     install(magnets, `{"D": 30, "Q1": 40, "Q2": 50}`, 40_000, links: [["Q1", "Q2"]])
     story()
   })
-}
-
-fn run_restore(options: Str = "") -> CommandResult {
-  run_command("machine.json setup.json journal {options}")
-}
-
-fn history(name: Str) -> List<F64> {
-  (Peers.supplies.get(name) else panic("no such magnet")).history
-}
-
-// Returns what the list says of a magnet.
-fn verdict(run: CommandResult, name: Str) -> Text {
-  row = run.stdout.lines().first_where(line => line.starts_with("{name} ")) else return "not listed"
-  row.words().list()[3..].join(" ")
-}
-
-// Each magnet went through its whole sequence, and through no step twice.
-fn expect_each_sequence_once() {
-  expect history("D") == [75, 100, 75, 50, 25, 0, 15, 30]
-  expect history("Q1") == [55, 35, 37.5, 40] and history("Q2") == [10, 10, 30, 50]
-  expect history("X").is_empty()
 }
 
 test "it restores a setup and lists the magnets" {
@@ -188,13 +133,6 @@ test "a mistake in a file is named" {
 }
 
 // ## Interruptions
-
-fn kill_after(time: Duration, command: Str = "machine.json setup.json journal") {
-  process = start_command(command)
-  wait(time)
-  process.signal(:kill)
-  expect process.wait_for_exit(1s) is not none
-}
 
 test "a run that's killed is carried on, with no step repeated" {
   with_lab(() => {
@@ -408,17 +346,6 @@ test "a dry run says which sweeps would be repeated" {
 
 // ## Mixtures
 
-type Present = Int where 0 <= it <= 100
-type Target = Int where 5 <= it <= 100
-type Headroom = Int where 0 <= it <= 25_000
-
-// The currents end with a rise to the target, from at least 5 A below it.
-fn expect_rise_to(target: Int, sent: [F64]) {
-  dip = sent.find_last_where(amps => amps <= F64(target - 5)) else panic("it never went below")
-  for step in dip + 1..sent.size { expect sent[step - 1] <= sent[step] }
-  expect sent.last() == F64(target)
-}
-
 test "any setup under any limit goes as its dry run says, and comes from below" (
   currents: [(Present, Target); 4],
   headroom: Headroom,
@@ -474,9 +401,6 @@ test "whatever fails, a trip is followed by a whole sweep" {
     expect history("Q2") == [25, 50, 75, 100, 75, 50, 25, 0, 25, 50]
   })
 }
-
-type OneOfThree = Int where 0 <= it <= 2
-type Tenths = Int where 0 <= it <= 100
 
 // A run that's killed, with a magnet whose ramps are refused in it, and one that trips after it.
 data Attempt { headroom: Headroom, tenths: Tenths, refused: OneOfThree?, tripped: OneOfThree? }
@@ -766,14 +690,6 @@ test "whichever magnets hang, all the others are restored" (is_answering: [Bool;
 
 // ## Wrong currents in the first step
 
-// A magnet whose last rise is 10 A.
-fn plain(name: machine.Name) -> Magnet { Magnet { ..samples.magnet(name), approach_amps: 10 } }
-
-fn swing(name: Str, amps: F64) {
-  edit supply = Peers.supplies.get(name) else panic("no such magnet")
-  supply.swing = amps
-}
-
 test "a magnet that swings past the end of its range, where it started, needs a sweep" {
   with_lab(() => {
     install([(plain("A"), 100)], `{"A": 40}`)
@@ -829,14 +745,6 @@ test "an older journal is carried on, though it doesn't say how far out its magn
 }
 
 // ## Power that an operator borrows
-
-fn sweeping(name: machine.Name) -> Magnet { Magnet { ..plain(name), always_sweep: true } }
-
-// A's sweep and B's rise fit only in turn. In A's first step, an operator sends X to this current.
-fn borrow_during_sweep(amps: F64) {
-  install([(sweeping("A"), 50), (plain("B"), 10), (plain("X"), 0)], `{"A": 20, "B": 60}`, 11_000)
-  Peers.events[3] = :send("X", amps)
-}
 
 test "power is kept for a sweep that has lost some, until the operator gives it back" {
   with_lab(() => {
@@ -1085,24 +993,6 @@ test "a journal is refused if counts have been changed, added or removed" {
 
 // ## Trips since the save
 
-// Puts a magnet at rest at this current, with these counts.
-fn place(name: Str, amps: F64, revision: Int = 0, trips: Int = 0) {
-  edit supply = Peers.supplies.get(name) else panic("no such magnet")
-  supply = Supply { ..supply, from: amps, setpoint: amps, revision, trips }
-}
-
-// Writes a setup that has each magnet of the lab as it is now.
-fn write_saved_setup() {
-  var amps = json.object(), counts = json.object()
-  for name, supply in Peers.supplies {
-    amps = amps.put(name, supply.setpoint)
-    counts =
-      counts.put(name, Map.of_pairs([("revision", supply.revision), ("trips", supply.trips)]))
-  }
-
-  write_file("setup.json", "\{\"amps\": {amps.finish()}, \"counts\": {counts.finish()}\}")
-}
-
 // Saves the linked A and B, and then has A trip and be cleared.
 fn trip_after_save() {
   install([(plain("A"), 40), (plain("B"), 50)], `{}`, links: [["A", "B"]])
@@ -1179,19 +1069,6 @@ test "a fault that's still there, or a touch, stops a group that has to sweep" {
 }
 
 // ## Unchanged groups
-
-// Saves A, which always sweeps and reads a whole tolerance high, B, and C, which is off.
-fn save_three() {
-  install([(sweeping("A"), 40), (plain("B"), 50), (plain("C"), 0)], `{}`)
-  place("A", 40, 17, 1)
-  place("B", 50, 9, 0)
-  Peers.supplies["A"].offset = 0.1
-  write_saved_setup()
-}
-
-fn moved_magnets() -> List<Text> {
-  Peers.supplies.keys().filter(name => not history(name).is_empty())
-}
 
 test "magnets that are as they were saved get no command" {
   with_lab(() => {
@@ -1349,8 +1226,6 @@ test "whatever changes a group that's out of reach, and whenever, it's said not 
 }
 
 // ## Saving
-
-fn save_machine() -> CommandResult { run_command("save machine.json") }
 
 fn without_spaces(text: Str) -> Text { text.words().list().join("") }
 
@@ -1578,12 +1453,6 @@ test "whatever fails, a trip since the save gets one sweep, and an unchanged gro
 fn install_three(power_limit_watts: machine.Watts = 1_000_000) {
   magnets = ["A", "B", "C"].map(name => (plain(name), 50.0))
   install(magnets, `{"A": 40, "B": 40, "C": 40}`, power_limit_watts)
-}
-
-// Returns the name in each row of a list or a plan.
-fn listed(run: CommandResult) -> List<Text> {
-  lines = run.stdout.lines()
-  lines[1..lines.size - 1].map(row => "{row.cut(' ').0}")
 }
 
 test "one journal restores the named magnet, then others, and then the rest" {
@@ -2001,12 +1870,6 @@ fn run_until_others_hang(healthy: Str, patience: Str, is_time: fn() -> Bool) -> 
   CommandResult { exit_code, stdout: process.stdout() }
 }
 
-fn install_alike(magnets: [Magnet], ramp_time: Duration) {
-  saved = Map.of(magnets, magnet => ("{magnet.name}", 40))
-  install(magnets.map(magnet => (magnet, 50.0)), json.encode(saved))
-  for _, edit supply in Peers.supplies { supply.rating.ramp_time = ramp_time }
-}
-
 test "eight magnets that hang don't stop one whose calls failed earlier" {
   with_lab(() => {
     install_alike(List.filled_by(8, i => sweeping("M{i}")) + [sweeping("H")], 3500ms)
@@ -2067,8 +1930,6 @@ fn lock_out_a() {
   install([(sweeping("A"), 75), (plain("B"), 10)], `{"A": 40, "B": 40}`, 11_000)
   Peers.forbidden = "A"
 }
-
-const refused_with_403 = "unfinished: the server refused a ramp with 403"
 
 test "a magnet that's locked out takes no power from another" {
   with_lab(() => {
