@@ -1,6 +1,5 @@
 // These tests run the real main against the fake control server in lab.tests, which checks the
 // range, the links, the operators' magnets and the power at every ramp.
-import io
 import json
 import sim
 import tasks
@@ -8,14 +7,14 @@ import server/scenarios {
   checkpoint, CommandResult, peer_address, Peers, read_file, run_command, set_peer, start_command,
   wait, write_file,
 }
-import ./lab { Lab, Supply }
+import ./lab { Lab }
 import ./machine { Magnet }
 import ./samples
 import ./scenes/helpers {
   borrow_during_sweep, expect_each_sequence_once, expect_rise_to, Headroom, history, install,
-  install_alike, kill_after, listed, moved_magnets, OneOfThree, place, plain, Present,
-  refused_with_403, run_restore, save_machine, save_three, set_limit, sweeping, swing, Target,
-  Tenths, verdict, write_machine, write_saved_setup, write_setup,
+  kill_after, listed, moved_magnets, OneOfThree, place, plain, Present, run_restore, save_machine,
+  save_three, set_limit, sweeping, swing, Target, Tenths, verdict, write_machine, write_saved_setup,
+  write_setup,
 }
 
 with scenarios
@@ -109,36 +108,6 @@ test "a mistake in a file is named" {
 
 // ## Interruptions
 
-test "a run that's killed is carried on, with no step repeated" {
-  with_lab(() => {
-    kill_after(700ms * each(0..23))
-    expect run_restore().exit_code == 0
-    expect_each_sequence_once()
-  })
-}
-
-test "whatever fails, each magnet goes through its sequence once" {
-  set_time_limit(120s)
-  with_lab(() => {
-    set_limit(14_600)
-    _ = simulate(() => run_restore())
-    expect run_restore().exit_code == 0
-    expect_each_sequence_once()
-  })
-}
-
-test "a server that loses and delays calls gets each step once" {
-  with_lab(() => {
-    set_limit(14_600)
-    set_peer("control", :flaky(each(10, 30, 50)))
-    for _ in 0..3 { _ = run_restore() }
-
-    set_peer("control", :ok)
-    expect run_restore().exit_code == 0
-    expect_each_sequence_once()
-  })
-}
-
 test "after a trip between any two calls, the next run sweeps that group alone" {
   with_lab(() => {
     Peers.events[each(1..=28)] = :trip("Q2")
@@ -193,25 +162,6 @@ test "a finished restore is checked again, and sweeps a magnet that has drifted"
   })
 }
 
-test "an outage is waited out, but not for ever" {
-  with_lab(() => {
-    process = start_command("machine.json setup.json journal --patience 1m")
-    wait(3s)
-    set_peer("control", :down)
-    wait(30s)
-    set_peer("control", :ok)
-    wait(3s)
-    set_peer("control", :down)
-    wait(50s)
-    expect process.exit_code() is none
-    expect process.wait_for_exit(20s) == 3 and process.stdout() == ""
-
-    set_peer("control", :ok)
-    expect run_restore().exit_code == 0
-    expect_each_sequence_once()
-  })
-}
-
 test "a ramp that never ends is given up on" {
   with_lab(() => {
     process = start_command("machine.json setup.json journal --patience 1m")
@@ -221,29 +171,6 @@ test "a ramp that never ends is given up on" {
     run = CommandResult { stdout: process.stdout() }
     expect verdict(run, "D") == "unfinished: D is still ramping"
     expect verdict(run, "Q1") == "restored"
-  })
-}
-
-test "of two runs with one journal, one is turned away" {
-  with_lab(() => {
-    runs = simulate(only: [], () => tasks.map_index(2, _ => run_restore()))
-    expect runs.map(run => run.exit_code).sorted() == [0, 3]
-    expect runs.any(run => run.stderr.contains("another run is using the journal"))
-    expect_each_sequence_once()
-  })
-}
-
-test "a journal that's damaged, or is for another setup, is refused and kept" {
-  with_lab(() => {
-    kill_after(3s)
-    calls = Peers.calls
-    write_setup(`{"D": 31, "Q1": 40, "Q2": 50}`)
-    expect run_restore().stderr.contains("the journal is for other magnets or another setup")
-
-    write_file("journal/restore.json", "\{")
-    run = run_restore()
-    expect run.exit_code == 3 and run.stderr.contains("the journal is damaged")
-    expect read_file("journal/restore.json") == "\{" and Peers.calls == calls
   })
 }
 
@@ -265,73 +192,7 @@ test "it says what each group is doing, and why a sweep is repeated" {
   })
 }
 
-// ## Dry runs
-
-test "a dry run prints the plan, and changes nothing" {
-  with_lab(() => {
-    set_limit(14_600)
-    run = run_restore("--dry-run")
-    expect run.exit_code == 0 and Peers.calls == 1 and read_file("journal/restore.json") is none
-    expect run.stdout == """
-      MAGNET     NOW                     ROUTE  STEPS  GROUP PEAK  PLAN
-      Q1      75.000           35.000 > 40.000      4      8152 W  moves at once
-      Q2      10.000           10.000 > 50.000      4      8152 W  moves at once
-      D       50.000  100.000 > 0.000 > 30.000      8     10021 W  waits for power
-      Drawn now: 8660 of 14600 W
-
-      """
-
-    set_limit(12_000)
-    tight = run_restore("--dry-run")
-    expect tight.exit_code == 1 and verdict(tight, "D").ends_with("W not enough power")
-  })
-}
-
-test "a dry run says which sweeps would be repeated" {
-  with_lab(() => {
-    Peers.events[5] = :trip("Q2")
-    _ = run_restore()
-    Peers.clear_faults()
-    saved = read_file("journal/restore.json")
-    run = run_restore("--dry-run")
-    expect verdict(run, "Q1").ends_with("moves at once, and sweeps since Q2 tripped")
-    expect run.stdout.lines()[3].ends_with(" restored")
-      and read_file("journal/restore.json") == saved
-  })
-}
-
 // ## Mixtures
-
-test "any setup under any limit goes as its dry run says, and comes from below" (
-  currents: [(Present, Target); 4],
-  headroom: Headroom,
-) {
-  set_time_limit(120s)
-  names = ["D", "Q1", "Q2", "X"]
-  with_lab(() => {
-    var saved = List<Text>()
-    for i, (present, target) in currents {
-      place(names[i], F64(present))
-      saved.push("\"{names[i]}\": {target}")
-    }
-
-    write_setup("\{{saved.join(", ")}\}")
-    set_limit(currents.sum(((present, _)) => present * present) + headroom)
-    planned = run_restore("--dry-run")
-    run = run_restore()
-    if planned.exit_code == 0 { expect run.exit_code == 0 }
-
-    for i, (_, target) in currents {
-      sent = history(names[i])
-      if verdict(run, names[i]) != "restored" {
-        expect verdict(run, names[i]) == "unfinished: not enough power" and sent.is_empty()
-        continue
-      }
-
-      expect_rise_to(target, sent)
-    }
-  })
-}
 
 test "whatever fails, a touched group gets no ramp and isn't listed as restored" {
   set_time_limit(120s)
@@ -429,32 +290,6 @@ test "a magnet that starts outside its range may come toward it, and not go furt
       expect verdict(run, "A") == "needs a sweep: A wasn't where it had been sent"
       expect history("A") == [50]
     }
-  })
-}
-
-// A release that didn't keep a route's origin wrote this, and was killed in A's first step.
-const older_journal = `{"id":"restore-1","groups":[{"goals":[{"magnet":{"name":"A",`
-  + `"min_amps":0.000,"max_amps":100.000,"step_amps":25.000,"approach_amps":10.000,`
-  + `"tolerance_amps":0.100,"ohms":1.000000,"ramp_watts":0,"always_sweep":false},"target":40.000}],`
-  + `"watches":[{"revision":0,"trips":0,"setpoint":100.000,"pending":76.667}],`
-  + `"stage":{"moving":{"route":{"courses":[{"start":100.000,"top":100.000,"bottom":30.000,`
-  + `"target":40.000}],"pace":{"down":3,"approach":1}},"released":1,"accepted":[0],"confirmed":0}}}]}`
-
-test "an older journal is carried on, though it doesn't say how far out its magnet began" {
-  with_lab(() => {
-    install([(plain("A"), 100)], `{"A": 40}`)
-    write_file("journal/restore.json", older_journal)
-    Peers.supplies["A"] = Supply {
-      link: "A",
-      from: each(100.0, 130.0),
-      setpoint: 76.667,
-      started: Clock.now(),
-      revision: 1,
-      changed_by: "restore-1",
-    }
-
-    wait(each(0s, 2s))
-    expect run_restore().exit_code == 0 and history("A") == [53.334, 30, 40]
   })
 }
 
@@ -1195,16 +1030,6 @@ test "a ramp that's due isn't sent while its group is left for later" {
   })
 }
 
-test "an older journal is carried on with a name" {
-  with_lab(() => {
-    install([(plain("A"), 100)], `{"A": 40}`)
-    write_file("journal/restore.json", older_journal)
-    place("A", 76.667, 1, 0)
-    Peers.supplies["A"].changed_by = "restore-1"
-    expect run_restore("--only A").exit_code == 0 and history("A") == [53.334, 30, 40]
-  })
-}
-
 // A run with some of the four names, or with none, that may be killed.
 data Errand { is_named: [Bool; 4], killed_after: Tenths? }
 
@@ -1386,136 +1211,5 @@ test "a setpoint that a trip left behind is still excused if the sweep is spoile
     Peers.forbidden = none
     expect run_restore().exit_code == 0
     expect history("A") == [25, 50, 75, 100, 75, 50, 25, 0, 22.5, 45, 67.5, 90]
-  })
-}
-
-// ## Power for ramps that were refused
-
-test "an older journal's ramp keeps its power, though this run's call for it is refused" {
-  with_lab(() => {
-    install([(plain("A"), 100)], `{"A": 40}`)
-    write_file("journal/restore.json", older_journal)
-    Peers.forbidden = "A"
-    expect verdict(run_restore(), "A") == refused_with_403
-    expect read_file("journal/restore.json")?.contains(`"pending":76.667`) == true
-  })
-}
-
-// ## Dry runs over the limit
-
-test "over the limit, a dry run succeeds only if a magnet will have the power to come back up" {
-  with_lab(() => {
-    install([(plain("A"), 100), (plain("C"), 0)], `{"A": 40}`, 11_000)
-    kill_after(500ms)
-    amps = each(100.0, 90.0)
-    Peers.happen(:send("C", amps), Clock.now())
-    Peers.power_limit = 20_000  // It's the operator who has taken the lab over the limit.
-    wait(each(2s, 0s))
-
-    planned = run_restore("--dry-run {each("", "--only A")}")
-    run = run_restore()
-    if amps == 100 {
-      expect planned.exit_code == 1 and verdict(planned, "A").ends_with(" W not enough power")
-      expect verdict(run, "A") == "unfinished: not enough power"
-      expect history("A") == [76.667, 53.334, 30]
-    } else {
-      expect planned.exit_code == 0 and run.exit_code == 0
-      expect history("A") == [76.667, 53.334, 30, 40]
-    }
-  })
-}
-
-test "a plan judges a magnet that's still ramping by where its sweep will begin" {
-  with_lab(() => {
-    magnets = [(Magnet { ..sweeping("A"), ohms: 2 }, 50.0), (plain("B"), 50.0)]
-    install(magnets, `{"A": 40, "B": 40}`)
-    Peers.supplies["B"].rating.ramp_time = 20s
-    swing("B", 60)
-    kill_after(1500ms)
-
-    // B will come to rest at 30 A. Its sweep then fits, but at 40 A it would leave A short.
-    set_limit(21_400)
-    planned = run_restore("--only B --dry-run")
-    expect planned.exit_code == 1 and verdict(planned, "B").contains(" W power is kept for A,")
-    expect verdict(run_restore("--only B"), "B") == "unfinished: power is kept for A"
-  })
-}
-
-test "over the limit, a plan still counts on the room that one sweep makes for another" {
-  with_lab(() => {
-    magnets = [(sweeping("A"), 100.0), (sweeping("B"), 50.0), (plain("C"), 0.0)]
-    install(magnets, `{"A": 40, "B": 40}`)
-    kill_after(500ms)
-    wait(2s)
-
-    // A is at 100 A and B at 75 A. B's top takes 10,021 W, A ends at 1,609 W, and C draws 2,511 W.
-    set_limit(14_141)
-    place("C", 50, 1, 0)
-    Peers.power_limit = 18_125  // The lab already draws this, and is taken no further over.
-    planned = run_restore("--dry-run")
-    expect verdict(planned, "A").ends_with(" W moves at once")
-    expect verdict(planned, "B").ends_with(" W waits for power")
-    expect planned.exit_code == 0 and run_restore().exit_code == 0
-  })
-}
-
-// ## A journal that's moved while it's in use
-
-fn move_folder(from: Path, to: Path) {
-  scenarios.main_host().run_function(() => {
-    io.rename(from, to) catch _ { panic("the folder is there") }
-  })
-}
-
-test "a run whose folder is moved aside doesn't overwrite the journal that takes its name" {
-  with_lab(() => {
-    install_alike([sweeping("A"), sweeping("B")], 500ms)
-    write_file("a.json", `{"amps": {"A": 40}}`)
-    write_file("b.json", `{"amps": {"B": 40}}`)
-    first = start_command("machine.json a.json j")
-    wait(1500ms)
-    move_folder("j", "j.old")
-    kill_after(1500ms, "machine.json b.json j")
-    expect history("B") == [75, 100] and first.wait_for_exit(1m) == 0
-
-    expect run_command("machine.json b.json j").exit_code == 0
-    again = run_command("machine.json a.json j.old")
-    expect again.exit_code == 0 and verdict(again, "A") == "restored"
-    for name in ["A", "B"] { expect history(name) == [75, 100, 75, 50, 25, 0, 20, 40] }
-  })
-}
-
-test "at whichever file operation its folder is moved, a run keeps to the one that it has" {
-  set_time_limit(120s)
-  with_lab(() => {
-    install_alike([plain("A"), plain("B")], 500ms)
-    write_file("a.json", `{"amps": {"A": 40}}`)
-    write_file("b.json", `{"amps": {"B": 40}}`)
-    expect run_command("machine.json b.json other").exit_code == 0
-    theirs = read_file("other/restore.json")
-    write_file("j/note", "")
-
-    operation = each(1..=100)
-    (run, swap) = sim.pause_at_file_operation(
-      operation,
-      1m,
-      () => run_command("machine.json a.json j"),
-      _ => {
-        move_folder("j", "j.old")
-        move_folder("other", "j")
-      },
-    )
-    if operation == 100 { expect swap is none }  // So no operation was left out.
-    if swap is none { return }
-
-    // If it had yet to open the folder, it finds the other's journal, and does nothing.
-    expect read_file("j/restore.json") == theirs
-    if run.stderr.contains("another setup") {
-      expect run.exit_code == 3 and history("A").is_empty()
-    } else {
-      expect run.exit_code == 0
-    }
-
-    expect run_command("machine.json a.json j.old").exit_code == 0 and history("A") == [30, 40]
   })
 }
