@@ -1,11 +1,16 @@
 // These tests run the real main against the fake control server in lab.tests, which checks the
 // range, the links, the operators' magnets and the power at every ramp. The scenes for each topic
 // are in scenes/, along with the helpers that they share.
-import server/scenarios { checkpoint, CommandResult, peer_address, Peers, run_command, write_file }
+import io
+import server/scenarios {
+  checkpoint, CommandResult, peer_address, Peers, read_file, run_command, write_file,
+}
 import ./lab { Lab }
 import ./machine { Magnet }
 import ./samples
-import ./scenes/helpers { expect_each_sequence_once, install, run_restore, write_setup }
+import ./scenes/helpers {
+  expect_each_sequence_once, history, install, plain, run_restore, write_setup,
+}
 
 with scenarios
 with Peers = Lab {}
@@ -67,6 +72,31 @@ test "a command line has three operands, or save and one" {
   with_lab(() => {
     run = run_command(each("", "machine.json setup.json", "save", "save machine.json setup.json"))
     expect run.exit_code == 2 and run.stdout == "" and run.stderr.ends_with("(see --help)\n")
+  })
+}
+
+test "a machine file that's named save is restored from as ./save" {
+  with_lab(() => {
+    install([(plain("A"), 50)], `{"A": 40}`)
+    write_file("save", read_file("machine.json") else panic("it was just written"))
+    expect run_command("./save setup.json journal").exit_code == 0 and history("A") == [30, 40]
+  })
+}
+
+test "a wait of nothing, or no address, is refused before any call or folder is made" {
+  scenarios.run(main, autostart: false, () => {
+    install([(plain("A"), 50)], `{"A": 40}`)
+    address = "CONTROL_URL={peer_address("control")}"
+    (command, complaint) = each(
+      ("{address} machine.json setup.json journal --poll 0s", "has to be more than 0"),
+      ("{address} machine.json setup.json journal --patience 0s", "has to be more than 0"),
+      ("machine.json setup.json journal", "CONTROL_URL isn't set"),
+    )
+    run = run_command(command)
+    expect run.exit_code == 2 and run.stderr.contains(complaint) and Peers.calls == 0
+    scenarios.main_host().run_function(() => {
+      expect not (io.exists("journal") catch _ { panic("the disk failed") })
+    })
   })
 }
 

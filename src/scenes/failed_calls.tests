@@ -83,6 +83,17 @@ test "a ramp that keeps failing is reported once, and is told apart from a lack 
   })
 }
 
+test "a ramp that's answered with 408 is tried again, with one warning" {
+  with_lab(() => {
+    install([(plain("A"), 50)], `{"A": 40}`)
+    Peers.supplies["A"].replies = [408, 408]
+    run = run_restore()
+    expect run.exit_code == 0 and history("A") == [30, 40]
+    expect run.stderr.lines().filter(line => line.contains("the server"))
+      == ["A: the server answered a ramp with 408, and it will be tried again if it's still due"]
+  })
+}
+
 test "a call that failed isn't blamed once its ramp has been taken" {
   with_lab(() => {
     install([(plain("A"), 50), (plain("B"), 50)], `{"A": 40, "B": 40}`, links: [["A", "B"]])

@@ -2,7 +2,7 @@
 // by `with_lab` in main.tests.
 import json
 import server/scenarios {
-  CommandResult, Peers, read_file, run_command, start_command, wait, write_file,
+  becomes_true, CommandResult, Peers, read_file, run_command, start_command, wait, write_file,
 }
 import ../lab { Lab, Rating, Supply }
 import ../machine { Machine, Magnet }
@@ -24,10 +24,13 @@ pub fn write_machine(layout: Machine) {
   Peers.power_limit = F64(layout.power_limit_watts)
 }
 
-pub fn set_limit(power_limit_watts: machine.Watts) {
+pub fn read_machine() -> Machine {
   written = read_file("machine.json") else panic("no machine is installed")
-  layout = json.try_decode<Machine>(written) else panic("the machine file is malformed")
-  write_machine(Machine { ..layout, power_limit_watts })
+  json.try_decode<Machine>(written) else panic("the machine file is malformed")
+}
+
+pub fn set_limit(power_limit_watts: machine.Watts) {
+  write_machine(Machine { ..read_machine(), power_limit_watts })
 }
 
 // Writes a setup without counts. `amps` is a JSON object.
@@ -84,6 +87,7 @@ pub fn place(name: Str, amps: F64, revision: Int = 0, trips: Int = 0) {
   supply = Supply { ..supply, from: amps, setpoint: amps, revision, trips }
 }
 
+// Has a magnet read this at the next poll that finds it ramping.
 pub fn swing(name: Str, amps: F64) {
   edit supply = Peers.supplies.get(name) else panic("no such magnet")
   supply.swing = amps
@@ -120,6 +124,8 @@ pub fn kill_after(time: Duration, command: Str = "machine.json setup.json journa
   process.signal(:kill)
   expect process.wait_for_exit(1s) is not none
 }
+
+pub fn wait_for_ramp(name: Str, to: F64) { expect becomes_true(1m, () => history(name).has(to)) }
 
 // ## What a run did and said
 

@@ -1,17 +1,31 @@
 // The journal's folder and its file.
+import file_details
 import io
 import sim
 import tasks
 import server/scenarios { Peers, read_file, run_command, start_command, wait, write_file }
 import ../lab { Lab, Supply }
+import ../machine { Machine, Magnet }
 import ../main { with_lab }
 import ./helpers {
   expect_each_sequence_once, history, install, install_alike, kill_after, place, plain,
-  refused_with_403, run_restore, sweeping, verdict, write_setup,
+  read_machine, refused_with_403, run_restore, sweeping, verdict, write_machine, write_setup,
 }
 
 with scenarios
 with Peers = Lab {}
+
+fn move(from: Path, to: Path) {
+  scenarios.main_host().run_function(() => {
+    io.rename(from, to) catch _ { panic("there's nothing to move") }
+  })
+}
+
+fn make_symlink(target: Path, at: Path) {
+  scenarios.main_host().run_function(() => {
+    file_details.make_symlink(target, at) catch _ { panic("the name is taken") }
+  })
+}
 
 test "of two runs with one journal, one is turned away" {
   with_lab(() => {
@@ -33,6 +47,50 @@ test "a journal that's damaged, or is for another setup, is refused and kept" {
     run = run_restore()
     expect run.exit_code == 3 and run.stderr.contains("the journal is damaged")
     expect read_file("journal/restore.json") == "\{" and Peers.calls == calls
+  })
+}
+
+test "a journal is refused if its own magnets have changed or been reordered, but not others" {
+  with_lab(() => {
+    (a, b, x) = (plain("A"), plain("B"), plain("X"))
+    install([(a, 50), (b, 50), (x, 50)], `{"A": 40, "B": 40}`)
+    expect run_restore().exit_code == 0
+
+    refused: List<List<Magnet>> = [[Magnet { ..a, step_amps: 20 }, b, x], [b, a, x]]
+    for magnets in refused {
+      write_machine(Machine { ..read_machine(), magnets })
+      run = run_restore()
+      expect run.exit_code == 3
+      expect run.stderr.contains("the journal is for other magnets or another setup")
+    }
+
+    write_machine(Machine { ..read_machine(), magnets: [Magnet { ..x, ohms: 2 }, a, b] })
+    run = run_restore()
+    expect run.exit_code == 0 and run.stdout.ends_with("\nRestored: 2 of 2\n")
+    expect history("A") == [30, 40] and history("B") == [30, 40] and history("X").is_empty()
+  })
+}
+
+test "a journal's folder may be a symbolic link, but its file may not" {
+  with_lab(() => {
+    install([(plain("A"), 50)], `{"A": 40}`)
+    scenarios.main_host().edit_disk(disk => disk.folders["real"] = true)
+    make_symlink("real", "journal")
+    expect verdict(run_restore(), "A") == "restored"
+    contents = read_file("real/restore.json") else panic("it was saved elsewhere")
+
+    move("real/restore.json", "real/moved.json")
+    make_symlink("moved.json", "real/restore.json")
+    for options in ["", "--dry-run"] {
+      run = run_restore(options)
+      expect run.exit_code == 3 and run.stderr.contains("can't use the journal")
+    }
+
+    expect read_file("real/moved.json") == contents
+    scenarios.main_host().run_function(() => {
+      target = file_details.link_target("real/restore.json") catch _ { panic("the link is gone") }
+      expect target == "moved.json".bytes
+    })
   })
 }
 
@@ -86,12 +144,6 @@ test "an older journal's ramp keeps its power, though this run's call for it is 
 
 // ## A journal that's moved while it's in use
 
-fn move_folder(from: Path, to: Path) {
-  scenarios.main_host().run_function(() => {
-    io.rename(from, to) catch _ { panic("the folder is there") }
-  })
-}
-
 test "a run whose folder is moved aside doesn't overwrite the journal that takes its name" {
   with_lab(() => {
     install_alike([sweeping("A"), sweeping("B")], 500ms)
@@ -99,7 +151,7 @@ test "a run whose folder is moved aside doesn't overwrite the journal that takes
     write_file("b.json", `{"amps": {"B": 40}}`)
     first = start_command("machine.json a.json j")
     wait(1500ms)
-    move_folder("j", "j.old")
+    move("j", "j.old")
     kill_after(1500ms, "machine.json b.json j")
     expect history("B") == [75, 100] and first.wait_for_exit(1m) == 0
 
@@ -126,8 +178,8 @@ test "at whichever file operation its folder is moved, a run keeps to the one th
       1m,
       () => run_command("machine.json a.json j"),
       _ => {
-        move_folder("j", "j.old")
-        move_folder("other", "j")
+        move("j", "j.old")
+        move("other", "j")
       },
     )
     if operation == 100 { expect swap is none }  // So no operation was left out.

@@ -6,7 +6,7 @@ import ../main { with_lab }
 import ./helpers {
   borrow_during_sweep, expect_each_sequence_once, expect_rise_to, Headroom, history, install,
   kill_after, listed, moved_magnets, OneOfThree, place, plain, refused_with_403, run_restore,
-  set_limit, sweeping, Tenths, verdict, write_saved_setup, write_setup,
+  set_limit, sweeping, Tenths, verdict, wait_for_ramp, write_saved_setup, write_setup,
 }
 
 with scenarios
@@ -194,6 +194,22 @@ test "power is still said to be kept for a sweep when the patience runs out" {
     run = run_restore("--patience 1m")
     expect verdict(run, "A") == "unfinished: not enough power"
     expect verdict(run, "B") == "unfinished: power is kept for A"
+  })
+}
+
+test "in an overload, a sweep with ramp_watts stays at its top until the power is given back" {
+  with_lab(() => {
+    magnets = [(Magnet { ..sweeping("A"), ramp_watts: 500 }, 50.0), (plain("X"), 0.0)]
+    install(magnets, `{"A": 40}`, 11_000)
+    process = start_command("machine.json setup.json journal")
+    wait_for_ramp("A", 100)
+    Peers.happen(:send("X", 40), Clock.now())
+    expect process.wait_for_exit(1m) == 1 and history("A") == [75, 100]
+    expect process.stdout().contains("  unfinished: not enough power\n")
+
+    Peers.happen(:send("X", 0), Clock.now())
+    wait(2s)
+    expect run_restore().exit_code == 0 and history("A")[2..] == [75, 50, 25, 0, 20, 40]
   })
 }
 

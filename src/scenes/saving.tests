@@ -97,6 +97,15 @@ test "a save prints nothing for a machine file that no restore could use" {
   })
 }
 
+test "a restore's other options make no difference to a save" {
+  with_lab(() => {
+    install([(plain("A"), 50)], `{}`)
+    usual = save_machine()
+    option = each("--dry-run", "--poll 5s", "--patience 1s")
+    expect usual.exit_code == 0 and run_command("save machine.json {option}") == usual
+  })
+}
+
 test "a save refuses names" {
   with_lab(() => {
     run = run_command(each("save machine.json --only D", "--only D save machine.json"))

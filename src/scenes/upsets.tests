@@ -1,11 +1,12 @@
 // Trips and wrong readings.
-import server/scenarios { Peers, start_command, wait }
+import server/scenarios { Peers, run_command, start_command, wait }
 import ../lab { Lab }
 import ../machine { Magnet }
 import ../main { with_lab }
 import ./helpers {
   borrow_during_sweep, expect_each_sequence_once, history, install, kill_after, moved_magnets,
-  place, plain, run_restore, swing, verdict, write_saved_setup, write_setup,
+  place, plain, run_restore, sweeping, swing, verdict, wait_for_ramp, write_saved_setup,
+  write_setup,
 }
 
 with scenarios
@@ -115,6 +116,37 @@ test "a magnet with a dead meter isn't moved, and the same journal takes it once
 
     Peers.supplies["A"].meter = none
     expect run_restore().exit_code == 0 and history("A") == [70, 50, 30, 40]
+  })
+}
+
+test "a magnet whose meter comes right while others move starts in that same run" {
+  with_lab(() => {
+    install([(plain("A"), 90), (plain("B"), 50)], `{"A": 40, "B": 40}`)
+    Peers.supplies["A"].meter = 0
+    process = start_command("machine.json setup.json journal")
+    wait_for_ramp("B", 30)
+    Peers.supplies["A"].meter = none
+    expect process.wait_for_exit(1m) == 0 and history("A") == [70, 50, 30, 40]
+    expect process.stderr().starts_with("A: {a_not_moved}\n")
+    expect process.stdout().ends_with("\nRestored: 2 of 2\n")
+  })
+}
+
+test "a setpoint that an unknown trip left behind takes a ramp by hand, and then a new journal" {
+  with_lab(() => {
+    install([(sweeping("A"), 90)], `{"A": 40}`)
+    place("A", 90, 1, 1)
+    Peers.supplies["A"].offset = -90
+    run = run_restore()
+    expect run.exit_code == 1 and verdict(run, "A") == a_not_moved and Peers.calls == 1
+
+    Peers.happen(:send("A", 0), Clock.now())
+    wait(2s)
+    expect verdict(run_restore(), "A") == "left alone: someone else changed A"
+
+    Peers.supplies["A"].is_touched = false  // That was before the new journal began.
+    expect run_command("machine.json setup.json other").exit_code == 0
+    expect history("A") == [25, 50, 75, 100, 75, 50, 25, 0, 20, 40]
   })
 }
 
