@@ -24,10 +24,10 @@ pub type Calls {
 // Any ramp that an earlier run left power for stays in doubt, whatever this run's calls are told.
 pub fn Calls.new(groups: [Group] = []) -> Calls {
   var doubts = Map<Text, Doubt>()
-  for members in groups {
-    for i, seen in members.watches {
+  for group in groups {
+    for i, seen in group.watches {
       size = seen.pending else continue
-      doubts[members.goals[i].magnet.name] = Doubt { revision: seen.revision, size }
+      doubts[group.goals[i].magnet.name] = Doubt { revision: seen.revision, size }
     }
   }
 
@@ -40,11 +40,11 @@ pub fn Calls.could_arrive(self, name: Str, revision: Size) -> Amps? {
   if doubt.revision == revision { doubt.size } else { none }
 }
 
-pub fn Calls.has_failed(self, group: Size) -> Bool { @places.has(group) }
+pub fn Calls.has_failed(self, index: Size) -> Bool { @places.has(index) }
 
 // Calls that hang can use up all of a poll's time, so a group whose call fails goes to the back of
 // the line. Any that then gets no call is ahead of it in the next round.
-pub fn Calls.place(self, group: Size) -> Int { @places.get(group) else 0 }
+pub fn Calls.place(self, index: Size) -> Int { @places.get(index) else 0 }
 
 // A ramp is known by its magnet's revision, so one that was taken after all isn't mistaken for the
 // next, even if that's to the same current.
@@ -82,16 +82,16 @@ pub fn Calls.record(edit self, batch: Batch, answers: [Answer], snapshot: Snapsh
 
     match answers.get(i) {
       some(:started) => {
-        if edit @places.get(batch.group) is some(place) { place = 0 }
+        if edit @places.get(batch.group_index) is some(place) { place = 0 }
         _ = @setbacks.swap_remove(key)
       }
       some(:refused(status)) => {
-        @refusals[batch.group] = status
+        @refusals[batch.group_index] = status
         return
       }
       some(:unsettled(status)) => {
         @last_place += 1
-        @places[batch.group] = @last_place
+        @places[batch.group_index] = @last_place
         @setbacks[key] = :failed(status)
         return
       }

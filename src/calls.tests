@@ -16,7 +16,7 @@ fn poll(revision: Size = 0) -> Snapshot {
 // The same two ramps were due in each of these rounds.
 fn after(rounds: [List<Answer>]) -> Calls {
   var calls = Calls()
-  batch = Batch { group: 0, moves: moves(), revisions: Map() }
+  batch = Batch { group_index: 0, moves: moves(), revisions: Map() }
   for answers in rounds { calls.record(batch, answers, poll()) }
   calls
 }
@@ -37,18 +37,22 @@ test "an unanswered call that was taken after all isn't held against the next ra
   var calls = after([[:unsettled(none)]])
   expect calls.setback(moves(), poll(1)) is none
 
-  calls.record(Batch { group: 0, moves: moves(), revisions: Map() }, [], poll(1))
+  calls.record(Batch { group_index: 0, moves: moves(), revisions: Map() }, [], poll(1))
   expect calls.setback(moves(), poll(1)) == :poll_too_old
 }
 
 test "a group that fails goes behind all the others, and one that works again is as good as new" {
   var calls = Calls()
-  for group in [2, 2, 2, 1, 0] {
-    calls.record(Batch { group, moves: moves(), revisions: Map() }, [:unsettled(503)], poll())
+  for index in [2, 2, 2, 1, 0] {
+    calls.record(
+      Batch { group_index: index, moves: moves(), revisions: Map() },
+      [:unsettled(503)],
+      poll(),
+    )
   }
 
-  expect [0, 1, 2, 3].sorted_by(group => calls.place(group)) == [3, 2, 1, 0]
+  expect [0, 1, 2, 3].sorted_by(index => calls.place(index)) == [3, 2, 1, 0]
 
-  calls.record(Batch { group: 0, moves: moves(), revisions: Map() }, [:started], poll())
+  calls.record(Batch { group_index: 0, moves: moves(), revisions: Map() }, [:started], poll())
   expect calls.place(0) == calls.place(3) and calls.has_failed(0)
 }

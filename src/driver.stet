@@ -24,11 +24,11 @@ pub data Ending { snapshot: Snapshot, calls: Calls, shortages: Map<Int, Shortage
 // stops it.
 spec fn is_ramp_for(ramp: Ramp, sent: Int, job: Restore, batch: Batch, snapshot: Snapshot) -> Bool {
   move = batch.moves.get(sent) else return false
-  members = job.groups.get(batch.group) else return false
+  group = job.groups.get(batch.group_index) else return false
   ramp.magnet == move.magnet.name
     and ramp.to == move.to
     and ramp.by == job.id
-    and every goal in members.goals {
+    and every goal in group.goals {
       name = goal.magnet.name
       ours = batch.moves[..sent].count(earlier => earlier.magnet.name == name)
       snapshot.by_name.get(name) is some(reading)
@@ -54,7 +54,7 @@ fn send(server: Server, job: Restore, batch: Batch, snapshot: Snapshot) -> List<
 
   var revisions = batch.revisions, answers = List<Answer>()
   for sent, move in batch.moves {
-    invariant every goal in job.groups[batch.group].goals {
+    invariant every goal in job.groups[batch.group_index].goals {
       ours = batch.moves[..sent].count(earlier => earlier.magnet.name == goal.magnet.name)
       batch.revisions.get(goal.magnet.name) is some(polled)
         and revisions.get(goal.magnet.name) is some(revision)
@@ -122,7 +122,7 @@ pub fn drive(
 
   // No ramp goes to a magnet that's left for later.
   claim before Server.start(_, ramp) {
-    chosen.lists((old job).groups.map(members => members.goals), ramp.magnet)
+    chosen.lists((old job).groups.map(group => group.goals), ramp.magnet)
   }
 
   // No ramp is sent until the round that decided on it has been kept.
@@ -145,7 +145,7 @@ pub fn drive(
 
     spec earlier = job
     now = Clock.monotonic()
-    batches = job.advance(layout, snapshot, group => calls.refusals.has(group), chosen)
+    batches = job.advance(layout, snapshot, index => calls.refusals.has(index), chosen)
 
     // This comes before the ramps and the list, so that a later run knows all that either rested
     // on.
@@ -157,10 +157,11 @@ pub fn drive(
 
     // A ramp that's under way, even someone else's, may yet make room for a group that's waiting.
     may_get_power = snapshot.by_name.any((_, reading) => reading.state is :ramping)
-      and job.demands(snapshot, chosen).any(demand => not calls.refusals.has(demand.group))
+      and job.demands(snapshot, chosen).any(demand => not calls.refusals.has(demand.group_index))
     is_over = batches.is_empty() and not may_get_power
     if is_over or now >= deadline {
-      demands = job.demands(snapshot, chosen).filter(demand => not calls.refusals.has(demand.group))
+      demands =
+        job.demands(snapshot, chosen).filter(demand => not calls.refusals.has(demand.group_index))
       paused = job.paused(snapshot, chosen)
       shortages = power.shortages(demands, job.spare_watts(layout, snapshot), paused)
 
@@ -170,20 +171,20 @@ pub fn drive(
       return Ending { snapshot, calls, shortages }
     }
 
-    turns = batches.sorted_by(batch => calls.place(batch.group))
+    turns = batches.sorted_by(batch => calls.place(batch.group_index))
     answers = tasks.map(turns, max_calls_at_once, batch => send(server, job, batch, snapshot))
     for i, batch in turns {
-      if answers[i].last() is some(:unsettled(status)) and not calls.has_failed(batch.group) {
-        on_failure(job.groups[batch.group], status)
+      if answers[i].last() is some(:unsettled(status)) and not calls.has_failed(batch.group_index) {
+        on_failure(job.groups[batch.group_index], status)
       }
 
       calls.record(batch, answers[i], snapshot)
     }
 
     // A refusal is saved at once, since the next poll may be a long time coming.
-    if turns.any(batch => calls.refusals.has(batch.group)) {
+    if turns.any(batch => calls.refusals.has(batch.group_index)) {
       job.withdraw(
-        group => calls.refusals.has(group),
+        index => calls.refusals.has(index),
         (name, revision) => calls.could_arrive(name, revision),
       )
       _ = record.keep(job)

@@ -25,7 +25,11 @@ fn budget(job: Restore, chosen: Selection, layout: Machine, snapshot: Snapshot) 
 
 fn Budget.queue(self) -> List<Demand> { power.queue(@demands, @spare, @paused) }
 fn Budget.shortages(self) -> Map<Int, Shortage> { power.shortages(@demands, @spare, @paused) }
-fn Budget.by_group(self) -> Map<Size, Demand> { Map.of(@demands, demand => (demand.group, demand)) }
+
+fn Budget.by_group(self) -> Map<Size, Demand> {
+  Map.of(@demands, demand => (demand.group_index, demand))
+}
+
 fn Budget.drawn(self) -> Int { @demands.sum(demand => demand.now) }
 
 // What the groups stop drawing becomes spare.
@@ -51,13 +55,13 @@ fn finished(demand: Demand) -> Demand {
 }
 
 // Returns what a group that's at rest will ask for, once it has gone as far as it can with no room.
-fn after_coasting(demand: Demand, members: Group) -> Demand {
-  :moving(run) = members.stage else return demand
+fn after_coasting(demand: Demand, group: Group) -> Demand {
+  :moving(run) = group.stage else return demand
   if not demand.can_coast() { return demand }
 
   for step in run.confirmed + 1..run.route.pace.last_step() {
     var now = 0, peak = 0
-    for i, goal in members.goals {
+    for i, goal in group.goals {
       ahead = run.route.courses[i].largest_from(run.route.pace, step)
       now += power.draw(
         goal.magnet,
@@ -73,7 +77,7 @@ fn after_coasting(demand: Demand, members: Group) -> Demand {
   finished(demand)
 }
 
-fn groups_of(demands: [Demand]) -> Set<Size> { Set.of(demands.map(demand => demand.group)) }
+fn groups_of(demands: [Demand]) -> Set<Size> { Set.of(demands.map(demand => demand.group_index)) }
 
 // Returns the groups that would finish once all that can have coasted. Room comes bit by bit as
 // they do, so with some speeds of the supplies, one that has begun gets power out of its turn. Any
@@ -90,7 +94,7 @@ fn sure_to_finish(now: Budget, rested: Budget, coasted: Budget) -> Set<Size> {
     if rivals.last() == demand { _ = rivals.pop() }
 
     // A rival has to fit beside it, and if it stays where it is, to ask for less than it does.
-    stays = present.get(demand.group) == demand
+    stays = present.get(demand.group_index) == demand
     taken = rivals.sum(rival => {
       can_overtake =
         rival.peak + demand.now <= most_room and (not stays or rival.extra() < demand.extra())
@@ -99,7 +103,7 @@ fn sure_to_finish(now: Budget, rested: Budget, coasted: Budget) -> Set<Size> {
 
     if demand.has_begun and not demand.fits(room - taken) { continue }
     room += demand.now - demand.end
-    sure.add(demand.group)
+    sure.add(demand.group_index)
   }
 
   sure
@@ -114,8 +118,8 @@ pub fn make(job: Restore, chosen: Selection, layout: Machine, snapshot: Snapshot
   is_over_limit = now.spare < 0
   ahead = now.changed_by(demand => {
     if not is_over_limit or not demand.has_begun { return demand }
-    settled = resting.get(demand.group) else return finished(demand)
-    after_coasting(settled, rested_job.groups[demand.group])
+    settled = resting.get(demand.group_index) else return finished(demand)
+    after_coasting(settled, rested_job.groups[demand.group_index])
   })
 
   finishing = if is_over_limit {
@@ -129,7 +133,7 @@ pub fn make(job: Restore, chosen: Selection, layout: Machine, snapshot: Snapshot
     if demand.has_begun {
       demand
     } else {
-      resting.get(demand.group) else panic("it still has work")
+      resting.get(demand.group_index) else panic("it still has work")
     }
   })
 
@@ -138,13 +142,13 @@ pub fn make(job: Restore, chosen: Selection, layout: Machine, snapshot: Snapshot
   (reasons, later_reasons) = (now.shortages(), starting.shortages())
   var shortages = Map<Int, Shortage>()
   for i, demand in ahead.demands {
-    if not finishing.has(demand.group) {
-      shortages[demand.group] = reasons.get(demand.group) else :not_enough
-    } else if starting.demands[i] != demand and not can_start.has(demand.group) {
-      shortages[demand.group] = later_reasons.get(demand.group) else :not_enough
+    if not finishing.has(demand.group_index) {
+      shortages[demand.group_index] = reasons.get(demand.group_index) else :not_enough
+    } else if starting.demands[i] != demand and not can_start.has(demand.group_index) {
+      shortages[demand.group_index] = later_reasons.get(demand.group_index) else :not_enough
     }
   }
 
-  turns = power.by_rank(now.demands).map(demand => demand.group)
-  Forecast { now, turns: turns.filter(group => not shortages.has(group)), shortages }
+  turns = power.by_rank(now.demands).map(demand => demand.group_index)
+  Forecast { now, turns: turns.filter(index => not shortages.has(index)), shortages }
 }

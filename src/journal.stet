@@ -29,7 +29,7 @@ pub fn find(path: Path) -> io.Folder? {
 
 // Returns the restore of these groups that an earlier run began, if any did.
 pub fn load(folder: read io.Folder?, groups: [Goals]) -> Restore? {
-  claim if succeeds and result is some(job) { job.groups.map(members => members.goals) == groups }
+  claim if succeeds and result is some(job) { job.groups.map(group => group.goals) == groups }
 
   contents = (try folder).read(file_name) catch e {
     if e.reason is :missing { return none }
@@ -37,7 +37,7 @@ pub fn load(folder: read io.Folder?, groups: [Goals]) -> Restore? {
   }
 
   job = json.decode_saved<Restore>(contents) catch e { fail JournalError.damaged(e) }
-  if job.groups.map(each_group => each_group.goals) != groups { fail JournalError.other_setup }
+  if job.groups.map(group => group.goals) != groups { fail JournalError.other_setup }
   job
 }
 

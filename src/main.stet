@@ -83,7 +83,7 @@ fn take_up(
   groups: [Goals],
 ) -> (Restore, Snapshot) {
   claim if succeeds { result.0.has_seen(result.1) }
-  claim if succeeds { result.0.groups.map(members => members.goals) == groups }
+  claim if succeeds { result.0.groups.map(group => group.goals) == groups }
 
   // Nothing that an earlier run knew of is forgotten, and nothing since then is missed.
   claim if succeeds {
@@ -104,13 +104,13 @@ fn run(machine_file: cli.File, setup_file: cli.File, folder: Path, options: Opti
   claim if options.dry_run { Server.start never called and io.Folder.save never called }
   claim io.Folder.open_or_create.calls.size <= if options.dry_run { 0 } else { 1 }
   claim before report.results(job, _, _) {
-    last Setup.groups returned groups and job.groups.map(members => members.goals) == groups
+    last Setup.groups returned groups and job.groups.map(group => group.goals) == groups
   }
 
   claim if succeeds and not options.dry_run {
     last report.results(job, chosen, _) returned _
-      and result == every members in job.groups {
-        if chosen.has(members.goals) { members.is_restored() or members.stage is :unchanged }
+      and result == every group in job.groups {
+        if chosen.has(group.goals) { group.is_restored() or group.stage is :unchanged }
       }
   }
 
@@ -127,9 +127,9 @@ fn run(machine_file: cli.File, setup_file: cli.File, folder: Path, options: Opti
   // A run never succeeds without a magnet that was asked for.
   claim if succeeds and result and not options.dry_run {
     last report.results(job, _, _) returned _ and every name in options.only {
-      any members in job.groups {
-        (members.is_restored() or members.stage is :unchanged)
-          and any goal in members.goals { goal.magnet.name == name }
+      any group in job.groups {
+        (group.is_restored() or group.stage is :unchanged)
+          and any goal in group.goals { goal.magnet.name == name }
       }
     }
   }
@@ -166,7 +166,7 @@ fn run(machine_file: cli.File, setup_file: cli.File, folder: Path, options: Opti
     report.warn_of_failure,
   )
   print(report.results(job, chosen, ending), "the list")
-  job.groups.all(each_group => each_group.is_done() or not chosen.has(each_group.goals))
+  job.groups.all(group => group.is_done() or not chosen.has(group.goals))
 }
 
 // Prints the present setup, and returns whether it has every magnet.

@@ -37,7 +37,7 @@ pub type Load = Int where it >= 0
 
 // The watts that a group draws now, at most on the rest of its route, and once it's restored.
 pub data Demand {
-  group: Size,
+  group_index: Size,
   now: Load,
   peak: Load,
   end: Load,
@@ -81,8 +81,8 @@ fn Demand.would_keep_over(self, watts: Int) -> Bool {
   not @has_begun and @takes_power() and @gain() > watts
 }
 
-pub spec fn asks(demands: [Demand], group: Int) -> Int {
-  demands.count(demand => demand.group == group)
+pub spec fn asks(demands: [Demand], index: Int) -> Int {
+  demands.count(demand => demand.group_index == index)
 }
 
 // Whether it has begun, and can take its next step with no room at all.
@@ -118,7 +118,7 @@ pub spec fn starts_to_keep(demand: Demand) -> Bool {
 // `spare` is the limit less all that's drawn now, and is negative if others have gone over it.
 pub fn queue(demands: [Demand], spare: Int, paused: [Demand] = []) -> List<Demand> {
   claim every demand in result { demands.has(demand) }
-  claim every group: Size { asks(result, group) <= asks(demands, group) }
+  claim every index: Size { asks(result, index) <= asks(demands, index) }
   claim every i, demand in result { yields_to_begun(demand, result[..i], demands) }
   claim every i, earlier in result {
     every j in i..result.size { starts_to_keep(result[j]) or not starts_to_keep(earlier) }
@@ -138,7 +138,7 @@ pub fn queue(demands: [Demand], spare: Int, paused: [Demand] = []) -> List<Deman
       if other.has_begun { queued.has(other) }
     }
 
-    invariant every group: Size { asks(queued, group) <= asks(ranked[..turn], group) }
+    invariant every index: Size { asks(queued, index) <= asks(ranked[..turn], index) }
 
     if is_keeping_power and not demand.has_begun and demand.takes_power() { continue }
     if demand.would_keep_over(room - reserved) { continue }
@@ -158,7 +158,7 @@ pub fn queue(demands: [Demand], spare: Int, paused: [Demand] = []) -> List<Deman
 // for good.
 pub fn admit(demands: [Demand], spare: Int, paused: [Demand] = []) -> List<Demand> {
   claim every demand in result { demands.has(demand) }
-  claim every group: Size { asks(result, group) <= asks(demands, group) }
+  claim every index: Size { asks(result, index) <= asks(demands, index) }
 
   // They fit even if all of them peak at once. With nothing to spare, none draws more than it does.
   claim result.sum(demand => demand.peak - demand.now) <= max(spare, 0)
@@ -194,21 +194,21 @@ pub fn admit(demands: [Demand], spare: Int, paused: [Demand] = []) -> List<Deman
 }
 
 // Why a group can't move now. Power is kept for the first group that has begun and lacks it.
-pub type Shortage = not_enough | kept_for(group: Size)
+pub type Shortage = not_enough | kept_for(group_index: Size)
 
 // Of groups that can't all finish in this room, returns the first that can't even by itself, or
 // else the first that needs any of it.
 fn first_short(paused: [Demand], room: Int) -> Size? {
-  paused.first_where(other => other.extra() > room)?.group
-    else paused.first_where(other => other.extra() > 0)?.group
+  paused.first_where(other => other.extra() > room)?.group_index
+    else paused.first_where(other => other.extra() > 0)?.group_index
 }
 
 // Returns the reason for each group that isn't admitted. `paused` is in the list's order.
 pub fn shortages(demands: [Demand], spare: Int, paused: [Demand] = []) -> Map<Int, Shortage> {
   granted = admit(demands, spare, paused)
-  admitted = Set.of(granted.map(demand => demand.group))
-  waiting = demands.filter(demand => not admitted.has(demand.group))
-  first_begun = waiting.filter(demand => demand.has_begun).map(demand => demand.group).min()
+  admitted = Set.of(granted.map(demand => demand.group_index))
+  waiting = demands.filter(demand => not admitted.has(demand.group_index))
+  first_begun = waiting.filter(demand => demand.has_begun).map(demand => demand.group_index).min()
 
   // Even a group that gives power back doesn't overtake one that's waiting in the queue.
   is_begun_next = queue(demands, spare, paused).get(admitted.size) is some(next) and next.has_begun
@@ -218,14 +218,14 @@ pub fn shortages(demands: [Demand], spare: Int, paused: [Demand] = []) -> Map<In
   for demand in waiting {
     var owed = List<Size>()
     is_held_back = not demand.has_begun and (demand.takes_power() or is_begun_next)
-    if is_held_back and first_begun is some(group) { owed.push(group) }
+    if is_held_back and first_begun is some(index) { owed.push(index) }
     if demand.would_keep_over(left - reserved)
-        and first_short(paused, left - demand.gain()) is some(group) {
-      owed.push(group)
+        and first_short(paused, left - demand.gain()) is some(index) {
+      owed.push(index)
     }
 
-    reasons[demand.group] = match owed.min() {
-      some(group) if demand.fits(spare) => :kept_for(group)
+    reasons[demand.group_index] = match owed.min() {
+      some(index) if demand.fits(spare) => :kept_for(index)
       else => :not_enough
     }
   }

@@ -1,10 +1,10 @@
 import ./samples
 
-fn demand(group: Size, now: Size, peak: Size, end: Size) -> Demand {
-  Demand { group, now, peak, end, pending: 0, has_begun: false }
+fn demand(index: Size, now: Size, peak: Size, end: Size) -> Demand {
+  Demand { group_index: index, now, peak, end, pending: 0, has_begun: false }
 }
 
-fn groups(demands: [Demand]) -> List<Int> { demands.map(demand => Int(demand.group)) }
+fn groups(demands: [Demand]) -> List<Int> { demands.map(demand => Int(demand.group_index)) }
 
 test "a magnet draws its coil's heat, rounded up, and more while it ramps" {
   magnet = Magnet { ..samples.magnet("A"), ohms: 0.25, ramp_watts: 300 }
@@ -56,8 +56,8 @@ test "over the limit, a ramp that has power kept for it waits for another group 
   expect groups(admit([unsent, falling], 0)) == [1, 0]
 }
 
-fn under_way(group: Size, now: Size, peak: Size, end: Size) -> Demand {
-  Demand { ..demand(group, now, peak, end), has_begun: true }
+fn under_way(index: Size, now: Size, peak: Size, end: Size) -> Demand {
+  Demand { ..demand(index, now, peak, end), has_begun: true }
 }
 
 test "while a group that has begun lacks power, only those that will draw no more may start" {
@@ -87,7 +87,7 @@ test "power is kept for a group that has begun and is waiting for its turn" {
 fn can_all_finish(demands: [Demand], spare: Int) -> Bool {
   if demands.is_empty() { return true }
   demands.any(first => {
-    rest = demands.filter(other => other.group != first.group)
+    rest = demands.filter(other => other.group_index != first.group_index)
     first.peak - first.now <= spare and can_all_finish(rest, spare + first.now - first.end)
   })
 }
@@ -97,8 +97,8 @@ test "every group is queued if any order could restore them all" (
   spare: u8,
 ) {
   var demands = List<Demand>()
-  for group, (now, rise, end) in watts {
-    demands.push(demand(group, now, max(Int(now), Int(end)) + rise, end))
+  for index, (now, rise, end) in watts {
+    demands.push(demand(index, now, max(Int(now), Int(end)) + rise, end))
   }
 
   expect (queue(demands, spare).size == 5) == can_all_finish(demands, spare)
@@ -146,12 +146,12 @@ test "paused groups that could all finish still can, once the queue is done" (
   spare: [u8; 3],
 ) {
   var demands = List<Demand>(), paused = List<Demand>()
-  for group, (now, rise, end, is_paused) in watts {
+  for index, (now, rise, end, is_paused) in watts {
     peak = max(Int(now), Int(end)) + rise
     if is_paused {
-      paused.push(under_way(group, now, peak, end))
+      paused.push(under_way(index, now, peak, end))
     } else {
-      demands.push(demand(group, now, peak, end))
+      demands.push(demand(index, now, peak, end))
     }
   }
 

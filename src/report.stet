@@ -3,7 +3,7 @@ import io
 import unicode
 import ./driver { Ending }
 import ./forecast { Budget }
-import ./group { Group, Upset }
+import ./group { Group, match_save, Upset }
 import ./machine { Machine, Magnet }
 import ./power { Shortage }
 import ./readings { Snapshot }
@@ -22,20 +22,20 @@ fn cause(upset: Upset) -> Text {
 }
 
 // Returns what has become of a group, or none if it has work left.
-fn outcome(each_group: Group, snapshot: Snapshot) -> Text? {
-  claim (result == "restored") == each_group.is_restored()
-  claim (result == "unchanged") == (each_group.stage is :unchanged)
+fn outcome(group: Group, snapshot: Snapshot) -> Text? {
+  claim (result == "restored") == group.is_restored()
+  claim (result == "unchanged") == (group.stage is :unchanged)
 
-  if each_group.is_restored() { return "restored" }
-  if each_group.stage is not :unchanged and each_group.out_of_reach() is some(goal) {
+  if group.is_restored() { return "restored" }
+  if group.stage is not :unchanged and group.out_of_reach() is some(goal) {
     return "not moved: the saved current of {goal.magnet.name} is out of reach"
   }
 
-  if each_group.off_setpoint(restore.readings_for(each_group.goals, snapshot)) is some(i) {
-    return "not moved: {each_group.goals[i].magnet.name} isn't at its setpoint"
+  if group.off_setpoint(restore.readings_for(group.goals, snapshot)) is some(i) {
+    return "not moved: {group.goals[i].magnet.name} isn't at its setpoint"
   }
 
-  match each_group.stage {
+  match group.stage {
     :unchanged => "unchanged"
     :left_alone(name) => "left alone: someone else changed {name}"
     :halted(upset) => "needs a sweep: {cause(upset)}"
@@ -46,7 +46,7 @@ fn outcome(each_group: Group, snapshot: Snapshot) -> Text? {
 fn lack_of_power(shortage: Shortage, job: Restore) -> Text {
   match shortage {
     :not_enough => "not enough power"
-    :kept_for(group) => "power is kept for {job.groups[group].goals[0].magnet.name}"
+    :kept_for(index) => "power is kept for {job.groups[index].goals[0].magnet.name}"
   }
 }
 
@@ -63,13 +63,13 @@ fn why_unfinished(index: Size, job: Restore, ending: Ending) -> Text {
     return "the server refused a ramp with {status}"
   }
 
-  members = job.groups[index]
-  ramping = members.goals.first_where(goal => ending.snapshot.of(goal.magnet).state is :ramping)
+  group = job.groups[index]
+  ramping = group.goals.first_where(goal => ending.snapshot.of(goal.magnet).state is :ramping)
   if ramping is none and ending.shortages.get(index) is some(shortage) {
     return lack_of_power(shortage, job)
   }
 
-  match ending.calls.setback(members.moves_due(), ending.snapshot) {
+  match ending.calls.setback(group.moves_due(), ending.snapshot) {
     some(:failed(status)) => failed_call(status)
     some(:poll_too_old) => "the server is too slow"
     none if ramping is some(goal) => "{goal.magnet.name} is still ramping"
@@ -79,37 +79,37 @@ fn why_unfinished(index: Size, job: Restore, ending: Ending) -> Text {
 
 // Whether a row of the list is this goal's, and says "restored" or "unchanged" just if its group
 // is.
-spec fn is_row_for(row: [Text], goal: Goal, members: Group) -> Bool {
+spec fn is_row_for(row: [Text], goal: Goal, group: Group) -> Bool {
   row.size == 4
     and row[0] == goal.magnet.name
-    and (row[3] == "restored") == members.is_restored()
-    and (row[3] == "unchanged") == (members.stage is :unchanged)
+    and (row[3] == "restored") == group.is_restored()
+    and (row[3] == "unchanged") == (group.stage is :unchanged)
 }
 
 fn result_rows(job: Restore, chosen: Selection, ending: Ending) -> List<List<Text>> {
   claim result.size
-    == job.groups.sum(members => if chosen.has(members.goals) { members.goals.size } else { 0 })
-  claim every members in job.groups {
-    if chosen.has(members.goals) {
-      every goal in members.goals {
-        any row in result { is_row_for(row, goal, members) }
+    == job.groups.sum(group => if chosen.has(group.goals) { group.goals.size } else { 0 })
+  claim every group in job.groups {
+    if chosen.has(group.goals) {
+      every goal in group.goals {
+        any row in result { is_row_for(row, goal, group) }
       }
     }
   }
 
   claim every row in result {
-    any members in job.groups {
-      chosen.has(members.goals) and any goal in members.goals { is_row_for(row, goal, members) }
+    any group in job.groups {
+      chosen.has(group.goals) and any goal in group.goals { is_row_for(row, goal, group) }
     }
   }
 
   var rows = List<List<Text>>()
-  for index, each_group in job.groups {
-    if not chosen.has(each_group.goals) { continue }
+  for index, group in job.groups {
+    if not chosen.has(group.goals) { continue }
 
     verdict =
-      outcome(each_group, ending.snapshot) else "unfinished: {why_unfinished(index, job, ending)}"
-    for goal in each_group.goals {
+      outcome(group, ending.snapshot) else "unfinished: {why_unfinished(index, job, ending)}"
+    for goal in group.goals {
       now = ending.snapshot.of(goal.magnet).amps
       rows.push([goal.magnet.name, "{goal.target}", "{now}", verdict])
     }
@@ -122,15 +122,15 @@ fn result_rows(job: Restore, chosen: Selection, ending: Ending) -> List<List<Tex
 // current. That was a sweep, unless the poll shows its whole group with the trips that were saved.
 spec fn is_truly_restored(name: Str, job: Restore, snapshot: Snapshot) -> Bool {
   reading = snapshot.by_name.get(name) else return false
-  any members in job.groups {
-    members.stage is :moving(run)
+  any group in job.groups {
+    group.stage is :moving(run)
       and run.confirmed == run.route.pace.last_step()
-      and (run.route.pace.up is not none or every goal in members.goals {
+      and (run.route.pace.up is not none or every goal in group.goals {
         if goal.counts is some(saved) {
           snapshot.by_name.get(goal.magnet.name) is some(now) and now.trips == saved.trips
         }
       })
-      and any goal in members.goals {
+      and any goal in group.goals {
         goal.magnet.name == name and sequence.is_resting_at(reading, goal.target, goal.magnet)
       }
   }
@@ -138,10 +138,10 @@ spec fn is_truly_restored(name: Str, job: Restore, snapshot: Snapshot) -> Bool {
 
 // Whether a magnet's group has always been unchanged, and this poll shows it so.
 spec fn is_truly_unchanged(name: Str, job: Restore, snapshot: Snapshot) -> Bool {
-  any members in job.groups {
-    members.stage is :unchanged
-      and group.match_save(members.goals, restore.readings_for(members.goals, snapshot))
-      and any goal in members.goals { goal.magnet.name == name }
+  any group in job.groups {
+    group.stage is :unchanged
+      and match_save(group.goals, restore.readings_for(group.goals, snapshot))
+      and any goal in group.goals { goal.magnet.name == name }
   }
 }
 
@@ -187,7 +187,7 @@ pub data Plan { text: Text, restores_all: Bool }
 pub fn plan(job: Restore, chosen: Selection, layout: Machine, snapshot: Snapshot) -> Plan {
   foreseen = forecast.make(job, chosen, layout, snapshot)
   Budget { demands, spare, paused } = foreseen.now
-  starting = Set.of(power.admit(demands, spare, paused).map(demand => demand.group))
+  starting = Set.of(power.admit(demands, spare, paused).map(demand => demand.group_index))
 
   var verdicts = Map<Int, Text>()
   for index in foreseen.turns {
@@ -196,24 +196,24 @@ pub fn plan(job: Restore, chosen: Selection, layout: Machine, snapshot: Snapshot
 
   for index, shortage in foreseen.shortages { verdicts[index] = lack_of_power(shortage, job) }
 
-  for index, each_group in job.groups {
-    if not chosen.has(each_group.goals) { continue }
-    if outcome(each_group, snapshot) is some(verdict) { verdicts[index] = verdict }
+  for index, group in job.groups {
+    if not chosen.has(group.goals) { continue }
+    if outcome(group, snapshot) is some(verdict) { verdicts[index] = verdict }
   }
 
-  peaks = Map.of(demands, demand => (Int(demand.group), demand.peak))
+  peaks = Map.of(demands, demand => (Int(demand.group_index), demand.peak))
   var rows: List<List<Text>> = [["MAGNET", "NOW", "ROUTE", "STEPS", "GROUP PEAK", "PLAN"]]
   for index, verdict in verdicts {
-    each_group = job.groups[index]
-    present = restore.readings_for(each_group.goals, snapshot)
-    work_left = each_group.work_left(present)
-    note = if work_left is not none and each_group.stage is :repeating(upset) {
+    group = job.groups[index]
+    present = restore.readings_for(group.goals, snapshot)
+    work_left = group.work_left(present)
+    note = if work_left is not none and group.stage is :repeating(upset) {
       ", and sweeps since {cause(upset)}"
     } else {
       ""
     }
 
-    for member, goal in each_group.goals {
+    for member, goal in group.goals {
       rows.push([
         goal.magnet.name,
         "{present[member].amps}",
@@ -229,15 +229,15 @@ pub fn plan(job: Restore, chosen: Selection, layout: Machine, snapshot: Snapshot
   Plan {
     text: "{listing}Drawn now: {layout.power_limit_watts - spare} of {layout.power_limit_watts} W\n",
     restores_all: foreseen.turns.size
-      == job.groups.count(each_group => chosen.has(each_group.goals) and not each_group.is_done()),
+      == job.groups.count(group => chosen.has(group.goals) and not group.is_done()),
   }
 }
 
 // Returns what a group is doing, or none if it has yet to begin.
-fn activity(each_group: Group, snapshot: Snapshot) -> Text? {
-  if outcome(each_group, snapshot) is some(verdict) { return verdict }
+fn activity(group: Group, snapshot: Snapshot) -> Text? {
+  if outcome(group, snapshot) is some(verdict) { return verdict }
 
-  match each_group.stage {
+  match group.stage {
     :repeating(upset) => "will start again with a sweep, since {cause(upset)}"
     :moving(sequence) => {
       pace = sequence.route.pace
@@ -250,13 +250,13 @@ fn activity(each_group: Group, snapshot: Snapshot) -> Text? {
 }
 
 // Prints a line about a group on standard error.
-fn say(each_group: Group, news: Str) {
-  names = each_group.goals.map(goal => "{goal.magnet.name}").join(", ")
+fn say(group: Group, news: Str) {
+  names = group.goals.map(goal => "{goal.magnet.name}").join(", ")
   io.print_error("{names}: {news}")
 }
 
-pub fn warn_of_failure(each_group: Group, status: u16?) {
-  say(each_group, "{failed_call(status)}, and it will be tried again if it's still due")
+pub fn warn_of_failure(group: Group, status: u16?) {
+  say(group, "{failed_call(status)}, and it will be tried again if it's still due")
 }
 
 // Prints a line on standard error for each linked set that a save leaves out.
@@ -273,12 +273,12 @@ pub data Commentary { said: Map<Int, Text> = Map() }
 
 // Prints a line on standard error for each chosen group that has gone on to something else.
 pub fn Commentary.update(edit self, job: Restore, chosen: Selection, snapshot: Snapshot) {
-  for index, each_group in job.groups {
-    if not chosen.has(each_group.goals) { continue }
-    doing = activity(each_group, snapshot) else continue
+  for index, group in job.groups {
+    if not chosen.has(group.goals) { continue }
+    doing = activity(group, snapshot) else continue
     if @said.get(index) == doing { continue }
 
-    say(each_group, doing)
+    say(group, doing)
     @said[index] = doing
   }
 }

@@ -52,7 +52,7 @@ fn Trial.is_promised(self, chosen: Selection) -> Bool {
 fn Trial.finishes(take self, chosen: Selection) -> Bool {
   var trial = self
   while trial.round(chosen) {}
-  trial.job.groups.all(members => members.is_done() or not chosen.has(members.goals))
+  trial.job.groups.all(group => group.is_done() or not chosen.has(group.goals))
 }
 
 fn whole_amps(amps: Int) -> Amps { Amps.units(amps * 1000) }
@@ -61,12 +61,12 @@ fn whole_amps(amps: Int) -> Amps { Amps.units(amps * 1000) }
 fn any_trial(edit rng: random.Rng, group_count: Int) -> Trial {
   var layout = Machine { power_limit_watts: 1_000_000, magnets: [] }
   var supplies = Map<Text, Ideal>(), groups = List<Goals>()
-  for group in 0..group_count {
+  for index in 0..group_count {
     var goals = List<Goal>()
     for member in 0..if rng.below(4) == 0 { 2 } else { 1 } {
       low = if rng.below(2) == 0 { 0 } else { -rng.below(101) }
       magnet = Magnet {
-        ..samples.magnet("M{group}.{member}"),
+        ..samples.magnet("M{index}.{member}"),
         min_amps: whole_amps(low),
         step_amps: whole_amps(15 + rng.below(50)),
         approach_amps: whole_amps(5 + rng.below(16)),

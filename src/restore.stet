@@ -2,7 +2,7 @@
 part proofs/restore
 
 import json { Json }
-import ./group { Group, Move, Watch }
+import ./group { Group, match_save, Move, Watch }
 import ./machine { Amps, Machine, Magnet }
 import ./power { Demand, Magnitude }
 import ./readings { Reading, Snapshot }
@@ -37,15 +37,13 @@ pub fn readings_for(goals: [Goal], snapshot: Snapshot) -> List<Reading> {
 
 // Whether every group has taken in this poll.
 pub spec fn Restore.has_seen(self, snapshot: Snapshot) -> Bool {
-  every members in @groups { members.agrees_with(readings_for(members.goals, snapshot)) }
+  every group in @groups { group.agrees_with(readings_for(group.goals, snapshot)) }
 }
 
 // Whether this poll shows each group that counts as unchanged to be as it was saved.
 pub spec fn Restore.overlooks_nothing_in(self, snapshot: Snapshot) -> Bool {
-  every members in @groups {
-    if members.stage is :unchanged {
-      group.match_save(members.goals, readings_for(members.goals, snapshot))
-    }
+  every group in @groups {
+    if group.stage is :unchanged { match_save(group.goals, readings_for(group.goals, snapshot)) }
   }
 }
 
@@ -79,9 +77,7 @@ pub fn Restore.observe(edit self, snapshot: Snapshot) {
   claim @has_seen(snapshot)
   claim heeds(old self, self, snapshot)
 
-  for edit each_group in @groups {
-    each_group.observe(readings_for(each_group.goals, snapshot), @id)
-  }
+  for edit group in @groups { group.observe(readings_for(group.goals, snapshot), @id) }
 }
 
 // Begins a run: catches up with what has happened, and decides which groups have to sweep again.
@@ -90,7 +86,7 @@ pub fn Restore.resume(edit self, snapshot: Snapshot) {
   claim heeds(old self, self, snapshot)
 
   @observe(snapshot)
-  for edit each_group in @groups { each_group.resume(readings_for(each_group.goals, snapshot)) }
+  for edit group in @groups { group.resume(readings_for(group.goals, snapshot)) }
 }
 
 // In each group that will be sent no more in this run, gives up the power that's kept for ramps
@@ -104,8 +100,8 @@ pub fn Restore.withdraw(
     if (old self).has_seen(polled) { @has_seen(polled) }
   }
 
-  for index, edit each_group in @groups {
-    if is_stopped(index) { each_group.withdraw(could_arrive) }
+  for index, edit group in @groups {
+    if is_stopped(index) { group.withdraw(could_arrive) }
   }
 }
 
@@ -124,21 +120,21 @@ spec fn worst_watts(magnet: Magnet, snapshot: Snapshot, pending: Amps?) -> Int {
 }
 
 // What a magnet would add if the largest ramp that may have been sent to it were to arrive.
-spec fn late_watts(members: Group, member: Int, snapshot: Snapshot) -> Int {
-  if not (0 <= member < members.goals.size) { return 0 }
+spec fn late_watts(group: Group, member: Int, snapshot: Snapshot) -> Int {
+  if not (0 <= member < group.goals.size) { return 0 }
 
-  (magnet, pending) = (members.goals[member].magnet, members.watches[member].pending)
+  (magnet, pending) = (group.goals[member].magnet, group.watches[member].pending)
   worst_watts(magnet, snapshot, pending) - worst_watts(magnet, snapshot, none)
 }
 
-spec fn pending_watts(members: Group, snapshot: Snapshot) -> Int {
-  range_list(0, members.goals.size).sum(i => late_watts(members, i, snapshot))
+spec fn pending_watts(group: Group, snapshot: Snapshot) -> Int {
+  range_list(0, group.goals.size).sum(i => late_watts(group, i, snapshot))
 }
 
 // The most that the whole machine may draw, until someone sends another ramp.
 pub spec fn Restore.worst_total(self, layout: Machine, snapshot: Snapshot) -> Int {
   layout.magnets.sum(magnet => worst_watts(magnet, snapshot, none))
-    + @groups.sum(members => pending_watts(members, snapshot))
+    + @groups.sum(group => pending_watts(group, snapshot))
 }
 
 // The most that a magnet may carry once it has been sent to this current.
@@ -162,12 +158,12 @@ fn present_draw(magnet: Magnet, snapshot: Snapshot, pending: Amps?) -> Size {
   power.draw(magnet, largest_amps(magnet, reading, pending), may_ramp)
 }
 
-fn pending_draw(members: Group, snapshot: Snapshot) -> Int {
-  claim result == pending_watts(members, snapshot)
+fn pending_draw(group: Group, snapshot: Snapshot) -> Int {
+  claim result == pending_watts(group, snapshot)
 
   var extra = 0
-  for i, goal in members.goals {
-    if members.watches[i].pending is some(size) {
+  for i, goal in group.goals {
+    if group.watches[i].pending is some(size) {
       extra += present_draw(goal.magnet, snapshot, size) - present_draw(goal.magnet, snapshot, none)
     }
   }
@@ -181,72 +177,70 @@ pub fn Restore.spare_watts(self, layout: Machine, snapshot: Snapshot) -> Int {
 
   var spare: Int = layout.power_limit_watts
   for magnet in layout.magnets { spare -= present_draw(magnet, snapshot, none) }
-  for each_group in @groups { spare -= pending_draw(each_group, snapshot) }
+  for group in @groups { spare -= pending_draw(group, snapshot) }
   spare
 }
 
 // The most that a magnet may draw on the rest of its route, on top of what it may draw already.
-spec fn extra_watts(members: Group, work: Sequence, member: Int, snapshot: Snapshot) -> Int {
-  if not (0 <= member < members.goals.size and member < work.route.courses.size) { return 0 }
+spec fn extra_watts(group: Group, work: Sequence, member: Int, snapshot: Snapshot) -> Int {
+  if not (0 <= member < group.goals.size and member < work.route.courses.size) { return 0 }
 
-  (magnet, pending) = (members.goals[member].magnet, members.watches[member].pending)
+  (magnet, pending) = (group.goals[member].magnet, group.watches[member].pending)
   ahead = work.route.courses[member].largest_from(work.route.pace, work.confirmed)
   worst_watts(magnet, snapshot, max(ahead, pending else 0)) - worst_watts(magnet, snapshot, pending)
 }
 
 // What a group would add if all of its magnets were at their peaks at once.
-spec fn wanted_watts(members: Group, snapshot: Snapshot) -> Int {
-  work = members.work_left(readings_for(members.goals, snapshot)) else return 0
-  range_list(0, members.goals.size).sum(i => extra_watts(members, work, i, snapshot))
+spec fn wanted_watts(group: Group, snapshot: Snapshot) -> Int {
+  work = group.work_left(readings_for(group.goals, snapshot)) else return 0
+  range_list(0, group.goals.size).sum(i => extra_watts(group, work, i, snapshot))
 }
 
 // What a group may draw if nothing more is sent to it.
-spec fn present_watts(members: Group, snapshot: Snapshot) -> Int {
-  range_list(0, members.goals.size).sum(i => {
-    if not (0 <= i < members.goals.size) { return 0 }
-    worst_watts(members.goals[i].magnet, snapshot, members.watches[i].pending)
+spec fn present_watts(group: Group, snapshot: Snapshot) -> Int {
+  range_list(0, group.goals.size).sum(i => {
+    if not (0 <= i < group.goals.size) { return 0 }
+    worst_watts(group.goals[i].magnet, snapshot, group.watches[i].pending)
   })
 }
 
 // What a group may draw at rest at its saved currents.
-spec fn final_watts(members: Group) -> Int {
-  members.goals.sum(goal => {
+spec fn final_watts(group: Group) -> Int {
+  group.goals.sum(goal => {
     power.watts(goal.magnet, goal.target.units.abs() + goal.magnet.tolerance_amps.units, false)
   })
 }
 
-spec fn is_demand_of(demand: Demand, members: Group, snapshot: Snapshot) -> Bool {
-  members.work_left(readings_for(members.goals, snapshot)) is not none
-    and demand.has_begun == (members.stage is :moving(_))
-    and demand.peak - demand.now == wanted_watts(members, snapshot)
-    and demand.pending == pending_watts(members, snapshot)
+spec fn is_demand_of(demand: Demand, group: Group, snapshot: Snapshot) -> Bool {
+  group.work_left(readings_for(group.goals, snapshot)) is not none
+    and demand.has_begun == (group.stage is :moving(_))
+    and demand.peak - demand.now == wanted_watts(group, snapshot)
+    and demand.pending == pending_watts(group, snapshot)
 }
 
-spec fn has_ends_of(demand: Demand, members: Group, snapshot: Snapshot) -> Bool {
-  demand.now == present_watts(members, snapshot) and demand.end == final_watts(members)
+spec fn has_ends_of(demand: Demand, group: Group, snapshot: Snapshot) -> Bool {
+  demand.now == present_watts(group, snapshot) and demand.end == final_watts(group)
 }
 
-spec fn is_under_way(members: Group) -> Bool {
-  members.stage is :moving(_) and not members.is_restored()
-}
+spec fn is_under_way(group: Group) -> Bool { group.stage is :moving(_) and not group.is_restored() }
 
 fn Restore.demand(self, index: Size, snapshot: Snapshot) -> Demand? {
   require index < @groups.size
   claim if is_under_way(@groups[index]) { result is not none }
   claim if result is some(asked) { has_ends_of(asked, @groups[index], snapshot) }
   claim if result is some(asked) {
-    asked.group == index and is_demand_of(asked, @groups[index], snapshot)
+    asked.group_index == index and is_demand_of(asked, @groups[index], snapshot)
   }
 
-  wanting = @groups[index]
-  present = readings_for(wanting.goals, snapshot)
-  sequence = try wanting.work_left(present)
+  group = @groups[index]
+  present = readings_for(group.goals, snapshot)
+  sequence = try group.work_left(present)
 
   var now = 0, peak = 0, end = 0
-  for i, goal in wanting.goals {
-    invariant peak - now == range_list(0, i).sum(j => extra_watts(wanting, sequence, j, snapshot))
+  for i, goal in group.goals {
+    invariant peak - now == range_list(0, i).sum(j => extra_watts(group, sequence, j, snapshot))
 
-    (magnet, pending) = (goal.magnet, wanting.watches[i].pending)
+    (magnet, pending) = (goal.magnet, group.watches[i].pending)
     ahead = sequence.route.courses[i].largest_from(sequence.route.pace, sequence.confirmed)
     largest = max(largest_amps(magnet, present[i], pending), with_tolerance(magnet, ahead))
     now += present_draw(magnet, snapshot, pending)
@@ -254,22 +248,22 @@ fn Restore.demand(self, index: Size, snapshot: Snapshot) -> Demand? {
     end += power.draw(magnet, with_tolerance(magnet, goal.target), is_ramping: false)
   }
 
-  pending = pending_draw(wanting, snapshot)
-  Demand { group: index, now, peak, end, pending, has_begun: wanting.stage is :moving(_) }
+  pending = pending_draw(group, snapshot)
+  Demand { group_index: index, now, peak, end, pending, has_begun: group.stage is :moving(_) }
 }
 
 // Returns the power that each chosen group with work left asks for.
 pub fn Restore.demands(self, snapshot: Snapshot, chosen: Selection) -> List<Demand> {
   claim every asked in result {
-    asked.group < @groups.size and is_demand_of(asked, @groups[asked.group], snapshot)
+    asked.group_index < @groups.size and is_demand_of(asked, @groups[asked.group_index], snapshot)
   }
 
-  claim every asked in result { has_ends_of(asked, @groups[asked.group], snapshot) }
-  claim every asked in result { chosen.has(@groups[asked.group].goals) }
+  claim every asked in result { has_ends_of(asked, @groups[asked.group_index], snapshot) }
+  claim every asked in result { chosen.has(@groups[asked.group_index].goals) }
   claim every index: Size { power.asks(result, index) <= 1 }
-  claim every index, members in @groups {
-    if is_under_way(members) and chosen.has(members.goals) {
-      any asked in result { asked.group == index }
+  claim every index, group in @groups {
+    if is_under_way(group) and chosen.has(group.goals) {
+      any asked in result { asked.group_index == index }
     }
   }
 
@@ -288,15 +282,15 @@ pub fn Restore.demands(self, snapshot: Snapshot, chosen: Selection) -> List<Dema
 
 // Returns the power that will be needed by each group that has begun and is left for later.
 pub fn Restore.paused(self, snapshot: Snapshot, chosen: Selection) -> List<Demand> {
-  claim every members in @groups {
-    if is_under_way(members) and not chosen.has(members.goals) {
-      any asked in result { asked.peak - asked.now == wanted_watts(members, snapshot) }
+  claim every group in @groups {
+    if is_under_way(group) and not chosen.has(group.goals) {
+      any asked in result { asked.peak - asked.now == wanted_watts(group, snapshot) }
     }
   }
 
   var paused = List<Demand>()
-  for index, members in @groups {
-    if members.stage is not :moving(_) or chosen.has(members.goals) { continue }
+  for index, group in @groups {
+    if group.stage is not :moving(_) or chosen.has(group.goals) { continue }
     if @demand(index, snapshot) is some(demand) { paused.push(demand) }
   }
 
@@ -304,48 +298,56 @@ pub fn Restore.paused(self, snapshot: Snapshot, chosen: Selection) -> List<Deman
 }
 
 // The ramps to send to one group, in order, and the revisions that the first of them depends on.
-pub data Batch { group: Size, moves: List<Move>, revisions: Map<Text, Int> }
+pub data Batch { group_index: Size, moves: List<Move>, revisions: Map<Text, Int> }
 
 // Whether a batch has just the ramps that its group has due, with power kept for them, and depends
 // on every magnet of that group being at the revision that this poll showed.
 pub spec fn Restore.calls_for(self, batch: Batch, snapshot: Snapshot) -> Bool {
-  members = @groups.get(batch.group) else return false
-  members.stage is not :unchanged | :left_alone(_) | :halted(_)
-    and batch.moves == members.moves_due()
-    and members.are_due_ramps_pending()
-    and every goal in members.goals {
+  group = @groups.get(batch.group_index) else return false
+  group.stage is not :unchanged | :left_alone(_) | :halted(_)
+    and batch.moves == group.moves_due()
+    and group.are_due_ramps_pending()
+    and every goal in group.goals {
       snapshot.by_name.get(goal.magnet.name) is some(reading)
         and batch.revisions.get(goal.magnet.name) == reading.revision
     }
 }
 
-fn revisions_of(members: Group) -> Map<Text, Int> {
-  claim every goal in members.goals {
-    any i, other in members.goals {
+fn revisions_of(group: Group) -> Map<Text, Int> {
+  claim every goal in group.goals {
+    any i, other in group.goals {
       other.magnet.name == goal.magnet.name
-        and result.get(goal.magnet.name) == members.watches[i].revision
+        and result.get(goal.magnet.name) == group.watches[i].revision
     }
   }
 
   var revisions = Map<Text, Int>()
-  for i, goal in members.goals { revisions[goal.magnet.name] = members.watches[i].revision }
+  for i, goal in group.goals { revisions[goal.magnet.name] = group.watches[i].revision }
   revisions
 }
 
 spec fn wanted_by(batches: [Batch], groups: [Group], snapshot: Snapshot) -> Int {
   batches.sum(batch => {
-    if batch.group < groups.size { wanted_watts(groups[batch.group], snapshot) } else { 0 }
+    if batch.group_index < groups.size {
+      wanted_watts(groups[batch.group_index], snapshot)
+    } else {
+      0
+    }
   })
 }
 
 // What a group will add for good. One that gives power back counts for nothing.
-spec fn kept_watts(members: Group, snapshot: Snapshot) -> Int {
-  max(final_watts(members) - present_watts(members, snapshot), 0)
+spec fn kept_watts(group: Group, snapshot: Snapshot) -> Int {
+  max(final_watts(group) - present_watts(group, snapshot), 0)
 }
 
 spec fn kept_by(batches: [Batch], groups: [Group], snapshot: Snapshot) -> Int {
   batches.sum(batch => {
-    if batch.group < groups.size { kept_watts(groups[batch.group], snapshot) } else { 0 }
+    if batch.group_index < groups.size {
+      kept_watts(groups[batch.group_index], snapshot)
+    } else {
+      0
+    }
   })
 }
 
@@ -368,7 +370,7 @@ pub fn Restore.advance(
   claim @has_seen(snapshot)
   claim every batch in result { @calls_for(batch, snapshot) }
   claim every batch in result {
-    batch.group < @groups.size and chosen.has(@groups[batch.group].goals)
+    batch.group_index < @groups.size and chosen.has(@groups[batch.group_index].goals)
   }
 
   // A round never takes the machine over its limit, nor further over it than others have.
@@ -384,7 +386,8 @@ pub fn Restore.advance(
   spec spare = layout.power_limit_watts - (old self).worst_total(layout, snapshot)
   claim wanted_by(result, old @groups, snapshot) <= max(spare, 0)
   claim every batch in result {
-    batch.group < @groups.size and (spare >= 0 or (old @groups)[batch.group].stage is :moving(_))
+    batch.group_index < @groups.size
+      and (spare >= 0 or (old @groups)[batch.group_index].stage is :moving(_))
   }
 
   // While a chosen group that has begun is left waiting, none starts that would end up drawing
@@ -393,9 +396,9 @@ pub fn Restore.advance(
     if is_under_way(other)
         and chosen.has(other.goals)
         and not is_held(index)
-        and every batch in result { batch.group != index } {
+        and every batch in result { batch.group_index != index } {
       every batch in result {
-        was = (old @groups)[batch.group]
+        was = (old @groups)[batch.group_index]
         was.stage is :moving(_) or final_watts(was) <= present_watts(was, snapshot)
       }
     }
@@ -406,13 +409,13 @@ pub fn Restore.advance(
     if is_under_way(other) and not chosen.has(other.goals) {
       wanted_watts(other, snapshot) + kept_by(result, old @groups, snapshot) <= spare
         or every batch in result {
-          was = (old @groups)[batch.group]
+          was = (old @groups)[batch.group_index]
           was.stage is :moving(_) or final_watts(was) <= present_watts(was, snapshot)
         }
     }
   }
 
-  demands = @demands(snapshot, chosen).filter(demand => not is_held(demand.group))
+  demands = @demands(snapshot, chosen).filter(demand => not is_held(demand.group_index))
   paused = @paused(snapshot, chosen)
   granted = power.admit(demands, @spare_watts(layout, snapshot), paused)
   prove every index: Size {
@@ -421,7 +424,7 @@ pub fn Restore.advance(
 
   prove every index, other in @groups {
     if is_under_way(other) and chosen.has(other.goals) and not is_held(index) {
-      any asked in demands { asked.group == index and asked.has_begun }
+      any asked in demands { asked.group_index == index and asked.has_begun }
     }
   }
 
@@ -429,7 +432,7 @@ pub fn Restore.advance(
     if is_under_way(other)
         and chosen.has(other.goals)
         and not is_held(index)
-        and every given in granted { given.group != index } {
+        and every given in granted { given.group_index != index } {
       every demand in granted { demand.has_begun or demand.end <= demand.now }
     }
   }
@@ -444,9 +447,10 @@ pub fn Restore.advance(
   var batches = List<Batch>()
   for turn, demand in granted {
     invariant continues(old self, self) and @has_seen(snapshot)
-    invariant batches.size == turn and every i, batch in batches { batch.group == granted[i].group }
+    invariant batches.size == turn
+      and every i, batch in batches { batch.group_index == granted[i].group_index }
     invariant every batch in batches {
-      @calls_for(batch, snapshot) and power.asks(granted[..turn], batch.group) > 0
+      @calls_for(batch, snapshot) and power.asks(granted[..turn], batch.group_index) > 0
     }
 
     invariant every index, was in old @groups {
@@ -464,25 +468,25 @@ pub fn Restore.advance(
       every move in batch.moves { draws_no_more(move, snapshot) }
     }
 
-    prove power.asks(granted, demand.group) <= 1
-    prove power.asks(granted[..turn], demand.group) == 0
-    edit admitted = @groups[demand.group]
+    prove power.asks(granted, demand.group_index) <= 1
+    prove power.asks(granted[..turn], demand.group_index) == 0
+    edit admitted = @groups[demand.group_index]
     spec earlier = admitted
     admitted.advance(readings_for(admitted.goals, snapshot))
     proof step_fits_demand(earlier, admitted, demand, snapshot)
     proof due_ramps_are_counted(admitted, snapshot)
 
     revisions = revisions_of(admitted)
-    batches.push(Batch { group: demand.group, moves: admitted.moves_due(), revisions })
+    batches.push(Batch { group_index: demand.group_index, moves: admitted.moves_due(), revisions })
   }
 
   prove every demand in granted {
-    any batch in batches { batch.group == demand.group }
+    any batch in batches { batch.group_index == demand.group_index }
   }
 
   prove if every demand in granted { demand.has_begun or demand.end <= demand.now } {
     every batch in batches {
-      was = (old @groups)[batch.group]
+      was = (old @groups)[batch.group_index]
       was.stage is :moving(_) or final_watts(was) <= present_watts(was, snapshot)
     }
   }

@@ -21,28 +21,28 @@ proof fn step_fits_demand(was: Group, now: Group, demand: Demand, snapshot: Snap
 }
 
 // If no power is kept for a group, none of the ramps that it has due needs any.
-proof fn due_ramps_are_counted(members: Group, snapshot: Snapshot) {
-  require members.are_due_ramps_pending()
-  claim pending_watts(members, snapshot) > 0 or every move: Move {
-    if members.is_due(move) { draws_no_more(move, snapshot) }
+proof fn due_ramps_are_counted(group: Group, snapshot: Snapshot) {
+  require group.are_due_ramps_pending()
+  claim pending_watts(group, snapshot) > 0 or every move: Move {
+    if group.is_due(move) { draws_no_more(move, snapshot) }
   }
 
-  :moving(run) = members.stage else return
+  :moving(run) = group.stage else return
 
   // No magnet's share is negative, so they add up to nothing only if each is nothing.
-  prove every i in 0..members.goals.size { late_watts(members, i, snapshot) >= 0 } by {
-    if members.watches[i].pending is some(size) {
-      larger_ramp_draws_more(members.goals[i].magnet, snapshot, none, size)
+  prove every i in 0..group.goals.size { late_watts(group, i, snapshot) >= 0 } by {
+    if group.watches[i].pending is some(size) {
+      larger_ramp_draws_more(group.goals[i].magnet, snapshot, none, size)
     }
   }
 
-  if pending_watts(members, snapshot) > 0 { return }
-  prove every i in 0..members.goals.size { late_watts(members, i, snapshot) == 0 }
-  prove every i, goal in members.goals {
+  if pending_watts(group, snapshot) > 0 { return }
+  prove every i in 0..group.goals.size { late_watts(group, i, snapshot) == 0 }
+  prove every i, goal in group.goals {
     run.accepted[i] == run.released
       or draws_no_more(Move { magnet: goal.magnet, to: run.amps(i, run.released) }, snapshot)
   } by {
-    if run.accepted[i] < run.released and members.watches[i].pending is some(size) {
+    if run.accepted[i] < run.released and group.watches[i].pending is some(size) {
       larger_ramp_draws_more(goal.magnet, snapshot, run.amps(i, run.released).abs(), size)
     }
   }
