@@ -51,7 +51,7 @@ fn at_rest(take job: Restore, take snapshot: Snapshot) -> (Restore, Snapshot) {
 }
 
 fn finished(demand: Demand) -> Demand {
-  Demand { ..demand, now: demand.end, peak: demand.end, pending: 0 }
+  Demand { ..demand, now: demand.end, peak: demand.end, pending_watts: 0 }
 }
 
 // Returns what a group that's at rest will ask for, once it has gone as far as it can with no room.
@@ -128,7 +128,7 @@ pub fn make(job: Restore, chosen: Selection, layout: Machine, snapshot: Snapshot
     groups_of(now.queue())
   }
 
-  // A group starts only from rest, and may by then be one that would keep a paused group's room.
+  // A group starts only from rest, and may by then be one that would gain a paused group's room.
   starting = ahead.changed_by(demand => {
     if demand.has_begun {
       demand

@@ -508,7 +508,7 @@ pub fn Group.out_of_reach(self) -> read Goal? { @goals.first_where(goal => not g
 
 // Returns the first magnet that keeps a route from beginning, since it's at rest over a step from
 // its setpoint, and we can't tell which is true. A trip may leave the setpoint behind.
-pub fn Group.off_setpoint(self, readings: [Reading]) -> Size? {
+pub fn Group.find_far_from_setpoint(self, readings: [Reading]) -> Size? {
   require readings.size == @goals.size
 
   if @stage is not :fresh | :repeating(:off_course(_)) { return none }
@@ -525,7 +525,7 @@ pub fn Group.work_left(self, readings: [Reading]) -> Sequence? {
   require readings.size == @goals.size
   claim if result is some(work) { is_route_for(@goals, work.route) and not work.is_complete() }
 
-  if @out_of_reach() is not none or @off_setpoint(readings) is not none { return none }
+  if @out_of_reach() is not none or @find_far_from_setpoint(readings) is not none { return none }
 
   sweeps = match @stage {
     :fresh => @goals.any(goal => goal.magnet.always_sweep)

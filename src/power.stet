@@ -4,8 +4,11 @@
 // Those that have begun come first, so a sweep keeps its room unless an operator takes some of it.
 // Then what's left is kept for it.
 //
+// Power is kept when it's reserved for a group or a ramp. A group gains what it takes for good, by
+// ending up drawing more than it does now.
+//
 // A group is paused if it has begun, and this run leaves it for later. It gives no power back.
-// Others may use its room for a while, but none starts that would keep it.
+// Others may use its room for a while, but none starts that would gain it.
 import ./machine { Magnet, Milliamps }
 
 // The size of a current, which may be a tolerance past the largest that can be asked for.
@@ -41,25 +44,25 @@ pub data Demand {
   now: Load,
   peak: Load,
   end: Load,
-  pending: Load,  // the part of `now` that's kept for ramps that the server hasn't taken
+  pending_watts: Load,  // the part of `now` that's kept for ramps that could still arrive
   has_begun: Bool,
 } where now <= peak
 
 pub fn Demand.extra(self) -> Load { @peak - @now }
 
-fn Demand.takes_power(self) -> Bool { @end > @now }
+fn Demand.gains_power(self) -> Bool { @end > @now }
 
 // The power that it takes for good.
 pub fn Demand.gain(self) -> Load { max(@end - @now, 0) }
 
-pub spec fn kept_by(demands: [Demand]) -> Int {
+pub spec fn gained_by(demands: [Demand]) -> Int {
   demands.sum(demand => max(demand.end - demand.now, 0))
 }
 
 // Whether each of these groups has room for its peak, even if all the others finish first.
 pub spec fn can_each_finish(paused: [Demand], room: Int) -> Bool {
   every last in paused {
-    last.peak - last.now <= room - (kept_by(paused) - max(last.end - last.now, 0))
+    last.peak - last.now <= room - (gained_by(paused) - max(last.end - last.now, 0))
   }
 }
 
@@ -76,9 +79,9 @@ fn room_to_finish(paused: [Demand]) -> Int {
   gains + highest_climb
 }
 
-// Whether it would start, and take more than this for good.
-fn Demand.would_keep_over(self, watts: Int) -> Bool {
-  not @has_begun and @takes_power() and @gain() > watts
+// Whether it would start, and gain more than this.
+fn Demand.would_gain_over(self, watts: Int) -> Bool {
+  not @has_begun and @gains_power() and @gain() > watts
 }
 
 pub spec fn asks(demands: [Demand], index: Int) -> Int {
@@ -86,7 +89,7 @@ pub spec fn asks(demands: [Demand], index: Int) -> Int {
 }
 
 // Whether it has begun, and can take its next step with no room at all.
-pub fn Demand.can_coast(self) -> Bool { @has_begun and @extra() == 0 and @pending == 0 }
+pub fn Demand.can_coast(self) -> Bool { @has_begun and @extra() == 0 and @pending_watts == 0 }
 
 // When others have gone over the limit, a group that has begun may still come down. No new one may
 // start, since it might have no power to rise from its dip. Nor may one use the power that was kept
@@ -97,7 +100,12 @@ pub fn Demand.fits(self, room: Int) -> Bool { @extra() <= room or @can_coast() }
 // The rest go by how far their peak is above their end, since each leaves less room for the next.
 // If any order can restore all the groups that haven't begun, one at a time, this one can.
 fn Demand.rank(self) -> (Bool, Bool, Int, Int) {
-  (not @has_begun, @takes_power(), if @takes_power() { @end - @peak } else { @extra() }, @pending)
+  (
+    not @has_begun,
+    @gains_power(),
+    if @gains_power() { @end - @peak } else { @extra() },
+    @pending_watts,
+  )
 }
 
 pub fn by_rank(demands: [Demand]) -> List<Demand> { demands.sorted_by(demand => demand.rank()) }
@@ -109,7 +117,7 @@ pub spec fn yields_to_begun(demand: Demand, ahead: [Demand], demands: [Demand]) 
   }
 }
 
-pub spec fn starts_to_keep(demand: Demand) -> Bool {
+pub spec fn starts_to_gain(demand: Demand) -> Bool {
   not demand.has_begun and demand.end > demand.now
 }
 
@@ -121,7 +129,7 @@ pub fn queue(demands: [Demand], spare: Int, paused: [Demand] = []) -> List<Deman
   claim every index: Size { asks(result, index) <= asks(demands, index) }
   claim every i, demand in result { yields_to_begun(demand, result[..i], demands) }
   claim every i, earlier in result {
-    every j in i..result.size { starts_to_keep(result[j]) or not starts_to_keep(earlier) }
+    every j in i..result.size { starts_to_gain(result[j]) or not starts_to_gain(earlier) }
   }
 
   var queued = List<Demand>(), room = spare, is_keeping_power = false
@@ -140,8 +148,8 @@ pub fn queue(demands: [Demand], spare: Int, paused: [Demand] = []) -> List<Deman
 
     invariant every index: Size { asks(queued, index) <= asks(ranked[..turn], index) }
 
-    if is_keeping_power and not demand.has_begun and demand.takes_power() { continue }
-    if demand.would_keep_over(room - reserved) { continue }
+    if is_keeping_power and not demand.has_begun and demand.gains_power() { continue }
+    if demand.would_gain_over(room - reserved) { continue }
     if not demand.fits(room) {
       if demand.has_begun { is_keeping_power = true }
       continue
@@ -164,7 +172,7 @@ pub fn admit(demands: [Demand], spare: Int, paused: [Demand] = []) -> List<Deman
   claim result.sum(demand => demand.peak - demand.now) <= max(spare, 0)
   claim if spare < 0 {
     every demand in result {
-      demand.has_begun and demand.extra() == 0 and demand.pending == 0
+      demand.has_begun and demand.extra() == 0 and demand.pending_watts == 0
     }
   }
 
@@ -172,8 +180,8 @@ pub fn admit(demands: [Demand], spare: Int, paused: [Demand] = []) -> List<Deman
   claim every demand in result { yields_to_begun(demand, result, demands) }
 
   // Nor does one start that would leave a paused group unable to finish.
-  claim if any demand in result { starts_to_keep(demand) } {
-    can_each_finish(paused, spare - kept_by(result))
+  claim if any demand in result { starts_to_gain(demand) } {
+    can_each_finish(paused, spare - gained_by(result))
   }
 
   var admitted = List<Demand>(), room = spare
@@ -184,7 +192,7 @@ pub fn admit(demands: [Demand], spare: Int, paused: [Demand] = []) -> List<Deman
   for turn, demand in queued {
     invariant admitted == queued[..turn]
 
-    if not demand.fits(room) or demand.would_keep_over(unreserved) { break }
+    if not demand.fits(room) or demand.would_gain_over(unreserved) { break }
     room -= demand.extra()
     unreserved -= demand.gain()
     admitted.push(demand)
@@ -217,9 +225,9 @@ pub fn shortages(demands: [Demand], spare: Int, paused: [Demand] = []) -> Map<In
   var reasons = Map<Int, Shortage>()
   for demand in waiting {
     var owed = List<Size>()
-    is_held_back = not demand.has_begun and (demand.takes_power() or is_begun_next)
+    is_held_back = not demand.has_begun and (demand.gains_power() or is_begun_next)
     if is_held_back and first_begun is some(index) { owed.push(index) }
-    if demand.would_keep_over(left - reserved)
+    if demand.would_gain_over(left - reserved)
         and first_short(paused, left - demand.gain()) is some(index) {
       owed.push(index)
     }

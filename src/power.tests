@@ -1,7 +1,7 @@
 import ./samples
 
 fn demand(index: Size, now: Size, peak: Size, end: Size) -> Demand {
-  Demand { group_index: index, now, peak, end, pending: 0, has_begun: false }
+  Demand { group_index: index, now, peak, end, pending_watts: 0, has_begun: false }
 }
 
 fn groups(demands: [Demand]) -> List<Int> { demands.map(demand => Int(demand.group_index)) }
@@ -49,7 +49,7 @@ test "over the limit, only a group that has begun and will draw no more may move
 }
 
 test "over the limit, a ramp that has power kept for it waits for another group to come down" {
-  unsent = Demand { ..demand(0, 50, 50, 10), pending: 20, has_begun: true }
+  unsent = Demand { ..demand(0, 50, 50, 10), pending_watts: 20, has_begun: true }
   falling = Demand { ..demand(1, 50, 50, 10), has_begun: true }
   expect groups(queue([unsent, falling], -5)) == [1, 0]
   expect groups(admit([unsent, falling], -5)) == [1]

@@ -31,7 +31,7 @@ fn outcome(group: Group, snapshot: Snapshot) -> Text? {
     return "not moved: the saved current of {goal.magnet.name} is out of reach"
   }
 
-  if group.off_setpoint(restore.readings_for(group.goals, snapshot)) is some(i) {
+  if group.find_far_from_setpoint(restore.readings_for(group.goals, snapshot)) is some(i) {
     return "not moved: {group.goals[i].magnet.name} isn't at its setpoint"
   }
 

@@ -215,7 +215,7 @@ spec fn is_demand_of(demand: Demand, group: Group, snapshot: Snapshot) -> Bool {
   group.work_left(readings_for(group.goals, snapshot)) is not none
     and demand.has_begun == (group.stage is :moving(_))
     and demand.peak - demand.now == wanted_watts(group, snapshot)
-    and demand.pending == pending_watts(group, snapshot)
+    and demand.pending_watts == pending_watts(group, snapshot)
 }
 
 spec fn has_ends_of(demand: Demand, group: Group, snapshot: Snapshot) -> Bool {
@@ -248,8 +248,14 @@ fn Restore.demand(self, index: Size, snapshot: Snapshot) -> Demand? {
     end += power.draw(magnet, with_tolerance(magnet, goal.target), is_ramping: false)
   }
 
-  pending = pending_draw(group, snapshot)
-  Demand { group_index: index, now, peak, end, pending, has_begun: group.stage is :moving(_) }
+  Demand {
+    group_index: index,
+    now,
+    peak,
+    end,
+    pending_watts: pending_draw(group, snapshot),
+    has_begun: group.stage is :moving(_),
+  }
 }
 
 // Returns the power that each chosen group with work left asks for.
@@ -337,14 +343,14 @@ spec fn wanted_by(batches: [Batch], groups: [Group], snapshot: Snapshot) -> Int 
 }
 
 // What a group will add for good. One that gives power back counts for nothing.
-spec fn kept_watts(group: Group, snapshot: Snapshot) -> Int {
+spec fn gained_watts(group: Group, snapshot: Snapshot) -> Int {
   max(final_watts(group) - present_watts(group, snapshot), 0)
 }
 
-spec fn kept_by(batches: [Batch], groups: [Group], snapshot: Snapshot) -> Int {
+spec fn gained_by(batches: [Batch], groups: [Group], snapshot: Snapshot) -> Int {
   batches.sum(batch => {
     if batch.group_index < groups.size {
-      kept_watts(groups[batch.group_index], snapshot)
+      gained_watts(groups[batch.group_index], snapshot)
     } else {
       0
     }
@@ -407,7 +413,7 @@ pub fn Restore.advance(
   // If such a group starts, each one that has begun and is left for later will still have its room.
   claim every other in old @groups {
     if is_under_way(other) and not chosen.has(other.goals) {
-      wanted_watts(other, snapshot) + kept_by(result, old @groups, snapshot) <= spare
+      wanted_watts(other, snapshot) + gained_by(result, old @groups, snapshot) <= spare
         or every batch in result {
           was = (old @groups)[batch.group_index]
           was.stage is :moving(_) or final_watts(was) <= present_watts(was, snapshot)
@@ -439,7 +445,7 @@ pub fn Restore.advance(
 
   prove every other in @groups {
     if is_under_way(other) and not chosen.has(other.goals) {
-      wanted_watts(other, snapshot) + power.kept_by(granted) <= spare
+      wanted_watts(other, snapshot) + power.gained_by(granted) <= spare
         or every demand in granted { demand.has_begun or demand.end <= demand.now }
     }
   }
@@ -463,7 +469,7 @@ pub fn Restore.advance(
     invariant wanted_by(batches, old @groups, snapshot)
       == granted[..turn].sum(each => each.peak - each.now)
 
-    invariant kept_by(batches, old @groups, snapshot) == power.kept_by(granted[..turn])
+    invariant gained_by(batches, old @groups, snapshot) == power.gained_by(granted[..turn])
     invariant spare >= 0 or every batch in batches {
       every move in batch.moves { draws_no_more(move, snapshot) }
     }

@@ -8,14 +8,14 @@ import ./setup { Counts, Setup }
 pub table Obstacle | phrase: Str {
   fault            | "has a fault"
   ramping          | "is ramping"
-  off_setpoint     | "isn't at its setpoint"
+  out_of_tolerance | "isn't at its setpoint"
 }
 
 fn obstacle(magnet: Magnet, reading: Reading) -> Obstacle? {
   match reading.state {
     :fault => :fault
     :ramping => :ramping
-    :idle if (reading.amps - reading.setpoint).abs() > magnet.tolerance_amps => :off_setpoint
+    :idle if (reading.amps - reading.setpoint).abs() > magnet.tolerance_amps => :out_of_tolerance
     :idle => none
   }
 }
