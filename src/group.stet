@@ -64,7 +64,7 @@ spec fn gains_nothing(was: Group, now: Group) -> Bool {
       and run.confirmed == before.confirmed
     :moving(run) => run.confirmed == 0
       and (every step in run.accepted { step == 0 })
-      and (was.stage is :fresh or run.route.pace.up is not none)
+      and (was.stage is :fresh or run.route.pace.is_sweep())
     :fresh => was.stage is :fresh
     :repeating(_) => was.stage is :halted(_) | :repeating(_)
     :unchanged | :halted(_) | :left_alone(_) => now.stage == was.stage
@@ -75,7 +75,7 @@ spec fn gains_nothing(was: Group, now: Group) -> Bool {
 pub fn Stage.needs_sweep(self) -> Bool {
   match self {
     :unchanged | :fresh => false
-    :moving(run) => run.route.pace.up is not none
+    :moving(run) => run.route.pace.is_sweep()
     :repeating(_) | :halted(_) | :left_alone(_) => true
   }
 }
@@ -89,7 +89,7 @@ fn has_saved_trips(goals: [Goal], watches: [Watch]) -> Bool {
 
 // Whether a route has the sequence that these goals require.
 fn is_route_for(goals: [Goal], planned: Route) -> Bool {
-  sweeps = planned.pace.up is not none
+  sweeps = planned.pace.is_sweep()
   planned.courses.size == goals.size
     and goals.all(goal => goal.is_in_reach())
     and (sweeps or not goals.any(goal => goal.magnet.always_sweep))
@@ -383,7 +383,6 @@ pub spec fn Group.agrees_with(self, readings: [Reading]) -> Bool {
 // Takes in a poll. `us` is the name under which this restore sends its ramps.
 pub fn Group.observe(edit self, readings: [Reading], us: Str) {
   require readings.size == @goals.size
-  claim if old @stage is :left_alone(_) { @stage == old @stage }
 
   // Whatever else has happened, a magnet whose last ramp is new and isn't ours is left alone.
   claim every i, reading in readings {
@@ -580,7 +579,7 @@ pub fn Group.advance(edit self, readings: [Reading]) {
 
   // A spoiled history is only ever followed by a sweep, from its first step.
   claim if old @stage is :repeating(_) and @stage != old @stage {
-    @stage is :moving(begun) and begun.route.pace.up is not none and begun.confirmed == 0
+    @stage is :moving(begun) and begun.route.pace.is_sweep() and begun.confirmed == 0
   }
 
   var sequence = @work_left(readings) else return

@@ -125,7 +125,7 @@ spec fn is_truly_restored(name: Str, job: Restore, snapshot: Snapshot) -> Bool {
   any group in job.groups {
     group.stage is :moving(run)
       and run.confirmed == run.route.pace.last_step()
-      and (run.route.pace.up is not none or every goal in group.goals {
+      and (run.route.pace.is_sweep() or every goal in group.goals {
         if goal.counts is some(saved) {
           snapshot.by_name.get(goal.magnet.name) is some(now) and now.trips == saved.trips
         }
@@ -243,7 +243,7 @@ fn activity(group: Group, snapshot: Snapshot) -> Text? {
       pace = sequence.route.pace
       if sequence.confirmed < pace.top_step() { return "sweeping up" }
       if sequence.confirmed >= pace.bottom_step() { return "rising to the saved current" }
-      if pace.up is none { "going below the saved current" } else { "sweeping down" }
+      if pace.is_sweep() { "sweeping down" } else { "going below the saved current" }
     }
     :unchanged | :fresh | :halted(_) | :left_alone(_) => none
   }

@@ -30,6 +30,13 @@ pub Pace is Json
 pub data Route { courses: List<Course>, pace: Pace }
 pub Route is Json
 
+// Claims use this too, so `sweeps_the_whole_range` proves what it stands for.
+pub fn Pace.is_sweep(self) -> Bool {
+  claim result == (@top_step() > 0)
+
+  @up is not none
+}
+
 // The steps are numbered from 1. These are the ones that end each leg.
 pub fn Pace.top_step(self) -> Size { @up else 0 }
 pub fn Pace.bottom_step(self) -> Size { @top_step() + @down }
@@ -83,7 +90,7 @@ pub fn plan(goals: [Goal], present: [Amps], sweeps: Bool) -> Route {
   require present.size == goals.size, goals.all(goal => goal.is_in_reach())
   claim result.courses.size == goals.size
   claim every i, goal in goals { result.courses[i] == course(goal, present[i], sweeps) }
-  claim (result.pace.up is not none) == sweeps
+  claim result.pace.is_sweep() == sweeps
   claim every i, goal in goals { result.pace.suits(result.courses[i], goal.magnet.step_amps) }
 
   var courses = List<Course>(), up: LegSteps = 1, down: LegSteps = 1, approach: LegSteps = 1
@@ -111,7 +118,7 @@ fn part_way(from: Amps, to: Amps, step: Size, steps: LegSteps) -> Amps {
 // Returns the current that a step asks for. Step 0 is the start.
 pub fn Course.at(self, pace: Pace, step: Size) -> Amps {
   require step <= pace.last_step()
-  claim if step == 0 and (pace.up is not none or @top == @start) { result == @start }
+  claim if step == 0 and (pace.is_sweep() or @top == @start) { result == @start }
   claim if step == pace.bottom_step() { result == @bottom }
   claim if step == pace.last_step() { result == @target }
 
@@ -166,7 +173,7 @@ pub proof fn ends_from_below(goal: Goal, present: Amps, sweeps: Bool, pace: Pace
 }
 
 pub proof fn sweeps_the_whole_range(goal: Goal, present: Amps, pace: Pace) {
-  require goal.is_in_reach(), pace.up is not none
+  require goal.is_in_reach(), pace.is_sweep()
 
   spec path = course(goal, present, true)
   claim 0 < pace.top_step() < pace.bottom_step() < pace.last_step()
