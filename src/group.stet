@@ -5,6 +5,7 @@ import ./readings { Reading }
 import ./route { Course, Route }
 import ./sequence { Sequence, is_resting_at }
 import ./setup { Counts, Goal, Goals }
+import ./watch { Watch, new_ramps }
 
 // What spoiled a group's history, and on which magnet.
 pub type Upset = tripped(Text) | off_course(Text) | miscounted(Text)
@@ -16,17 +17,6 @@ pub type Stage =
   | moving(Sequence)  // it's on its route, or at the end of it
   | halted(Upset)     // it's stopped until the next run
   | left_alone(Text)  // someone else changed this magnet
-
-// What we last knew of a magnet. It's saved, so that a later run can tell what happened in between.
-pub data Watch {
-  revision: Size,
-  trips: Size,
-  setpoint: Amps,
-  // The size of the largest ramp that we may have sent and that could still arrive.
-  pending: Amps?,
-  // Whether it has had no ramp since a trip, or since counts that don't add up.
-  is_setpoint_stale: Bool = false,
-}
 
 pub type Group {
   pub readonly goals: Goals,
@@ -110,16 +100,6 @@ pub spec fn Group.are_due_ramps_pending(self) -> Bool {
   }
 }
 
-fn watch(reading: Reading, pending: Amps?, is_setpoint_stale: Bool) -> Watch {
-  Watch {
-    revision: reading.revision,
-    trips: reading.trips,
-    setpoint: reading.setpoint,
-    pending,
-    is_setpoint_stale,
-  }
-}
-
 // Whether a magnet's counts differ from any that were saved only by ramps.
 spec fn has_only_ramped(goal: Goal, reading: Reading) -> Bool {
   saved = goal.counts else return true
@@ -194,29 +174,10 @@ pub fn Group.new(goals: Goals, readings: [Reading]) -> Group {
 
   var watches = List<Watch>()
   for i, goal in goals {
-    watches.push(watch(readings[i], none, upset_since_save(goal, readings[i]) is not none))
+    watches.push(Watch(readings[i], none, upset_since_save(goal, readings[i]) is not none))
   }
 
   Group { goals, watches, stage: first_stage(goals, readings) }
-}
-
-fn Watch.ramps_until(self, reading: Reading) -> Int {
-  (reading.revision - @revision) - (reading.trips - @trips)
-}
-
-// Our ramps name a revision that we've saved, so at most one of them can have been taken since, and
-// none after someone else's. Counts that don't add up are no proof that nobody was there.
-fn Watch.was_touched(self, reading: Reading, us: Str) -> Bool {
-  if reading.trips < @trips { return true }
-  match @ramps_until(reading) {
-    0 => reading.trips == @trips and reading.setpoint != @setpoint
-    1 => not (reading.changed_by is some(sender) and sender == us)
-    else => true
-  }
-}
-
-fn Watch.has_tripped(self, reading: Reading) -> Bool {
-  reading.trips > @trips or reading.state is :fault
 }
 
 fn Group.find_member(self, readings: [Reading], test: fn(Watch, Reading) -> Bool) -> Size? {
@@ -230,11 +191,6 @@ fn Group.find_member(self, readings: [Reading], test: fn(Watch, Reading) -> Bool
   }
 
   none
-}
-
-// How many ramps the server has taken for a magnet since we last looked.
-spec fn new_ramps(seen: Watch, reading: Reading) -> Int {
-  (reading.revision - reading.trips) - (seen.revision - seen.trips)
 }
 
 // Whether a reading is from one current to the other, give or take a tolerance.
@@ -476,13 +432,7 @@ pub fn Group.observe(edit self, readings: [Reading], us: Str) {
       and (reading.trips > seen.trips or seen.was_touched(reading, us))
   }) is not none
 
-  for i, reading in readings {
-    seen = @watches[i]
-    has_changed = reading.revision != seen.revision
-    pending = if has_moved_on or has_changed { none } else { seen.pending }
-    is_stale = seen.has_tripped(reading) or (seen.is_setpoint_stale and not has_changed)
-    @watches[i] = watch(reading, pending, is_stale)
-  }
+  for i, reading in readings { @watches[i] = @watches[i].after(reading, has_moved_on) }
 }
 
 // Gives a halted group another try, unless a fault is still waiting to be cleared.

@@ -2,7 +2,7 @@
 part proofs/restore
 
 import json { Json }
-import ./group { Group, match_save, Move, Watch }
+import ./group { Group, match_save, Move }
 import ./machine { Amps, Machine, Magnet }
 import ./power { Demand, Magnitude }
 import ./readings { Reading, Snapshot }
