@@ -4,19 +4,10 @@ import ./machine { Amps, Magnet }
 import ./readings { Reading }
 import ./route { Course, Route }
 import ./sequence { Sequence, is_resting_at }
-import ./setup { Counts, Goal, Goals }
+import ./setup { Goal, Goals }
+import ./since_save { find_changed, has_only_ramped, has_saved_trips, match_save, upset_since_save }
+import ./stage { Stage }
 import ./watch { Watch, new_ramps }
-
-// What spoiled a group's history, and on which magnet.
-pub type Upset = tripped(Text) | off_course(Text) | miscounted(Text)
-
-pub type Stage =
-  | unchanged         // every poll has found it as it was saved
-  | fresh             // it hasn't been moved yet
-  | repeating(Upset)  // it will start again, with a sweep
-  | moving(Sequence)  // it's on its route, or at the end of it
-  | halted(Upset)     // it's stopped until the next run
-  | left_alone(Text)  // someone else changed this magnet
 
 pub type Group {
   pub readonly goals: Goals,
@@ -61,22 +52,6 @@ spec fn gains_nothing(was: Group, now: Group) -> Bool {
   }
 }
 
-// Whether the group can only be restored by a sweep, if at all.
-pub fn Stage.needs_sweep(self) -> Bool {
-  match self {
-    :unchanged | :fresh => false
-    :moving(run) => run.route.pace.is_sweep()
-    :repeating(_) | :halted(_) | :left_alone(_) => true
-  }
-}
-
-// Whether each magnet that has saved counts was last seen with the same number of trips.
-fn has_saved_trips(goals: [Goal], watches: [Watch]) -> Bool {
-  watches.size == goals.size and every i, goal in goals {
-    goal.counts is none or goal.counts?.trips == watches[i].trips
-  }
-}
-
 // Whether a route has the sequence that these goals require.
 fn is_route_for(goals: [Goal], planned: Route) -> Bool {
   sweeps = planned.pace.is_sweep()
@@ -98,47 +73,6 @@ pub spec fn Group.are_due_ramps_pending(self) -> Bool {
     run.accepted[i] == run.released
       or (seen.pending is some(size) and run.amps(i, run.released).abs() <= size)
   }
-}
-
-// Whether a magnet's counts differ from any that were saved only by ramps.
-spec fn has_only_ramped(goal: Goal, reading: Reading) -> Bool {
-  saved = goal.counts else return true
-  reading.trips == saved.trips and reading.revision >= saved.revision
-}
-
-// Returns what has spoiled a magnet's history since it was saved, as far as its counts can tell.
-fn upset_since_save(goal: Goal, reading: Reading) -> Upset? {
-  saved = try goal.counts
-  (changes, trips) = (reading.revision - saved.revision, reading.trips - saved.trips)
-  if not (0 <= trips <= changes) { return :miscounted(goal.magnet.name) }
-  if trips > 0 { :tripped(goal.magnet.name) } else { none }
-}
-
-// Whether a poll shows each magnet at rest, with its saved counts and just its saved setpoint.
-pub spec fn match_save(goals: [Goal], readings: [Reading]) -> Bool {
-  readings.size == goals.size and every i, goal in goals {
-    goal.counts is some(saved)
-      and readings[i].revision == saved.revision
-      and readings[i].trips == saved.trips
-      and readings[i].setpoint == goal.target
-      and is_resting_at(readings[i], goal.target, goal.magnet)
-  }
-}
-
-// Whether nothing shows that a magnet has changed since it was saved. Without counts, we can't say.
-fn is_as_saved(goal: Goal, reading: Reading) -> Bool {
-  goal.counts == Counts { revision: reading.revision, trips: reading.trips }
-    and reading.state is :idle
-    and reading.setpoint == goal.target
-    and (reading.amps - goal.target).abs() <= goal.magnet.tolerance_amps
-}
-
-fn find_changed(goals: [Goal], readings: [Reading]) -> Size? {
-  for i, goal in goals {
-    if not is_as_saved(goal, readings[i]) { return i }
-  }
-
-  none
 }
 
 // Compares a journal's first poll with the save.

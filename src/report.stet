@@ -3,7 +3,7 @@ import io
 import unicode
 import ./driver { Ending }
 import ./forecast { Budget }
-import ./group { Group, match_save, Upset }
+import ./group { Group }
 import ./machine { Machine, Magnet }
 import ./power { Shortage }
 import ./readings { Snapshot }
@@ -12,6 +12,8 @@ import ./save
 import ./selection { Selection }
 import ./sequence { Sequence }
 import ./setup { Goal }
+import ./since_save { match_save }
+import ./stage { Upset }
 
 fn cause(upset: Upset) -> Text {
   match upset {

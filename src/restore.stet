@@ -2,7 +2,7 @@
 part proofs/restore
 
 import json { Json }
-import ./group { Group, match_save, Move }
+import ./group { Group, Move }
 import ./machine { Amps, Machine, Magnet }
 import ./power { Demand, Magnitude }
 import ./readings { Reading, Snapshot }
@@ -10,6 +10,7 @@ import ./route
 import ./selection { Selection }
 import ./sequence { Sequence }
 import ./setup { Goal, Goals }
+import ./since_save { match_save }
 
 // `id` is the name under which it sends ramps, which no operator and no other restore has.
 pub type Restore { pub readonly id: Text, pub readonly groups: List<Group> }
