@@ -160,10 +160,8 @@ pub fn drive(
       and job.demands(snapshot, chosen).any(demand => not calls.refusals.has(demand.group_index))
     is_over = batches.is_empty() and not may_get_power
     if is_over or now >= deadline {
-      demands =
-        job.demands(snapshot, chosen).filter(demand => not calls.refusals.has(demand.group_index))
-      paused = job.paused(snapshot, chosen)
-      shortages = power.shortages(demands, job.spare_watts(layout, snapshot), paused)
+      shortages =
+        job.budget(layout, snapshot, chosen).without(index => calls.refusals.has(index)).shortages()
 
       // A ramp that has had no call yet can't arrive either, and the next run should know that.
       job.withdraw(_ => true, (name, revision) => calls.could_arrive(name, revision))

@@ -4,39 +4,13 @@
 // limit, where its peak is kept for it. Over the limit, it can only coast down.
 import ./group { Group }
 import ./machine { Machine }
-import ./power { Demand, Shortage }
+import ./power { Budget, Demand, Shortage }
 import ./readings { Reading, Snapshot }
 import ./restore { Restore, with_tolerance }
 import ./selection { Selection }
 
-// All that the power queue goes by.
-pub data Budget { demands: List<Demand>, spare: Int, paused: List<Demand> }
-
 // The groups that would finish, in the order of their turns, and why each of the others wouldn't.
 pub data Forecast { now: Budget, turns: List<Size>, shortages: Map<Int, Shortage> }
-
-fn budget(job: Restore, chosen: Selection, layout: Machine, snapshot: Snapshot) -> Budget {
-  Budget {
-    demands: job.demands(snapshot, chosen),
-    spare: job.spare_watts(layout, snapshot),
-    paused: job.paused(snapshot, chosen),
-  }
-}
-
-fn Budget.queue(self) -> List<Demand> { power.queue(@demands, @spare, @paused) }
-fn Budget.shortages(self) -> Map<Int, Shortage> { power.shortages(@demands, @spare, @paused) }
-
-fn Budget.by_group(self) -> Map<Size, Demand> {
-  Map.of(@demands, demand => (demand.group_index, demand))
-}
-
-fn Budget.drawn(self) -> Int { @demands.sum(demand => demand.now) }
-
-// What the groups stop drawing becomes spare.
-fn Budget.changed_by(self, change: fn(Demand) -> Demand) -> Budget {
-  demands = @demands.map(change)
-  Budget { demands, spare: @spare + @drawn() - demands.sum(demand => demand.now), paused: @paused }
-}
 
 // Returns the restore and the poll that there will be once the ramps under way have ended.
 fn at_rest(take job: Restore, take snapshot: Snapshot) -> (Restore, Snapshot) {
@@ -110,9 +84,9 @@ fn sure_to_finish(now: Budget, rested: Budget, coasted: Budget) -> Set<Size> {
 }
 
 pub fn make(job: Restore, chosen: Selection, layout: Machine, snapshot: Snapshot) -> Forecast {
-  now = budget(job, chosen, layout, snapshot)
+  now = job.budget(layout, snapshot, chosen)
   (rested_job, rested_poll) = at_rest(job, snapshot)
-  rested = budget(rested_job, chosen, layout, rested_poll)
+  rested = rested_job.budget(layout, rested_poll, chosen)
   resting = rested.by_group()
 
   is_over_limit = now.spare < 0

@@ -121,20 +121,43 @@ pub spec fn starts_to_gain(demand: Demand) -> Bool {
   not demand.has_begun and demand.end > demand.now
 }
 
+// All that decides which groups get power.
+pub data Budget {
+  demands: List<Demand>,      // of the groups that this run may move
+  spare: Int,                 // the limit less all that's drawn, so it's negative in an overload
+  paused: List<Demand> = [],  // in the list's order
+}
+
+pub fn Budget.by_group(self) -> Map<Size, Demand> {
+  Map.of(@demands, demand => (demand.group_index, demand))
+}
+
+pub fn Budget.drawn(self) -> Int { @demands.sum(demand => demand.now) }
+
+// What the groups stop drawing becomes spare.
+pub fn Budget.changed_by(self, change: fn(Demand) -> Demand) -> Budget {
+  demands = @demands.map(change)
+  Budget { demands, spare: @spare + @drawn() - demands.sum(demand => demand.now), paused: @paused }
+}
+
+// Leaves out the demands of some groups, so that no power is kept for those.
+pub fn Budget.without(take self, is_left_out: fn(Size) -> Bool) -> Budget {
+  Budget { ..self, demands: @demands.filter(demand => not is_left_out(demand.group_index)) }
+}
+
 // Returns the groups in the order that they get power, without those that won't fit in their turn.
 // If one of those has begun, it also leaves out all that would start and end up drawing more.
-// `spare` is the limit less all that's drawn now, and is negative if others have gone over it.
-pub fn queue(demands: [Demand], spare: Int, paused: [Demand] = []) -> List<Demand> {
-  claim every demand in result { demands.has(demand) }
-  claim every index: Size { asks(result, index) <= asks(demands, index) }
-  claim every i, demand in result { yields_to_begun(demand, result[..i], demands) }
+pub fn Budget.queue(self) -> List<Demand> {
+  claim every demand in result { @demands.has(demand) }
+  claim every index: Size { asks(result, index) <= asks(@demands, index) }
+  claim every i, demand in result { yields_to_begun(demand, result[..i], @demands) }
   claim every i, earlier in result {
     every j in i..result.size { starts_to_gain(result[j]) or not starts_to_gain(earlier) }
   }
 
-  var queued = List<Demand>(), room = spare, is_keeping_power = false
-  reserved = room_to_finish(paused)
-  ranked = by_rank(demands)
+  var queued = List<Demand>(), room = @spare, is_keeping_power = false
+  reserved = room_to_finish(@paused)
+  ranked = by_rank(@demands)
 
   // All that have begun are judged before any that hasn't.
   prove every i, earlier in ranked {
@@ -164,31 +187,31 @@ pub fn queue(demands: [Demand], spare: Int, paused: [Demand] = []) -> List<Deman
 
 // Returns the groups that may move now. None overtakes one that's waiting, whose room it could take
 // for good.
-pub fn admit(demands: [Demand], spare: Int, paused: [Demand] = []) -> List<Demand> {
-  claim every demand in result { demands.has(demand) }
-  claim every index: Size { asks(result, index) <= asks(demands, index) }
+pub fn Budget.admit(self) -> List<Demand> {
+  claim every demand in result { @demands.has(demand) }
+  claim every index: Size { asks(result, index) <= asks(@demands, index) }
 
   // They fit even if all of them peak at once. With nothing to spare, none draws more than it does.
-  claim result.sum(demand => demand.peak - demand.now) <= max(spare, 0)
-  claim if spare < 0 {
+  claim result.sum(demand => demand.peak - demand.now) <= max(@spare, 0)
+  claim if @spare < 0 {
     every demand in result {
       demand.has_begun and demand.extra() == 0 and demand.pending_watts == 0
     }
   }
 
   // While a group that has begun goes without, none starts that would leave it with less.
-  claim every demand in result { yields_to_begun(demand, result, demands) }
+  claim every demand in result { yields_to_begun(demand, result, @demands) }
 
   // Nor does one start that would leave a paused group unable to finish.
   claim if any demand in result { starts_to_gain(demand) } {
-    can_each_finish(paused, spare - gained_by(result))
+    can_each_finish(@paused, @spare - gained_by(result))
   }
 
-  var admitted = List<Demand>(), room = spare
-  queued = queue(demands, spare, paused)
+  var admitted = List<Demand>(), room = @spare
+  queued = @queue()
 
   // Unlike the queue, this doesn't count on power that a group has yet to give back.
-  var unreserved = spare - room_to_finish(paused)
+  var unreserved = @spare - room_to_finish(@paused)
   for turn, demand in queued {
     invariant admitted == queued[..turn]
 
@@ -211,16 +234,16 @@ fn first_short(paused: [Demand], room: Int) -> Size? {
     else paused.first_where(other => other.extra() > 0)?.group_index
 }
 
-// Returns the reason for each group that isn't admitted. `paused` is in the list's order.
-pub fn shortages(demands: [Demand], spare: Int, paused: [Demand] = []) -> Map<Int, Shortage> {
-  granted = admit(demands, spare, paused)
+// Returns the reason for each group that isn't admitted.
+pub fn Budget.shortages(self) -> Map<Int, Shortage> {
+  granted = @admit()
   admitted = Set.of(granted.map(demand => demand.group_index))
-  waiting = demands.filter(demand => not admitted.has(demand.group_index))
+  waiting = @demands.filter(demand => not admitted.has(demand.group_index))
   first_begun = waiting.filter(demand => demand.has_begun).map(demand => demand.group_index).min()
 
   // Even a group that gives power back doesn't overtake one that's waiting in the queue.
-  is_begun_next = queue(demands, spare, paused).get(admitted.size) is some(next) and next.has_begun
-  (left, reserved) = (spare - granted.sum(demand => demand.gain()), room_to_finish(paused))
+  is_begun_next = @queue().get(admitted.size) is some(next) and next.has_begun
+  (left, reserved) = (@spare - granted.sum(demand => demand.gain()), room_to_finish(@paused))
 
   var reasons = Map<Int, Shortage>()
   for demand in waiting {
@@ -228,12 +251,12 @@ pub fn shortages(demands: [Demand], spare: Int, paused: [Demand] = []) -> Map<In
     is_held_back = not demand.has_begun and (demand.gains_power() or is_begun_next)
     if is_held_back and first_begun is some(index) { owed.push(index) }
     if demand.would_gain_over(left - reserved)
-        and first_short(paused, left - demand.gain()) is some(index) {
+        and first_short(@paused, left - demand.gain()) is some(index) {
       owed.push(index)
     }
 
     reasons[demand.group_index] = match owed.min() {
-      some(index) if demand.fits(spare) => :kept_for(index)
+      some(index) if demand.fits(@spare) => :kept_for(index)
       else => :not_enough
     }
   }

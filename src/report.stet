@@ -2,10 +2,10 @@
 import io
 import unicode
 import ./driver { Ending }
-import ./forecast { Budget }
+import ./forecast
 import ./group { Group }
 import ./machine { Machine, Magnet }
-import ./power { Shortage }
+import ./power { Budget, Shortage }
 import ./readings { Snapshot }
 import ./restore { Restore }
 import ./save
@@ -188,8 +188,8 @@ pub data Plan { text: Text, restores_all: Bool }
 // Says what a run would do now. The groups that would move come first, in the order of their turns.
 pub fn plan(job: Restore, chosen: Selection, layout: Machine, snapshot: Snapshot) -> Plan {
   foreseen = forecast.make(job, chosen, layout, snapshot)
-  Budget { demands, spare, paused } = foreseen.now
-  starting = Set.of(power.admit(demands, spare, paused).map(demand => demand.group_index))
+  Budget { demands, spare, .. } = foreseen.now
+  starting = Set.of(foreseen.now.admit().map(demand => demand.group_index))
 
   var verdicts = Map<Int, Text>()
   for index in foreseen.turns {

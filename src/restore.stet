@@ -4,7 +4,7 @@ part proofs/restore
 import json { Json }
 import ./group { Group, Move }
 import ./machine { Amps, Machine, Magnet }
-import ./power { Demand, Magnitude }
+import ./power { Budget, Demand, Magnitude }
 import ./readings { Reading, Snapshot }
 import ./route
 import ./selection { Selection }
@@ -173,7 +173,7 @@ fn pending_draw(group: Group, snapshot: Snapshot) -> Int {
 }
 
 // Returns the limit, less what all of the machine's magnets may draw if nothing more is sent.
-pub fn Restore.spare_watts(self, layout: Machine, snapshot: Snapshot) -> Int {
+fn Restore.spare_watts(self, layout: Machine, snapshot: Snapshot) -> Int {
   claim result == layout.power_limit_watts - @worst_total(layout, snapshot)
 
   var spare: Int = layout.power_limit_watts
@@ -288,7 +288,7 @@ pub fn Restore.demands(self, snapshot: Snapshot, chosen: Selection) -> List<Dema
 }
 
 // Returns the power that will be needed by each group that has begun and is left for later.
-pub fn Restore.paused(self, snapshot: Snapshot, chosen: Selection) -> List<Demand> {
+fn Restore.paused(self, snapshot: Snapshot, chosen: Selection) -> List<Demand> {
   claim every group in @groups {
     if is_under_way(group) and not chosen.has(group.goals) {
       any asked in result { asked.peak - asked.now == wanted_watts(group, snapshot) }
@@ -302,6 +302,14 @@ pub fn Restore.paused(self, snapshot: Snapshot, chosen: Selection) -> List<Deman
   }
 
   paused
+}
+
+pub fn Restore.budget(self, layout: Machine, snapshot: Snapshot, chosen: Selection) -> Budget {
+  Budget {
+    demands: @demands(snapshot, chosen),
+    spare: @spare_watts(layout, snapshot),
+    paused: @paused(snapshot, chosen),
+  }
 }
 
 // The ramps to send to one group, in order, and the revisions that the first of them depends on.
@@ -422,16 +430,15 @@ pub fn Restore.advance(
     }
   }
 
-  demands = @demands(snapshot, chosen).filter(demand => not is_held(demand.group_index))
-  paused = @paused(snapshot, chosen)
-  granted = power.admit(demands, @spare_watts(layout, snapshot), paused)
+  budget = @budget(layout, snapshot, chosen).without(is_held)
+  granted = budget.admit()
   prove every index: Size {
-    power.asks(granted, index) <= power.asks(demands, index) <= 1
+    power.asks(granted, index) <= power.asks(budget.demands, index) <= 1
   }
 
   prove every index, other in @groups {
     if is_under_way(other) and chosen.has(other.goals) and not is_held(index) {
-      any asked in demands { asked.group_index == index and asked.has_begun }
+      any asked in budget.demands { asked.group_index == index and asked.has_begun }
     }
   }
 
