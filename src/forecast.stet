@@ -9,11 +9,26 @@ import ./readings { Reading, Snapshot }
 import ./restore { Restore, with_tolerance }
 import ./selection { Selection }
 
-// The groups that would finish, in the order of their turns, and why each of the others wouldn't.
-pub data Forecast { now: Budget, turns: List<Size>, shortages: Map<Int, Shortage> }
+pub type Fate = moves_at_once | waits_for_power | lacks_power(Shortage)
 
-// Returns the restore and the poll that there will be once the ramps under way have ended.
-fn at_rest(take job: Restore, take snapshot: Snapshot) -> (Restore, Snapshot) {
+// What would become of a group that has work left.
+pub data Prospect { demand: Demand, fate: Fate }
+
+pub data Forecast {
+  spare: Int,
+  finishing: List<Prospect>,   // in the order of their turns
+  unfinished: List<Prospect>,  // in the list's order
+}
+
+// How things will stand once the ramps under way have ended.
+data AtRest { job: Restore, budget: Budget }
+
+fn AtRest.new(
+  take job: Restore,
+  layout: Machine,
+  take snapshot: Snapshot,
+  chosen: Selection,
+) -> AtRest {
   for _, edit reading in snapshot.by_name {
     if reading.state is :ramping {
       reading = Reading { ..reading, amps: reading.setpoint, state: :idle }
@@ -21,7 +36,8 @@ fn at_rest(take job: Restore, take snapshot: Snapshot) -> (Restore, Snapshot) {
   }
 
   job.observe(snapshot)
-  (job, snapshot)
+  budget = job.budget(layout, snapshot, chosen)
+  AtRest { job, budget }
 }
 
 fn finished(demand: Demand) -> Demand {
@@ -51,15 +67,23 @@ fn after_coasting(demand: Demand, group: Group) -> Demand {
   finished(demand)
 }
 
-fn groups_of(demands: [Demand]) -> Set<Size> { Set.of(demands.map(demand => demand.group_index)) }
+// Returns what the budget will be once each group that has begun has coasted as far as it can.
+fn coast(budget: Budget, at_rest: AtRest) -> Budget {
+  demands_at_rest = at_rest.budget.by_group()
+  budget.changed_by(demand => {
+    if not demand.has_begun { return demand }
+    settled = demands_at_rest.get(demand.group_index) else return finished(demand)
+    after_coasting(settled, at_rest.job.groups[demand.group_index])
+  })
+}
 
 // Returns the groups that would finish once all that can have coasted. Room comes bit by bit as
 // they do, so with some speeds of the supplies, one that has begun gets power out of its turn. Any
 // that this could strand is left out.
-fn sure_to_finish(now: Budget, rested: Budget, coasted: Budget) -> Set<Size> {
+fn sure_to_finish(budget: Budget, at_rest: AtRest, coasted: Budget) -> Set<Size> {
   queued = coasted.queue()
-  present = now.by_group()
-  most_room = rested.spare + rested.drawn()
+  present = budget.by_group()
+  most_room = at_rest.budget.spare + at_rest.budget.drawn()
 
   // These have their turns still to come, and the next is last.
   var rivals = queued.filter(demand => demand.has_begun and demand.gain() > 0).reversed()
@@ -83,46 +107,57 @@ fn sure_to_finish(now: Budget, rested: Budget, coasted: Budget) -> Set<Size> {
   sure
 }
 
-pub fn make(job: Restore, chosen: Selection, layout: Machine, snapshot: Snapshot) -> Forecast {
-  now = job.budget(layout, snapshot, chosen)
-  (rested_job, rested_poll) = at_rest(job, snapshot)
-  rested = rested_job.budget(layout, rested_poll, chosen)
-  resting = rested.by_group()
+fn groups_of(demands: [Demand]) -> Set<Size> { Set.of(demands.map(demand => demand.group_index)) }
 
-  is_over_limit = now.spare < 0
-  ahead = now.changed_by(demand => {
-    if not is_over_limit or not demand.has_begun { return demand }
-    settled = resting.get(demand.group_index) else return finished(demand)
-    after_coasting(settled, rested_job.groups[demand.group_index])
+// A group starts only from rest, and may by then be one that would gain a paused group's room.
+// Returns the reason for each one whose demand will have changed, and won't be met.
+fn unable_to_start(budget: Budget, at_rest: AtRest) -> Map<Size, Shortage> {
+  demands_at_rest = at_rest.budget.by_group()
+  later = budget.changed_by(demand => {
+    if demand.has_begun { return demand }
+    demands_at_rest.get(demand.group_index) else panic("it still has work")
   })
 
-  finishing = if is_over_limit {
-    sure_to_finish(now, rested, ahead)
-  } else {
-    groups_of(now.queue())
+  (queued, reasons) = (groups_of(later.queue()), later.shortages())
+  var unable = Map<Size, Shortage>()
+  for i, demand in later.demands {
+    if demand == budget.demands[i] or queued.has(demand.group_index) { continue }
+    unable[demand.group_index] = reasons.get(demand.group_index) else :not_enough
   }
 
-  // A group starts only from rest, and may by then be one that would gain a paused group's room.
-  starting = ahead.changed_by(demand => {
-    if demand.has_begun {
-      demand
+  unable
+}
+
+// A group finishes if it's one of those that get power, unless it's unable to start.
+fn Forecast.new(budget: Budget, powered: Set<Size>, unable: Map<Size, Shortage>) -> Forecast {
+  (admitted, reasons) = (groups_of(budget.admit()), budget.shortages())
+  var met = List<Demand>(), unfinished = List<Prospect>()
+  for demand in budget.demands {
+    index = demand.group_index
+    if not powered.has(index) {
+      unfinished.push(Prospect { demand, fate: :lacks_power(reasons.get(index) else :not_enough) })
+    } else if unable.get(index) is some(shortage) {
+      unfinished.push(Prospect { demand, fate: :lacks_power(shortage) })
     } else {
-      resting.get(demand.group_index) else panic("it still has work")
-    }
-  })
-
-  can_start = groups_of(starting.queue())
-
-  (reasons, later_reasons) = (now.shortages(), starting.shortages())
-  var shortages = Map<Int, Shortage>()
-  for i, demand in ahead.demands {
-    if not finishing.has(demand.group_index) {
-      shortages[demand.group_index] = reasons.get(demand.group_index) else :not_enough
-    } else if starting.demands[i] != demand and not can_start.has(demand.group_index) {
-      shortages[demand.group_index] = later_reasons.get(demand.group_index) else :not_enough
+      met.push(demand)
     }
   }
 
-  turns = power.by_rank(now.demands).map(demand => demand.group_index)
-  Forecast { now, turns: turns.filter(index => not shortages.has(index)), shortages }
+  finishing = power.by_rank(met).map(demand => Prospect {
+    demand,
+    fate: if admitted.has(demand.group_index) { :moves_at_once } else { :waits_for_power },
+  })
+
+  Forecast { spare: budget.spare, finishing, unfinished }
+}
+
+pub fn make(job: Restore, chosen: Selection, layout: Machine, snapshot: Snapshot) -> Forecast {
+  budget = job.budget(layout, snapshot, chosen)
+  at_rest = AtRest(job, layout, snapshot, chosen)
+  if budget.spare >= 0 {
+    return Forecast(budget, groups_of(budget.queue()), unable_to_start(budget, at_rest))
+  }
+
+  coasted = coast(budget, at_rest)
+  Forecast(budget, sure_to_finish(budget, at_rest, coasted), unable_to_start(coasted, at_rest))
 }

@@ -2,10 +2,10 @@
 import io
 import unicode
 import ./driver { Ending }
-import ./forecast
+import ./forecast { Prospect }
 import ./group { Group }
 import ./machine { Machine, Magnet }
-import ./power { Budget, Shortage }
+import ./power { Shortage }
 import ./readings { Snapshot }
 import ./restore { Restore }
 import ./save
@@ -183,54 +183,51 @@ fn turns_left(work: Sequence, member: Size) -> Text {
   ends.filter(step => step > work.confirmed).map(step => "{work.amps(member, step)}").join(" > ")
 }
 
+// Returns a plan's rows for a group that has work left.
+fn prospect_rows(prospect: Prospect, job: Restore, snapshot: Snapshot) -> List<List<Text>> {
+  group = job.groups[prospect.demand.group_index]
+  var verdict: Text = match prospect.fate {
+    :moves_at_once => "moves at once"
+    :waits_for_power => "waits for power"
+    :lacks_power(shortage) => lack_of_power(shortage, job)
+  }
+
+  if group.stage is :repeating(upset) { verdict.add(", and sweeps since {cause(upset)}") }
+
+  present = restore.readings_for(group.goals, snapshot)
+  work = group.work_left(present) else panic("only a group with work left asks for power")
+  List.filled_by(group.goals.size, member => [
+    group.goals[member].magnet.name,
+    "{present[member].amps}",
+    turns_left(work, member),
+    "{work.route.pace.last_step() - work.confirmed}",
+    "{prospect.demand.peak} W",
+    verdict,
+  ])
+}
+
 pub data Plan { text: Text, restores_all: Bool }
 
-// Says what a run would do now. The groups that would move come first, in the order of their turns.
+// Says what a run would do now. The groups that would finish come first, then those that lack
+// power, and then those that have no work left.
 pub fn plan(job: Restore, chosen: Selection, layout: Machine, snapshot: Snapshot) -> Plan {
   foreseen = forecast.make(job, chosen, layout, snapshot)
-  Budget { demands, spare, .. } = foreseen.now
-  starting = Set.of(foreseen.now.admit().map(demand => demand.group_index))
-
-  var verdicts = Map<Int, Text>()
-  for index in foreseen.turns {
-    verdicts[index] = if starting.has(index) { "moves at once" } else { "waits for power" }
-  }
-
-  for index, shortage in foreseen.shortages { verdicts[index] = lack_of_power(shortage, job) }
-
-  for index, group in job.groups {
-    if not chosen.has(group.goals) { continue }
-    if outcome(group, snapshot) is some(verdict) { verdicts[index] = verdict }
-  }
-
-  peaks = Map.of(demands, demand => (Int(demand.group_index), demand.peak))
   var rows: List<List<Text>> = [["MAGNET", "NOW", "ROUTE", "STEPS", "GROUP PEAK", "PLAN"]]
-  for index, verdict in verdicts {
-    group = job.groups[index]
-    present = restore.readings_for(group.goals, snapshot)
-    work_left = group.work_left(present)
-    note = if work_left is not none and group.stage is :repeating(upset) {
-      ", and sweeps since {cause(upset)}"
-    } else {
-      ""
-    }
-
-    for member, goal in group.goals {
-      rows.push([
-        goal.magnet.name,
-        "{present[member].amps}",
-        work_left.map(work => turns_left(work, member)) else "",
-        work_left.map(work => "{work.route.pace.last_step() - work.confirmed}") else "",
-        peaks.get(index).map(watts => "{watts} W") else "",
-        verdict + note,
-      ])
+  for prospect in foreseen.finishing { rows.append(prospect_rows(prospect, job, snapshot)) }
+  for prospect in foreseen.unfinished { rows.append(prospect_rows(prospect, job, snapshot)) }
+  for group in job.groups {
+    if not chosen.has(group.goals) { continue }
+    verdict = outcome(group, snapshot) else continue
+    for goal in group.goals {
+      rows.push([goal.magnet.name, "{snapshot.of(goal.magnet).amps}", "", "", "", verdict])
     }
   }
 
   listing = unicode.format_table(rows, [:left, :right, :right, :right, :right])
+  limit = layout.power_limit_watts
   Plan {
-    text: "{listing}Drawn now: {layout.power_limit_watts - spare} of {layout.power_limit_watts} W\n",
-    restores_all: foreseen.turns.size
+    text: "{listing}Drawn now: {limit - foreseen.spare} of {limit} W\n",
+    restores_all: foreseen.finishing.size
       == job.groups.count(group => chosen.has(group.goals) and not group.is_done()),
   }
 }

@@ -4,8 +4,8 @@ import ../lab { Lab }
 import ../machine { Magnet }
 import ../main { with_lab }
 import ./helpers {
-  expect_rise_to, Headroom, history, install, kill_after, place, plain, Present, run_restore,
-  set_limit, sweeping, swing, Target, verdict, write_setup,
+  expect_rise_to, Headroom, history, install, kill_after, listed, place, plain, Present,
+  run_restore, set_limit, sweeping, swing, Target, verdict, write_setup,
 }
 
 with scenarios
@@ -28,6 +28,21 @@ test "a dry run prints the plan, and changes nothing" {
     set_limit(12_000)
     tight = run_restore("--dry-run")
     expect tight.exit_code == 1 and verdict(tight, "D").ends_with("W not enough power")
+  })
+}
+
+test "a plan lists the groups by their turns, then those that lack power, and then the rest" {
+  with_lab(() => {
+    magnets = [
+      (plain("A"), 10.0),
+      (Magnet { ..sweeping("B"), ohms: 5 }, 10.0),
+      (Magnet { ..sweeping("C"), ohms: 6 }, 10.0),
+      (plain("D"), 10.0),
+      (plain("E"), 50.0),
+    ]
+    install(magnets, `{"A": 40, "B": 40, "C": 40, "D": 40, "E": 40}`, 20_000)
+    Peers.happen(:trip("A"), Clock.now())
+    expect listed(run_restore("--dry-run")) == ["E", "D", "B", "C", "A"]
   })
 }
 
