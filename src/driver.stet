@@ -145,7 +145,7 @@ pub fn drive(
 
     spec earlier = job
     now = Clock.monotonic()
-    batches = job.advance(layout, snapshot, index => calls.refusals.has(index), chosen)
+    batches = job.advance(layout, snapshot, index => calls.is_stopped(index), chosen)
 
     // This comes before the ramps and the list, so that a later run knows all that either rested
     // on.
@@ -157,11 +157,11 @@ pub fn drive(
 
     // A ramp that's under way, even someone else's, may yet make room for a group that's waiting.
     may_get_power = snapshot.by_name.any((_, reading) => reading.state is :ramping)
-      and job.demands(snapshot, chosen).any(demand => not calls.refusals.has(demand.group_index))
+      and job.demands(snapshot, chosen).any(demand => not calls.is_stopped(demand.group_index))
     is_over = batches.is_empty() and not may_get_power
     if is_over or now >= deadline {
       shortages =
-        job.budget(layout, snapshot, chosen).without(index => calls.refusals.has(index)).shortages()
+        job.budget(layout, snapshot, chosen).without(index => calls.is_stopped(index)).shortages()
 
       // A ramp that has had no call yet can't arrive either, and the next run should know that.
       job.withdraw(_ => true, (name, revision) => calls.could_arrive(name, revision))
@@ -180,9 +180,9 @@ pub fn drive(
     }
 
     // A refusal is saved at once, since the next poll may be a long time coming.
-    if turns.any(batch => calls.refusals.has(batch.group_index)) {
+    if turns.any(batch => calls.is_stopped(batch.group_index)) {
       job.withdraw(
-        index => calls.refusals.has(index),
+        index => calls.is_stopped(index),
         (name, revision) => calls.could_arrive(name, revision),
       )
       _ = record.keep(job)

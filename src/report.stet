@@ -61,7 +61,7 @@ fn failed_call(status: u16?) -> Text {
 
 // Says why a run ended with work left for a group. Of the reasons that are true, it's the first.
 fn why_unfinished(index: Size, job: Restore, ending: Ending) -> Text {
-  if ending.calls.refusals.get(index) is some(status) {
+  if ending.calls.refusal(index) is some(status) {
     return "the server refused a ramp with {status}"
   }
 

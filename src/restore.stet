@@ -90,8 +90,8 @@ pub fn Restore.resume(edit self, snapshot: Snapshot) {
   for edit group in @groups { group.resume(readings_for(group.goals, snapshot)) }
 }
 
-// In each group that will be sent no more in this run, gives up the power that's kept for ramps
-// that can't arrive.
+// In each group that's stopped, and so will be sent no more in this run, gives up the power that's
+// kept for ramps that can't arrive.
 pub fn Restore.withdraw(
   edit self,
   is_stopped: fn(Size) -> Bool,
@@ -372,13 +372,13 @@ spec fn draws_no_more(move: Move, snapshot: Snapshot) -> Bool {
 }
 
 // Releases the next steps that there's power for, and returns a batch for each chosen group that
-// has power. A batch is empty while its group's ramps are under way. `is_held` picks chosen groups
-// to pass over, with no power kept for them.
+// has power. A batch is empty while its group's ramps are under way. A group that's stopped will be
+// sent no more in this run, so it's passed over, with no room kept for its route.
 pub fn Restore.advance(
   edit self,
   layout: Machine,
   snapshot: Snapshot,
-  is_held: fn(Size) -> Bool,
+  is_stopped: fn(Size) -> Bool,
   chosen: Selection = Selection {},
 ) -> List<Batch> {
   proved require @has_seen(snapshot)
@@ -410,7 +410,7 @@ pub fn Restore.advance(
   claim every index, other in old @groups {
     if is_under_way(other)
         and chosen.has(other.goals)
-        and not is_held(index)
+        and not is_stopped(index)
         and every batch in result { batch.group_index != index } {
       every batch in result {
         was = (old @groups)[batch.group_index]
@@ -430,14 +430,14 @@ pub fn Restore.advance(
     }
   }
 
-  budget = @budget(layout, snapshot, chosen).without(is_held)
+  budget = @budget(layout, snapshot, chosen).without(is_stopped)
   granted = budget.admit()
   prove every index: Size {
     power.asks(granted, index) <= power.asks(budget.demands, index) <= 1
   }
 
   prove every index, other in @groups {
-    if is_under_way(other) and chosen.has(other.goals) and not is_held(index) {
+    if is_under_way(other) and chosen.has(other.goals) and not is_stopped(index) {
       any asked in budget.demands { asked.group_index == index and asked.has_begun }
     }
   }
@@ -445,7 +445,7 @@ pub fn Restore.advance(
   prove every index, other in @groups {
     if is_under_way(other)
         and chosen.has(other.goals)
-        and not is_held(index)
+        and not is_stopped(index)
         and every given in granted { given.group_index != index } {
       every demand in granted { demand.has_begun or demand.end <= demand.now }
     }

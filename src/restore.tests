@@ -34,7 +34,7 @@ test "a magnet outside the setup counts for where it's heading" {
   expect moved(restore.advance(layout(20_145), snapshot, _ => false)) == "A"
 }
 
-test "a ramp that could still arrive keeps its power, even if its group is held" {
+test "a ramp that could still arrive keeps its power, even if its group is stopped" {
   var restore = begun()
   expect moved(restore.advance(layout(10_227), at_rest(), _ => false)) == "A"
   expect moved(restore.advance(layout(10_227), at_rest(), index => index == 0)) == ""
