@@ -74,6 +74,64 @@ fn send(server: Server, job: Restore, batch: Batch, snapshot: Snapshot) -> List<
   answers
 }
 
+// Sends a round's batches, several at once, and records how their calls went. Returns the groups
+// that were refused a ramp.
+fn send_all(
+  server: Server,
+  job: Restore,
+  batches: [Batch],
+  snapshot: Snapshot,
+  edit calls: Calls,
+  on_failure: fn(Group, u16?),
+) -> Set<Size> {
+  proved require every batch in batches { job.calls_for(batch, snapshot) }
+
+  turns = batches.sorted_by(batch => calls.place(batch.group_index))
+  answers = tasks.map(turns, max_calls_at_once, batch => send(server, job, batch, snapshot))
+  var refused = Set<Size>()
+  for i, batch in turns {
+    index = batch.group_index
+    match answers[i].last() {
+      some(:unsettled(status)) => if not calls.has_failed(index) {
+        on_failure(job.groups[index], status)
+      }
+      some(:refused(_)) => refused.add(index)
+      some(:started) | none => {}
+    }
+
+    calls.record(batch, answers[i], snapshot)
+  }
+
+  refused
+}
+
+// Gives up the power that's kept for these groups' ramps that can't arrive, and saves that.
+fn withdraw(edit job: Restore, edit record: Journal, calls: Calls, is_stopped: fn(Size) -> Bool) {
+  job.withdraw(is_stopped, (name, revision) => calls.could_arrive(name, revision))
+  _ = record.keep(job)
+}
+
+// A ramp that's under way, even someone else's, may yet make room for a group that's waiting.
+fn may_get_power(job: Restore, chosen: Selection, calls: Calls, snapshot: Snapshot) -> Bool {
+  snapshot.by_name.any((_, reading) => reading.state is :ramping)
+    and job.demands(snapshot, chosen).any(demand => not calls.is_stopped(demand.group_index))
+}
+
+fn end_run(
+  edit job: Restore,
+  edit record: Journal,
+  layout: Machine,
+  chosen: Selection,
+  take calls: Calls,
+  take snapshot: Snapshot,
+) -> Ending {
+  budget = job.budget(layout, snapshot, chosen).without(index => calls.is_stopped(index))
+
+  // A ramp that has had no call yet can't arrive either, and the next run should know that.
+  withdraw(edit job, edit record, calls, _ => true)
+  Ending { snapshot, calls, shortages: budget.shortages() }
+}
+
 // Waits, and then polls until the server answers. Fails if it hasn't by the deadline.
 fn next_poll(server: Server, layout: Machine, timing: Timing, deadline: MonotonicTime) -> Snapshot {
   claim if succeeds {
@@ -155,37 +213,15 @@ pub fn drive(
       on_progress(job, snapshot)
     }
 
-    // A ramp that's under way, even someone else's, may yet make room for a group that's waiting.
-    may_get_power = snapshot.by_name.any((_, reading) => reading.state is :ramping)
-      and job.demands(snapshot, chosen).any(demand => not calls.is_stopped(demand.group_index))
-    is_over = batches.is_empty() and not may_get_power
+    is_over = batches.is_empty() and not may_get_power(job, chosen, calls, snapshot)
     if is_over or now >= deadline {
-      shortages =
-        job.budget(layout, snapshot, chosen).without(index => calls.is_stopped(index)).shortages()
-
-      // A ramp that has had no call yet can't arrive either, and the next run should know that.
-      job.withdraw(_ => true, (name, revision) => calls.could_arrive(name, revision))
-      _ = record.keep(job)
-      return Ending { snapshot, calls, shortages }
-    }
-
-    turns = batches.sorted_by(batch => calls.place(batch.group_index))
-    answers = tasks.map(turns, max_calls_at_once, batch => send(server, job, batch, snapshot))
-    for i, batch in turns {
-      if answers[i].last() is some(:unsettled(status)) and not calls.has_failed(batch.group_index) {
-        on_failure(job.groups[batch.group_index], status)
-      }
-
-      calls.record(batch, answers[i], snapshot)
+      return end_run(edit job, edit record, layout, chosen, calls, snapshot)
     }
 
     // A refusal is saved at once, since the next poll may be a long time coming.
-    if turns.any(batch => calls.is_stopped(batch.group_index)) {
-      job.withdraw(
-        index => calls.is_stopped(index),
-        (name, revision) => calls.could_arrive(name, revision),
-      )
-      _ = record.keep(job)
+    refused = send_all(server, job, batches, snapshot, edit calls, on_failure)
+    if not refused.is_empty() {
+      withdraw(edit job, edit record, calls, index => refused.has(index))
     }
 
     snapshot = next_poll(server, layout, timing, deadline)
