@@ -57,16 +57,38 @@ When a setup has counts, a journal's first poll is compared with them:
 A save may have currents that can't be approached from below, such as 0 A on a one-way supply, or that are out of range. Their groups never get a command. Unless it's unchanged, such a group is listed as `not moved: the saved current of A is out of reach`. A setup without counts is refused for such a current.
 
 ## Limits
-- **An operator's ramp just after a poll, or a second restore, can take the machine over its power limit.** The restore keeps to the limit as of its last poll, and the server doesn't enforce it.
-- **A trip that was cleared before the save gets no sweep.** If the setup has no counts, nor does one that was cleared before the journal began. The magnet can be listed as restored without one, unless its group has to sweep for another reason, such as `always_sweep`.
+These are the known ways in which the program can let you down, and what you can do about each.
+
+### Sweeps and readings
+- **A new journal forgets a sweep that's owed,** unless the setup's counts show the trip. A wrong reading in its first poll calls for no sweep. Keep to one journal until its sweeps are done, or set `always_sweep` before you begin another.
+- **A trip that was cleared before the save gets no sweep.** If the setup has no counts, nor does one that was cleared before the journal began. Set `always_sweep` for a magnet whose history is in doubt.
+- **A trip that the restore doesn't know of looks like a dead meter,** if it left the setpoint behind. The group isn't moved until you [ramp that magnet by hand](#a-reading-thats-far-from-its-setpoint).
+- **A wrong reading is remembered only by a journal that saved it.** If only a dry run, another journal's run, or a run that was cut off before it could save has seen it, and the magnet then reads right again, its group can be listed as unchanged. To make it sweep, set `always_sweep` and use a setup without counts.
 - **A meter that's wrong by `step_amps` or less goes unnoticed when a route begins,** so the first step can really be up to twice as long. So does any error in a group that has to sweep for a trip or its counts. If a meter is in doubt, check it before you restore.
-- **A trip that the restore doesn't know of may be refused.** If it left the setpoint behind, and was cleared before the journal began, then without counts it looks just like a dead meter. See above for what to do.
-- **A dry run doesn't foresee that a group will make room for one that has begun.** It says `not enough power` for the one that has begun and exits 1, though a run may then restore them all.
-- **A dry run errs toward `not enough power` when the machine is over its limit and several groups have begun.** Which of them gets power first then depends on the supplies' speeds, so a run may restore them all the same.
-- **A dry run doesn't try the journal's lock or write to its folder,** and doesn't know how long a step takes. So the run can still stop for those, or for a patience that's too short.
-- **Supplies that hang slow a run down.** Each eight that begin to hang can hold up another magnet's next call by 5 s and a poll, and again after any call of its own that fails. The patience has to cover that wait. The default does for several hundred.
-- **Names can force an order that a whole run would have avoided.** No power is kept for a group that's left for later and hasn't begun, and a named group that has begun doesn't wait for one that's left. Under a tight limit, what's left may then lack the room for its sweep.
-- **A wrong reading is remembered only by a journal that saved it.** If only a dry run, another journal's run, or a run that was cut off before it could save has seen it, and the magnet then reads right again, its group can be listed as unchanged.
+- **Retries after repeated trips move a link further apart.** A magnet stays where it is when its partner trips, and each sweep counts its steps afresh from there. Have the supply mended before you try again.
+- **`save` doesn't warn of a current that's out of reach, or of an interrupted sweep.** Finish any restore before you save, and check that each saved current is from `min_amps` plus `approach_amps` to `max_amps`.
+
+### Power
+- **An operator's ramp just after a poll, or a second restore, can take the machine over its power limit.** The restore keeps to the limit as of its last poll, and the server doesn't enforce it. Run one restore at a time, and leave a margin for operators.
+- **In an overload no group starts, and a sweep with `ramp_watts` stays at full current,** even if coming down would end the overload. Lower a magnet that isn't being restored, and run the command again.
+- **In an overload, a step may add under a watt,** since watts are rounded up for each magnet. Set the limit a little below the true one.
+- **Names can force an order that a whole run would have avoided.** No power is kept for a group that's left for later and hasn't begun, and a named group that has begun doesn't wait for one that's left. What's left may then lack the room for its sweep, so under a tight limit, restore the whole setup at once.
+- **A named run says nothing of a sweep that's parked at full current,** and may wait for a magnet whose only ramp was refused. A dry run without `--only` shows every group, and a run without it passes over one that's refused.
+
+### Waiting
+- **A magnet that keeps tripping renews the patience,** even if it's left for later, so the run may not end. Stop the command, or leave the fault uncleared.
+- **While any magnet ramps, a run may wait in silence for power that can't come,** until its patience runs out. A dry run says at once which groups lack power.
+- **Supplies that hang slow a run down.** Each eight that begin to hang can hold up another magnet's next call by 5 s and a poll, and again after any call of its own that fails. Make the patience long enough for that wait. The default is enough for several hundred.
+- **A hanging supply can hold up groups that are queued for power,** since it keeps its share, and no group overtakes one that's waiting. Mend it, or name the others with `--only`.
+
+### Dry runs
+- **A dry run only reads the journal,** and doesn't know how long a step takes. The run can still stop because it can't lock or write the folder, or because the patience is too short. Put that right, and run it again.
+- **A dry run beside a live run can report a false upset,** such as a magnet that wasn't where it had been sent. Go by the live run's list.
+- **A plan can say `not enough power` where power is kept** for a group that's left for later. Plan without `--only` to see that group.
+- **A plan can say `not enough power` for a group that has begun, and that a run would restore.** It doesn't foresee that a group which has yet to start will make room. It also errs that way when several have begun in an overload, since the supplies' speeds then decide which gets power first. You can still try the run, which keeps to the limit either way.
+
+### Polls
+- **One malformed magnet spoils a poll,** even if it isn't in the machine file. So does a reply of over 16 MiB, as with 150,000 magnets. Have the server mend that entry, or list fewer magnets.
 
 ## Try it
 Build it with `stet build`, which writes tmp/main. The example has a pretend server, which stops after ten minutes.
@@ -138,13 +160,13 @@ Proved:
 Only tested, mostly by running the whole command against a fake server. Its magnets have different ranges, signs, resistances, speeds and `ramp_watts`, and it checks the range, the step size, the links, the touched magnets and the power at every ramp:
 - Reading the files, the server's replies and the journal, passing on the machine file's limit, and turning the list and the plan into text and an exit code.
 - That `save` checks the machine file, prints its setup in order as JSON that reads back, and names the groups that it leaves out.
-- All that a dry run's plan says, and its exit code. That it exits 0 only if the run would is tried on thousands of machines, cut off anywhere, at the lowest limit that the plan accepts. **It can give a wrong reason.** See REVIEWS.md.
+- All that a dry run's plan says, and its exit code. That it exits 0 only if the run would is tried on thousands of machines, cut off anywhere, at the lowest limit that the plan accepts. **It can give a wrong reason,** as the limits above say.
 - That a valid setup without counts is accepted, that a valid setup does get restored, and that groups that haven't begun are given an order in which their peaks fit the limit whenever one exists.
 - That a ramp takes no power if every call for it was refused, and that any other keeps its power, in later runs too.
 - That standard error leaves out what's left for later, and that a change of names repeats no step.
 - That magnets whose ramps hang don't stop the others, however those others' calls went earlier.
 - The reason in any row that isn't `restored` or `unchanged`, and the warning of a failed call.
-- That a run stops when its patience runs out. **It doesn't while a magnet of the setup keeps tripping.** See REVIEWS.md.
+- That a run stops when its patience runs out. **It doesn't while a magnet of the setup keeps tripping.**
 - That the parts work together through kills, power cuts, disk failures, lost and late calls, touches and trips, and that an interruption alone repeats no step.
 - Measuring a poll's age. That no ramp is sent once the measure is over 5 s is proved.
 
