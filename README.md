@@ -1,20 +1,64 @@
 # Magnet Settings Restore
 
-`magnet-restore` returns accelerator magnets to a saved setup. It brings each current up from below, after a full sweep where one is required, moves linked magnets in step, and stays within a shared power limit. Then it lists the magnets that are truly restored.
+`magnet-restore` is for accelerator operators who want earlier beam settings back. A magnet's field depends on its recent history, so it isn't enough to set the old current. This command brings each current up from below, after a full sweep where one is required. It sends the ramps to an HTTP control server, moves linked magnets in step, stays within a shared power limit, and leaves alone any magnet that an operator touches meanwhile. Then it lists the magnets that are truly restored.
+
+## Try it
+The example has five magnets, and a pretend control server that needs Python 3 and stops after ten minutes. Run these commands from this folder. They build the program, start the server, print a plan and carry it out.
+
+    stet build
+    python3 example/control_server.py example/machine.json 8750 &
+    sleep 1
+    export CONTROL_URL=http://127.0.0.1:8750
+    journal=$(mktemp -d)
+    tmp/main example/machine.json example/setup.json "$journal" --dry-run
+    tmp/main example/machine.json example/setup.json "$journal"
+
+The restore takes about 15 seconds. It reports its progress on standard error, and then prints this list:
+
+    MAGNET    SAVED      NOW  RESULT
+    QF       61.250   61.250  restored
+    QD       88.000   88.000  restored
+    BEND1   182.500  182.500  restored
+    BEND2   140.000  140.000  restored
+    STEER    -2.400   -2.400  restored
+    Restored: 5 of 5
+
+You can now save the present settings. A restore from that save finds all five magnets unchanged, and moves none.
+
+    tmp/main save example/machine.json > tmp/saved.json
+    tmp/main example/machine.json tmp/saved.json "$(mktemp -d)"
+
+## How a restore works
+Magnets that have to move together form a *link*. A *group* is a link, or one magnet that has none. A group is restored, stopped or left alone as a whole.
+
+A group's *route* is the steps that it has to take. The route goes below the saved currents, and then rises to them. If it's a *sweep*, it first goes up to each magnet's maximum and down to its minimum. At each step, every magnet of the group is sent one *ramp*, which is a command to go to a current. The program *polls* the server for its readings, and sends the next step only when all of those magnets have arrived.
+
+A group sweeps if the machine file says so for any of its magnets, or if an *upset* has spoiled its history. An upset is a trip of a power supply, a wrong reading, or counts of changes and trips that don't add up. A *touch* is a change that someone else makes, and the restore then leaves that group alone.
+
+A group starts only when there's power for the largest currents of its route, so groups may have to take turns.
+
+## Running a restore
 
     magnet-restore MACHINE SETUP JOURNAL [--only NAME]... [--dry-run] [--poll 1s] [--patience 10m]
     magnet-restore save MACHINE > SETUP
 
-`CONTROL_URL` is the control server's address, and `CONTROL_TOKEN` is its bearer token, if it wants one. JOURNAL is a folder for this one restore. **After any interruption, run the same command again.** It carries on from the last confirmed step, and repeats a sweep only for a group that has tripped or strayed. For a new restore, name a new folder. A run keeps to its folder even if you move it, so carry that restore on by the new name.
+MACHINE is a file that describes the magnets, and SETUP is a file of saved currents. `CONTROL_URL` is the control server's address, and `CONTROL_TOKEN` is its bearer token, if it wants one.
 
-`--dry-run` prints the plan and changes nothing. `--patience` is how long a run waits, with no step beginning or ending, before it stops. Make it longer than your slowest step.
+JOURNAL is a folder in which this one restore keeps its progress. **After any interruption, run the same command again.** It carries on from the last confirmed step, and repeats a sweep only for a group that has tripped or strayed. For a new restore, name a new folder. A run keeps to its folder even if you move it, so carry that restore on by the new name.
 
-| Exit code | Meaning |
+`--dry-run` prints the plan and changes nothing. `--poll` is the time between polls. `--patience` is how long a run waits, with no step beginning or ending, before it stops. Make it longer than your slowest step.
+
+### Reading the list
+Each magnet gets one of these results:
+
+| Result | Meaning |
 |-|-|
-| 0 | Every magnet in the list is restored or unchanged, or in a dry run, would be. For `save`, every one is saved |
-| 1 | Some aren't, and the list says why. For `save`, standard error does |
-| 2 | A mistake in the command line, the settings or the two files |
-| 3 | The server or the journal couldn't be used, so there's no list or setup |
+| `restored` | Its whole route was confirmed, and it's at its saved current |
+| `unchanged` | Its group is just as `save` found it, so it needed no ramp |
+| `needs a sweep` | An upset stopped its group for this run. Clear any fault, and the next run sweeps it |
+| `left alone` | Its group was touched. Only a new journal takes it back |
+| `not moved` | A saved current in its group is out of reach, or a reading is far from its setpoint |
+| `unfinished` | The run ended first, and the next one carries on |
 
 A group that the run ends without finishing is listed as `unfinished: `, with the first of these that's true of it:
 
@@ -27,12 +71,32 @@ A group that the run ends without finishing is listed as `unfinished: `, with th
 | `B is still ramping` | B is its first magnet that is |
 | `gave up waiting` | The patience ran out, and none of those is true |
 
-## A reading that's far from its setpoint
-If a magnet is idle and reads more than its `step_amps` from its setpoint, nobody can tell which is true, so its group doesn't begin a route. The list and the plan say `not moved: A isn't at its setpoint`, unless there's a touch, a fault or a current that's out of reach to report. The run doesn't wait for that group, and keeps no power for it. A trip may leave the setpoint behind, so a group that has to sweep for a trip, or for counts that don't add up, starts from what it reads.
+The exit code sums up the run:
 
-Find out which number is wrong:
-- If it's the meter, have it mended, and run the same command again. The refusal spoils nothing.
-- If it's the setpoint, ramp the magnet by hand to the current that it really has. That's a touch, so then name a new folder. If a trip may have been the cause, first set `always_sweep` for it, since the restore doesn't know of that trip.
+| Exit code | Meaning |
+|-|-|
+| 0 | Every magnet in the list is restored or unchanged, or in a dry run, would be. For `save`, every one is saved |
+| 1 | Some aren't, and the list says why. For `save`, standard error does |
+| 2 | A mistake in the command line, the settings or the two files |
+| 3 | The server or the journal couldn't be used, so there's no list or setup |
+
+## The two files
+SETUP has the saved currents, as in `{"amps": {"QF": 61.25, "QD": 88}}`. It may also have `counts`, for just the same magnets, as in `{"amps": {"A": 40}, "counts": {"A": {"revision": 17, "trips": 1}}}`.
+
+MACHINE, such as example/machine.json, has `power_limit_watts`, `links` (lists of names that move together) and `magnets`, with these fields:
+
+| Field | Meaning |
+|-|-|
+| `name` | Its name on the control server |
+| `min_amps`, `max_amps` | Its range. A sweep goes up to the maximum and then down to the minimum |
+| `step_amps` | The most that one command may move it. A magnet that reads outside its range gets a longer first step |
+| `approach_amps` | The last rise starts at least this far below the saved current |
+| `tolerance_amps` | How far a reading may be from what was asked for. It's under half of `approach_amps` |
+| `ohms` | Its resistance, for the I²R that counts toward the limit |
+| `ramp_watts` | What it draws on top of that while it ramps. The default is 0 |
+| `always_sweep` | Whether it has to sweep on every restore. The default is false |
+
+Currents have up to three decimal places and are within ±100,000 A. A resistance has up to six, and is at most 100 Ω.
 
 ## Restoring only some magnets
 `--only NAME` restores that magnet **and any that are linked to it**, and leaves the rest of the setup for later. Give it once for each name, which has to be exactly that of a magnet in the setup. `save` refuses it.
@@ -54,7 +118,14 @@ When a setup has counts, a journal's first poll is compared with them:
 | that has tripped since the save, or whose counts don't add up: one has fallen, or trips rose by more than revision | That run sweeps it, unless a fault or a touch stops it |
 | that has changed in any other way | It's restored as it would be without counts |
 
-A save may have currents that can't be approached from below, such as 0 A on a one-way supply, or that are out of range. Their groups never get a command. Unless it's unchanged, such a group is listed as `not moved: the saved current of A is out of reach`. A setup without counts is refused for such a current.
+A save may have currents that can't be approached from below, such as 0 A on a one-way supply, or that are out of range. Those are *out of reach*, and their groups never get a command. Unless it's unchanged, such a group is listed as `not moved: the saved current of A is out of reach`. A setup without counts is refused for such a current.
+
+## A reading that's far from its setpoint
+If a magnet is idle and reads more than its `step_amps` from its setpoint, nobody can tell which is true, so its group doesn't begin a route. The list and the plan say `not moved: A isn't at its setpoint`, unless there's a touch, a fault or a current that's out of reach to report. The run doesn't wait for that group, and keeps no power for it. A trip may leave the setpoint behind, so a group that has to sweep for a trip, or for counts that don't add up, starts from what it reads.
+
+Find out which number is wrong:
+- If it's the meter, have it mended, and run the same command again. The refusal spoils nothing.
+- If it's the setpoint, ramp the magnet by hand to the current that it really has. That's a touch, so then name a new folder. If a trip may have been the cause, first set `always_sweep` for it, since the restore doesn't know of that trip.
 
 ## Limits
 These are the known ways in which the program can let you down, and what you can do about each.
@@ -90,35 +161,6 @@ These are the known ways in which the program can let you down, and what you can
 ### Polls
 - **One malformed magnet spoils a poll,** even if it isn't in the machine file. So does a reply of over 16 MiB, as with 150,000 magnets. Have the server mend that entry, or list fewer magnets.
 
-## Try it
-Build it with `stet build`, which writes tmp/main. The example has a pretend server, which stops after ten minutes.
-
-    python3 example/control_server.py example/machine.json 8750 &
-    sleep 1
-    export CONTROL_URL=http://127.0.0.1:8750
-    tmp/main example/machine.json example/setup.json tmp/journal --dry-run
-    tmp/main example/machine.json example/setup.json tmp/journal
-    tmp/main save example/machine.json > tmp/saved.json
-    tmp/main example/machine.json tmp/saved.json tmp/second-journal
-
-## The two files
-SETUP has the saved currents, as in `{"amps": {"QF": 61.25, "QD": 88}}`. It may also have `counts`, for just the same magnets, as in `{"amps": {"A": 40}, "counts": {"A": {"revision": 17, "trips": 1}}}`.
-
-MACHINE, such as example/machine.json, has `power_limit_watts`, `links` (lists of names that move together) and `magnets`, with these fields:
-
-| Field | Meaning |
-|-|-|
-| `name` | Its name on the control server |
-| `min_amps`, `max_amps` | Its range. A sweep goes up to the maximum and then down to the minimum |
-| `step_amps` | The most that one command may move it. A magnet that reads outside its range gets a longer first step |
-| `approach_amps` | The last rise starts at least this far below the saved current |
-| `tolerance_amps` | How far a reading may be from what was asked for. It's under half of `approach_amps` |
-| `ohms` | Its resistance, for the I²R that counts toward the limit |
-| `ramp_watts` | What it draws on top of that while it ramps. The default is 0 |
-| `always_sweep` | Whether it has to sweep on every restore. The default is false |
-
-Currents have up to three decimal places and are within ±100,000 A. A resistance has up to six, and is at most 100 Ω.
-
 ## The control server
 `GET /magnets` returns all of them as of one moment:
 
@@ -136,11 +178,12 @@ Currents have up to three decimal places and are within ±100,000 A. A resistanc
 The server answers 2xx if it has taken the ramp. It has to refuse with 409 if the magnet has a fault, or if any magnet in `if_revisions` is at another revision. That's what makes a repeated or late ramp harmless, and keeps the restore off a group that an operator touched a moment ago.
 
 ## What's proved, and what's only tested
+`stet prove --thorough` checks the proofs, and `stet test --thorough --scripts` runs the tests.
+
 The proofs begin once the two files, the journal and the server's replies have been read. They end at the ramps that are sent, the rows of the list and the setup that a save makes. They don't cover a crash from a bug.
 
-A *group* is a link, or one magnet that has none. Its *route* is the steps that it has to take. A *round* is one poll and the ramps that are chosen from it.
-
-Proved:
+### Proved
+The compiler proves these rules for every input. A *round* is one poll and the ramps that are chosen from it.
 - **Groups.** Each magnet of the setup is in just one group, with its saved current, any saved counts and its description from the machine file. A link is never split.
 - **Routes.** A route goes at least `approach_amps` below the saved current, and then rises to it without falling or overshooting. A sweep, which `always_sweep` requires, first reaches the maximum and then the minimum. A group with a saved current that's out of reach gets no ramps.
 - **Steps.** No magnet is sent outside its range. No step is longer than `step_amps`, except the first step of a magnet that starts out of range. A first step is measured from the reading, and no route begins from one that's more than `step_amps` from its setpoint, unless a trip or the counts call for a sweep.
@@ -157,17 +200,18 @@ Proved:
 - **Names.** With `--only`, a ramp goes only to a magnet whose group has one of the names, and the list has just those groups. A real run succeeds only if every named magnet is restored or unchanged.
 - **The list.** A real run's list has one row for each magnet of the setup that isn't left for later. A row says `restored` if and only if its group's whole route is confirmed, and then the last poll has that magnet at rest within tolerance of its saved current. It says `unchanged` if and only if its group is, and then the last poll matches the save for the whole group.
 
-Only tested, mostly by running the whole command against a fake server. Its magnets have different ranges, signs, resistances, speeds and `ramp_watts`, and it checks the range, the step size, the links, the touched magnets and the power at every ramp:
-- Reading the files, the server's replies and the journal, passing on the machine file's limit, and turning the list and the plan into text and an exit code.
-- That `save` checks the machine file, prints its setup in order as JSON that reads back, and names the groups that it leaves out.
-- All that a dry run's plan says, and its exit code. That it exits 0 only if the run would is tried on thousands of machines, cut off anywhere, at the lowest limit that the plan accepts. **It can give a wrong reason,** as the limits above say.
-- That a valid setup without counts is accepted, that a valid setup does get restored, and that groups that haven't begun are given an order in which their peaks fit the limit whenever one exists.
-- That a ramp takes no power if every call for it was refused, and that any other keeps its power, in later runs too.
-- That standard error leaves out what's left for later, and that a change of names repeats no step.
-- That magnets whose ramps hang don't stop the others, however those others' calls went earlier.
-- The reason in any row that isn't `restored` or `unchanged`, and the warning of a failed call.
-- That a run stops when its patience runs out. **It doesn't while a magnet of the setup keeps tripping.**
-- That the parts work together through kills, power cuts, disk failures, lost and late calls, touches and trips, and that an interruption alone repeats no step.
-- Measuring a poll's age. That no ramp is sent once the measure is over 5 s is proved.
+### Only tested
+The rest is only tested, mostly by the scenes in src/scenes/, which run the whole command against a fake server. Its magnets have different ranges, signs, resistances, speeds and `ramp_watts`, and it checks the range, the step size, the links, the touched magnets and the power at every ramp. The tests check that:
+- The files, the server's replies and the journal are read rightly, the machine file's limit is passed on, and the list and the plan become the right text and exit code.
+- `save` checks the machine file, prints its setup in order as JSON that reads back, and names the groups that it leaves out.
+- A dry run's plan and its exit code are right. That it exits 0 only if the run would is tried on thousands of machines, cut off anywhere, at the lowest limit that the plan accepts. **It can give a wrong reason,** as the limits above say.
+- A valid setup without counts is accepted, a valid setup does get restored, and groups that haven't begun are given an order in which their peaks fit the limit whenever one exists.
+- A ramp takes no power if every call for it was refused, and any other keeps its power, in later runs too.
+- Standard error leaves out what's left for later, and a change of names repeats no step.
+- Given enough power, magnets whose ramps hang don't stop the others, however those others' calls went earlier.
+- A row that isn't `restored` or `unchanged` has the right reason, and a failed call gets its warning.
+- A run stops when its patience runs out. **It doesn't while a magnet of the setup keeps tripping.**
+- The parts work together through kills, power cuts, disk failures, lost and late calls, touches and trips, and an interruption alone repeats no step.
+- A poll's age is measured rightly. That no ramp is sent once the measure is over 5 s is proved.
 
 A journal is checked at run time, as it's read, against the rules for routes and steps. Everything rests on the server keeping to the API above, and on the machine file being right. It has never been run against real magnets.
