@@ -54,7 +54,7 @@
 - A group that has begun and is left for later is paused. One that will end up drawing more starts only if the paused ones could still finish afterward, one at a time and in any order. It may use their room on the way.
 - In "power is kept for A", A is the first magnet, in the list's order, of the groups that the row's group is held back for. Of the paused ones, that's the first that it would leave short, or if they're short only together, the first that needs any power.
 - A ramp can't arrive if every call for it was refused, or if it has had none. Its power is given up when its group is refused or the run ends, and is kept again before it's next sent. Any other ramp, including one whose answer no journal saved, as in older journals, counts toward the power until a revision in its group has changed. That never expires, so groups may wait though the magnets really draw less than the limit.
-- In an overload, a group that has begun goes on only if it will draw no more than it does. That goes for sending a ramp again too, if others have used the power that was kept for it.
+- In an overload, a group that has begun goes on only if it will draw no more than it does. That goes for sending a ramp again too, if others have used the power that was kept for it. A plan follows such a group down to where it would next need room, and judges it from there.
 
 ### Calls to the server
 - A first poll that fails ends the run at once. Later ones are tried again until the patience runs out.

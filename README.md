@@ -3,7 +3,7 @@
 `magnet-restore` is for accelerator operators who want earlier beam settings back. A magnet's field depends on its recent history, so it isn't enough to set the old current. This command brings each current up from below, after a full sweep where one is required. It sends the ramps to an HTTP control server, moves linked magnets in step, stays within a shared power limit, and leaves alone any magnet that an operator touches meanwhile. Then it lists the magnets that are truly restored.
 
 ## Try it
-The example has five magnets, and a pretend control server that needs Python 3 and stops after ten minutes. Run these commands from this folder. They build the program, start the server, print a plan and carry it out.
+The example has five magnets, and a pretend control server that needs Python 3 and stops after ten minutes. Run these commands from this folder. They build `magnet-restore` as tmp/main, start the server, print a plan and carry it out.
 
     stet build
     python3 example/control_server.py example/machine.json 8750 &
@@ -35,7 +35,7 @@ A group's *route* is the steps that it has to take. The route goes below the sav
 
 A group sweeps if the machine file says so for any of its magnets, or if an *upset* has spoiled its history. An upset is a trip of a power supply, a wrong reading, or counts of changes and trips that don't add up. A *touch* is a change that someone else makes, and the restore then leaves that group alone.
 
-A group starts only when there's power for the largest currents of its route, so groups may have to take turns.
+A group starts only when there's power for the largest currents of its route, so groups may have to take turns. None overtakes one that's waiting its turn, even to give power back. A group that can't get the power at all isn't moved, and the rest go on.
 
 ## Running a restore
 
@@ -101,7 +101,7 @@ Currents have up to three decimal places and are within ±100,000 A. A resistanc
 ## Restoring only some magnets
 `--only NAME` restores that magnet **and any that are linked to it**, and leaves the rest of the setup for later. Give it once for each name, which has to be exactly that of a magnet in the setup. `save` refuses it.
 
-What's left for later gets no command, no row and no line on standard error, and doesn't count in the `Restored:` line or the exit code. It does count toward the power, and is still watched, so if an operator touches it, a later run with that journal leaves it alone.
+What's left for later gets no command, no row and no line on standard error, and doesn't count in the `Restored:` line or the exit code. It does count toward the power, and is still watched. A touch or an upset counts against it as usual, and the next run that lists it says so.
 
 The names belong to the run. One journal may be used with some names, then with others or with none, and that repeats no step. To take back a magnet that was retuned since a journal began, name a new folder.
 
@@ -134,7 +134,7 @@ These are the known ways in which the program can let you down, and what you can
 - **A new journal forgets a sweep that's owed,** unless the setup's counts show the trip. A wrong reading in its first poll calls for no sweep. Keep to one journal until its sweeps are done, or set `always_sweep` before you begin another.
 - **A trip that was cleared before the save gets no sweep.** If the setup has no counts, nor does one that was cleared before the journal began. Set `always_sweep` for a magnet whose history is in doubt.
 - **A trip that the restore doesn't know of looks like a dead meter,** if it left the setpoint behind. The group isn't moved until you [ramp that magnet by hand](#a-reading-thats-far-from-its-setpoint).
-- **A wrong reading is remembered only by a journal that saved it.** If only a dry run, another journal's run, or a run that was cut off before it could save has seen it, and the magnet then reads right again, its group can be listed as unchanged. To make it sweep, set `always_sweep` and use a setup without counts.
+- **A wrong reading is remembered only by a journal that saved it.** If only a dry run, another journal's run, or a run that was cut off before it could save has seen it, and the magnet then reads right again, its group can be listed as unchanged. To make it sweep, set `always_sweep` and begin a new journal with a setup that has no counts.
 - **A meter that's wrong by `step_amps` or less goes unnoticed when a route begins,** so the first step can really be up to twice as long. So does any error in a group that has to sweep for a trip or its counts. If a meter is in doubt, check it before you restore.
 - **Retries after repeated trips move a link further apart.** A magnet stays where it is when its partner trips, and each sweep counts its steps afresh from there. Have the supply mended before you try again.
 - **`save` doesn't warn of a current that's out of reach, or of an interrupted sweep.** Finish any restore before you save, and check that each saved current is from `min_amps` plus `approach_amps` to `max_amps`.
@@ -150,7 +150,7 @@ These are the known ways in which the program can let you down, and what you can
 - **A magnet that keeps tripping renews the patience,** even if it's left for later, so the run may not end. Stop the command, or leave the fault uncleared.
 - **While any magnet ramps, a run may wait in silence for power that can't come,** until its patience runs out. A dry run says at once which groups lack power.
 - **Supplies that hang slow a run down.** Each eight that begin to hang can hold up another magnet's next call by 5 s and a poll, and again after any call of its own that fails. Make the patience long enough for that wait. The default is enough for several hundred.
-- **A hanging supply can hold up groups that are queued for power,** since it keeps its share, and no group overtakes one that's waiting. Mend it, or name the others with `--only`.
+- **A hanging supply can hold up groups that are queued for power,** since it keeps its share. Mend it, or name the others with `--only`.
 
 ### Dry runs
 - **A dry run only reads the journal,** and doesn't know how long a step takes. The run can still stop because it can't lock or write the folder, or because the patience is too short. Put that right, and run it again.
