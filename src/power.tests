@@ -112,7 +112,7 @@ test "every group is queued if any order could restore them all" (
 
 // ## Paused groups
 
-test "a group may use a paused one's room on its way, but may not keep it" {
+test "a group may use a paused one's room on its way, but may not take it for good" {
   paused = [under_way(0, 50, 120, 10)]
   expect groups(budget([demand(1, 10, 110, 40)], 100, paused).admit()) == [1]
 
